@@ -1,0 +1,3 @@
+# Formal Garden Beds
+
+Designs a parterre for an uneven courtyard. See SPEC.md.

@@ -1,0 +1,29 @@
+// These tests run the real main on a simulated machine.
+import server/scenarios { CommandResult, run_command }
+
+const yard = `{"boundary":[[0,0],[12,0],[12,16],[0,16]],"entrances":[[6,0]]}`
+
+fn with_tool(scene: fn()) {
+  scenarios.run(main, autostart: false, files: [("yard.json", yard)], scene)
+}
+
+fn refusal(exit_code: u8, message: Str) -> CommandResult {
+  CommandResult { exit_code, stderr: "parterre: {message}\n" }
+}
+
+test "a plot comes from a file or from standard input" with scenarios {
+  with_tool(() => {
+    expect run_command("yard.json").exit_code == 0
+    expect run_command("-", input: yard) == run_command("yard.json")
+  })
+}
+
+test "a mistake in the plot exits with 1, and a missing file with 2" with scenarios {
+  with_tool(() => {
+    expect run_command("-", input: yard.replace("[6,0]", "[6,5]"))
+      == refusal(1, "entrance 1 isn't on the boundary")
+    expect run_command("-", input: yard.replace("[12,0]", "[1200,0]"))
+      == refusal(1, `"boundary[1][0]": must be from -200 to 200 meters`)
+    expect run_command("x") == refusal(2, `"x": no such file or folder`)
+  })
+}

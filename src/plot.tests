@@ -1,0 +1,35 @@
+const square = "[[0,0],[9,0],[9,9],[0,9]]"
+
+fn survey(boundary: Str, entrances: Str = "[[0,0]]", trees: Str = "[]") -> Plot {
+  Plot.parse("\{\"boundary\":{boundary},\"entrances\":{entrances},\"trees\":{trees}}")
+}
+
+test "a boundary may run either way, and may repeat its first corner" {
+  expect survey(each(square, "[[0,0],[0,9],[9,9],[9,0],[0,0]]")).boundary.area() == 81
+}
+
+test "an entrance that was measured a little off moves onto its wall" {
+  expect survey(square, "[[4.5,0.2]]").entrances == [point(4.5, 0)]
+  expect survey(square, "[[0,0],[4.5,0.4]]") fails PlotError.entrance_off_wall(2)
+  expect survey(square, "[]") fails PlotError.no_entrance
+}
+
+test "a boundary has to enclose one piece of ground" {
+  expect survey(each("[]", "[[0,0],[1,1],[0,0]]")) fails PlotError.too_few_corners
+  expect survey("[[0,0],[9,0],[9,0],[0,9]]") fails PlotError.empty_wall(2)
+  expect survey("[[0,0],[9,9],[9,0],[0,9]]") fails PlotError.walls_meet(1, 3)
+  expect survey("[[0,0],[4,0],[9,0]]") fails PlotError.walls_meet(1, 3)
+}
+
+test "a tree may stand outside only if it reaches over the wall" {
+  expect survey(square, trees: `[{"at":[10,4],"radius":2}]`).trees.size == 1
+  expect survey(square, trees: `[{"at":[12,4],"radius":2}]`) fails PlotError.tree_outside(1)
+}
+
+test "numbers out of range and misspelled fields are refused" {
+  expect survey("[[0,0],[900,0],[0,900]]") fails json.Error { .. }
+  expect survey(square, trees: `[{"at":[4,4],"radius":0}]`) fails json.Error { .. }
+  expect Plot.parse(
+    `{"boundary":[[0,0],[9,0],[0,9]],"entrances":[[0,0]],"tree":[]}`
+  ) fails json.Error { .. }
+}
