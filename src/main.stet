@@ -1,6 +1,7 @@
 import cli
 import io
 import json
+import ./axis
 import ./plot { Plot, PlotError }
 
 // Designs a parterre for a courtyard.
@@ -13,7 +14,7 @@ Options is cli.Cli { plot as "PLOT" }
 
 fn run(options: Options) {
   plot = Plot.parse(io.reader_or_stdin(options.plot.path()).read_all())
-  Console.print("{plot.boundary.area().to_fixed(0)} m²")
+  Console.print("{axis.choose(plot).area.to_fixed(0)} m² can be mirrored")
 }
 
 fn main() -> u8 {

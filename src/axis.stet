@@ -1,0 +1,159 @@
+// Finds the line about which the most usable ground can be mirrored.
+import math { pi }
+import ./geometry { Point, Polygon, Segment, point }
+import ./plot { Plot, Tree }
+
+// The ground this near an entrance is needed for coming and going, so it isn't usable.
+const landing_radius = 1.0
+
+// Areas that differ by less than this fraction are a tie.
+const tie = 0.0002
+
+// In the axis's frame, x is the distance to its right and y the distance along it, so mirroring
+// negates x. The angle is in radians, counterclockwise from the plot's y axis.
+pub data Axis { angle: F64, offset: F64 }
+
+fn Axis.right(self) -> Point { point(@angle.cos(), @angle.sin()) }
+
+pub fn Axis.to_frame(self, p: Point) -> Point {
+  right = @right()
+  point(p.dot(right) - @offset, p.dot(right.perpendicular()))
+}
+
+pub fn Axis.to_plot(self, p: Point) -> Point {
+  right = @right()
+  right * (p.x + @offset) + right.perpendicular() * p.y
+}
+
+// Mirrors a point that is in an axis's frame.
+pub fn flip(p: Point) -> Point { point(-p.x, p.y) }
+
+// Mirrors a point that is in the plot's coordinates.
+pub fn Axis.mirror(self, p: Point) -> Point { @to_plot(flip(@to_frame(p))) }
+
+pub fn Axis.frame(self, plot: Plot) -> Plot {
+  Plot {
+    boundary: Polygon { corners: plot.boundary.corners.map(p => @to_frame(p)) },
+    entrances: plot.entrances.map(p => @to_frame(p)),
+    trees: plot.trees.map(tree => Tree { ..tree, center: @to_frame(tree.center) }),
+  }
+}
+
+// `area` is the usable ground whose mirror image is usable too, on both sides together.
+pub data Choice { axis: Axis, area: F64 }
+
+// Tries every degree, and then looks closely around the most promising. A tie goes to the axis that
+// is nearest to the first entrance.
+pub fn choose(plot: Plot) -> Choice {
+  degree = pi / 180
+  coarse = List.filled_by(180, i => best_at_angle(plot, F64(i) * degree))
+  var peaks = List<Choice>()
+  for i, choice in coarse {
+    if choice.area >= max(coarse[(i + 179) % 180].area, coarse[(i + 1) % 180].area) {
+      peaks.push(choice)
+    }
+  }
+
+  finalists = peaks.sorted_by(peak => -peak.area).first_items(8).map(peak => {
+    angle = climb(peak.axis.angle, degree, angle => best_at_angle(plot, angle).area)
+    best_at_angle(plot, angle)
+  })
+
+  best = finalists.max_by(choice => choice.area) else panic("some angle is the best")
+  finalists
+      .filter(choice => choice.area >= best.area * (1 - tie))
+      .min_by(choice => choice.axis.to_frame(plot.entrances[0]).x.abs())
+    else panic("the best ties with itself")
+}
+
+// Returns the place near `start` where the score peaks, to a thousandth of the first step.
+fn climb(start: F64, first_step: F64, score: fn(F64) -> F64) -> F64 {
+  var best = start, best_score = score(start), step = first_step
+  for _ in 0..10 {
+    step /= 2
+    for place in [best - step, best + step] {
+      found = score(place)
+      if found > best_score + 1e-9 {
+        best = place
+        best_score = found
+      }
+    }
+  }
+
+  best
+}
+
+fn best_at_angle(plot: Plot, angle: F64) -> Choice {
+  turned = Axis { angle, offset: 0 }.frame(plot)
+  strips = usable_strips(turned)
+  bounds = turned.boundary.bounds()
+  step = bounds.extent().x / 128
+  rough = List
+      .filled_by(128, i => bounds.low.x + F64(i) * step)
+      .max_by(offset => mirrored_area(strips, offset))
+    else panic("there are offsets")
+  offset = climb(rough, step, offset => mirrored_area(strips, offset))
+  Choice { axis: Axis { angle, offset }, area: mirrored_area(strips, offset) }
+}
+
+data Span { low: F64, high: F64 }
+
+// A thin slice of the usable ground, at right angles to the axis. Its spans are in order.
+data Strip { thickness: F64, spans: List<Span> }
+
+// No strip straddles a corner, so a wall that runs along the strips adds no error.
+fn usable_strips(plot: Plot) -> List<Strip> {
+  unusable = plot.trees + plot.entrances.map(center => Tree { center, radius: landing_radius })
+  levels = plot.boundary.corners.map(p => p.y).sorted_by(y => y)
+  thickest = plot.boundary.bounds().extent().y / 300
+  var strips = List<Strip>()
+  for i in 1..levels.size {
+    height = levels[i] - levels[i - 1]
+    count = (height / thickest).ceil().to_int() else panic("a plot has a height")
+    for k in 0..count {
+      thickness = height / F64(count)
+      y = levels[i - 1] + thickness * (F64(k) + 0.5)
+      strips.push(Strip { thickness, spans: usable_spans(plot.boundary, unusable, y) })
+    }
+  }
+
+  strips
+}
+
+fn usable_spans(boundary: Polygon, unusable: [Tree], y: F64) -> List<Span> {
+  xs = boundary.crossings(y)
+  var spans = List.filled_by(xs.size / 2, i => Span { low: xs[2 * i], high: xs[2 * i + 1] })
+  for circle in unusable {
+    rise = y - circle.center.y
+    if rise.abs() >= circle.radius { continue }
+    half = (circle.radius * circle.radius - rise * rise).sqrt()
+    var left = List<Span>()
+    for span in spans {
+      before = Span { ..span, high: min(span.high, circle.center.x - half) }
+      after = Span { ..span, low: max(span.low, circle.center.x + half) }
+      for part in [before, after] {
+        if part.low < part.high { left.push(part) }
+      }
+    }
+
+    spans = left
+  }
+
+  spans
+}
+
+// Merges each strip's spans with their mirror images, which come in the opposite order.
+fn mirrored_area(strips: [Strip], offset: F64) -> F64 {
+  var area = 0.0
+  for strip in strips {
+    var i = 0, j = strip.spans.size - 1
+    while i < strip.spans.size and j >= 0 {
+      span = strip.spans[i]
+      image = Span { low: 2 * offset - strip.spans[j].high, high: 2 * offset - strip.spans[j].low }
+      area += strip.thickness * max(min(span.high, image.high) - max(span.low, image.low), 0)
+      if span.high < image.high { i += 1 } else { j -= 1 }
+    }
+  }
+
+  area
+}
