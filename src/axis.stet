@@ -1,6 +1,6 @@
 // Finds the line about which the most usable ground can be mirrored.
 import math { pi }
-import ./geometry { Point, Polygon, Segment, point }
+import ./geometry { Point, Polygon, Span, point, spans_without }
 import ./plot { Plot, Tree }
 
 // The ground this near an entrance is needed for coming and going, so it isn't usable.
@@ -96,8 +96,6 @@ fn best_at_angle(plot: Plot, angle: F64) -> Choice {
   Choice { axis: Axis { angle, offset }, area: mirrored_area(strips, offset) }
 }
 
-data Span { low: F64, high: F64 }
-
 // A thin slice of the usable ground, at right angles to the axis. Its spans are in order.
 data Strip { thickness: F64, spans: List<Span> }
 
@@ -127,16 +125,7 @@ fn usable_spans(boundary: Polygon, unusable: [Tree], y: F64) -> List<Span> {
     rise = y - circle.center.y
     if rise.abs() >= circle.radius { continue }
     half = (circle.radius * circle.radius - rise * rise).sqrt()
-    var left = List<Span>()
-    for span in spans {
-      before = Span { ..span, high: min(span.high, circle.center.x - half) }
-      after = Span { ..span, low: max(span.low, circle.center.x + half) }
-      for part in [before, after] {
-        if part.low < part.high { left.push(part) }
-      }
-    }
-
-    spans = left
+    spans = spans_without(spans, Span { low: circle.center.x - half, high: circle.center.x + half })
   }
 
   spans

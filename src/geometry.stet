@@ -1,4 +1,5 @@
 // Points, segments and polygons on the ground. Lengths are in meters, and y points up the plan.
+import math { pi, tau }
 import vectors
 
 pub type Point = vectors.Vec2<F64>
@@ -23,9 +24,22 @@ pub fn Bounds.of(points: [Point]) -> Bounds {
 
 pub fn Bounds.extent(self) -> Point { @high - @low }
 
+pub fn Bounds.grown(self, by: F64) -> Bounds {
+  Bounds { low: @low - point(by, by), high: @high + point(by, by) }
+}
+
+pub fn Bounds.overlaps(self, other: Bounds) -> Bool {
+  @low.x <= other.high.x
+    and other.low.x <= @high.x
+    and @low.y <= other.high.y
+    and other.low.y <= @high.y
+}
+
 pub data Segment { start: Point, end: Point }
 
 pub fn Segment.length(self) -> F64 { distance(@start, @end) }
+
+pub fn Segment.bounds(self) -> Bounds { Bounds.of([@start, @end]) }
 
 // Returns the point that is this fraction of the way along.
 pub fn Segment.at(self, fraction: F64) -> Point { @start + (@end - @start) * fraction }
@@ -60,7 +74,85 @@ pub fn Segment.gap(self, other: Segment) -> F64 {
   )
 }
 
+// A range of numbers, such as the fractions of the way along a segment.
+pub data Span { low: F64, high: F64 }
+
+// Returns what's left of the spans without the hole, in the same order.
+pub fn spans_without(spans: [Span], hole: Span) -> List<Span> {
+  var left = List<Span>()
+  for span in spans {
+    before = Span { ..span, high: min(span.high, hole.low) }
+    after = Span { ..span, low: max(span.low, hole.high) }
+    for part in [before, after] {
+      if part.low < part.high { left.push(part) }
+    }
+  }
+
+  left
+}
+
+// All the ground within the radius of a segment. It's a disc if the segment is a point.
+pub data Capsule { line: Segment, radius: F64 }
+
+pub fn disc(center: Point, radius: F64) -> Capsule {
+  Capsule { line: Segment { start: center, end: center }, radius }
+}
+
+pub fn Capsule.grown(self, by: F64) -> Capsule { Capsule { ..self, radius: @radius + by } }
+
+pub fn Capsule.bounds(self) -> Bounds { @line.bounds().grown(@radius) }
+
+// The distance is negative inside the capsule.
+pub fn Capsule.distance_to(self, p: Point) -> F64 { @line.distance_to(p) - @radius }
+
+// Returns the two straight sides, of which a disc has none.
+pub fn Capsule.sides(self) -> List<Segment> {
+  along = (@line.end - @line.start).normalize() else return []
+  [along.perpendicular() * @radius, along.perpendicular() * -@radius].map(shift => Segment {
+    start: @line.start + shift,
+    end: @line.end + shift,
+  })
+}
+
+// Returns the fractions of the way along the segment's endless line that are in the capsule. The
+// segment must have a length.
+pub fn Capsule.covers(self, segment: Segment) -> Span? {
+  along = segment.end - segment.start
+  var fractions = List<F64>()
+  for center in [@line.start, @line.end] {
+    aside = segment.left_of(center)
+    if aside.abs() >= @radius { continue }
+    middle = (center - segment.start).dot(along) / along.length_squared()
+    half = (@radius * @radius - aside * aside).sqrt() / along.length()
+    fractions.extend([middle - half, middle + half])
+  }
+
+  for side in @sides() {
+    a = segment.left_of(side.start)
+    b = segment.left_of(side.end)
+    if (a < 0) == (b < 0) { continue }
+    fractions.push((side.at(a / (a - b)) - segment.start).dot(along) / along.length_squared())
+  }
+
+  Span { low: try fractions.min_by(f => f), high: try fractions.max_by(f => f) }
+}
+
 pub data Polygon { corners: List<Point> }
+
+// Returns a polygon that encloses the circle, and is never more than 4 mm outside it. It's its own
+// mirror image, both across and along.
+pub fn Polygon.around(center: Point, radius: F64) -> Polygon {
+  needed =
+    (pi / (radius / (radius + 0.004)).acos()).ceil().to_int() else panic("a radius is finite")
+  count = needed.round_up(8)
+  reach = radius / (pi / F64(count)).cos()
+  Polygon {
+    corners: List.filled_by(count, i => {
+      angle = tau * F64(i) / F64(count)
+      center + point(angle.cos(), angle.sin()) * reach
+    }),
+  }
+}
 
 // Returns the edge from the corner at this index to the next one.
 pub fn Polygon.edge(self, index: Int) -> Segment {

@@ -23,3 +23,18 @@ test "a polygon with a notch" {
   expect ell().depth(point(1, 2)) == 1
   expect ell().depth(point(3, 3)) == -1
 }
+
+type Small = Int where -6 <= it <= 6
+
+test "a capsule covers just the points that are within its radius" (ends: [Small; 8]) {
+  at = ends.map(n => F64(n))
+  capsule = Capsule { line: segment(at[0], at[1], at[2], at[3]), radius: 2 }
+  line = segment(at[4], at[5], at[6], at[7])
+  if line.length() == 0 { return }
+  for step in 0..=50 {
+    fraction = F64(step) / 50
+    outside_by = capsule.distance_to(line.at(fraction))
+    is_covered = capsule.covers(line) is some(span) and span.low <= fraction <= span.high
+    expect outside_by.abs() < 1e-6 or is_covered == (outside_by < 0)
+  }
+}

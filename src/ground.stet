@@ -1,0 +1,64 @@
+// Where a path has room to run. A line that is clipped to that room always ends on one of its
+// walks, which is what joins the paths up.
+import ./axis { flip }
+import ./geometry { Capsule, Point, Polygon, Segment, Span, disc, spans_without }
+import ./nearby { Index }
+import ./plot { Plot }
+
+// A walk lies this far inside the room, so that rounding can't clip it away.
+const walk_slack = 0.001
+
+// The room is what's inside every boundary, and at least `clearance` from all walls and trees.
+pub type Ground {
+  pub readonly boundaries: List<Polygon>,
+  pub readonly obstacles: List<Capsule>,
+  pub readonly clearance: F64,
+  index: Index,
+}
+
+fn Ground.new(take boundaries: List<Polygon>, trees: [Capsule], clearance: F64) -> Ground {
+  walls = boundaries.flat_map(boundary => boundary.edges()).map(line => Capsule { line, radius: 0 })
+  obstacles = walls + trees
+  index = Index.of(obstacles.map(obstacle => obstacle.bounds().grown(clearance)))
+  Ground { boundaries, obstacles, clearance, index }
+}
+
+pub fn Ground.whole(plot: Plot, path_width: F64) -> Ground {
+  Ground([plot.boundary], plot.trees.map(tree => disc(tree.center, tree.radius)), path_width / 2)
+}
+
+// The ground whose mirror image has room too. The plot has to be in its axis's frame.
+pub fn Ground.mirrored(plot: Plot, path_width: F64) -> Ground {
+  image = Polygon { corners: plot.boundary.corners.reversed().map(p => flip(p)) }
+  trees = plot.trees.map(tree => disc(tree.center, tree.radius))
+  tree_images = plot.trees.map(tree => disc(flip(tree.center), tree.radius))
+  Ground([plot.boundary, image], trees + tree_images, path_width / 2)
+}
+
+pub fn Ground.encloses(self, p: Point) -> Bool { @boundaries.all(boundary => boundary.contains(p)) }
+
+// Returns the pieces of the line that have room.
+pub fn Ground.clip(self, line: Segment) -> List<Segment> {
+  if line.length() < walk_slack { return [] }
+  var spans: List<Span> = [Span { low: 0, high: 1 }]
+  for id in @index.overlapping(line.bounds()) {
+    if @obstacles[id].grown(@clearance).covers(line) is some(hole) {
+      spans = spans_without(spans, hole)
+    }
+  }
+
+  spans
+    .map(span => Segment { start: line.at(span.low), end: line.at(span.high) })
+    .filter(piece => piece.length() >= walk_slack and @encloses(piece.at(0.5)))
+}
+
+// Returns the edge of the room, in no order: the lines along the walls and around the trees.
+pub fn Ground.walks(self) -> List<Segment> {
+  @obstacles.flat_map(obstacle => {
+    kept_off = obstacle.grown(@clearance + walk_slack)
+
+    // Each wall ends where the next one starts, so one circle for each rounds every corner.
+    outline = kept_off.sides() + Polygon.around(kept_off.line.start, kept_off.radius).edges()
+    outline.flat_map(line => @clip(line))
+  })
+}
