@@ -5,6 +5,9 @@ import ./geometry { Capsule, Point, Polygon, Segment, Span, disc, spans_without 
 import ./nearby { Index }
 import ./plot { Plot }
 
+// Lines stop this much short, so that rounding can't leave a path on a tree.
+const clip_slack = 0.0001
+
 // A walk lies this far inside the room, so that rounding can't clip it away.
 const walk_slack = 0.001
 
@@ -19,7 +22,7 @@ pub type Ground {
 fn Ground.new(take boundaries: List<Polygon>, trees: [Capsule], clearance: F64) -> Ground {
   walls = boundaries.flat_map(boundary => boundary.edges()).map(line => Capsule { line, radius: 0 })
   obstacles = walls + trees
-  index = Index.of(obstacles.map(obstacle => obstacle.bounds().grown(clearance)))
+  index = Index.of(obstacles.map(obstacle => obstacle.bounds().grown(clearance + clip_slack)))
   Ground { boundaries, obstacles, clearance, index }
 }
 
@@ -42,7 +45,7 @@ pub fn Ground.clip(self, line: Segment) -> List<Segment> {
   if line.length() < walk_slack { return [] }
   var spans: List<Span> = [Span { low: 0, high: 1 }]
   for id in @index.overlapping(line.bounds()) {
-    if @obstacles[id].grown(@clearance).covers(line) is some(hole) {
+    if @obstacles[id].grown(@clearance + clip_slack).covers(line) is some(hole) {
       spans = spans_without(spans, hole)
     }
   }

@@ -1,20 +1,33 @@
 import cli
 import io
 import json
-import ./axis
+import ./drawing
+import ./network { AccessError }
+import ./plan { PathWidth, Style }
 import ./plot { Plot, PlotError }
 
-// Designs a parterre for a courtyard.
+// Designs a parterre for a courtyard, and draws its plan as SVG. Lengths are in meters.
 data Options {
   // a JSON file with the boundary, entrances and trees, or - for standard input
   plot: cli.FileOrDash,
+  out: cli.File?,                               // save the plan here instead of printing it
+  path_width: PathWidth = Style {}.path_width,  // the width of the avenues and walks
 }
 
-Options is cli.Cli { plot as "PLOT" }
+Options is cli.Cli {
+  plot as "PLOT", out as "-o --out FILE", path_width as "--path-width M"
+}
+
+type WouldOverwritePlot {}
 
 fn run(options: Options) {
+  if options.plot.file() is some(input) and options.out is some(out) {
+    if io.is_same_file(input.path(), out.path()) { fail WouldOverwritePlot {} }
+  }
+
   plot = Plot.parse(io.reader_or_stdin(options.plot.path()).read_all())
-  Console.print("{axis.choose(plot).area.to_fixed(0)} m² can be mirrored")
+  designed = plan.design(plot, Style { path_width: options.path_width })
+  io.save_or_print(options.out?.path(), add => add(drawing.svg(designed)))
 }
 
 fn main() -> u8 {
@@ -23,6 +36,8 @@ fn main() -> u8 {
     return match e {
       json.Error(reason) => io.report(1, "parterre: {reason}")
       PlotError(reason) => io.report(1, "parterre: {reason}")
+      AccessError(reason) => io.report(1, "parterre: {reason}; try a smaller --path-width")
+      WouldOverwritePlot(_) => io.report(2, "parterre: --out names the plot's own file")
       io.Error(reason) => io.report(2, "parterre: {reason}")
     }
   }

@@ -1,5 +1,5 @@
 // These tests run the real main on a simulated machine.
-import server/scenarios { CommandResult, run_command }
+import server/scenarios { CommandResult, read_file, run_command }
 
 const yard = `{"boundary":[[0,0],[12,0],[12,16],[0,16]],"entrances":[[6,0]]}`
 
@@ -25,5 +25,25 @@ test "a mistake in the plot exits with 1, and a missing file with 2" with scenar
     expect run_command("-", input: yard.replace("[12,0]", "[1200,0]"))
       == refusal(1, `"boundary[1][0]": must be from -200 to 200 meters`)
     expect run_command("x") == refusal(2, `"x": no such file or folder`)
+  })
+}
+
+test "the plan is printed or saved, but never over the plot" with scenarios {
+  with_tool(() => {
+    printed = run_command("yard.json").stdout
+    expect printed.starts_with("<svg ") and printed.ends_with("</svg>\n")
+    expect run_command("yard.json -o plan.svg").stdout == ""
+    expect read_file("plan.svg") == printed
+    expect run_command("yard.json -o ./yard.json") == refusal(2, "--out names the plot's own file")
+    expect read_file("yard.json") == yard
+  })
+}
+
+test "a plot with no room for its paths gets no plan" with scenarios {
+  with_tool(() => {
+    expect run_command("- -o plan.svg", input: yard.replace("16", "0.5"))
+      == refusal(1, "the plot has no room for a path; try a smaller --path-width")
+    expect read_file("plan.svg") is none
+    expect run_command("yard.json --path-width {each("0", "6", "nan")}").exit_code == 2
   })
 }

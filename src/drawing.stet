@@ -1,0 +1,117 @@
+// Draws a plan as SVG. The sheet is measured in pixels, and the garden on it in meters.
+import markup
+import ./geometry { Bounds, Point, Segment, point }
+import ./network { Path }
+import ./plan { Plan }
+import ./plot { Plot, Tree }
+
+const margin = 70.0
+const garden_size = 1000.0  // pixels along the garden's longer side
+const wall_thickness = 0.3
+
+const paper = "#fbf8f0"
+const ink = "#3d382f"
+const gravel = "#ddd0b4"
+const paving = "#f1e8d2"
+
+pub fn svg(plan: Plan) -> Text {
+  bounds = shown_bounds(plan.plot)
+  scale = garden_size / max(bounds.extent().x, bounds.extent().y)
+  width = bounds.extent().x * scale + 2 * margin
+  height = bounds.extent().y * scale + 2 * margin
+  shift = point(margin - bounds.low.x * scale, margin + bounds.high.y * scale)
+  sheet: Html = """
+    <svg xmlns="http://www.w3.org/2000/svg" viewBox="0 0 {number(width)} {number(height)}" font-family="Georgia, serif" fill="{ink}">
+    <title>Parterre plan</title>
+    <rect width="100%" height="100%" fill="{paper}"/>
+    <g transform="translate({pair(shift)}) scale({scale.to_fixed(6)} {(-scale).to_fixed(6)})" stroke-linecap="round" stroke-linejoin="round">
+    {garden(plan, 1 / scale)}
+    </g>
+    </svg>
+    """
+  sheet.xml() + "\n"
+}
+
+fn shown_bounds(plot: Plot) -> Bounds {
+  var extremes = copy plot.boundary.corners
+  for tree in plot.trees {
+    box = geometry.disc(tree.center, tree.radius).bounds()
+    extremes.extend([box.low, box.high])
+  }
+
+  Bounds.of(extremes).grown(wall_thickness)
+}
+
+// `pixel` is a pixel's size in meters, for marks that shouldn't shrink with a large garden.
+fn garden(plan: Plan, pixel: F64) -> Html {
+  boundary = points(plan.plot.boundary.corners)
+  """
+    <clipPath id="plot"><polygon points="{boundary}"/></clipPath>
+    <pattern id="grit" width="0.5" height="0.5" patternUnits="userSpaceOnUse" patternTransform="rotate(23)">
+    <rect width="0.5" height="0.5" fill="{gravel}"/>
+    <path d="M.05 .1h0M.3 .04h0M.2 .24h0M.44 .2h0M.08 .38h0M.35 .42h0" stroke="#c3b391" stroke-width="0.035"/>
+    </pattern>
+    <polygon points="{boundary}" fill="none" stroke="#7d6b5a" stroke-width="{number(2 * wall_thickness)}" stroke-linejoin="miter" stroke-miterlimit="3"/>
+    {plan.plot.entrances.map(entrance => doorway(plan, entrance, pixel))}
+    <polygon points="{boundary}" fill="url(#grit)"/>
+    <g clip-path="url(#plot)" stroke="{paving}" fill="none">
+    {plan.paths.map(path => paved(path))}
+    {axis_line(plan, pixel)}
+    </g>
+    {plan.plot.trees.map(tree => crown(tree))}
+    """
+}
+
+// A gap in the wall, and an arrow that points in at it.
+fn doorway(plan: Plan, entrance: Point, pixel: F64) -> Html {
+  wall = plan.plot.boundary.edges().min_by(wall => wall.distance_to(entrance))
+    else panic("a plot has walls")
+  heading = (wall.end - wall.start).y.atan2((wall.end - wall.start).x).to_degrees()
+  depth = wall_thickness + pixel
+  """
+    <g class="entrance" transform="translate({pair(entrance)}) rotate({number(heading)})">
+    <path d="M0 {number(depth)}V{number(-depth)}" stroke="{paving}" stroke-width="{number(plan.style.path_width)}" stroke-linecap="butt"/>
+    <path d="M0 -4l8 -14h-16z" fill="#9c3d2e" transform="translate(0 {number(-depth)}) scale({pixel.to_fixed(6)})"/>
+    </g>
+
+    """
+}
+
+fn paved(path: Path) -> Html {
+  Segment { start, end } = path.shape.line
+  """
+    <path class="{path.kind.name}" d="M{pair(start)} {pair(end)}" stroke-width="{number(2 * path.shape.radius)}"/>
+
+    """
+}
+
+fn axis_line(plan: Plan, pixel: F64) -> Html {
+  bounds = plan.axis.frame(plan.plot).boundary.bounds()
+  ends = [bounds.low.y, bounds.high.y].map(y => plan.axis.to_plot(point(0, y)))
+  dashes = [12.0, 5, 1, 5].map(length => number(length * pixel)).join(" ")
+  """
+    <polyline id="axis" points="{points(ends)}" stroke="#b09c74" stroke-width="{number(pixel)}" stroke-dasharray="{dashes}"/>
+    """
+}
+
+// The crown is drawn at the size of the ground that the tree needs, so that it hides no plants.
+fn crown(tree: Tree) -> Html {
+  """
+    <g class="tree" transform="translate({pair(tree.center)}) scale({number(tree.radius)})">
+    <circle r="1" fill="#8a7352"/>
+    <circle r="0.78" fill="none" stroke="#4f7a3f" stroke-width="0.44" stroke-dasharray="0 0.3501"/>
+    <circle r="0.8" fill="#4f7a3f"/>
+    <circle r="0.47" fill="#6b9650" stroke="#6b9650" stroke-width="0.38" stroke-dasharray="0 0.3281"/>
+    <circle r="0.2" fill="#8bb265" stroke="#8bb265" stroke-width="0.28" stroke-dasharray="0 0.2513"/>
+    <circle r="0.09" fill="#54402b"/>
+    </g>
+
+    """
+}
+
+// A thousandth is a millimeter in the garden.
+fn number(value: F64) -> Text { value.to_fixed(3).without_trailing_zeros() }
+
+fn pair(p: Point) -> Text { "{number(p.x)},{number(p.y)}" }
+
+fn points(all: [Point]) -> Text { all.map(p => pair(p)).join(" ") }

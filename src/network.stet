@@ -1,0 +1,99 @@
+// The paths, and how they join each other and the entrances.
+import graph
+import ./geometry { Capsule, Point, Segment }
+import ./ground { Ground }
+import ./nearby { Index }
+import ./plot { Plot }
+
+// Two paths are joined if their center lines come this close.
+const join_gap = 0.02
+
+// An approach leads in from an entrance, a walk follows a wall or rounds a tree, and avenues and
+// the narrower alleys cut across the ground.
+pub type Kind = approach | walk | avenue | alley | clearing
+
+pub data Path { kind: Kind, shape: Capsule }
+
+pub fn Path.along(line: Segment, kind: Kind, width: F64) -> Path {
+  Path { kind, shape: Capsule { line, radius: width / 2 } }
+}
+
+pub fn Path.moved(self, move: fn(Point) -> Point) -> Path {
+  line = Segment { start: move(@shape.line.start), end: move(@shape.line.end) }
+  Path { ..self, shape: Capsule { ..@shape, line } }
+}
+
+// Entrances are numbered from 1.
+pub type AccessError = no_room | blocked(Int) | cut_off(Int)
+
+pub AccessError is Shown {
+  fn text(self) -> LogLine {
+    match self {
+      :no_room => "the plot has no room for a path"
+      :blocked(entrance) => "entrance {entrance} is blocked by a tree or a wall"
+      :cut_off(entrance) => "no path fits between entrance 1 and entrance {entrance}"
+    }
+  }
+}
+
+// Returns an approach for each entrance, in order, and then the walk along the walls that joins
+// them. That walk goes right around the room, so it reaches whatever any other route could.
+pub fn from_entrances(plot: Plot, width: F64) -> List<Path> {
+  walks = Ground.whole(plot, width).walks()
+  if walks.is_empty() { fail AccessError.no_room }
+
+  var paths = List<Path>()
+  for i, entrance in plot.entrances {
+    line = approach(plot, entrance, walks, width) else fail AccessError.blocked(i + 1)
+    paths.push(Path.along(line, :approach, width))
+  }
+
+  paths.append(walks.map(line => Path.along(line, :walk, width)))
+  groups = joined_groups(paths)
+  if groups[..plot.entrances.size].find_where(group => group != groups[0]) is some(i) {
+    fail AccessError.cut_off(i + 1)
+  }
+
+  joined_to_first(paths)
+}
+
+// Returns the shortest straight way from the entrance to a walk. Walls may narrow it, as in a
+// passage, but trees may not.
+fn approach(plot: Plot, entrance: Point, walks: [Segment], width: F64) -> Segment? {
+  walls = plot.boundary.edges()
+  lines = walks.map(walk => Segment { start: entrance, end: walk.nearest(entrance) })
+  for line in lines.sorted_by(line => line.length()) {
+    is_open = plot.boundary.contains(line.at(0.5))
+      and not walls.any(wall => wall.crosses(line))
+      and plot.trees.all(tree => line.distance_to(tree.center) >= tree.radius + width / 2)
+    if is_open { return line }
+  }
+
+  none
+}
+
+// Leaves out the paths that can't be reached from the first one.
+pub fn joined_to_first(paths: [Path]) -> List<Path> {
+  groups = joined_groups(paths)
+  var kept = List<Path>()
+  for i, path in paths {
+    if groups[i] == groups[0] { kept.push(path) }
+  }
+
+  kept
+}
+
+// Returns a number for each path, which is the same for paths that lead to each other.
+fn joined_groups(paths: [Path]) -> List<Size> {
+  var sets = graph.UnionFind.new(), index = Index.of([])
+  for i, path in paths {
+    line = path.shape.line
+    for j in index.overlapping(line.bounds().grown(join_gap)) {
+      if line.gap(paths[j].shape.line) <= join_gap { _ = sets.union(i, j) }
+    }
+
+    index.add(line.bounds())
+  }
+
+  sets.labels(paths.size)
+}

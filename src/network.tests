@@ -1,0 +1,31 @@
+import ./geometry { Polygon, point }
+import ./samples { is_near, rectangle, tree }
+
+test "an approach leads straight in to the walk, and a lone tree gets no ring" {
+  paths = from_entrances(rectangle(20, 10, [tree(15, 5, 1)]), 1)
+  expect paths[0].kind == :approach and paths[0].shape.line.start == point(10, 0)
+  expect is_near(paths[0].shape.line.length(), 0.5)
+  expect paths.all(path => path.shape.distance_to(point(15, 5)) > 3)
+}
+
+test "the walk goes around a tree that stands against a wall" {
+  paths = from_entrances(rectangle(20, 10, [tree(19.5, 5, 1)]), 1)
+  expect paths.any(path => path.shape.line.distance_to(point(18, 5)) < 0.01)
+  expect paths.all(path => path.shape.distance_to(point(19.5, 5)) >= 1)
+}
+
+test "an entrance may be at the end of a narrow passage" {
+  corners = [(0, 0), (9, 0), (9, 4), (14, 4), (14, 4.8), (9, 4.8), (9, 9), (0.0, 9.0)]
+  boundary = Polygon { corners: corners.map(((x, y)) => point(x, y)) }
+  paths = from_entrances(Plot { boundary, entrances: [point(14, 4.4)], trees: [] }, 1)
+  expect 5 < paths[0].shape.line.length() < 5.5
+}
+
+test "a plot that can't be walked is refused, with the reason" {
+  expect from_entrances(rectangle(20, 0.9), 1) fails AccessError.no_room
+  expect from_entrances(rectangle(20, 10, [tree(10, 0.5, 0.4)]), 1) fails AccessError.blocked(1)
+
+  divided = Plot { ..rectangle(4, 20, [tree(2, 10, 1.2)]), entrances: [point(2, 0), point(2, 20)] }
+  expect from_entrances(divided, 1) fails AccessError.cut_off(2)
+  expect from_entrances(divided, 0.7).count(path => path.kind == :approach) == 2
+}
