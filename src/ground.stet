@@ -38,7 +38,14 @@ pub fn Ground.mirrored(plot: Plot, path_width: F64) -> Ground {
   Ground([plot.boundary, image], trees + tree_images, path_width / 2)
 }
 
-pub fn Ground.encloses(self, p: Point) -> Bool { @boundaries.all(boundary => boundary.contains(p)) }
+fn Ground.encloses(self, p: Point) -> Bool { @boundaries.all(boundary => boundary.contains(p)) }
+
+// Returns how far it is from p to the nearest wall or tree, which is at most 0 if p is outside.
+pub fn Ground.room_at(self, p: Point) -> F64 {
+  if not @encloses(p) { return 0 }
+  @obstacles.map(obstacle => obstacle.distance_to(p)).min_by(gap => gap)
+    else panic("there are walls")
+}
 
 // Returns the pieces of the line that have room.
 pub fn Ground.clip(self, line: Segment) -> List<Segment> {
