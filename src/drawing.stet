@@ -1,5 +1,6 @@
 // Draws a plan as SVG. The sheet is measured in pixels, and the garden on it in meters.
 import markup
+import ./beds { Bed, hedge_width }
 import ./geometry { Bounds, Point, Segment, point }
 import ./network { Path }
 import ./plan { Plan }
@@ -12,6 +13,7 @@ const wall_thickness = 0.3
 const paper = "#fbf8f0"
 const ink = "#3d382f"
 const gravel = "#ddd0b4"
+const hedge = "#2c4f2b"
 const paving = "#f1e8d2"
 
 pub fn svg(plan: Plan) -> Text {
@@ -58,6 +60,9 @@ fn garden(plan: Plan, pixel: F64) -> Html {
     {plan.paths.map(path => paved(path))}
     {axis_line(plan, pixel)}
     </g>
+    <g stroke="{hedge}" stroke-width="{number(hedge_width)}">
+    {plan.beds.map(bed => hedged(bed))}
+    </g>
     {plan.plot.trees.map(tree => crown(tree))}
     """
 }
@@ -81,6 +86,13 @@ fn paved(path: Path) -> Html {
   Segment { start, end } = path.shape.line
   """
     <path class="{path.kind.name}" d="M{pair(start)} {pair(end)}" stroke-width="{number(2 * path.shape.radius)}"/>
+
+    """
+}
+
+fn hedged(bed: Bed) -> Html {
+  """
+    <polygon class="bed" points="{points(bed.outline.corners)}" fill="#8a7352"/>
 
     """
 }

@@ -60,7 +60,7 @@ fn Field.window(self, bounds: Bounds) -> (Int, Int, Int, Int) {
 
 pub fn Field.avoid(edit self, shape: Capsule) {
   // A long diagonal has large bounds, so it's taken a piece at a time.
-  pieces = steps_up(shape.line.length() / (2 + shape.radius)) / 20 + 1
+  pieces = steps_up(shape.line.length()) / steps_up(2 + shape.radius) + 1
   for piece in 0..pieces {
     ends = [piece, piece + 1].map(end => shape.line.at(F64(end) / F64(pieces)))
     (left, bottom, right, top) = @window(Bounds.of(ends).grown(shape.radius + @reach))

@@ -192,3 +192,25 @@ pub fn Polygon.depth(self, p: Point) -> F64 {
   to_edge = distance(@nearest(p), p)
   if @contains(p) { to_edge } else { -to_edge }
 }
+
+// Returns points at equal distances along the edges, of at most `spacing`. The first is the corner
+// that is farthest out.
+pub fn Polygon.evenly_around(self, spacing: F64) -> List<Point> {
+  edges = @edges()
+  length = edges.sum(edge => edge.length())
+  count = (length / spacing).ceil().to_int() else panic("a polygon has a length")
+  middle = @bounds().low.mix(@bounds().high, 0.5)
+  tip = @corners.find_max_by(p => distance(p, middle)) else panic("a polygon has corners")
+  var points = List<Point>(), walked = 0.0
+  for edge in edges[tip..] + edges[..tip] {
+    while points.size < count {
+      due = F64(points.size) * length / F64(count) - walked
+      if due >= edge.length() { break }
+      points.push(edge.at(due / edge.length()))
+    }
+
+    walked += edge.length()
+  }
+
+  points
+}

@@ -38,3 +38,8 @@ test "a capsule covers just the points that are within its radius" (ends: [Small
     expect outside_by.abs() < 1e-6 or is_covered == (outside_by < 0)
   }
 }
+
+test "points are spread evenly, with no gap over the spacing" {
+  expect ell().evenly_around(4) == [point(0, 0), point(4, 0), point(2, 2), point(0, 4)]
+  expect ell().evenly_around(3.9).size == 5
+}

@@ -3,15 +3,17 @@ import io
 import json
 import ./drawing
 import ./network { AccessError }
-import ./plan { BedArea, PathWidth, Style }
+import ./plan { BedArea, BedWidth, PathWidth, Style }
 import ./plot { Plot, PlotError }
 
 // Designs a parterre for a courtyard, and draws its plan as SVG. Lengths are in meters.
 data Options {
   // a JSON file with the boundary, entrances and trees, or - for standard input
   plot: cli.FileOrDash,
-  out: cli.File?,  // save the plan here instead of printing it
+  out: cli.File?,                               // save the plan here instead of printing it
   path_width: PathWidth = Style {}.path_width,  // the width of the avenues and walks
+  // a bed that is nowhere this wide becomes gravel
+  narrowest_bed: BedWidth = Style {}.narrowest_bed,
   bed_area: BedArea?,  // cut until each bed and its share of path has about this area
 }
 
@@ -19,7 +21,8 @@ Options is cli.Cli {
   plot as "PLOT",
   out as "-o --out FILE",
   path_width as "--path-width M",
-  bed_area as "--bed-area M2"
+  bed_area as "--bed-area M2",
+  narrowest_bed as "--narrowest-bed M"
 }
 
 type WouldOverwritePlot {}
@@ -30,7 +33,12 @@ fn run(options: Options) {
   }
 
   plot = Plot.parse(io.reader_or_stdin(options.plot.path()).read_all())
-  designed = plan.design(plot, Style { path_width: options.path_width, bed_area: options.bed_area })
+  designed = plan.design(plot, Style {
+    path_width: options.path_width,
+    bed_area: options.bed_area,
+    narrowest_bed: options.narrowest_bed,
+  })
+
   io.save_or_print(options.out?.path(), add => add(drawing.svg(designed)))
 }
 

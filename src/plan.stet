@@ -1,29 +1,54 @@
 // Puts the whole design together.
 import ./axis { Axis, flip }
+import ./beds { Bed }
 import ./carving
+import ./ground { Ground }
 import ./network { Path }
 import ./plot { Plot }
 
 pub type PathWidth = F64 where 0.6 <= it <= 5, "must be from 0.6 to 5 meters"
-
 pub type BedArea = F64 where 4 <= it <= 10_000, "must be from 4 to 10000 square meters"
+pub type BedWidth = F64 where 0.5 <= it <= 5, "must be from 0.5 to 5 meters"
 
 // Without a bed area, one is chosen to suit the plot.
-pub data Style { path_width: PathWidth = 1, bed_area: BedArea? = none }
+pub data Style {
+  path_width: PathWidth = 1,
+  bed_area: BedArea? = none,
+  narrowest_bed: BedWidth = 0.9,
+}
 
-// Everything here is in the plot's own coordinates.
-pub data Plan { plot: Plot, style: Style, axis: Axis, mirrored_area: F64, paths: List<Path> }
+// Everything here is in the plot's own coordinates. Each bed at an even position is followed by its
+// twin.
+pub data Plan {
+  plot: Plot,
+  style: Style,
+  axis: Axis,
+  mirrored_area: F64,
+  paths: List<Path>,
+  beds: List<Bed>,
+}
 
 pub fn design(plot: Plot, style: Style) -> Plan {
   choice = axis.choose(plot)
   framed = choice.axis.frame(plot)
+  paths = lay_paths(framed, style, choice.area)
+  right = beds.right_of_axis(Ground.mirrored(framed, style.path_width), paths, style.narrowest_bed)
+  Plan {
+    plot,
+    style,
+    axis: choice.axis,
+    mirrored_area: choice.area,
+    paths: paths.map(path => path.moved(p => choice.axis.to_plot(p))),
+    beds: beds.with_twins(right).map(bed => bed.moved(p => choice.axis.to_plot(p))),
+  }
+}
+
+fn lay_paths(framed: Plot, style: Style, mirrored_area: F64) -> List<Path> {
   access = network.from_entrances(framed, style.path_width)
-  bed_area: F64 = style.bed_area else fitting_bed_area(choice.area, style.path_width)
+  bed_area: F64 = style.bed_area else fitting_bed_area(mirrored_area, style.path_width)
   right = carving.carve(framed, style.path_width, bed_area)
   left = right.filter(path => not is_on_axis(path)).map(path => path.moved(p => flip(p)))
-  paths = network.joined_to_first(access + right + left)
-    .map(path => path.moved(p => choice.axis.to_plot(p)))
-  Plan { plot, style, axis: choice.axis, mirrored_area: choice.area, paths }
+  network.joined_to_first(access + right + left)
 }
 
 // Beds grow with the garden, so that its pattern can still be read from a window, and with the
