@@ -2,6 +2,7 @@
 // its mirror image, so twins can't differ or be dropped one at a time.
 import ./axis { flip }
 import ./field { Field }
+import ./flowers { Flower }
 import ./geometry { Bounds, Point, Polygon, point }
 import ./ground { Ground }
 import ./nearby { Index }
@@ -20,10 +21,14 @@ const arms_reach = 0.5
 
 // The outline is the middle of the hedge, and runs counterclockwise. The heart is a point where the
 // bed is wide enough to plant.
-pub data Bed { outline: Polygon, heart: Point }
+pub data Bed { outline: Polygon, heart: Point, flower: Flower = :lavender }
 
 pub fn Bed.moved(self, move: fn(Point) -> Point) -> Bed {
-  Bed { outline: Polygon { corners: @outline.corners.map(p => move(p)) }, heart: move(@heart) }
+  Bed {
+    ..self,
+    outline: Polygon { corners: @outline.corners.map(p => move(p)) },
+    heart: move(@heart),
+  }
 }
 
 // Returns a bed's mirror image, in an axis's frame.

@@ -1,6 +1,7 @@
 // Draws a plan as SVG. The sheet is measured in pixels, and the garden on it in meters.
 import markup
 import ./beds { Bed, hedge_width }
+import ./flowers { Flower }
 import ./geometry { Bounds, Point, Segment, point }
 import ./network { Path }
 import ./plan { Plan }
@@ -53,6 +54,7 @@ fn garden(plan: Plan, pixel: F64) -> Html {
     <rect width="0.5" height="0.5" fill="{gravel}"/>
     <path d="M.05 .1h0M.3 .04h0M.2 .24h0M.44 .2h0M.08 .38h0M.35 .42h0" stroke="#c3b391" stroke-width="0.035"/>
     </pattern>
+    {Flower.all.map(flower => blossoms(flower))}
     <polygon points="{boundary}" fill="none" stroke="#7d6b5a" stroke-width="{number(2 * wall_thickness)}" stroke-linejoin="miter" stroke-miterlimit="3"/>
     {plan.plot.entrances.map(entrance => doorway(plan, entrance, pixel))}
     <polygon points="{boundary}" fill="url(#grit)"/>
@@ -92,7 +94,17 @@ fn paved(path: Path) -> Html {
 
 fn hedged(bed: Bed) -> Html {
   """
-    <polygon class="bed" points="{points(bed.outline.corners)}" fill="#8a7352"/>
+    <polygon class="bed" points="{points(bed.outline.corners)}" fill="url(#{bed.flower.name})"/>
+
+    """
+}
+
+fn blossoms(flower: Flower) -> Html {
+  """
+    <pattern id="{flower.name}" width="0.3" height="0.52" patternUnits="userSpaceOnUse">
+    <rect width="0.3" height="0.52" fill="{flower.color}"/>
+    <path d="M.075 .13h0M.225 .39h0" stroke="{flower.highlight}" stroke-width="0.13"/>
+    </pattern>
 
     """
 }

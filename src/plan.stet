@@ -2,6 +2,7 @@
 import ./axis { Axis, flip }
 import ./beds { Bed }
 import ./carving
+import ./flowers
 import ./ground { Ground }
 import ./network { Path }
 import ./plot { Plot }
@@ -32,7 +33,7 @@ pub fn design(plot: Plot, style: Style) -> Plan {
   choice = axis.choose(plot)
   framed = choice.axis.frame(plot)
   paths = lay_paths(framed, style, choice.area)
-  right = beds.right_of_axis(Ground.mirrored(framed, style.path_width), paths, style.narrowest_bed)
+  right = planted_beds(framed, paths, style)
   Plan {
     plot,
     style,
@@ -49,6 +50,15 @@ fn lay_paths(framed: Plot, style: Style, mirrored_area: F64) -> List<Path> {
   right = carving.carve(framed, style.path_width, bed_area)
   left = right.filter(path => not is_on_axis(path)).map(path => path.moved(p => flip(p)))
   network.joined_to_first(access + right + left)
+}
+
+// Only the right half is planted, so that twins get the same planting.
+fn planted_beds(framed: Plot, paths: [Path], style: Style) -> List<Bed> {
+  var right =
+    beds.right_of_axis(Ground.mirrored(framed, style.path_width), paths, style.narrowest_bed)
+  chosen = flowers.alternate(right.map(bed => bed.outline), style.path_width)
+  for i, edit bed in right { bed.flower = chosen[i] }
+  right
 }
 
 // Beds grow with the garden, so that its pattern can still be read from a window, and with the

@@ -1,0 +1,55 @@
+// Colors the beds so that they alternate.
+import ./geometry { Polygon }
+import ./nearby { Index }
+
+pub table Flower | label: Str         | color: Str | highlight: Str {
+  lavender       | "Purple lavender"  | "#8d72c4"  | "#b9a5e6"
+  marigold       | "Gold marigolds"   | "#eab53c"  | "#fbdd85"
+  rose           | "Red roses"        | "#cf4a63"  | "#ee8f9f"
+  daisy          | "White daisies"    | "#e9ecdc"  | "#ffffff"
+  cornflower     | "Blue cornflowers" | "#5b8bd0"  | "#9dbfee"
+}
+
+// Two beds face each other if this much of one's hedge has only a path between it and the other.
+const shortest_frontage = 0.8
+
+// Returns a flower for each bed's outline. It spreads out from neighbor to neighbor, and gives each
+// bed the first flower that faces it least. So two flowers make a checkerboard wherever one is
+// possible.
+pub fn alternate(beds: [Polygon], path_width: F64) -> List<Flower> {
+  facing = facing_beds(beds, path_width)
+  var chosen = List<Flower?>()
+  chosen.grow_to(beds.size, none)
+  for first in 0..beds.size {
+    var waiting = Deque<Int>()
+    waiting.push_back(first)
+    while waiting.pop_front() is some(bed) {
+      if chosen[bed] is not none { continue }
+      chosen[bed] = Flower.all.min_by(flower => facing[bed].count(other => chosen[other] == flower))
+      for other in facing[bed] { waiting.push_back(other) }
+    }
+  }
+
+  chosen.map(flower => flower else panic("every bed was visited"))
+}
+
+// Returns the positions of the beds that each one faces.
+fn facing_beds(beds: [Polygon], path_width: F64) -> List<List<Int>> {
+  reach = path_width + 0.4  // from the middle of one hedge to the middle of the other
+  index = Index.of(beds.map(bed => bed.bounds()))
+  var facing = List.filled(beds.size, List<Int>())
+  for i, bed in beds {
+    hedge = bed.evenly_around(0.2)
+    for j in index.overlapping(bed.bounds().grown(reach)) {
+      if j <= i { continue }
+      other = beds[j].edges()
+      frontage = 0.2 * F64(hedge.count(p => other.any(edge => edge.distance_to(p) <= reach)))
+      if frontage >= shortest_frontage {
+        facing[i].push(j)
+        facing[j].push(i)
+      }
+    }
+  }
+
+  facing
+}
