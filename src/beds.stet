@@ -20,14 +20,21 @@ const trim_radius = hedge_width + verge
 const arms_reach = 0.5
 
 // The outline is the middle of the hedge, and runs counterclockwise. The heart is a point where the
-// bed is wide enough to plant.
-pub data Bed { outline: Polygon, heart: Point, flower: Flower = :lavender }
+// bed is wide enough to plant. The flower and the hedge's plants are chosen once all beds are
+// known.
+pub data Bed {
+  outline: Polygon,
+  heart: Point,
+  flower: Flower = :lavender,
+  plants: List<Point> = [],
+}
 
 pub fn Bed.moved(self, move: fn(Point) -> Point) -> Bed {
   Bed {
     ..self,
     outline: Polygon { corners: @outline.corners.map(p => move(p)) },
     heart: move(@heart),
+    plants: @plants.map(p => move(p)),
   }
 }
 

@@ -3,6 +3,8 @@ import markup
 import ./beds { Bed, hedge_width }
 import ./flowers { Flower }
 import ./geometry { Bounds, Point, Segment, point }
+import ./hedges
+import ./legend
 import ./network { Path }
 import ./plan { Plan }
 import ./plot { Plot, Tree }
@@ -20,8 +22,9 @@ const paving = "#f1e8d2"
 pub fn svg(plan: Plan) -> Text {
   bounds = shown_bounds(plan.plot)
   scale = garden_size / max(bounds.extent().x, bounds.extent().y)
-  width = bounds.extent().x * scale + 2 * margin
-  height = bounds.extent().y * scale + 2 * margin
+  legend_left = bounds.extent().x * scale + 2 * margin
+  width = legend_left + legend.width + margin
+  height = max(bounds.extent().y * scale, legend.height) + 2 * margin
   shift = point(margin - bounds.low.x * scale, margin + bounds.high.y * scale)
   sheet: Html = """
     <svg xmlns="http://www.w3.org/2000/svg" viewBox="0 0 {number(width)} {number(height)}" font-family="Georgia, serif" fill="{ink}">
@@ -29,6 +32,9 @@ pub fn svg(plan: Plan) -> Text {
     <rect width="100%" height="100%" fill="{paper}"/>
     <g transform="translate({pair(shift)}) scale({scale.to_fixed(6)} {(-scale).to_fixed(6)})" stroke-linecap="round" stroke-linejoin="round">
     {garden(plan, 1 / scale)}
+    </g>
+    <g transform="translate({pair(point(legend_left, margin))})">
+    {legend.draw(plan, scale)}
     </g>
     </svg>
     """
@@ -65,6 +71,9 @@ fn garden(plan: Plan, pixel: F64) -> Html {
     <g stroke="{hedge}" stroke-width="{number(hedge_width)}">
     {plan.beds.map(bed => hedged(bed))}
     </g>
+    <g fill="#79a854">
+    {plant_marks(plan.beds)}
+    </g>
     {plan.plot.trees.map(tree => crown(tree))}
     """
 }
@@ -95,6 +104,24 @@ fn paved(path: Path) -> Html {
 fn hedged(bed: Bed) -> Html {
   """
     <polygon class="bed" points="{points(bed.outline.corners)}" fill="url(#{bed.flower.name})"/>
+
+    """
+}
+
+fn plant_marks(beds: [Bed]) -> List<Html> {
+  claim result.size == hedges.schedule(beds).plants
+
+  var marks = List<Html>()
+  for bed in beds {
+    for p in bed.plants { marks.push(plant_mark(p)) }
+  }
+
+  marks
+}
+
+fn plant_mark(p: Point) -> Html {
+  """
+    <circle class="plant" cx="{number(p.x)}" cy="{number(p.y)}" r="0.05"/>
 
     """
 }

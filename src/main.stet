@@ -2,8 +2,9 @@ import cli
 import io
 import json
 import ./drawing
+import ./hedges
 import ./network { AccessError }
-import ./plan { BedArea, BedWidth, PathWidth, Style }
+import ./plan { BedArea, BedWidth, PathWidth, Spacing, Style }
 import ./plot { Plot, PlotError }
 
 // Designs a parterre for a courtyard, and draws its plan as SVG. Lengths are in meters.
@@ -15,6 +16,7 @@ data Options {
   // a bed that is nowhere this wide becomes gravel
   narrowest_bed: BedWidth = Style {}.narrowest_bed,
   bed_area: BedArea?,  // cut until each bed and its share of path has about this area
+  spacing: Spacing = Style {}.spacing,  // the distance between hedge plants
 }
 
 Options is cli.Cli {
@@ -22,7 +24,8 @@ Options is cli.Cli {
   out as "-o --out FILE",
   path_width as "--path-width M",
   bed_area as "--bed-area M2",
-  narrowest_bed as "--narrowest-bed M"
+  narrowest_bed as "--narrowest-bed M",
+  spacing as "--spacing M"
 }
 
 type WouldOverwritePlot {}
@@ -37,9 +40,12 @@ fn run(options: Options) {
     path_width: options.path_width,
     bed_area: options.bed_area,
     narrowest_bed: options.narrowest_bed,
+    spacing: options.spacing,
   })
 
   io.save_or_print(options.out?.path(), add => add(drawing.svg(designed)))
+  plants = hedges.schedule(designed.beds).plants
+  io.print_error("{designed.beds.size} beds, {plants} hedge plants")
 }
 
 fn main() -> u8 {

@@ -1,5 +1,6 @@
 // These tests run the real main on a simulated machine.
 import server/scenarios { CommandResult, read_file, run_command }
+import ./flowers { Flower }
 
 const yard = `{"boundary":[[0,0],[12,0],[12,16],[0,16]],"entrances":[[6,0]]}`
 
@@ -45,5 +46,29 @@ test "a plot with no room for its paths gets no plan" with scenarios {
       == refusal(1, "the plot has no room for a path; try a smaller --path-width")
     expect read_file("plan.svg") is none
     expect run_command("yard.json --path-width {each("0", "6", "nan")}").exit_code == 2
+  })
+}
+
+// Returns the number in the SVG's element with this id, or 0 if there is none.
+fn figure(svg: Str, id: Str) -> Int {
+  element = svg.cut_text("id=\"{id}\"").1 else return 0
+  (element.cut('>').1 else "").cut('<').0.to_int() else panic("{id} holds a number")
+}
+
+test "the totals on the plan and in the summary equal the plants that are marked" with scenarios {
+  with_tool(() => {
+    ran = run_command("yard.json {each("", "--spacing 0.15", "--spacing 0.6 --bed-area 4")}")
+    marked = ran.stdout.count(`class="plant"`)
+    expect marked > 100 and figure(ran.stdout, "plants-total") == marked
+    expect Flower.all.sum(flower => figure(ran.stdout, "plants-{flower.name}")) == marked
+    expect ran.stderr == "{ran.stdout.count(`class="bed"`)} beds, {marked} hedge plants\n"
+  })
+}
+
+test "if every bed is too narrow, the plan is all gravel" with scenarios {
+  with_tool(() => {
+    ran = run_command("yard.json --narrowest-bed 5")
+    expect ran.exit_code == 0 and ran.stderr == "0 beds, 0 hedge plants\n"
+    expect ran.stdout.count(`class="plant"`) == 0
   })
 }

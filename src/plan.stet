@@ -4,18 +4,21 @@ import ./beds { Bed }
 import ./carving
 import ./flowers
 import ./ground { Ground }
+import ./hedges
 import ./network { Path }
 import ./plot { Plot }
 
 pub type PathWidth = F64 where 0.6 <= it <= 5, "must be from 0.6 to 5 meters"
 pub type BedArea = F64 where 4 <= it <= 10_000, "must be from 4 to 10000 square meters"
 pub type BedWidth = F64 where 0.5 <= it <= 5, "must be from 0.5 to 5 meters"
+pub type Spacing = F64 where 0.15 <= it <= 0.6, "must be from 0.15 to 0.6 meters"
 
 // Without a bed area, one is chosen to suit the plot.
 pub data Style {
   path_width: PathWidth = 1,
   bed_area: BedArea? = none,
   narrowest_bed: BedWidth = 0.9,
+  spacing: Spacing = 0.25,
 }
 
 // Everything here is in the plot's own coordinates. Each bed at an even position is followed by its
@@ -58,6 +61,7 @@ fn planted_beds(framed: Plot, paths: [Path], style: Style) -> List<Bed> {
     beds.right_of_axis(Ground.mirrored(framed, style.path_width), paths, style.narrowest_bed)
   chosen = flowers.alternate(right.map(bed => bed.outline), style.path_width)
   for i, edit bed in right { bed.flower = chosen[i] }
+  hedges.set_out(edit right, style.spacing)
   right
 }
 
