@@ -5,6 +5,7 @@ import ./carving
 import ./flowers
 import ./ground { Ground }
 import ./hedges
+import ./inspection
 import ./network { Path }
 import ./plot { Plot }
 
@@ -33,11 +34,13 @@ pub data Plan {
 }
 
 pub fn design(plot: Plot, style: Style) -> Plan {
+  claim if succeeds { inspection.first_fault(result) is none }
+
   choice = axis.choose(plot)
   framed = choice.axis.frame(plot)
   paths = lay_paths(framed, style, choice.area)
   right = planted_beds(framed, paths, style)
-  Plan {
+  plan = Plan {
     plot,
     style,
     axis: choice.axis,
@@ -45,6 +48,9 @@ pub fn design(plot: Plot, style: Style) -> Plan {
     paths: paths.map(path => path.moved(p => choice.axis.to_plot(p))),
     beds: beds.with_twins(right).map(bed => bed.moved(p => choice.axis.to_plot(p))),
   }
+
+  if inspection.first_fault(plan) is some(fault) { panic("the plan breaks a rule: {fault.name}") }
+  plan
 }
 
 fn lay_paths(framed: Plot, style: Style, mirrored_area: F64) -> List<Path> {

@@ -1,0 +1,97 @@
+// Checks a finished plan against the rules in NOTES.md, in the plot's own coordinates.
+import ./beds { Bed, hedge_width }
+import ./geometry { Capsule, disc, distance }
+import ./nearby { Index }
+import ./network
+import ./plan { Plan }
+
+// Turning a plan into the axis's frame and back moves it by much less than this.
+const rounding = 0.000001
+
+// A traced outline can be this far off.
+const tracing = 0.02
+
+pub type Fault =
+  | entrance_without_path
+  | paths_not_joined
+  | path_through_tree
+  | path_through_wall
+  | bed_without_twin
+  | bed_too_narrow
+  | bed_outside
+  | bed_obstructed
+
+pub fn first_fault(plan: Plan) -> Fault? {
+  if not entrances_have_paths(plan) { return :entrance_without_path }
+  if network.joined_to_first(plan.paths).size != plan.paths.size { return :paths_not_joined }
+  if not paths_miss_trees(plan) { return :path_through_tree }
+  if not paths_miss_walls(plan) { return :path_through_wall }
+  if not beds_have_twins(plan) { return :bed_without_twin }
+  if not plan.beds.all(bed => is_wide(bed, plan.style.narrowest_bed)) { return :bed_too_narrow }
+  if not plan.beds.all(bed => plan.plot.boundary.contains(bed.heart)) { return :bed_outside }
+  if not beds_are_clear(plan) { return :bed_obstructed }
+  none
+}
+
+fn entrances_have_paths(plan: Plan) -> Bool {
+  plan.plot.entrances.all(entrance => {
+    plan.paths.any(path => path.shape.line.distance_to(entrance) <= rounding)
+  })
+}
+
+fn paths_miss_trees(plan: Plan) -> Bool {
+  plan.plot.trees.all(tree => {
+    plan.paths.all(path => path.shape.distance_to(tree.center) >= tree.radius - rounding)
+  })
+}
+
+// An approach starts in a wall, so only its center line has to stay inside.
+fn paths_miss_walls(plan: Plan) -> Bool {
+  walls = plan.plot.boundary.edges()
+  plan.paths.all(path => {
+    Capsule { line, radius } = path.shape
+    plan.plot.boundary.contains(line.at(0.5)) and walls.all(wall => {
+      if path.kind == :approach {
+        not wall.crosses(line)
+      } else {
+        wall.gap(line) >= radius - rounding
+      }
+    })
+  })
+}
+
+fn beds_have_twins(plan: Plan) -> Bool {
+  if plan.beds.size % 2 != 0 { return false }
+  for i in 0..plan.beds.size by 2 {
+    bed = plan.beds[i]
+    twin = plan.beds[i + 1]
+    points = bed.outline.corners + bed.plants
+    images = twin.outline.corners.reversed() + twin.plants
+    if bed.flower != twin.flower or points.size != images.size { return false }
+    for k, p in points {
+      if distance(plan.axis.mirror(p), images[k]) > rounding { return false }
+    }
+  }
+
+  true
+}
+
+fn is_wide(bed: Bed, narrowest: F64) -> Bool {
+  bed.outline.depth(bed.heart) + hedge_width / 2 >= narrowest / 2 - tracing
+}
+
+// No path, tree or wall touches a hedge or lies within one.
+fn beds_are_clear(plan: Plan) -> Bool {
+  shapes = plan.paths.map(path => path.shape)
+    + plan.plot.trees.map(tree => disc(tree.center, tree.radius))
+    + plan.plot.boundary.edges().map(line => Capsule { line, radius: 0 })
+  index = Index.of(shapes.map(shape => shape.bounds()))
+  plan.beds.all(bed => {
+    hedge = bed.outline.edges()
+    index.overlapping(bed.outline.bounds().grown(hedge_width)).all(id => {
+      Capsule { line, radius } = shapes[id]
+      not bed.outline.contains(line.start)
+        and hedge.all(edge => edge.gap(line) >= radius + hedge_width / 2)
+    })
+  })
+}

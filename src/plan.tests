@@ -1,0 +1,70 @@
+import ./geometry { Point, Polygon, distance, point }
+import ./samples { rectangle, tree }
+
+// `design` inspects each plan, so these tests mostly ask whether it's a garden worth having.
+fn planted_fraction(plan: Plan) -> F64 {
+  plan.beds.sum(bed => bed.outline.area()) / plan.mirrored_area
+}
+
+test "the examples are well filled with beds" {
+  expect planted_fraction(design(samples.courtyard(), Style {})) > 0.35
+  expect planted_fraction(design(samples.ell(), Style {})) > 0.28
+}
+
+// The slow and obvious way to walk: flood a grid, stepping only on paths.
+fn walkable_from(plan: Plan, start: Point) -> Set<(Int, Int)> {
+  var reached = Set<(Int, Int)>(), waiting: List<(Int, Int)> = [square_of(start)]
+  while waiting.pop() is some((x, y)) {
+    p = point(F64(x), F64(y)) / 4
+    if reached.has((x, y)) or not plan.paths.any(path => path.shape.distance_to(p) < 0) { continue }
+    expect plan.plot.trees.all(t => distance(t.center, p) > t.radius)
+    expect not plan.beds.any(bed => bed.outline.contains(p))
+    reached.add((x, y))
+    waiting.extend([(x + 1, y), (x - 1, y), (x, y + 1), (x, y - 1)])
+  }
+
+  reached
+}
+
+fn square_of(p: Point) -> (Int, Int) {
+  (
+    (p.x * 4).round().to_int() else panic("x is finite"),
+    (p.y * 4).round().to_int() else panic("y is finite"),
+  )
+}
+
+test "on uneven plots, a walker gets everywhere without meeting a tree or a bed" {
+  set_time_limit(120s)
+  plot = samples.uneven(each(0..30))
+  plan = design(plot, Style { bed_area: each(4.0, 9.0) })
+  reached = walkable_from(plan, plot.entrances[0])
+  expect plot.entrances.all(entrance => reached.has(square_of(entrance)))
+  expect plan.paths.all(path => reached.has(square_of(path.shape.line.at(0.5))))
+}
+
+test "a room that no path can enter gets no beds, and nor does its mirror image" {
+  // Two trees close off the left wing, and leave the right one open.
+  corners: List<Point> = [
+    point(0, 0),
+    point(30, 0),
+    point(30, 7),
+    point(19, 7),
+    point(19, 20),
+    point(11, 20),
+    point(11, 7),
+    point(0, 7),
+  ]
+  plot = Plot {
+    boundary: Polygon { corners },
+    entrances: [point(15, 20)],
+    trees: [tree(9, 1.7, 1.5), tree(9, 5.2, 1.5)],
+  }
+
+  plan = design(plot, Style {})
+  expect plan.beds.size > 0 and plan.beds.all(bed => 9 < bed.heart.x < 21)
+  expect plan.paths.all(path => path.shape.line.start.x > 9)
+}
+
+test "a yard with only room for its walk is all gravel" {
+  expect design(rectangle(each(1.01, 1.5, 3.0), each(1.01, 6.0)), Style {}).beds.is_empty()
+}
