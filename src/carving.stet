@@ -86,7 +86,7 @@ fn on_right(p: Point) -> Point {
 fn Carver.cut_from_center(edit self, half: Cell) {
   @center = point(0, @lined_up(half, along))
   @lay_rays(half, @center, [across], :avenue)
-  @lay_clearing(@center, @width / 2 + 0.14 * half.area().sqrt())
+  @lay_clearing(@center, 0.85 * @width + 0.105 * half.area().sqrt())
   for quarter in half.sectors(@center, [across, -across]) { @cut(quarter) }
 }
 
@@ -130,13 +130,13 @@ fn Carver.cut(edit self, rough: Cell) {
         compass()
       }
 
-      @lay_clearing(hub, @width * alley_fraction / 2 + 0.2 * depth)
+      @lay_clearing(hub, 0.55 * @width + 0.15 * depth)
       for part in @divide(cell, hub, spokes, :alley) { @reach_trees(part) }
     }
     :cross => {
       crossing = hub_tree else point(@lined_up(cell, across), @lined_up(cell, along))
       inside = if cell.outline.depth(crossing) > depth / 2 { crossing } else { middle }
-      @lay_clearing(inside, @width / 2 + 0.14 * depth)
+      @lay_clearing(inside, 0.6 * @width + 0.14 * depth)
       for part in @divide(cell, inside, compass(), kind) { @cut(part) }
     }
   }
@@ -220,9 +220,10 @@ fn Carver.lay(edit self, line: Segment, kind: Kind) {
   for piece in @ground.clip(line) { @paths.push(Path.along(piece, kind, width)) }
 }
 
-// A clearing is left out if it would reach a wall or a tree.
+// A clearing is left out if it would reach a wall, a tree or another clearing.
 fn Carver.lay_clearing(edit self, center: Point, radius: F64) {
-  if @ground.room_at(center) > max(radius, @width / 2) + 0.01 {
+  is_taken = @paths.any(path => path.kind == :clearing and path.shape.distance_to(center) < radius)
+  if not is_taken and @ground.room_at(center) > radius + 0.01 {
     @paths.push(Path { kind: :clearing, shape: disc(center, radius) })
   }
 }

@@ -1,8 +1,9 @@
 // Draws a plan as SVG. The sheet is measured in pixels, and the garden on it in meters.
 import markup
+import ./axis { Axis }
 import ./beds { Bed, hedge_width }
 import ./flowers { Flower }
-import ./geometry { Bounds, Point, Segment, point }
+import ./geometry { Bounds, Capsule, Point, Segment, point }
 import ./hedges
 import ./legend
 import ./network { Path }
@@ -15,9 +16,9 @@ const wall_thickness = 0.3
 
 const paper = "#fbf8f0"
 const ink = "#3d382f"
-const gravel = "#ddd0b4"
+const gravel = "#e3d7bb"
 const hedge = "#2c4f2b"
-const paving = "#f1e8d2"
+const paving = "#ede3cb"
 
 pub fn svg(plan: Plan) -> Text {
   bounds = shown_bounds(plan.plot)
@@ -58,7 +59,7 @@ fn garden(plan: Plan, pixel: F64) -> Html {
     <clipPath id="plot"><polygon points="{boundary}"/></clipPath>
     <pattern id="grit" width="0.5" height="0.5" patternUnits="userSpaceOnUse" patternTransform="rotate(23)">
     <rect width="0.5" height="0.5" fill="{gravel}"/>
-    <path d="M.05 .1h0M.3 .04h0M.2 .24h0M.44 .2h0M.08 .38h0M.35 .42h0" stroke="#c3b391" stroke-width="0.035"/>
+    <path d="M.05 .1h0M.3 .04h0M.2 .24h0M.44 .2h0M.08 .38h0M.35 .42h0" stroke="#c9ba98" stroke-width="0.035"/>
     </pattern>
     {Flower.all.map(flower => blossoms(flower))}
     <polygon points="{boundary}" fill="none" stroke="#7d6b5a" stroke-width="{number(2 * wall_thickness)}" stroke-linejoin="miter" stroke-miterlimit="3"/>
@@ -66,7 +67,12 @@ fn garden(plan: Plan, pixel: F64) -> Html {
     <polygon points="{boundary}" fill="url(#grit)"/>
     <g clip-path="url(#plot)" stroke="{paving}" fill="none">
     {plan.paths.map(path => paved(path))}
+    {plan.paths.filter(path => path.kind == :clearing).map(path => rosette(path.shape, plan.axis))}
     {axis_line(plan, pixel)}
+    </g>
+    {plan.basins().map(spot => basin(spot))}
+    <g transform="translate(0.05 -0.07)" opacity="0.25" stroke="{ink}" stroke-width="{number(hedge_width)}">
+    {plan.beds.map(bed => shadow(bed))}
     </g>
     <g stroke="{hedge}" stroke-width="{number(hedge_width)}">
     {plan.beds.map(bed => hedged(bed))}
@@ -100,6 +106,36 @@ fn paved(path: Path) -> Html {
 
     """
 }
+
+// A clearing is paved with a star, which points along the axis.
+fn rosette(clearing: Capsule, axis: Axis) -> Html {
+  star = List.filled_by(16, i => {
+    angle = (F64(i) * 22.5).to_radians()
+    point(angle.cos(), angle.sin()) * [0.74, 0.24, 0.52, 0.24][i % 4]
+  })
+
+  """
+    <g transform="translate({pair(clearing.line.start)}) rotate({number(axis.angle.to_degrees())}) scale({number(clearing.radius)})" stroke="#c4b28c">
+    <circle r="0.9" fill="#f7f1e1" stroke-width="0.11" stroke-dasharray="0.1476 0.0291" stroke-linecap="butt"/>
+    <polygon points="{points(star)}" fill="#cdb88e" stroke="none"/>
+    <circle r="0.12" fill="#f7f1e1" stroke="none"/>
+    </g>
+
+    """
+}
+
+fn basin(spot: Capsule) -> Html {
+  """
+    <g class="basin" transform="translate({pair(spot.line.start)}) scale({number(spot.radius)})">
+    <circle r="0.88" fill="#8fbfcc" stroke="#a79c88" stroke-width="0.24"/>
+    <circle r="0.42" fill="none" stroke="#c5e2e8" stroke-width="0.07"/>
+    <circle r="0.14" fill="#f2fafb"/>
+    </g>
+
+    """
+}
+
+fn shadow(bed: Bed) -> Html { "<polygon points='{points(bed.outline.corners)}'/>\n" }
 
 fn hedged(bed: Bed) -> Html {
   """

@@ -4,7 +4,7 @@ import ./hedges { Row }
 import ./plan { Plan }
 
 pub const width = 400.0
-pub const height = 560.0
+pub const height = 580.0
 
 const row_height = 34
 
@@ -37,7 +37,9 @@ pub fn draw(plan: Plan, scale: F64) -> Html {
     <text x="38" y="85">Each dot is a hedge plant, about {(plan.style.spacing * 100).to_fixed(0)} cm apart</text>
     <path d="M14 117l8 -14h-16z" fill="#9c3d2e"/><text x="38" y="115">Entrance</text>
     <circle cx="14" cy="140" r="10" fill="#4f7a3f"/><text x="38" y="145">Existing tree</text>
-    <g transform="translate(0 195)">{scale_bar(scale)}</g>
+    <circle cx="14" cy="170" r="9" fill="#8fbfcc" stroke="#a79c88" stroke-width="3"/>
+    <text x="38" y="175">Water basin, to balance a tree</text>
+    <g transform="translate(0 220)">{scale_bar(scale)}</g>
     </g>
     </g>
     """

@@ -46,6 +46,11 @@ fn run(options: Options) {
   io.save_or_print(options.out?.path(), add => add(drawing.svg(designed)))
   plants = hedges.schedule(designed.beds).plants
   io.print_error("{designed.beds.size} beds, {plants} hedge plants")
+  if designed.beds.is_empty() {
+    io.print_error(
+      "No bed fits where the paths reach. Try a smaller --path-width or --narrowest-bed."
+    )
+  }
 }
 
 fn main() -> u8 {

@@ -68,7 +68,10 @@ test "the totals on the plan and in the summary equal the plants that are marked
 test "if every bed is too narrow, the plan is all gravel" with scenarios {
   with_tool(() => {
     ran = run_command("yard.json --narrowest-bed 5")
-    expect ran.exit_code == 0 and ran.stderr == "0 beds, 0 hedge plants\n"
+    expect ran.exit_code == 0
+      and ran.stderr
+        == "0 beds, 0 hedge plants\n"
+          + "No bed fits where the paths reach. Try a smaller --path-width or --narrowest-bed.\n"
     expect ran.stdout.count(`class="plant"`) == 0
   })
 }

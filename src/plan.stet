@@ -3,6 +3,7 @@ import ./axis { Axis, flip }
 import ./beds { Bed }
 import ./carving
 import ./flowers
+import ./geometry { Capsule, disc, distance }
 import ./ground { Ground }
 import ./hedges
 import ./inspection
@@ -51,6 +52,25 @@ pub fn design(plot: Plot, style: Style) -> Plan {
 
   if inspection.first_fault(plan) is some(fault) { panic("the plan breaks a rule: {fault.name}") }
   plan
+}
+
+// Returns the places for a water basin that balances a tree: the trees' mirror images, where those
+// are free and have a walk around them.
+pub fn Plan.basins(self) -> List<Capsule> {
+  var basins = List<Capsule>()
+  for tree in @plot.trees {
+    center = @axis.mirror(tree.center)
+    to_path = @paths.map(path => path.shape.distance_to(center)).min_by(gap => gap)
+      else panic("a plan has paths")
+    radius = min(tree.radius, to_path)  // The walk along a wall may take some of its ground.
+    is_free = radius > tree.radius / 2
+      and @plot.boundary.depth(center) >= radius
+      and @plot.trees.all(other => distance(other.center, center) >= other.radius + radius)
+      and basins.all(other => other.distance_to(center) >= radius)
+    if is_free and to_path < tree.radius + 0.02 { basins.push(disc(center, radius)) }
+  }
+
+  basins
 }
 
 fn lay_paths(framed: Plot, style: Style, mirrored_area: F64) -> List<Path> {

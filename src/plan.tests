@@ -68,3 +68,9 @@ test "a room that no path can enter gets no beds, and nor does its mirror image"
 test "a yard with only room for its walk is all gravel" {
   expect design(rectangle(each(1.01, 1.5, 3.0), each(1.01, 6.0)), Style {}).beds.is_empty()
 }
+
+test "a basin balances a tree, unless the tree is on the axis or has a twin already" {
+  trees = [tree(4, 6, 0.4), tree(10, 22, 0.5), tree(4, 16, 0.6), tree(16, 16, 0.6)]
+  [basin] = design(rectangle(20, 30, trees), Style {}).basins() else panic("expected one basin")
+  expect distance(basin.line.start, point(16, 6)) < 0.02
+}
