@@ -148,8 +148,10 @@ fn plant_marks(beds: [Bed]) -> List<Html> {
   claim result.size == hedges.schedule(beds).plants
 
   var marks = List<Html>()
-  for bed in beds {
-    for p in bed.plants { marks.push(plant_mark(p)) }
+  for i, bed in beds {
+    invariant marks.size == beds[..i].sum(done => done.plants.size)
+
+    marks.append(bed.plants.map(p => plant_mark(p)))
   }
 
   marks
