@@ -1,12 +1,16 @@
 // A convex piece of the garden that is waiting to be cut.
 import ./geometry { Bounds, Point, Polygon, Segment, point }
 
+// Corners are rounded to this power of two, which makes `turn` exact. With a tolerance instead,
+// noise decides the order of the points on an upright side, and the hull can lose a corner.
+const snap = 1.0 / 32768
+
 // The outline is convex, runs counterclockwise and has an area.
 pub type Cell { pub readonly outline: Polygon }
 
 // Returns the convex hull of the points, or none if that's next to nothing.
 pub fn Cell.around(points: [Point]) -> Cell? {
-  sorted = points.sorted_by(p => (p.x, p.y))
+  sorted = points.map(p => (p / snap).map(F64.round) * snap).sorted_by(p => (p.x, p.y))
   outline = Polygon { corners: left_turns(sorted) + left_turns(sorted.reversed()) }
   if outline.area() < 0.01 { return none }
   Cell { outline }
@@ -16,7 +20,7 @@ pub fn Cell.around(points: [Point]) -> Cell? {
 fn left_turns(points: [Point]) -> List<Point> {
   var chain = List<Point>()
   for p in points {
-    while chain.size >= 2 and turn(chain[chain.size - 2], chain[chain.size - 1], p) <= 1e-9 {
+    while chain.size >= 2 and turn(chain[chain.size - 2], chain[chain.size - 1], p) <= 0 {
       _ = chain.pop()
     }
 

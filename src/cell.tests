@@ -1,3 +1,4 @@
+import arrays
 import ./samples { is_near }
 
 fn cell_around(points: [(F64, F64)]) -> Cell {
@@ -22,4 +23,9 @@ test "a cell's sectors make up the whole of it" (points: List<(i8, i8)>) {
   cell = Cell.around(points.map(((x, y)) => point(F64(x), F64(y)))) else return
   sectors = cell.sectors(cell.centroid(), [point(1, 0), point(-1, 2), point(-1, -2)])
   expect is_near(sectors.sum(sector => sector.area()), cell.area(), 0.03)
+}
+
+test "rounding noise along an upright side doesn't cost a corner" (noise: [Bool; 3]) {
+  side = arrays.map(noise, is_off => if is_off { 4 + 1e-15 } else { 4.0 })
+  expect cell_around([(0, 0), (0, 2), (side[0], 0), (side[1], 1), (side[2], 2)]).area() == 8
 }

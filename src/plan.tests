@@ -74,3 +74,14 @@ test "a basin balances a tree, unless the tree is on the axis or has a twin alre
   [basin] = design(rectangle(20, 30, trees), Style {}).basins() else panic("expected one basin")
   expect distance(basin.line.start, point(16, 6)) < 0.02
 }
+
+// A cell once lost a corner here, which left part of the garden uncut and a tree in a bed.
+test "a cut that is upright but for rounding keeps both of its pieces" {
+  plot = Plot.parse(
+    `{"boundary": [[0, 0], [39, 0], [39, 30], [0, 30]],`
+      + `"entrances": [[0, 15.188825093716176], [0, 13.298424755207627]], "trees": [`
+      + `{"at": [29.96425534173821, 11.524713592976234], "radius": 0.5},`
+      + `{"at": [8.5, 12], "radius": 0.5}, {"at": [25, 26], "radius": 1}]}`
+  )
+  expect design(plot, Style { path_width: 0.8 }).beds.all(bed => bed.outline.area() < 60)
+}
