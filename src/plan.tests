@@ -85,3 +85,32 @@ test "a cut that is upright but for rounding keeps both of its pieces" {
   )
   expect design(plot, Style { path_width: 0.8 }).beds.all(bed => bed.outline.area() < 60)
 }
+
+type Yard = Int where 1 <= it <= 24
+type Eighths = Int where 0 <= it <= 8
+
+// Round numbers put trees exactly on cuts, walls and each other.
+test "any yard gets a plan that passes its inspection, or a reason why not" (
+  width: Yard,
+  height: Yard,
+  spots: [(Eighths, Eighths)?; 4],
+  is_fine: Bool,
+) {
+  set_time_limit(120s)
+  trees = spots
+    .filter_map(spot => spot)
+    .map(((x, y)) => tree(F64(x * width) / 8, F64(y * height) / 8, 0.5))
+  style = if is_fine {
+    Style { path_width: 0.6, bed_area: 4, narrowest_bed: 0.5 }
+  } else {
+    Style {}
+  }
+
+  plan = design(rectangle(F64(width), F64(height), trees), style) catch e {
+    expect e is :no_room | :blocked(1)
+    expect min(width, height) == 1 or not trees.is_empty()
+    return
+  }
+
+  expect inspection.first_fault(plan) is none
+}

@@ -2,6 +2,24 @@
 # Runs the built program, $PROGRAM, in an empty folder.
 set -eu
 
+# Draws a plot, and checks that the summary and the legend both count the plants that are marked.
+draw() {
+  "$PROGRAM" "$@" -o plan.svg 2> summary
+  marked=$(grep -c 'class="plant"' plan.svg)
+  grep -q " $marked hedge plants" summary
+  grep -q "id=\"plants-total\".*>$marked<" plan.svg
+}
+
 echo '{"boundary":[[0,0],[12,0],[12,16],[0,16]],"entrances":[[6,0]]}' > yard.json
-"$PROGRAM" yard.json > /dev/null
+draw yard.json
+"$PROGRAM" - < yard.json | cmp - plan.svg
+
+# The largest plot. Its entrance puts the axis on a diagonal, which takes the largest grid.
+cat > park.json <<END
+{"boundary": [[-200,-200], [200,-200], [200,200], [-200,200]], "entrances": [[-200,-200]],
+ "trees": [{"at": [50,50], "radius": 3}]}
+END
+draw park.json
+draw park.json --bed-area 4 --path-width 0.6 --narrowest-bed 0.5 --spacing 0.15
+
 "$PROGRAM" --help | grep -q usage
