@@ -13,3 +13,20 @@
 4. The hedge totals equal the plants marked on the plan.
 5. No bed lies on a path, on a tree or outside my walls.
 6. No other axis would mirror noticeably more of my ground.
+
+## Other rules
+- Usable ground is the plot without its trees, and without the 1 m around each entrance. Whether a
+  path can reach it doesn't count toward the choice of axis.
+- The axis may have any angle. If two tie, the one nearer to the first entrance wins.
+- Cuts line up with a tree or an entrance that is near their middle. Each tree on the mirrored ground
+  has a walk around it, and so does its mirror image, which gets a water basin if that fits.
+- An entrance's approach is straight, and walls may narrow it, as in a passage. Every other path
+  needs a gap of more than `--path-width` between walls and trees.
+- Ground that no path can reach is gravel, and so is its mirror image.
+- A hedge is 24 cm wide, and 4 cm from the path. Tips and necks under 48 cm wide are trimmed off.
+- A plot where no bed fits still gets a plan, with a hint on standard error.
+- Beds that face each other across a path get different flowers, from a list of five, unless they
+  are twins or a bed already faces all five.
+- Plant spacing shrinks a little to close each hedge evenly. Where hedges touch, a plant that would
+  share a hole with another is left out.
+- The totals have no allowance for spare plants.

@@ -1,3 +1,47 @@
 # Formal Garden Beds
 
-Designs a parterre for an uneven courtyard. See SPEC.md.
+Designs a parterre for an uneven courtyard. It finds the axis that mirrors the most usable ground,
+cuts that ground with avenues, alleys and round clearings, and insets what's left as hedged beds. The
+result is an SVG plan with alternating flower colors, a dot for each hedge plant and the totals to
+order.
+
+    stet build
+    tmp/main examples/courtyard.json -o plan.svg
+    tmp/main examples/ell.json --path-width 0.8 --bed-area 7 > plan.svg
+
+## The plot
+A plot is a JSON file, or `-` for standard input. Lengths are in meters, and y points up the plan.
+
+    {
+      "boundary": [[0, 0], [21, 1], [22.5, 17], [19, 27], [2, 25.5], [-1, 12]],
+      "entrances": [[10.5, 0.5], [21.9, 11]],
+      "trees": [{ "at": [5.5, 6.5], "radius": 0.7 }]
+    }
+
+List the boundary's corners in order, in either direction. An entrance is a point within 0.3 m of a
+wall. A tree's radius is the ground that it needs to itself, and `trees` may be left out.
+
+| Option | Meaning | Range | Default |
+|-|-|-|-|
+| `-o FILE` | where to save the plan | | print it |
+| `--path-width M` | the width of avenues and walks; alleys are 60% of it | 0.6 to 5 | 1 |
+| `--narrowest-bed M` | a bed that is nowhere this wide, hedges included, becomes gravel | 0.5 to 5 | 0.9 |
+| `--bed-area M2` | roughly the area of a bed with its share of path | 4 to 10000 | suits the plot |
+| `--spacing M` | the distance between hedge plants | 0.15 to 0.6 | 0.25 |
+
+The numbers of beds and plants also go to standard error. It exits with 1 if the plot is invalid or
+its entrances can't be joined, and with 2 for a bad option or a file that it can't read or write.
+
+## How sure it is
+**Proved.** The hedge total equals the number of plant marks made for the drawing. Each flower's row
+counts the plants of just its own beds, and the rows add up to the total. Writing those marks and
+numbers into the SVG is only tested. Each bed that is kept on one side of the axis is listed with one
+twin, and nothing else is listed.
+
+**Checked on every run,** before anything is written. Every entrance connects to every path. No path
+runs through a tree or a wall. Twins are mirror images, with the same flower and plants. No bed is
+too narrow (to within 4 cm), is outside the walls, or touches a path or a tree. It's proved that
+`design` returns no plan that fails this check. The check itself is tested on spoiled plans.
+
+**Only tested.** That no other axis mirrors noticeably more, that colors alternate, that plants are
+evenly spaced, that bad plots are refused, and that good ones get a plan.
