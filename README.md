@@ -39,9 +39,10 @@ numbers into the SVG is only tested. Each bed that is kept on one side of the ax
 twin, and nothing else is listed.
 
 **Checked on every run,** before anything is written. Every entrance connects to every path. No path
-runs through a tree or a wall. Twins are mirror images, with the same flower and plants. No bed is
-too narrow (to within 4 cm), is outside the walls, or touches a path or a tree. It's proved that
-`design` returns no plan that fails this check. The check itself is tested on spoiled plans.
+runs through a tree or a wall, though walls may narrow the way in from an entrance. Twins are mirror
+images, with the same flower and plants. No bed is too narrow (to within 4 cm), is outside the walls,
+or touches a path or a tree. It's proved that `design` returns no plan that fails this check. The
+check itself is tested on spoiled plans.
 
 **Only tested.** That no other axis mirrors noticeably more, that colors alternate, that plants are
 evenly spaced, that bad plots are refused, and that good ones get a plan.

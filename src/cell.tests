@@ -1,4 +1,3 @@
-import arrays
 import ./samples { is_near }
 
 fn cell_around(points: [(F64, F64)]) -> Cell {
@@ -26,6 +25,6 @@ test "a cell's sectors make up the whole of it" (points: List<(i8, i8)>) {
 }
 
 test "rounding noise along an upright side doesn't cost a corner" (noise: [Bool; 3]) {
-  side = arrays.map(noise, is_off => if is_off { 4 + 1e-15 } else { 4.0 })
+  side = noise.map(is_off => if is_off { 4 + 1e-15 } else { 4.0 })
   expect cell_around([(0, 0), (0, 2), (side[0], 0), (side[1], 1), (side[2], 2)]).area() == 8
 }

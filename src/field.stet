@@ -1,6 +1,5 @@
 // A grid that holds how far each point is from the nearest thing that a bed must avoid. Insetting a
 // shape is then just following a contour, whatever the shape and however it falls apart.
-import arrays
 import ./geometry { Bounds, Capsule, Point, Polygon, Segment, distance, point }
 
 const step = 0.05
@@ -122,7 +121,8 @@ pub fn Field.contours(self, room: F64) -> List<Polygon> {
   var next_side = Map<(Int, Int), (Int, Int)>()
   for index in 0..@room.size - @columns - 1 {
     corners = [index, index + 1, index + @columns + 1, index + @columns]
-    is_in = arrays.map(corners, corner => @room[corner] > level)
+    if corners.count(corner => @room[corner] > level) is 0 | 4 { continue }
+    is_in = corners.map(corner => @room[corner] > level)
     for last in 0..4 {
       if not is_in[last] or is_in[(last + 1) % 4] { continue }
       var first = last
