@@ -86,6 +86,43 @@ test "a cut that is upright but for rounding keeps both of its pieces" {
   expect design(plot, Style { path_width: 0.8 }).beds.all(bed => bed.outline.area() < 60)
 }
 
+// The slow and obvious way to measure from hedge to hedge: each corner against each edge.
+fn hedge_gap(a: Bed, b: Bed) -> F64 {
+  var gap = F64.infinity()
+  for (from, to) in [(a.outline, b.outline), (b.outline, a.outline)] {
+    for edge in to.edges() {
+      for corner in from.corners { gap = min(gap, edge.distance_to(corner)) }
+    }
+  }
+
+  gap
+}
+
+// Returns the positions of the beds that have the same flower as their nearest, their twins apart.
+// Of several that are equally near, to within 5 cm, one that differs is enough.
+fn beds_like_their_nearest(plan: Plan) -> List<Int> {
+  var found = List<Int>()
+  for i, bed in plan.beds {
+    var to_same = F64.infinity(), to_different = F64.infinity()
+    for j, other in plan.beds {
+      if j / 2 == i / 2 { continue }
+      edit least = if other.flower == bed.flower { to_same } else { to_different }
+      least = min(least, hedge_gap(bed, other))
+    }
+
+    if to_different > to_same + 0.05 { found.push(i) }
+  }
+
+  found
+}
+
+test "flowers alternate between beds that a clearing or gravel keeps apart" {
+  plot = each(rectangle(12, 10), rectangle(6, 11), rectangle(10, 12))
+  plan = design(plot, each(Style {}, Style { bed_area: 8 }))
+  expect plan.beds.size >= 4
+  expect beds_like_their_nearest(plan) == []
+}
+
 type Yard = Int where 1 <= it <= 24
 type Eighths = Int where 0 <= it <= 8
 
