@@ -193,6 +193,24 @@ pub fn Polygon.depth(self, p: Point) -> F64 {
   if @contains(p) { to_edge } else { -to_edge }
 }
 
+// Returns the shortest distance between the two polygons' edges, or none if that's over the limit.
+pub fn Polygon.gap_within(self, other: Polygon, limit: F64) -> F64? {
+  own_box = @bounds().grown(limit)
+  other_box = other.bounds().grown(limit)
+  other_edges = other.edges().filter(edge => edge.bounds().overlaps(own_box))
+  var least: F64? = none
+  for edge in @edges().filter(edge => edge.bounds().overlaps(other_box)) {
+    box = edge.bounds().grown(least else limit)
+    for other_edge in other_edges {
+      if not other_edge.bounds().overlaps(box) { continue }
+      gap = edge.gap(other_edge)
+      if gap <= (least else limit) { least = gap }
+    }
+  }
+
+  least
+}
+
 // Returns points at equal distances along the edges, of at most `spacing`. The first is the corner
 // that is farthest out.
 pub fn Polygon.evenly_around(self, spacing: F64) -> List<Point> {

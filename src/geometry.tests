@@ -24,6 +24,13 @@ test "a polygon with a notch" {
   expect ell().depth(point(3, 3)) == -1
 }
 
+test "the gap between polygons is measured from edge to edge, as far as a limit" {
+  in_notch = Polygon { corners: [point(3, 2.5), point(5, 4), point(4, 5)] }
+  expect ell().gap_within(in_notch, each(0.5, 100.0)) == 0.5
+  expect in_notch.gap_within(ell(), 1) == 0.5
+  expect ell().gap_within(in_notch, 0.49) is none
+}
+
 type Small = Int where -6 <= it <= 6
 
 test "a capsule covers just the points that are within its radius" (ends: [Small; 8]) {

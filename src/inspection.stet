@@ -2,6 +2,7 @@
 import ./beds { Bed, hedge_width }
 import ./geometry { Capsule, disc, distance }
 import ./nearby { Index }
+import ./neighbors
 import ./network
 import ./plan { Plan }
 
@@ -10,6 +11,9 @@ const rounding = 0.000001
 
 // A traced outline can be this far off.
 const tracing = 0.02
+
+// Beds count as equally near to another if their gaps differ by at most this much.
+const equally_near = 0.05
 
 pub type Fault =
   | entrance_without_path
@@ -20,6 +24,7 @@ pub type Fault =
   | bed_too_narrow
   | bed_outside
   | bed_obstructed
+  | bed_like_its_nearest
 
 pub fn first_fault(plan: Plan) -> Fault? {
   if not entrances_have_paths(plan) { return :entrance_without_path }
@@ -30,6 +35,7 @@ pub fn first_fault(plan: Plan) -> Fault? {
   if not plan.beds.all(bed => is_wide(bed, plan.style.narrowest_bed)) { return :bed_too_narrow }
   if not plan.beds.all(bed => plan.plot.boundary.contains(bed.heart)) { return :bed_outside }
   if not beds_are_clear(plan) { return :bed_obstructed }
+  if not flowers_alternate(plan) { return :bed_like_its_nearest }
   none
 }
 
@@ -94,4 +100,16 @@ fn beds_are_clear(plan: Plan) -> Bool {
         and hedge.all(edge => edge.gap(line) >= radius + hedge_width / 2)
     })
   })
+}
+
+// One side of the axis stands for both, since no bed is nearer to another's twin than to that bed.
+fn flowers_alternate(plan: Plan) -> Bool {
+  side = plan.beds.chunks(2).map(twins => twins[0])
+  for i, nearest in neighbors.nearest(side.map(bed => bed.outline), equally_near) {
+    if not nearest.is_empty() and nearest.all(j => side[j].flower == side[i].flower) {
+      return false
+    }
+  }
+
+  true
 }

@@ -26,6 +26,7 @@ test "each way of spoiling a plan is caught" {
       0 => spoiled.paths.push(alley(6, 3, 5, 3))
       else => spoiled.plot.trees.push(tree(3, 3, 0.2))
     }
+    :bed_like_its_nearest => for edit bed in spoiled.beds { bed.flower = :rose }
   }
 
   expect first_fault(spoiled) == fault

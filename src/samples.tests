@@ -19,6 +19,11 @@ pub fn rectangle(width: F64, height: F64, take trees: List<Tree> = []) -> Plot {
   Plot { boundary: Polygon { corners }, entrances: [point(width / 2, 0)], trees }
 }
 
+// The outline of a bed that is 2 m square.
+pub fn square(x: F64, y: F64) -> Polygon {
+  Polygon { corners: rectangle(2, 2).boundary.corners.map(p => p + point(x, y)) }
+}
+
 // A lopsided plot about 15 m across, with notches. Its trees may overlap a wall or each other.
 pub fn uneven(seed: Int) -> Plot {
   var rng = random.new(seed)
