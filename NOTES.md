@@ -13,6 +13,7 @@
 4. The hedge totals equal the plants marked on the plan.
 5. No bed lies on a path, on a tree or outside my walls.
 6. No other axis would mirror noticeably more of my ground.
+7. No bed has the same flower as its nearest neighbor, its twin apart.
 
 ## Other rules
 - Usable ground is the plot without its trees, and without the 1 m around each entrance. Whether a
@@ -25,8 +26,10 @@
 - Ground that no path can reach is gravel, and so is its mirror image.
 - A hedge is 24 cm wide, and 4 cm from the path. Tips and necks under 48 cm wide are trimmed off.
 - A plot where no bed fits still gets a plan, with a hint on standard error.
+- The nearest bed is measured from hedge to hedge, whatever lies between. If several are equally
+  near, to within 5 cm, one that differs is enough.
 - Beds that face each other across a path get different flowers, from a list of five, unless they
-  are twins or a bed already faces all five.
+  are twins or a bed already has all five around it.
 - Plant spacing shrinks a little to close each hedge evenly. Where hedges touch, a plant that would
   share a hole with another is left out.
 - The totals have no allowance for spare plants.

@@ -41,8 +41,9 @@ twin, and nothing else is listed.
 **Checked on every run,** before anything is written. Every entrance connects to every path. No path
 runs through a tree or a wall, though walls may narrow the way in from an entrance. Twins are mirror
 images, with the same flower and plants. No bed is too narrow (to within 4 cm), is outside the walls,
-or touches a path or a tree. It's proved that `design` returns no plan that fails this check. The
-check itself is tested on spoiled plans.
+or touches a path or a tree. Each bed has a different flower from its nearest, its twin apart, or from
+one that is as near to within 5 cm. It's proved that `design` returns no plan that fails this check.
+The check itself is tested on spoiled plans.
 
-**Only tested.** That no other axis mirrors noticeably more, that colors alternate, that plants are
-evenly spaced, that bad plots are refused, and that good ones get a plan.
+**Only tested.** That no other axis mirrors noticeably more, that beds that face each other across
+a path have different flowers, that plants are evenly spaced, that bad plots are refused, and that good ones get a plan.

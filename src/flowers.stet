@@ -1,6 +1,7 @@
 // Colors the beds so that they alternate.
 import ./geometry { Polygon }
 import ./nearby { Index }
+import ./neighbors
 
 pub table Flower | label: Str         | color: Str | highlight: Str {
   lavender       | "Purple lavender"  | "#8d72c4"  | "#b9a5e6"
@@ -14,10 +15,11 @@ pub table Flower | label: Str         | color: Str | highlight: Str {
 const shortest_frontage = 0.8
 
 // Returns a flower for each bed's outline. It spreads out from neighbor to neighbor, and gives each
-// bed the first flower that faces it least. So two flowers make a checkerboard wherever one is
-// possible.
+// bed the first flower that isn't in a bed nearest to it, and that faces it least. So two flowers
+// make a checkerboard wherever one is possible.
 pub fn alternate(beds: [Polygon], path_width: F64) -> List<Flower> {
   facing = facing_beds(beds, path_width)
+  nearest = nearest_either_way(beds)
   var chosen = List<Flower?>()
   chosen.grow_to(beds.size, none)
   for first in 0..beds.size {
@@ -25,12 +27,32 @@ pub fn alternate(beds: [Polygon], path_width: F64) -> List<Flower> {
     waiting.push_back(first)
     while waiting.pop_front() is some(bed) {
       if chosen[bed] is not none { continue }
-      chosen[bed] = Flower.all.min_by(flower => facing[bed].count(other => chosen[other] == flower))
+      chosen[bed] = Flower.all.min_by(
+        flower => (
+          nearest[bed].count(other => chosen[other] == flower),
+          facing[bed].count(other => chosen[other] == flower),
+        )
+      )
+
+      // The nearest go first, so that none of them is left until it has every flower around it.
+      for other in reverse nearest[bed] { waiting.push_front(other) }
       for other in facing[bed] { waiting.push_back(other) }
     }
   }
 
   chosen.map(flower => flower else panic("every bed was visited"))
+}
+
+// Returns for each bed the position of its nearest, and of those whose nearest it is.
+fn nearest_either_way(beds: [Polygon]) -> List<List<Int>> {
+  var linked = List.filled(beds.size, List<Int>())
+  for i, tied in neighbors.nearest(beds) {
+    j = tied.first() else continue
+    linked[i].push_unique(j)
+    linked[j].push_unique(i)
+  }
+
+  linked
 }
 
 // Returns the positions of the beds that each one faces.

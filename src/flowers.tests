@@ -26,3 +26,15 @@ test "three beds that all face each other get three flowers" {
     == [Flower.lavender, Flower.marigold, Flower.rose]
   expect alternate([], 1).is_empty()
 }
+
+test "beds that face no other differ from their nearest, in whatever order they come" (seed: Int) {
+  // The long bed is the nearest of all the others.
+  var beds = List.filled_by(7, i => bed_at(F64(i) * 10, 5 + F64(i) / 4)), rng = random.new(seed)
+  long = bed_at(0, 0, 62)
+  beds.push(long)
+  rng.shuffle(edit beds)
+  flowers = alternate(beds, 1)
+  for i, bed in beds {
+    if bed == long { expect flowers.count(flower => flower == flowers[i]) == 1 }
+  }
+}
