@@ -181,3 +181,20 @@ test "in any garden, no bed has the flower of its nearest" (seed: Int, bed_area:
   plan = design_if_open(plot, Style { ..style, bed_area: bed_area.map(n => F64(n)) }) else return
   expect beds_like_their_nearest(plan) == []
 }
+
+// Returns the meters of one bed's hedge that have only a path between them and the other bed.
+fn frontage(plan: Plan, bed: Bed, other: Bed) -> F64 {
+  across_path = plan.style.path_width + 0.35
+  plan.style.spacing * F64(bed.plants.count(p => other.outline.depth(p) > -across_path))
+}
+
+test "in any garden, beds that face each other across a path have different flowers" (seed: Int) {
+  set_time_limit(120s)
+  (plot, style) = drawn_garden(seed)
+  plan = design_if_open(plot, style) else return
+  for i, bed in plan.beds {
+    for j, other in plan.beds {
+      if j / 2 != i / 2 and other.flower == bed.flower { expect frontage(plan, bed, other) < 1.5 }
+    }
+  }
+}
