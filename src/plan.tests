@@ -2,14 +2,24 @@ import random
 import ./geometry { Point, Polygon, distance, point }
 import ./samples { rectangle, tree }
 
+// The area of the beds, as the legend has it.
+fn planted(plan: Plan) -> F64 { hedges.schedule(plan.beds).rows.sum(row => row.area) }
+
 // `design` inspects each plan, so these tests mostly ask whether it's a garden worth having.
-fn planted_fraction(plan: Plan) -> F64 {
-  plan.beds.sum(bed => bed.outline.area()) / plan.mirrored_area
-}
+fn planted_fraction(plan: Plan) -> F64 { planted(plan) / plan.mirrored_area }
 
 test "the examples are well filled with beds" {
   expect planted_fraction(design(samples.courtyard(), Style {})) > 0.35
   expect planted_fraction(design(samples.ell(), Style {})) > 0.28
+}
+
+test "a small yard is well planted, and still has a pattern" {
+  plan = design(each(rectangle(12, 10), rectangle(10, 12)), Style {})
+  expect planted(plan) >= 20 and plan.beds.size >= 8
+}
+
+test "a yard that has room for wide beds gets them" {
+  expect planted(design(rectangle(12, 16), Style { narrowest_bed: 2 })) >= 39
 }
 
 // The slow and obvious way to walk: flood a grid, stepping only on paths.
