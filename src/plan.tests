@@ -208,3 +208,15 @@ test "in any garden, beds that face each other across a path have different flow
     }
   }
 }
+
+test "in any garden, the beds cover 40% of what the plainest pattern's would" (seed: Int) {
+  set_time_limit(120s)
+  (plot, drawn) = drawn_garden(seed)
+
+  // A pattern loses the most when its beds are just too narrow, so wide ones are always tried.
+  for narrowest_bed in [drawn.narrowest_bed, 1.5, 2.5] {
+    style = Style { ..drawn, narrowest_bed }
+    plan = design_if_open(plot, style) else return
+    expect planted(plan) >= 0.4 * planted(design(plot, Style { ..style, bed_area: 10_000 }))
+  }
+}
