@@ -14,6 +14,8 @@
 5. No bed lies on a path, on a tree or outside my walls.
 6. No other axis would mirror noticeably more of my ground.
 7. No bed has the same flower as its nearest neighbor, its twin apart.
+8. Unless I choose the size of the beds myself, the pattern leaves me at least 40% of the bed area
+   that the plainest pattern would.
 
 ## Other rules
 - Usable ground is the plot without its trees, and without the 1 m around each entrance. Whether a
@@ -25,6 +27,7 @@
   needs a gap of more than `--path-width` between walls and trees.
 - Ground that no path can reach is gravel, and so is its mirror image.
 - A hedge is 24 cm wide, and 4 cm from the path. Tips and necks under 48 cm wide are trimmed off.
+- A bed's area is what lies within the middle of its hedge, both in the legend and for rule 8.
 - A plot where no bed fits still gets a plan, with a hint on standard error.
 - The nearest bed is measured from hedge to hedge, whatever lies between. If several are equally
   near, to within 5 cm, one that differs is enough.

@@ -29,6 +29,10 @@ wall. A tree's radius is the ground that it needs to itself, and `trees` may be 
 | `--bed-area M2` | roughly the area of a bed with its share of path | 4 to 10000 | suits the plot |
 | `--spacing M` | the distance between hedge plants | 0.15 to 0.6 | 0.25 |
 
+Without `--bed-area`, the beds cover at least 40% of what they would in the plainest pattern, which
+is that of `--bed-area 10000`. If the size that suits the plot falls short of that, it's raised by a
+quarter at a time until it doesn't. A `--bed-area` that you give is used however little it plants.
+
 The numbers of beds and plants also go to standard error. It exits with 1 if the plot is invalid or
 its entrances can't be joined, and with 2 for a bad option or a file that it can't read or write.
 
@@ -40,10 +44,11 @@ twin, and nothing else is listed.
 
 **Checked on every run,** before anything is written. Every entrance connects to every path. No path
 runs through a tree or a wall, though walls may narrow the way in from an entrance. Twins are mirror
-images, with the same flower and plants. No bed is too narrow (to within 4 cm), is outside the walls,
-or touches a path or a tree. Each bed has a different flower from its nearest, its twin apart, or from
-one that is as near to within 5 cm. It's proved that `design` returns no plan that fails this check.
-The check itself is tested on spoiled plans.
+images, with the same flower and plants. No bed is too narrow (to within 4 cm), is outside the
+walls, or touches a path or a tree. Each bed has a different flower from its nearest, its twin
+apart, or from one that is as near to within 5 cm. It's proved that `design` returns no plan that
+fails this check. The check itself is tested on spoiled plans.
 
-**Only tested.** That no other axis mirrors noticeably more, that beds that face each other across
-a path have different flowers, that plants are evenly spaced, that bad plots are refused, and that good ones get a plan.
+**Only tested.** That no other axis mirrors noticeably more, that the beds cover 40% of the plainest
+pattern's, that beds that face each other across a path have different flowers, that plants are
+evenly spaced, that bad plots are refused, and that good ones get a plan.

@@ -1,6 +1,7 @@
 // These tests run the real main on a simulated machine.
 import server/scenarios { CommandResult, read_file, run_command }
 import ./flowers { Flower }
+import ./samples
 
 const yard = `{"boundary":[[0,0],[12,0],[12,16],[0,16]],"entrances":[[6,0]]}`
 
@@ -73,5 +74,33 @@ test "if every bed is too narrow, the plan is all gravel" with scenarios {
         == "0 beds, 0 hedge plants\n"
           + "No bed fits where the paths reach. Try a smaller --path-width or --narrowest-bed.\n"
     expect ran.stdout.count(`class="plant"`) == 0
+  })
+}
+
+// Returns what goes to standard error for a plain yard with a door in the middle of its first wall.
+fn summary(width: Int, height: Int, options: Str = "") -> Text {
+  plot = `{"boundary":[[0,0],[W,0],[W,H],[0,H]],"entrances":[[D,0]]}`
+    .replace("W", "{width}")
+    .replace("H", "{height}")
+    .replace("D", "{F64(width) / 2}")
+  ran = run_command("- -o plan.svg {options}", input: plot)
+  expect ran.exit_code == 0 and ran.stdout == ""
+  ran.stderr
+}
+
+test "beds are made larger if too little would be planted" with scenarios {
+  with_tool(() => {
+    expect summary(12, 10) == "8 beds, 300 hedge plants\n"
+    expect summary(10, 12) == "8 beds, 300 hedge plants\n"
+    expect summary(12, 16, "--narrowest-bed 2") == "8 beds, 460 hedge plants\n"
+  })
+}
+
+test "beds stay as they are if they cover enough, or if their size is given" with scenarios {
+  with_tool(() => {
+    expect summary(6, 11) == "4 beds, 148 hedge plants\n"
+    expect summary(12, 9) == "8 beds, 272 hedge plants\n"
+    expect summary(12, 10, "--bed-area 8") == "8 beds, 156 hedge plants\n"
+    expect run_command("-", input: samples.courtyard_json).stderr == "30 beds, 1328 hedge plants\n"
   })
 }

@@ -10,8 +10,18 @@ import ./inspection
 import ./network { Path }
 import ./plot { Plot }
 
+// The bed area that gives the plainest pattern.
+const largest_bed_area = 10_000.0
+
+// Without a bed area, the beds cover at least this share of what the plainest pattern's do.
+const least_share = 0.4
+
+// A bed area that leaves too little planted is raised by this factor. It's small, so that no motif
+// is passed over.
+const bed_growth = 1.25
+
 pub type PathWidth = F64 where 0.6 <= it <= 5, "must be from 0.6 to 5 meters"
-pub type BedArea = F64 where 4 <= it <= 10_000, "must be from 4 to 10000 square meters"
+pub type BedArea = F64 where 4 <= it <= largest_bed_area, "must be from 4 to 10000 square meters"
 pub type BedWidth = F64 where 0.5 <= it <= 5, "must be from 0.5 to 5 meters"
 pub type Spacing = F64 where 0.15 <= it <= 0.6, "must be from 0.15 to 0.6 meters"
 
@@ -39,8 +49,13 @@ pub fn design(plot: Plot, style: Style) -> Plan {
 
   choice = axis.choose(plot)
   framed = choice.axis.frame(plot)
-  paths = lay_paths(framed, style, choice.area)
-  right = planted_beds(framed, paths, style)
+  access = network.from_entrances(framed, style.path_width)
+  Layout { paths, beds: bare } = match style.bed_area {
+    some(bed_area) => lay_out(framed, access, style, bed_area)
+    none => fitting_layout(framed, access, style, choice.area)
+  }
+
+  right = planted_beds(bare, style)
   plan = Plan {
     plot,
     style,
@@ -73,18 +88,40 @@ pub fn Plan.basins(self) -> List<Capsule> {
   basins
 }
 
-fn lay_paths(framed: Plot, style: Style, mirrored_area: F64) -> List<Path> {
-  access = network.from_entrances(framed, style.path_width)
-  bed_area: F64 = style.bed_area else fitting_bed_area(mirrored_area, style.path_width)
+// All the paths, and the beds that they leave to the right of the axis, in the axis's frame.
+type Layout { paths: List<Path>, beds: List<Bed> }
+
+// Returns the area of the beds and their twins.
+fn Layout.covered(self) -> F64 { 2 * @beds.sum(bed => bed.outline.area()) }
+
+fn lay_out(framed: Plot, access: [Path], style: Style, bed_area: F64) -> Layout {
   right = carving.carve(framed, style.path_width, bed_area)
   left = right.filter(path => not is_on_axis(path)).map(path => path.moved(p => flip(p)))
-  network.joined_to_first(access + right + left)
+  paths = network.joined_to_first(access + right + left)
+  ground = Ground.mirrored(framed, style.path_width)
+  Layout { paths, beds: beds.right_of_axis(ground, paths, style.narrowest_bed) }
+}
+
+// Starts with beds that suit the plot, and makes them larger until enough of it is planted.
+fn fitting_layout(framed: Plot, access: [Path], style: Style, mirrored_area: F64) -> Layout {
+  var bed_area = fitting_bed_area(mirrored_area, style.path_width)
+  var layout = lay_out(framed, access, style, bed_area)
+
+  // No pattern covers more than the whole plot, which saves tracing most large ones twice.
+  if layout.covered() >= least_share * framed.boundary.area() { return layout }
+
+  plainest = lay_out(framed, access, style, largest_bed_area)
+  while layout.covered() < least_share * plainest.covered() {
+    bed_area *= bed_growth
+    if bed_area >= largest_bed_area { return plainest }
+    layout = lay_out(framed, access, style, bed_area)
+  }
+
+  layout
 }
 
 // Only the right half is planted, so that twins get the same planting.
-fn planted_beds(framed: Plot, paths: [Path], style: Style) -> List<Bed> {
-  var right =
-    beds.right_of_axis(Ground.mirrored(framed, style.path_width), paths, style.narrowest_bed)
+fn planted_beds(take right: List<Bed>, style: Style) -> List<Bed> {
   chosen = flowers.alternate(right.map(bed => bed.outline), style.path_width)
   for i, edit bed in right { bed.flower = chosen[i] }
   hedges.set_out(edit right, style.spacing)

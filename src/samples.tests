@@ -4,7 +4,7 @@ import random
 import ./geometry { Point, Polygon, point }
 import ./plot { Plot, Tree }
 
-const courtyard_json: [u8] = embed "../examples/courtyard.json"
+pub const courtyard_json: [u8] = embed "../examples/courtyard.json"
 const ell_json: [u8] = embed "../examples/ell.json"
 
 pub fn courtyard() -> Plot { Plot.parse(courtyard_json) }
