@@ -1,10 +1,7 @@
 # Notes
 
 ## Open questions
-- SPEC.md gives no largest plot. Coordinates have to be from -200 to 200 m, since beds are traced on
-  a 5 cm grid that is held in memory. That also catches a plot measured in centimeters.
-- SPEC.md doesn't say what becomes of ground that has no mirror image, such as one wing of an
-  uneven L. It is gravel, with a walk along its walls.
+None.
 
 ## Rules that must always hold
 1. I can walk from every entrance to every path.
@@ -25,6 +22,8 @@
   has a walk around it, and so does its mirror image, which gets a water basin if that fits.
 - An entrance's approach is straight, and walls may narrow it, as in a passage. Every other path
   needs a gap of more than `--path-width` between walls and trees.
+- Ground that has no mirror image, such as one wing of an uneven L, is gravel, with a walk along its
+  walls.
 - Ground that no path can reach is gravel, and so is its mirror image.
 - A hedge is 24 cm wide, and 4 cm from the path. Tips and necks under 48 cm wide are trimmed off.
 - A bed's area is what lies within the middle of its hedge, both in the legend and for rule 8.

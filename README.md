@@ -11,6 +11,7 @@ order.
 
 ## The plot
 A plot is a JSON file, or `-` for standard input. Lengths are in meters, and y points up the plan.
+Coordinates run from -200 to 200 m.
 
     {
       "boundary": [[0, 0], [21, 1], [22.5, 17], [19, 27], [2, 25.5], [-1, 12]],
