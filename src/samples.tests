@@ -13,6 +13,10 @@ pub fn ell() -> Plot { Plot.parse(ell_json) }
 
 pub fn tree(x: F64, y: F64, radius: F64) -> Tree { Tree { center: point(x, y), radius } }
 
+pub fn polygon(corners: [(F64, F64)]) -> Polygon {
+  Polygon { corners: corners.map(((x, y)) => point(x, y)) }
+}
+
 // The entrance is in the middle of the bottom wall.
 pub fn rectangle(width: F64, height: F64, take trees: List<Tree> = []) -> Plot {
   corners: List<Point> = [point(0, 0), point(width, 0), point(width, height), point(0, height)]
