@@ -2,6 +2,9 @@
 import math { pi, tau }
 import vectors
 
+// Points that are this near are apart only by rounding.
+const touching = 0.000001
+
 pub type Point = vectors.Vec2<F64>
 
 pub fn point(x: F64, y: F64) -> Point { vectors.vec2(x, y) }
@@ -63,7 +66,7 @@ fn Segment.separates(self, other: Segment) -> Bool {
   min(a, b) < -1e-9 and max(a, b) > 1e-9
 }
 
-pub fn Segment.crosses(self, other: Segment) -> Bool { @separates(other) and other.separates(self) }
+fn Segment.crosses(self, other: Segment) -> Bool { @separates(other) and other.separates(self) }
 
 // Returns the shortest distance between the two segments.
 pub fn Segment.gap(self, other: Segment) -> F64 {
@@ -191,6 +194,16 @@ pub fn Polygon.nearest(self, p: Point) -> Point {
 pub fn Polygon.depth(self, p: Point) -> F64 {
   to_edge = distance(@nearest(p), p)
   if @contains(p) { to_edge } else { -to_edge }
+}
+
+// Whether the whole segment is inside the polygon or on its edges.
+pub fn Polygon.encloses(self, line: Segment) -> Bool {
+  if @edges().any(edge => edge.crosses(line)) { return false }
+
+  // It could still slip out at a corner, so each stretch between the corners on it is tried.
+  touched = @corners.filter(corner => line.distance_to(corner) <= touching)
+  stops = (touched + [line.start, line.end]).sorted_by(p => distance(p, line.start))
+  every i in 1..stops.size { @depth(stops[i - 1].mix(stops[i], 0.5)) >= -touching }
 }
 
 // Returns the shortest distance between the two polygons' edges, or none if that's over the limit.

@@ -1,3 +1,5 @@
+import ./samples
+
 fn segment(x1: F64, y1: F64, x2: F64, y2: F64) -> Segment {
   Segment { start: point(x1, y1), end: point(x2, y2) }
 }
@@ -43,6 +45,16 @@ test "a capsule covers just the points that are within its radius" (ends: [Small
     outside_by = capsule.distance_to(line.at(fraction))
     is_covered = capsule.covers(line) is some(span) and span.low <= fraction <= span.high
     expect outside_by.abs() < 1e-6 or is_covered == (outside_by < 0)
+  }
+}
+
+test "a polygon encloses a segment just if it holds every point of it" {
+  // This one has two notches, so a line can leave and come back at corners alone.
+  crown = samples.polygon([(0, 0), (4, 0), (4, 2), (4, 4), (3, 2), (2, 3), (1, 2), (0, 4), (0, 2)])
+  for code in 0..625 {
+    line = segment(F64(code % 5), F64(code / 5 % 5), F64(code / 25 % 5), F64(code / 125))
+    expect crown.encloses(line)
+      == every step in 0..=60 { crown.depth(line.at(F64(step) / 60)) > -1e-9 }
   }
 }
 

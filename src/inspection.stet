@@ -56,13 +56,9 @@ fn paths_miss_walls(plan: Plan) -> Bool {
   walls = plan.plot.boundary.edges()
   plan.paths.all(path => {
     Capsule { line, radius } = path.shape
-    plan.plot.boundary.contains(line.at(0.5)) and walls.all(wall => {
-      if path.kind == :approach {
-        not wall.crosses(line)
-      } else {
-        wall.gap(line) >= radius - rounding
-      }
-    })
+    if path.kind == :approach { return plan.plot.boundary.encloses(line) }
+    plan.plot.boundary.contains(line.at(0.5))
+      and walls.all(wall => wall.gap(line) >= radius - rounding)
   })
 }
 

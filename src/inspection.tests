@@ -96,12 +96,23 @@ test "any path but an approach has to keep its whole width off the walls" {
 }
 
 test "an approach may not go through a wall, or lead outside" {
-  // A wall that is 20 cm thick juts in from the top.
+  // A wall that is 20 cm thick juts in from the top, and has a corner in each face at y = 17.
   var plan = yard_with()
-  plan.plot.boundary =
-    samples.polygon([(0, 0), (20, 0), (20, 20), (2.2, 20), (2.2, 15), (2, 15), (2, 20), (0, 20)])
+  plan.plot.boundary = samples.polygon([
+    (0, 0),
+    (20, 0),
+    (20, 20),
+    (2.2, 20),
+    (2.2, 17),
+    (2.2, 15),
+    (2, 15),
+    (2, 17),
+    (2, 20),
+    (0, 20),
+  ])
   expect fault_with_paths(plan, [approach(0, 14.9, 10, 14.9)]) is none
   expect fault_with_paths(plan, [approach(0, 15.1, 10, 15.1)]) == :path_through_wall
+  expect fault_with_paths(plan, [approach(0, 17, 10, 17)]) == :path_through_wall
   expect fault_with_paths(plan, [approach(10, 0, 10, -1)]) == :path_through_wall
 }
 

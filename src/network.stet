@@ -60,11 +60,9 @@ pub fn from_entrances(plot: Plot, width: F64) -> List<Path> {
 // Returns the shortest straight way from the entrance to a walk. Walls may narrow it, as in a
 // passage, but trees may not.
 fn approach(plot: Plot, entrance: Point, walks: [Segment], width: F64) -> Segment? {
-  walls = plot.boundary.edges()
   lines = walks.map(walk => Segment { start: entrance, end: walk.nearest(entrance) })
   for line in lines.sorted_by(line => line.length()) {
-    is_open = plot.boundary.contains(line.at(0.5))
-      and not walls.any(wall => wall.crosses(line))
+    is_open = plot.boundary.encloses(line)
       and plot.trees.all(tree => line.distance_to(tree.center) >= tree.radius + width / 2)
     if is_open { return line }
   }

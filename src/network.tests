@@ -21,6 +21,23 @@ test "an entrance may be at the end of a narrow passage" {
   expect 5 < paths[0].shape.line.length() < 5.5
 }
 
+test "an approach doesn't slip through a wall where that has a corner" {
+  // The door is in a passage, and the corner at (10, 9) is right behind it.
+  boundary = samples.polygon([
+    (0, 0),
+    (11, 0),
+    (11, 12),
+    (10.2, 12),
+    (10.2, 3),
+    (10, 3),
+    (10, 9),
+    (10, 12),
+    (0, 12),
+  ])
+  paths = from_entrances(Plot { boundary, entrances: [point(10.2, 9)], trees: [] }, 1)
+  expect paths[0].shape.line.end.x > 10.2 and paths[0].shape.line.end.y < 3
+}
+
 test "a plot that can't be walked is refused, with the reason" {
   expect from_entrances(rectangle(20, 0.9), 1) fails AccessError.no_room
   expect from_entrances(rectangle(20, 10, [tree(10, 0.5, 0.4)]), 1) fails AccessError.blocked(1)
