@@ -1,10 +1,12 @@
 // Checks a finished plan against the rules in NOTES.md, in the plot's own coordinates.
+import ./axis { Axis }
 import ./beds { Bed, hedge_width }
-import ./geometry { Capsule, disc, distance }
+import ./geometry { Capsule, Point, disc, distance }
 import ./nearby { Index }
 import ./neighbors
 import ./network
 import ./plan { Plan }
+import ./rules
 
 // Turning a plan into the axis's frame and back moves it by much less than this.
 const rounding = 0.000001
@@ -27,6 +29,8 @@ pub type Fault =
   | bed_like_its_nearest
 
 pub fn first_fault(plan: Plan) -> Fault? {
+  claim if result is none { rules.are_kept(plan) }
+
   if not entrances_have_paths(plan) { return :entrance_without_path }
   if network.joined_to_first(plan.paths).size != plan.paths.size { return :paths_not_joined }
   if not paths_miss_trees(plan) { return :path_through_tree }
@@ -40,12 +44,16 @@ pub fn first_fault(plan: Plan) -> Fault? {
 }
 
 fn entrances_have_paths(plan: Plan) -> Bool {
+  claim result == rules.entrances_are_on_paths(plan)
+
   plan.plot.entrances.all(entrance => {
     plan.paths.any(path => path.shape.line.distance_to(entrance) <= rounding)
   })
 }
 
 fn paths_miss_trees(plan: Plan) -> Bool {
+  claim result == rules.no_path_runs_through_a_tree(plan)
+
   plan.plot.trees.all(tree => {
     plan.paths.all(path => path.shape.distance_to(tree.center) >= tree.radius - rounding)
   })
@@ -53,6 +61,8 @@ fn paths_miss_trees(plan: Plan) -> Bool {
 
 // An approach starts in a wall, so only its center line has to stay inside.
 fn paths_miss_walls(plan: Plan) -> Bool {
+  claim result == rules.no_path_runs_through_a_wall(plan)
+
   walls = plan.plot.boundary.edges()
   plan.paths.all(path => {
     Capsule { line, radius } = path.shape
@@ -63,16 +73,30 @@ fn paths_miss_walls(plan: Plan) -> Bool {
 }
 
 fn beds_have_twins(plan: Plan) -> Bool {
+  claim result == rules.every_bed_has_a_twin(plan)
+
   if plan.beds.size % 2 != 0 { return false }
-  for i in 0..plan.beds.size by 2 {
-    bed = plan.beds[i]
-    twin = plan.beds[i + 1]
-    points = bed.outline.corners + bed.plants
-    images = twin.outline.corners.reversed() + twin.plants
-    if bed.flower != twin.flower or points.size != images.size { return false }
-    for k, p in points {
-      if distance(plan.axis.mirror(p), images[k]) > rounding { return false }
-    }
+  for pair in 0..plan.beds.size / 2 {
+    if not are_twins(plan.beds[2 * pair], plan.beds[2 * pair + 1], plan.axis) { return false }
+  }
+
+  true
+}
+
+fn are_twins(bed: Bed, twin: Bed, axis: Axis) -> Bool {
+  claim result == rules.are_twins(bed, twin, axis)
+
+  bed.flower == twin.flower
+    and are_images(bed.outline.corners, twin.outline.corners.reversed(), axis)
+    and are_images(bed.plants, twin.plants, axis)
+}
+
+fn are_images(points: [Point], images: [Point], axis: Axis) -> Bool {
+  claim result == rules.are_images(points, images, axis)
+
+  if points.size != images.size { return false }
+  for i, p in points {
+    if not (distance(axis.mirror(p), images[i]) <= rounding) { return false }
   }
 
   true

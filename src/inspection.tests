@@ -137,7 +137,7 @@ test "a twin may not differ from its bed in any way" {
     :flower => bed.flower = :daisy
     :moved_corner => bed.outline.corners[each(0..4)].y += 0.001
     :fewer_corners => _ = bed.outline.corners.pop()
-    :moved_plant => bed.plants[each(0..4)].x += 0.001
+    :moved_plant => bed.plants[each(0..4)].x += each(0.001, F64.nan())
     :fewer_plants => _ = bed.plants.pop()
     :more_plants => bed.plants.push(bed.heart)
     :same_side => bed = bed.moved(p => point(20 - p.x, p.y))

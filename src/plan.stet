@@ -9,6 +9,7 @@ import ./hedges
 import ./inspection
 import ./network { Path }
 import ./plot { Plot }
+import ./rules
 
 // The bed area that gives the plainest pattern.
 const largest_bed_area = 10_000.0
@@ -46,6 +47,10 @@ pub data Plan {
 
 pub fn design(plot: Plot, style: Style) -> Plan {
   claim if succeeds { inspection.first_fault(result) is none }
+  claim if succeeds { rules.are_kept(result) }
+  claim if succeeds {
+    identical(result.plot, plot) and identical(result.style, style)
+  }
 
   choice = axis.choose(plot)
   framed = choice.axis.frame(plot)

@@ -1,0 +1,70 @@
+// What the rules in NOTES.md mean for a plan. Only claims use these. They have their own limits, so
+// that loosening one in the inspection breaks its proof.
+import ./axis { Axis }
+import ./beds { Bed }
+import ./geometry { Point, distance }
+import ./plan { Plan }
+
+const micrometer = 0.000001
+const half_hedge = 0.12
+
+pub spec fn are_kept(plan: Plan) -> Bool {
+  entrances_are_on_paths(plan)
+    and no_path_runs_through_a_tree(plan)
+    and no_path_runs_through_a_wall(plan)
+    and every_bed_has_a_twin(plan)
+    and no_bed_is_too_narrow(plan)
+}
+
+pub spec fn entrances_are_on_paths(plan: Plan) -> Bool {
+  every entrance in plan.plot.entrances {
+    any path in plan.paths { path.shape.line.distance_to(entrance) <= micrometer }
+  }
+}
+
+pub spec fn no_path_runs_through_a_tree(plan: Plan) -> Bool {
+  every tree in plan.plot.trees {
+    every path in plan.paths {
+      path.shape.line.distance_to(tree.center) - path.shape.radius >= tree.radius - micrometer
+    }
+  }
+}
+
+// Walls may narrow an approach, as far as its center line.
+pub spec fn no_path_runs_through_a_wall(plan: Plan) -> Bool {
+  boundary = plan.plot.boundary
+  every path in plan.paths {
+    if path.kind == :approach {
+      boundary.encloses(path.shape.line)
+    } else {
+      boundary.contains(path.shape.line.at(0.5)) and every wall in boundary.edges() {
+        wall.gap(path.shape.line) >= path.shape.radius - micrometer
+      }
+    }
+  }
+}
+
+pub spec fn every_bed_has_a_twin(plan: Plan) -> Bool {
+  plan.beds.size % 2 == 0 and every pair in 0..plan.beds.size / 2 {
+    are_twins(plan.beds[2 * pair], plan.beds[2 * pair + 1], plan.axis)
+  }
+}
+
+// Both outlines run counterclockwise, so their corners come in opposite orders.
+pub spec fn are_twins(bed: Bed, twin: Bed, axis: Axis) -> Bool {
+  bed.flower == twin.flower
+    and are_images(bed.outline.corners, twin.outline.corners.reversed(), axis)
+    and are_images(bed.plants, twin.plants, axis)
+}
+
+pub spec fn are_images(points: [Point], images: [Point], axis: Axis) -> Bool {
+  points.size == images.size
+    and every i in 0..points.size { distance(axis.mirror(points[i]), images[i]) <= micrometer }
+}
+
+// A circle as wide as the narrowest bed, less 4 cm, fits around each bed's heart.
+pub spec fn no_bed_is_too_narrow(plan: Plan) -> Bool {
+  every bed in plan.beds {
+    bed.outline.depth(bed.heart) + half_hedge >= plan.style.narrowest_bed / 2 - 0.02
+  }
+}
