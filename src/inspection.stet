@@ -32,7 +32,7 @@ pub fn first_fault(plan: Plan) -> Fault? {
   claim if result is none { rules.are_kept(plan) }
 
   if not entrances_have_paths(plan) { return :entrance_without_path }
-  if network.joined_to_first(plan.paths).size != plan.paths.size { return :paths_not_joined }
+  if not network.are_joined(plan.paths) { return :paths_not_joined }
   if not paths_miss_trees(plan) { return :path_through_tree }
   if not paths_miss_walls(plan) { return :path_through_wall }
   if not beds_have_twins(plan) { return :bed_without_twin }

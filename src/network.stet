@@ -4,6 +4,7 @@ import ./geometry { Capsule, Point, Segment }
 import ./ground { Ground }
 import ./nearby { Index }
 import ./plot { Plot }
+import ./rules
 
 // Two paths are joined if their center lines come this close.
 const join_gap = 0.02
@@ -81,12 +82,30 @@ pub fn joined_to_first(paths: [Path]) -> List<Path> {
   kept
 }
 
+pub fn are_joined(paths: [Path]) -> Bool {
+  claim if result { rules.are_one_network(paths) }
+
+  groups = joined_groups(paths)
+  groups.all(group => group == groups[0])
+}
+
 // Returns a number for each path, which is the same for paths that lead to each other.
 fn joined_groups(paths: [Path]) -> List<Size> {
+  claim result.size == paths.size
+  claim every group: Set<Int> {
+    if rules.is_cut_off(paths, group) {
+      every i in 0..paths.size { group.has(i) == group.has(result[i]) }
+    }
+  }
+
   var sets = graph.UnionFind.new(), index = Index.of([])
   for i, path in paths {
+    invariant stays_within_groups(sets, paths)
+
     line = path.shape.line
     for j in index.overlapping(line.bounds().grown(join_gap)) {
+      invariant stays_within_groups(sets, paths)
+
       if line.gap(paths[j].shape.line) <= join_gap { _ = sets.union(i, j) }
     }
 
@@ -94,4 +113,13 @@ fn joined_groups(paths: [Path]) -> List<Size> {
   }
 
   sets.labels(paths.size)
+}
+
+// No set has paths from both inside and outside a group that is cut off.
+spec fn stays_within_groups(sets: graph.UnionFind, paths: [Path]) -> Bool {
+  every group: Set<Int> {
+    if rules.is_cut_off(paths, group) {
+      every i in 0..paths.size { group.has(i) == group.has(sets.smallest_in_set(i)) }
+    }
+  }
 }

@@ -3,6 +3,7 @@
 import ./axis { Axis }
 import ./beds { Bed }
 import ./geometry { Point, distance }
+import ./network { Path }
 import ./plan { Plan }
 
 const micrometer = 0.000001
@@ -10,6 +11,7 @@ const half_hedge = 0.12
 
 pub spec fn are_kept(plan: Plan) -> Bool {
   entrances_are_on_paths(plan)
+    and are_one_network(plan.paths)
     and no_path_runs_through_a_tree(plan)
     and no_path_runs_through_a_wall(plan)
     and every_bed_has_a_twin(plan)
@@ -19,6 +21,24 @@ pub spec fn are_kept(plan: Plan) -> Bool {
 pub spec fn entrances_are_on_paths(plan: Plan) -> Bool {
   every entrance in plan.plot.entrances {
     any path in plan.paths { path.shape.line.distance_to(entrance) <= micrometer }
+  }
+}
+
+// Every path leads to every other: only all of them, or none, can be cut off from the rest.
+pub spec fn are_one_network(paths: [Path]) -> Bool {
+  every group: Set<Int> {
+    if is_cut_off(paths, group) {
+      every i in 0..paths.size { group.has(i) == group.has(0) }
+    }
+  }
+}
+
+// No path at these positions has its center line within 2 cm of one at any other.
+pub spec fn is_cut_off(paths: [Path], group: Set<Int>) -> Bool {
+  every i in 0..paths.size {
+    every j in 0..paths.size {
+      if paths[i].shape.line.gap(paths[j].shape.line) <= 0.02 { group.has(i) == group.has(j) }
+    }
   }
 }
 
