@@ -108,27 +108,48 @@ fn is_wide(bed: Bed, narrowest: F64) -> Bool {
 
 // No path, tree or wall touches a hedge or lies within one.
 fn beds_are_clear(plan: Plan) -> Bool {
-  shapes = plan.paths.map(path => path.shape)
-    + plan.plot.trees.map(tree => disc(tree.center, tree.radius))
-    + plan.plot.boundary.edges().map(line => Capsule { line, radius: 0 })
+  claim if result {
+    every bed in plan.beds { rules.is_unobstructed(bed, plan) }
+  }
+
+  all_clear(plan.beds, plan.paths.map(path => path.shape))
+    and all_clear(plan.beds, plan.plot.trees.map(tree => disc(tree.center, tree.radius)))
+    and all_clear(plan.beds, plan.plot.boundary.edges().map(line => Capsule { line, radius: 0 }))
+}
+
+fn all_clear(beds: [Bed], shapes: [Capsule]) -> Bool {
+  claim if result {
+    every bed in beds {
+      every shape in shapes { rules.is_clear(bed, shape) }
+    }
+  }
+
   index = Index.of(shapes.map(shape => shape.bounds()))
-  plan.beds.all(bed => {
-    hedge = bed.outline.edges()
-    index.overlapping(bed.outline.bounds().grown(hedge_width)).all(id => {
-      Capsule { line, radius } = shapes[id]
-      not bed.outline.contains(line.start)
-        and hedge.all(edge => edge.gap(line) >= radius + hedge_width / 2)
-    })
+  beds.all(bed => is_clear(bed, shapes, index))
+}
+
+fn is_clear(bed: Bed, shapes: [Capsule], index: Index) -> Bool {
+  proved require identical(index.boxes, shapes.map(shape => shape.bounds()))
+  claim if result {
+    every shape in shapes { rules.is_clear(bed, shape) }
+  }
+
+  hedge = bed.outline.edges()
+  index.overlapping(bed.outline.bounds().grown(hedge_width)).all(id => {
+    Capsule { line, radius } = shapes[id]
+    not bed.outline.contains(line.start)
+      and hedge.all(edge => edge.gap(line) >= radius + hedge_width / 2)
   })
 }
 
 // One side of the axis stands for both, since no bed is nearer to another's twin than to that bed.
 fn flowers_alternate(plan: Plan) -> Bool {
-  side = plan.beds.chunks(2).map(twins => twins[0])
+  claim if result { rules.no_bed_is_like_its_nearest(plan) }
+
+  side = plan.one_side()
+  if side.size < 2 { return true }
   for i, nearest in neighbors.nearest(side.map(bed => bed.outline), equally_near) {
-    if not nearest.is_empty() and nearest.all(j => side[j].flower == side[i].flower) {
-      return false
-    }
+    if nearest.all(j => side[j].flower == side[i].flower) { return false }
   }
 
   true

@@ -5,6 +5,8 @@ import ./nearby { Index }
 // Returns the positions of the beds that are nearest to each one, however far that is. Those that
 // are within `leeway` of being the nearest count too.
 pub fn nearest(beds: [Polygon], leeway: F64 = 0) -> List<List<Int>> {
+  claim result.size == beds.size
+
   if beds.size < 2 { return List.filled(beds.size, List<Int>()) }
   index = Index.of(beds.map(bed => bed.bounds()))
   List.filled_by(beds.size, i => nearest_to(i, beds, index, leeway))

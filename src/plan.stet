@@ -74,6 +74,9 @@ pub fn design(plot: Plot, style: Style) -> Plan {
   plan
 }
 
+// Returns the first bed of each pair of twins.
+pub fn Plan.one_side(self) -> List<Bed> { List.filled_by(@beds.size / 2, pair => @beds[2 * pair]) }
+
 // Returns the places for a water basin that balances a tree: the trees' mirror images, where those
 // are free and have a walk around them.
 pub fn Plan.basins(self) -> List<Capsule> {

@@ -2,7 +2,8 @@
 // that loosening one in the inspection breaks its proof.
 import ./axis { Axis }
 import ./beds { Bed }
-import ./geometry { Point, distance }
+import ./geometry { Capsule, Point, disc, distance }
+import ./neighbors
 import ./network { Path }
 import ./plan { Plan }
 
@@ -16,6 +17,8 @@ pub spec fn are_kept(plan: Plan) -> Bool {
     and no_path_runs_through_a_wall(plan)
     and every_bed_has_a_twin(plan)
     and no_bed_is_too_narrow(plan)
+    and beds_have_their_ground_to_themselves(plan)
+    and no_bed_is_like_its_nearest(plan)
 }
 
 pub spec fn entrances_are_on_paths(plan: Plan) -> Bool {
@@ -86,5 +89,36 @@ pub spec fn are_images(points: [Point], images: [Point], axis: Axis) -> Bool {
 pub spec fn no_bed_is_too_narrow(plan: Plan) -> Bool {
   every bed in plan.beds {
     bed.outline.depth(bed.heart) + half_hedge >= plan.style.narrowest_bed / 2 - 0.02
+  }
+}
+
+// A bed that has a point inside the walls, and is clear of them, is all inside.
+pub spec fn beds_have_their_ground_to_themselves(plan: Plan) -> Bool {
+  every bed in plan.beds {
+    plan.plot.boundary.contains(bed.heart) and is_unobstructed(bed, plan)
+  }
+}
+
+pub spec fn is_unobstructed(bed: Bed, plan: Plan) -> Bool {
+  every path in plan.paths { is_clear(bed, path.shape) }
+    and every tree in plan.plot.trees { is_clear(bed, disc(tree.center, tree.radius)) }
+    and every line in plan.plot.boundary.edges() { is_clear(bed, Capsule { line, radius: 0 }) }
+}
+
+// The shape is well outside the box around the bed, or else neither touches its hedge nor lies
+// within it.
+pub spec fn is_clear(bed: Bed, shape: Capsule) -> Bool {
+  if shape.bounds().overlaps(bed.outline.bounds().grown(2 * half_hedge)) {
+    not bed.outline.contains(shape.line.start)
+      and every edge in bed.outline.edges() { edge.gap(shape.line) >= shape.radius + half_hedge }
+  }
+}
+
+// Twins have the same flower, so the first of each pair stands for both.
+pub spec fn no_bed_is_like_its_nearest(plan: Plan) -> Bool {
+  side = plan.one_side()
+  nearest = neighbors.nearest(side.map(bed => bed.outline), 0.05)
+  side.size < 2 or every i, bed in side {
+    any j in nearest[i] { side.get(j) is some(other) and other.flower != bed.flower }
   }
 }
