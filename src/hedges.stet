@@ -29,6 +29,8 @@ pub fn schedule(beds: [Bed]) -> Schedule {
   claim result.plants == beds.sum(bed => bed.plants.size)
   claim result.plants == result.rows.sum(row => row.plants)
   claim result.rows.map(row => row.flower) == Flower.all
+  claim beds.size == result.rows.sum(row => row.beds)
+  claim every row in result.rows { row.beds == beds.count(bed => bed.flower == row.flower) }
   claim every row in result.rows {
     row.plants == beds.sum(bed => if bed.flower == row.flower { bed.plants.size } else { 0 })
   }

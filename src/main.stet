@@ -6,6 +6,11 @@ import ./hedges
 import ./network { AccessError }
 import ./plan { BedArea, BedWidth, PathWidth, Spacing, Style }
 import ./plot { Plot, PlotError }
+import ./rules
+
+// Only a plan that keeps the rules is drawn, and nothing is saved until there is one.
+claim before drawing.svg(drawn) { rules.are_kept(drawn) }
+claim before io.save_or_print(_, _) { plan.design returned _ }
 
 // Designs a parterre for a courtyard, and draws its plan as SVG. Lengths are in meters.
 data Options {

@@ -112,6 +112,13 @@ fn lay_out(framed: Plot, access: [Path], style: Style, bed_area: F64) -> Layout 
 
 // Starts with beds that suit the plot, and makes them larger until enough of it is planted.
 fn fitting_layout(framed: Plot, access: [Path], style: Style, mirrored_area: F64) -> Layout {
+  // It covers 40% of the plot, or 40% of what the plainest pattern does, or it is that pattern.
+  spec plain = lay_out(framed, access, style, 10_000)
+  claim if result.covered() < 0.4 * framed.boundary.area()
+      and result.covered() < 0.4 * plain.covered() {
+    identical(result, plain)
+  }
+
   var bed_area = fitting_bed_area(mirrored_area, style.path_width)
   var layout = lay_out(framed, access, style, bed_area)
 
