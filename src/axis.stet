@@ -9,6 +9,10 @@ const landing_radius = 1.0
 // Areas that differ by less than this fraction are a tie.
 const tie = 0.0002
 
+// The axis is tried at this many offsets across the plot. On the largest plot they're still much
+// closer than a path is wide, so the axis of a thin wing can't fall between two of them.
+const offset_steps = 4096
+
 // In the axis's frame, x is the distance to its right and y the distance along it, so mirroring
 // negates x. The angle is in radians, counterclockwise from the plot's y axis.
 pub data Axis { angle: F64, offset: F64 }
@@ -87,12 +91,10 @@ fn best_at_angle(plot: Plot, angle: F64) -> Choice {
   turned = Axis { angle, offset: 0 }.frame(plot)
   strips = usable_strips(turned)
   bounds = turned.boundary.bounds()
-  step = bounds.extent().x / 128
-  rough = List
-      .filled_by(128, i => bounds.low.x + F64(i) * step)
-      .max_by(offset => mirrored_area(strips, offset))
+  step = bounds.extent().x / F64(offset_steps)
+  rough = mirrored_areas(strips, bounds.low.x, step).find_max_by(area => area)
     else panic("there are offsets")
-  offset = climb(rough, step, offset => mirrored_area(strips, offset))
+  offset = climb(bounds.low.x + F64(rough) * step, step, offset => mirrored_area(strips, offset))
   Choice { axis: Axis { angle, offset }, area: mirrored_area(strips, offset) }
 }
 
@@ -145,4 +147,33 @@ fn mirrored_area(strips: [Strip], offset: F64) -> F64 {
   }
 
   area
+}
+
+// Returns the mirrored area at each step across the plot, in one pass. As the axis moves, the area
+// changes at a steady rate, except where one end of a span passes the image of another.
+fn mirrored_areas(strips: [Strip], first: F64, step: F64) -> List<F64> {
+  var bends = List.filled(offset_steps + 2, 0.0)
+  for strip in strips {
+    for a in strip.spans {
+      for b in strip.spans {
+        for (ends, sign) in [(a.low + b.low, 1.0), (a.low + b.high, -2.0), (a.high + b.high, 1.0)] {
+          // A bend that is between two steps is shared between them.
+          at = (ends / 2 - first) / step
+          before = at.to_int_clamped(0, offset_steps)
+          bend = sign * strip.thickness * 2 * step
+          bends[before] += bend * (F64(before + 1) - at)
+          bends[before + 1] += bend * (at - F64(before))
+        }
+      }
+    }
+  }
+
+  var areas = List<F64>(), area = 0.0, rate = 0.0
+  for bend in bends[..offset_steps] {
+    areas.push(area)
+    rate += bend
+    area += rate
+  }
+
+  areas
 }

@@ -1,4 +1,4 @@
-import ./geometry { distance }
+import ./geometry { Segment, disc, distance }
 import ./samples { is_near, rectangle, tree }
 
 fn passes_through(axis: Axis, points: [Point]) -> Bool {
@@ -54,5 +54,176 @@ test "no other axis mirrors more, by a count of points" {
       other = Axis { angle: F64(step) * pi / 25, offset: F64(offset) * 0.7 }
       expect counted_area(plot, other) <= choice.area + 1.5
     }
+  }
+}
+
+// Returns the part of the outline that is to the left of the line.
+fn cut_along(outline: Polygon, line: Segment) -> Polygon {
+  var corners = List<Point>()
+  for edge in outline.edges() {
+    a = line.left_of(edge.start)
+    b = line.left_of(edge.end)
+    if a >= 0 { corners.push(edge.start) }
+    if (a < 0) != (b < 0) { corners.push(edge.at(a / (a - b))) }
+  }
+
+  Polygon { corners }
+}
+
+// The exact area that a boundary shares with its mirror image. It adds up a fan of triangles, of
+// which those that run clockwise take away.
+fn shared_area(boundary: Polygon, axis: Axis) -> F64 {
+  image = Polygon { corners: boundary.corners.reversed().map(p => axis.mirror(p)) }
+  boundary.edges().sum(wall => {
+    var triangle = Polygon { corners: [boundary.corners[0], wall.start, wall.end] }
+    var part = copy image
+    if triangle.area().abs() < 1e-9 { return 0 }
+    is_clockwise = triangle.area() < 0
+    if is_clockwise { triangle.corners.reverse() }
+    for side in triangle.edges() { part = cut_along(part, side) }
+    if is_clockwise { -part.area() } else { part.area() }
+  })
+}
+
+// What the trees and entrances take from that, by a count of points 10 cm apart.
+fn lost_area(plot: Plot, axis: Axis) -> F64 {
+  var near = Set<(Int, Int)>()
+  for circle in plot.trees + plot.entrances.map(center => Tree { center, radius: 1 }) {
+    box = disc(circle.center * 10, circle.radius * 10 + 2).bounds()
+    for column in box.low.x.to_int_clamped()..box.high.x.to_int_clamped() {
+      for row in box.low.y.to_int_clamped()..box.high.y.to_int_clamped() { near.add((column, row)) }
+    }
+  }
+
+  var count = 0
+  for (column, row) in near {
+    p = point(F64(column) + 0.5, F64(row) + 0.5) / 10
+    image = axis.mirror(p)
+    if plot.boundary.contains(p) and not is_usable(plot, p) and plot.boundary.contains(image) {
+      count += if is_usable(plot, image) { 2 } else { 1 }
+    }
+  }
+
+  F64(count) / 100
+}
+
+// Returns the axis that mirrors one point onto the other.
+fn axis_between(a: Point, b: Point) -> Axis {
+  right = (b - a) / distance(a, b)
+  Axis { angle: right.y.atan2(right.x), offset: a.mix(b, 0.5).dot(right) }
+}
+
+// Returns axes that mirror one point of the walls onto another, from among the corners and points
+// that are spread evenly. Each of the best few is then nudged for as long as that helps.
+fn rivals(boundary: Polygon) -> List<Axis> {
+  spacing = boundary.edges().sum(wall => wall.length()) / 24
+  marks = boundary.corners + boundary.evenly_around(spacing)
+  var scored = List<(F64, Point, Point)>()
+  for i, a in marks {
+    for b in marks[..i] {
+      if distance(a, b) > 0.1 {
+        scored.push((shared_area(boundary, axis_between(a, b)), a, b))
+      }
+    }
+  }
+
+  scored
+    .sorted_by(((area, _, _)) => -area)
+    .first_items(12)
+    .map(((_, a, b)) => nudged(boundary, axis_between(a, b), spacing))
+}
+
+fn nudged(boundary: Polygon, start: Axis, first_step: F64) -> Axis {
+  var best = start, most = shared_area(boundary, start), step = first_step
+  reach = boundary.bounds().extent().length() / 2
+  while step > 0.002 {
+    from = best
+    for (turn, shift) in [
+      (1.0, 0.0),
+      (-1, 0),
+      (0, 1),
+      (0, -1),
+      (1, 1),
+      (1, -1),
+      (-1, 1),
+      (-1, -1),
+    ] {
+      other = Axis { angle: from.angle + turn * step / reach, offset: from.offset + shift * step }
+      area = shared_area(boundary, other)
+      if area > most + 0.001 {
+        best = other
+        most = area
+      }
+    }
+
+    if best == from { step /= 2 }
+  }
+
+  best
+}
+
+fn measured_area(plot: Plot, axis: Axis) -> F64 {
+  shared_area(plot.boundary, axis) - lost_area(plot, axis)
+}
+
+// A difference is noticeable if it's over 1%, and more than a count of points could be off by.
+fn expect_best_axis(plot: Plot) {
+  choice = choose(plot)
+  area = measured_area(plot, choice.axis)
+  unnoticed = 0.01 * area + 0.3
+  expect is_near(choice.area, area, unnoticed)
+  for other in rivals(plot.boundary) {
+    if shared_area(plot.boundary, other) > area + unnoticed {
+      expect measured_area(plot, other) <= area + unnoticed
+    }
+  }
+}
+
+table Scale | meters: F64 {
+  yard      | 12
+  court     | 30
+  garden    | 100
+  park      | 280
+}
+
+test "no other axis mirrors more of any L, T or U" (
+  seed: Int,
+  letter: samples.Letter,
+  scale: Scale,
+) {
+  set_time_limit(120s)
+  expect_best_axis(samples.lettered(seed, letter, scale.meters))
+}
+
+// The axis of the stem once fell between two of the offsets that were tried.
+test "a long, thin T is mirrored along its stem, however it's turned" {
+  set_time_limit(120s)
+  boundary = samples.polygon([
+    (-120, 0),
+    (90, 0),
+    (90, 1.5),
+    (1.5, 1.5),
+    (1.5, 200),
+    (0, 200),
+    (0, 1.5),
+    (-120, 1.5),
+  ])
+  turn = Axis { angle: each(0.0, 0.22, 0.385, 1.514, 2.5), offset: 0 }
+  plot = turn.frame(Plot { boundary, entrances: [point(0.75, 200)], trees: [] })
+  expect passes_through(
+    choose(plot).axis,
+    [point(0.75, 0), point(0.75, 200)].map(p => turn.to_frame(p)),
+  )
+  expect_best_axis(plot)
+}
+
+test "the areas that are found in one pass are those found one at a time" (seed: Int) {
+  plot = samples.uneven(seed)
+  strips = usable_strips(plot)
+  bounds = plot.boundary.bounds()
+  step = bounds.extent().x / F64(offset_steps)
+  areas = mirrored_areas(strips, bounds.low.x, step)
+  for i in 0..offset_steps by 63 {
+    expect is_near(areas[i], mirrored_area(strips, bounds.low.x + F64(i) * step), 0.000001)
   }
 }

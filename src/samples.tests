@@ -1,6 +1,7 @@
 // Plots for the tests of every module.
 import math { tau }
 import random
+import ./axis { Axis }
 import ./geometry { Point, Polygon, point }
 import ./plot { Plot, Tree }
 
@@ -47,6 +48,67 @@ pub fn uneven(seed: Int) -> Plot {
   })
 
   Plot { boundary, entrances, trees }
+}
+
+pub type Letter = ell | tee | you
+
+// A plot in the shape of a letter, whose sides are from half of `size` to all of it. Its arms
+// may be as thin as 1.5 m. Half of these plots are measured in whole meters and lie square to the
+// sheet, and the rest are turned.
+pub fn lettered(seed: Int, letter: Letter, size: F64) -> Plot {
+  var rng = random.new(seed)
+  is_square = rng.chance(0.5)
+  grain = if is_square { 1.0 } else { 0.01 }
+  width = length_in(edit rng, size / 2, size, grain)
+  height = length_in(edit rng, size / 2, size, grain)
+  stoutness = rng.float().powi(2)
+  arm = length_in(edit rng, 1.5, 1.5 + stoutness * (width / 2 - 2.5), grain)
+  other_arm = length_in(edit rng, 1.5, 1.5 + stoutness * (width / 2 - 2.5), grain)
+  base = length_in(edit rng, 1.5, 1.5 + stoutness * (height / 2 - 1.5), grain)
+  stem = length_in(edit rng, 1, width - arm - 1, grain)
+  short = length_in(edit rng, base + 1, height, grain)
+  upright = polygon(match letter {
+    :ell => [(0, 0), (width, 0), (width, base), (arm, base), (arm, height), (0, height)]
+    :tee => [
+      (0, 0),
+      (width, 0),
+      (width, base),
+      (stem + arm, base),
+      (stem + arm, height),
+      (stem, height),
+      (stem, base),
+      (0, base),
+    ]
+    :you => [
+      (0, 0),
+      (width, 0),
+      (width, short),
+      (width - other_arm, short),
+      (width - other_arm, base),
+      (arm, base),
+      (arm, height),
+      (0, height),
+    ]
+  })
+
+  turn = Axis { angle: if is_square { 0 } else { tau * rng.float() }, offset: 0 }
+  boundary = Polygon {
+    corners: upright.corners.map(p => turn.to_plot(p - point(width, height) / 2)),
+  }
+
+  walls = boundary.edges()
+  entrances = List.filled_by(rng.between(1, 2), _ => walls[rng.below(walls.size)].at(rng.float()))
+  trees = List.filled_by(rng.below(4), _ => {
+    wall = walls[rng.below(walls.size)]
+    inward = (wall.end - wall.start).perpendicular() / wall.length()
+    Tree { center: wall.at(rng.float()) + inward * (3 * rng.float()), radius: 0.1 + rng.float() }
+  })
+
+  Plot { boundary, entrances, trees }
+}
+
+fn length_in(edit rng: random.Rng, low: F64, high: F64, grain: F64) -> F64 {
+  ((low + rng.float() * (high - low)) / grain).round() * grain
 }
 
 pub fn is_near(a: F64, b: F64, tolerance: F64 = 0.01) -> Bool { (a - b).abs() <= tolerance }
