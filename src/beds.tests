@@ -1,4 +1,6 @@
-import ./geometry { Segment }
+import ./gardens { SmallBedArea, drawn_plan }
+import ./geometry { Segment, distance }
+import ./plan { Plan }
 import ./samples { is_near, rectangle }
 
 fn path(kind: network.Kind, x1: F64, y1: F64, x2: F64, y2: F64) -> Path {
@@ -32,4 +34,75 @@ test "a bed that is too narrow is gravel on both sides" {
 
 test "a bed is gravel if no path leads to its twin" {
   expect yard_beds([path(:alley, 3, 0.5, 3, 7.5)], 0.8).is_empty()
+}
+
+// The slow and obvious way to find the ground for beds is to try each point of a grid, which is
+// laid along the axis so that negating a column mirrors it.
+type Square = (Int, Int)
+
+const grid = 0.2
+
+fn place_of(plan: Plan, square: Square) -> Point {
+  plan.axis.to_plot(point(F64(square.0), F64(square.1)) * grid)
+}
+
+fn to_wall_or_tree(plan: Plan, p: Point) -> F64 {
+  var least = plan.plot.boundary.depth(p)
+  for tree in plan.plot.trees { least = min(least, distance(tree.center, p) - tree.radius) }
+  least
+}
+
+// Floods the ground where a path would surely fit, starting from the paths that there are.
+fn reachable_squares(plan: Plan) -> Set<Square> {
+  var reached = Set<Square>(), waiting = List<Square>()
+  for laid in plan.paths {
+    at = plan.axis.to_frame(laid.shape.line.at(0.5)) / grid
+    (x, y) = (at.x.to_int_clamped(), at.y.to_int_clamped())
+    around = [(x - 1, y - 1), (x - 1, y + 1), (x + 1, y - 1), (x + 1, y + 1)]
+    waiting.extend(around.filter(square => laid.shape.distance_to(place_of(plan, square)) < 0))
+  }
+
+  while waiting.pop() is some((x, y)) {
+    if reached.has((x, y)) { continue }
+    if to_wall_or_tree(plan, place_of(plan, (x, y))) < (plan.style.path_width + grid) / 2 {
+      continue
+    }
+
+    reached.add((x, y))
+    waiting.extend([(x + 1, y), (x - 1, y), (x, y + 1), (x, y - 1)])
+  }
+
+  reached
+}
+
+// Whether a round bed 8 cm wider than the narrowest fits here, 4 cm from the paths and from the
+// walks that walls and trees need.
+fn has_room_for_bed(plan: Plan, p: Point) -> Bool {
+  radius = (plan.style.narrowest_bed + 0.08) / 2 + 0.04
+  to_wall_or_tree(plan, p) >= plan.style.path_width + radius
+    and plan.paths.all(laid => laid.shape.distance_to(p) >= radius)
+}
+
+// Returns the places that have room for a bed and for its twin, and yet are gravel.
+fn wasted_places(plan: Plan) -> List<Point> {
+  reached = reachable_squares(plan)
+  reached
+    .filter(((x, y)) => x > 0 and reached.has((-x, y)))
+    .map(square => place_of(plan, square))
+    .filter(p => not plan.beds.any(bed => bed.outline.contains(p)))
+    .filter(p => has_room_for_bed(plan, p) and has_room_for_bed(plan, plan.axis.mirror(p)))
+}
+
+test "in any garden, a bed that is wide enough is kept" (seed: Int, bed_area: SmallBedArea?) {
+  set_time_limit(120s)
+  garden = drawn_plan(seed, bed_area) else return
+  expect wasted_places(garden) == []
+}
+
+test "any bed that is lost from a plan is missed" {
+  var garden = plan.design(samples.courtyard(), plan.Style {})
+  expect wasted_places(garden) == []
+  lost = each(0..5) * 6
+  garden.beds.remove_range(lost, lost + 2)
+  expect wasted_places(garden) != []
 }

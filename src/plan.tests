@@ -1,4 +1,4 @@
-import random
+import ./gardens { SmallBedArea, design_if_open, drawn_garden, drawn_plan }
 import ./geometry { Point, Polygon, distance, point }
 import ./samples { rectangle, tree }
 
@@ -163,32 +163,9 @@ test "any yard gets a plan that passes its inspection, or a reason why not" (
   expect inspection.first_fault(plan) is none
 }
 
-// Returns a plain or an uneven plot, and options with which it usually has room for beds.
-fn drawn_garden(seed: Int) -> (Plot, Style) {
-  var rng = random.new(seed)
-  width = F64(rng.between(6, 18))
-  height = F64(rng.between(6, 18))
-  trees = List.filled_by(rng.below(3), _ => tree(width * rng.float(), height * rng.float(), 0.5))
-  plot = if rng.below(2) == 0 { rectangle(width, height, trees) } else { samples.uneven(seed) }
-  style = Style {
-    path_width: 0.6 + 1.5 * rng.float().powi(3),
-    narrowest_bed: 0.5 + 2 * rng.float().powi(2),
-  }
-
-  (plot, style)
-}
-
-// Returns none if an entrance can't be reached, which is decided before there are any beds.
-fn design_if_open(plot: Plot, style: Style) -> Plan? {
-  design(plot, style) catch network.AccessError(_) { none }
-}
-
-type SmallBedArea = Int where 4 <= it <= 24
-
 test "in any garden, no bed has the flower of its nearest" (seed: Int, bed_area: SmallBedArea?) {
   set_time_limit(120s)
-  (plot, style) = drawn_garden(seed)
-  plan = design_if_open(plot, Style { ..style, bed_area: bed_area.map(n => F64(n)) }) else return
+  plan = drawn_plan(seed, bed_area) else return
   expect beds_like_their_nearest(plan) == []
 }
 

@@ -52,19 +52,19 @@ pub fn uneven(seed: Int) -> Plot {
 
 pub type Letter = ell | tee | you
 
-// A plot in the shape of a letter, whose sides are from half of `size` to all of it. Its arms
-// may be as thin as 1.5 m. Half of these plots are measured in whole meters and lie square to the
-// sheet, and the rest are turned.
-pub fn lettered(seed: Int, letter: Letter, size: F64) -> Plot {
+// A plot in the shape of a letter, whose sides are from half of `size` to all of it. Half of these
+// plots are measured in whole meters and lie square to the sheet, and the rest are turned.
+pub fn lettered(seed: Int, letter: Letter, size: F64, thinnest: F64 = 1.5) -> Plot {
   var rng = random.new(seed)
   is_square = rng.chance(0.5)
   grain = if is_square { 1.0 } else { 0.01 }
   width = length_in(edit rng, size / 2, size, grain)
   height = length_in(edit rng, size / 2, size, grain)
   stoutness = rng.float().powi(2)
-  arm = length_in(edit rng, 1.5, 1.5 + stoutness * (width / 2 - 2.5), grain)
-  other_arm = length_in(edit rng, 1.5, 1.5 + stoutness * (width / 2 - 2.5), grain)
-  base = length_in(edit rng, 1.5, 1.5 + stoutness * (height / 2 - 1.5), grain)
+  arm = length_in(edit rng, thinnest, thinnest + stoutness * (width / 2 - 1 - thinnest), grain)
+  other_arm =
+    length_in(edit rng, thinnest, thinnest + stoutness * (width / 2 - 1 - thinnest), grain)
+  base = length_in(edit rng, thinnest, thinnest + stoutness * (height / 2 - thinnest), grain)
   stem = length_in(edit rng, 1, width - arm - 1, grain)
   short = length_in(edit rng, base + 1, height, grain)
   upright = polygon(match letter {
