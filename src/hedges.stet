@@ -1,7 +1,7 @@
 // Sets out the hedge plants, and totals them.
 import ./beds { Bed }
 import ./flowers { Flower }
-import ./geometry { Bounds }
+import ./geometry { Bounds, distance }
 import ./nearby { Index }
 
 // Where two stretches of hedge touch, a plant this near an earlier one is left out.
@@ -12,7 +12,8 @@ pub fn set_out(edit beds: [Bed], spacing: F64) {
   var taken = Index.of([])
   for edit bed in beds {
     for p in bed.outline.evenly_around(spacing) {
-      if not taken.overlapping(Bounds.of([p]).grown(crowding)).is_empty() { continue }
+      near = taken.overlapping(Bounds.of([p]).grown(crowding))
+      if near.any(id => distance(taken.boxes[id].low, p) <= crowding) { continue }
       taken.add(Bounds.of([p]))
       bed.plants.push(p)
     }
