@@ -106,7 +106,7 @@ fn is_wide(bed: Bed, narrowest: F64) -> Bool {
   bed.outline.depth(bed.heart) + hedge_width / 2 >= narrowest / 2 - tracing
 }
 
-// No path, tree or wall touches a hedge or lies within one.
+// No path, tree, wall or basin touches a hedge or lies within one.
 fn beds_are_clear(plan: Plan) -> Bool {
   claim if result {
     every bed in plan.beds { rules.is_unobstructed(bed, plan) }
@@ -115,6 +115,7 @@ fn beds_are_clear(plan: Plan) -> Bool {
   all_clear(plan.beds, plan.paths.map(path => path.shape))
     and all_clear(plan.beds, plan.plot.trees.map(tree => disc(tree.center, tree.radius)))
     and all_clear(plan.beds, plan.plot.boundary.edges().map(line => Capsule { line, radius: 0 }))
+    and all_clear(plan.beds, plan.basins())
 }
 
 fn all_clear(beds: [Bed], shapes: [Capsule]) -> Bool {
