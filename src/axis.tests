@@ -5,6 +5,20 @@ fn passes_through(axis: Axis, points: [Point]) -> Bool {
   points.all(p => is_near(axis.to_frame(p).x, 0))
 }
 
+test "an image is straight across the axis, and as far from it" (
+  degrees: i16,
+  offset: i8,
+  x: i8,
+  y: i8,
+) {
+  angle = F64(degrees).to_radians()
+  right = point(angle.cos(), angle.sin())
+  p = point(F64(x), F64(y))
+  image = Axis { angle, offset: F64(offset) }.mirror(p)
+  expect is_near(image.dot(right) - F64(offset), F64(offset) - p.dot(right), 1e-9)
+  expect is_near(image.cross(right), p.cross(right), 1e-9)
+}
+
 test "a rectangle is mirrored through its door, however it's turned" {
   turn = Axis { angle: each(0.0, 0.3, 1.234, 3.13), offset: 2 }
   choice = choose(turn.frame(rectangle(10, 16)))

@@ -48,6 +48,52 @@ test "a capsule covers just the points that are within its radius" (ends: [Small
   }
 }
 
+// The rules are proved in terms of these measures, so each is compared with another way to get it.
+fn points_along(line: Segment) -> List<Point> {
+  List.filled_by(101, i => line.start.mix(line.end, F64(i) / 100))
+}
+
+fn least(lengths: [F64]) -> F64 {
+  lengths.min_by(length => length) else panic("there are some")
+}
+
+test "distances are the least between points along the segments" (ends: [Small; 8]) {
+  at = ends.map(n => F64(n))
+  line = segment(at[0], at[1], at[2], at[3])
+  other = segment(at[4], at[5], at[6], at[7])
+  to_start = least(points_along(line).map(p => (p.x - at[4]).hypot(p.y - at[5])))
+  expect -1e-9 <= to_start - line.distance_to(other.start) <= line.length() / 200 + 1e-9
+
+  between = least(points_along(other).map(p => line.distance_to(p)))
+  expect -1e-9 <= between - line.gap(other) <= other.length() / 200 + 1e-9
+}
+
+test "a polygon contains the points that it winds around" (seed: Int, letter: samples.Letter) {
+  boundary = samples.lettered(seed, letter, 12).boundary
+
+  // Some of these points are level with a corner.
+  for y in boundary.corners.map(corner => corner.y) + [-3.3, 0.1, 2.7] {
+    for x in -7..=7 {
+      p = point(F64(x), y)
+      if boundary.edges().any(edge => edge.distance_to(p) < 1e-9) { continue }
+      turned = boundary.edges()
+        .sum(edge => (edge.start - p).cross(edge.end - p).atan2((edge.start - p).dot(edge.end - p)))
+      expect boundary.contains(p) == (turned.abs() > pi)
+      expect (boundary.depth(p) > 0) == (turned.abs() > pi)
+    }
+  }
+}
+
+test "shapes that come within a margin of each other have bounds that do" (ends: [Small; 10]) {
+  at = ends.map(n => F64(n))
+  capsule = Capsule { line: segment(at[0], at[1], at[2], at[3]), radius: 1.5 }
+  triangle = samples.polygon([(at[4], at[5]), (at[6], at[7]), (at[8], at[9])])
+  if triangle.contains(capsule.line.start)
+      or triangle.edges().any(edge => edge.gap(capsule.line) <= 1.5 + 0.75) {
+    expect capsule.bounds().overlaps(triangle.bounds().grown(0.75))
+  }
+}
+
 test "a polygon encloses a segment just if it holds every point of it" {
   // This one has two notches, so a line can leave and come back at corners alone.
   crown = samples.polygon([(0, 0), (4, 0), (4, 2), (4, 4), (3, 2), (2, 3), (1, 2), (0, 4), (0, 2)])
