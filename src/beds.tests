@@ -1,5 +1,6 @@
 import ./gardens { SmallBedArea, drawn_plan }
-import ./geometry { Segment, distance }
+import ./geometry { Segment }
+import ./grid { Square }
 import ./plan { Plan }
 import ./samples { is_near, rectangle }
 
@@ -36,50 +37,26 @@ test "a bed is gravel if no path leads to its twin" {
   expect yard_beds([path(:alley, 3, 0.5, 3, 7.5)], 0.8).is_empty()
 }
 
-// The slow and obvious way to find the ground for beds is to try each point of a grid, which is
-// laid along the axis so that negating a column mirrors it.
-type Square = (Int, Int)
-
-const grid = 0.2
-
-fn place_of(plan: Plan, square: Square) -> Point {
-  plan.axis.to_plot(point(F64(square.0), F64(square.1)) * grid)
-}
-
-fn to_wall_or_tree(plan: Plan, p: Point) -> F64 {
-  var least = plan.plot.boundary.depth(p)
-  for tree in plan.plot.trees { least = min(least, distance(tree.center, p) - tree.radius) }
-  least
-}
+// The grid is laid along the axis, so that negating a column mirrors it.
+fn place_of(plan: Plan, square: Square) -> Point { plan.axis.to_plot(grid.place(square)) }
 
 // Floods the ground where a path would surely fit, starting from the paths that there are.
 fn reachable_squares(plan: Plan) -> Set<Square> {
-  var reached = Set<Square>(), waiting = List<Square>()
-  for laid in plan.paths {
-    at = plan.axis.to_frame(laid.shape.line.at(0.5)) / grid
-    (x, y) = (at.x.to_int_clamped(), at.y.to_int_clamped())
-    around = [(x - 1, y - 1), (x - 1, y + 1), (x + 1, y - 1), (x + 1, y + 1)]
-    waiting.extend(around.filter(square => laid.shape.distance_to(place_of(plan, square)) < 0))
-  }
+  starts = plan.paths.flat_map(laid => {
+    (x, y) = grid.square_of(plan.axis.to_frame(laid.shape.line.at(0.5)))
+    [(x - 1, y - 1), (x - 1, y + 1), (x + 1, y - 1), (x + 1, y + 1)].filter(
+      square => laid.shape.distance_to(place_of(plan, square)) < 0
+    )
+  })
 
-  while waiting.pop() is some((x, y)) {
-    if reached.has((x, y)) { continue }
-    if to_wall_or_tree(plan, place_of(plan, (x, y))) < (plan.style.path_width + grid) / 2 {
-      continue
-    }
-
-    reached.add((x, y))
-    waiting.extend([(x + 1, y), (x - 1, y), (x, y + 1), (x, y - 1)])
-  }
-
-  reached
+  grid.flooded(plan.axis.frame(plan.plot), plan.style.path_width, starts)
 }
 
 // Whether a round bed 8 cm wider than the narrowest fits here, 4 cm from the paths and from the
 // walks that walls and trees need.
 fn has_room_for_bed(plan: Plan, p: Point) -> Bool {
   radius = (plan.style.narrowest_bed + 0.08) / 2 + 0.04
-  to_wall_or_tree(plan, p) >= plan.style.path_width + radius
+  grid.to_wall_or_tree(plan.plot, p) >= plan.style.path_width + radius
     and plan.paths.all(laid => laid.shape.distance_to(p) >= radius)
 }
 

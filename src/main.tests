@@ -66,6 +66,14 @@ test "the totals on the plan and in the summary equal the plants that are marked
   })
 }
 
+test "each option reaches the design" with scenarios {
+  with_tool(() => {
+    style = Style { path_width: 0.7, narrowest_bed: 1.6, bed_area: 13, spacing: 0.4 }
+    ran = run_command("yard.json --path-width 0.7 --narrowest-bed 1.6 --bed-area 13 --spacing 0.4")
+    expect ran.stdout == drawing.svg(plan.design(Plot.parse(yard), style))
+  })
+}
+
 test "if every bed is too narrow, the plan is all gravel" with scenarios {
   with_tool(() => {
     ran = run_command("yard.json --narrowest-bed 5")

@@ -1,4 +1,6 @@
+import ./gardens { drawn_garden }
 import ./geometry { Polygon, point }
+import ./grid
 import ./samples { is_near, rectangle, tree }
 
 test "an approach leads straight in to the walk, and a lone tree gets no ring" {
@@ -45,4 +47,25 @@ test "a plot that can't be walked is refused, with the reason" {
   divided = Plot { ..rectangle(4, 20, [tree(2, 10, 1.2)]), entrances: [point(2, 0), point(2, 20)] }
   expect from_entrances(divided, 1) fails AccessError.cut_off(2)
   expect from_entrances(divided, 0.7).count(path => path.kind == :approach) == 2
+}
+
+// Returns the square just inside an entrance, if no other wall and no tree is near the way there.
+fn doorstep(plot: Plot, entrance: Point, width: F64) -> grid.Square? {
+  wall = try plot.boundary.edges().min_by(wall => wall.distance_to(entrance))
+  depth = width / 2 + 2 * grid.step
+  inside = entrance + (wall.end - wall.start).perpendicular() * (depth / wall.length())
+  way = Segment { start: entrance, end: inside }
+  is_open = plot.boundary.depth(inside) > depth - 0.001
+    and plot.trees.all(t => way.distance_to(t.center) > t.radius + depth)
+  if is_open { grid.square_of(inside) } else { none }
+}
+
+// The tests of whole gardens pass over any that is refused, and would all pass if every one were.
+test "a garden is never refused if a path fits from each entrance to the others" (seed: Int) {
+  set_time_limit(120s)
+  (plot, style) = drawn_garden(seed)
+  steps = plot.entrances.filter_map(entrance => doorstep(plot, entrance, style.path_width))
+  if steps.size < plot.entrances.size { return }
+  reached = grid.flooded(plot, style.path_width, [steps[0]])
+  if steps.all(step => reached.has(step)) { expect from_entrances(plot, style.path_width) succeeds }
 }
