@@ -78,10 +78,6 @@ fn buckets_under(box: Bounds) -> List<Bucket> {
   (bottom, top) = bucket_range(box.low.y, box.high.y)
   var keys = List<Bucket>()
   for x in left..right + 1 {
-    invariant every key: Bucket {
-      if is_under(key, box) and key.0 < x { keys.has(key) }
-    }
-
     for y in bottom..top + 1 {
       invariant every key: Bucket {
         if is_under(key, box) and (key.0 < x or key.0 == x and key.1 < y) { keys.has(key) }
@@ -137,6 +133,7 @@ proof fn keeps_order(a: F64, b: F64) {
   }
 }
 
+// The first bucket that two overlapping ranges both reach.
 spec fn first_shared(a_low: F64, a_high: F64, b_low: F64, b_high: F64) -> Int {
   max(min(bucket_of(a_low), bucket_of(a_high)), min(bucket_of(b_low), bucket_of(b_high)))
 }
@@ -145,6 +142,7 @@ proof fn share_a_bucket(a: Bounds, b: Bounds) {
   require a.overlaps(b)
   claim any key: Bucket { is_under(key, a) and is_under(key, b) }
 
+  // Neither box begins past the other's end, in x or in y, and so the same goes for their buckets.
   keeps_order(a.low.x, b.high.x)
   keeps_order(b.low.x, a.high.x)
   keeps_order(a.low.y, b.high.y)

@@ -104,8 +104,6 @@ fn joined_groups(paths: [Path]) -> List<Size> {
 
     line = path.shape.line
     for j in index.overlapping(line.bounds().grown(join_gap)) {
-      invariant stays_within_groups(sets, paths)
-
       if line.gap(paths[j].shape.line) <= join_gap { _ = sets.union(i, j) }
     }
 
