@@ -76,6 +76,21 @@ test "in any garden, a bed that is wide enough is kept" (seed: Int, bed_area: Sm
   expect wasted_places(garden) == []
 }
 
+// The 40% rule is measured against this pattern, so it mustn't lose beds either.
+test "in any garden, the plainest pattern keeps every bed that is wide enough" (seed: Int) {
+  set_time_limit(120s)
+  (plot, style) = gardens.drawn_garden(seed)
+  garden = gardens.design_if_open(plot, plan.Style { ..style, bed_area: 10_000 }) else return
+  expect wasted_places(garden) == []
+}
+
+test "even the smallest beds are kept if they're wide enough" {
+  style = plan.Style { bed_area: 4, narrowest_bed: 0.5 }
+  garden = plan.design(each(samples.courtyard(), samples.ell()), style)
+  expect wasted_places(garden) == []
+  expect garden.beds.any(bed => bed.outline.area() < 0.5)
+}
+
 test "any bed that is lost from a plan is missed" {
   var garden = plan.design(samples.courtyard(), plan.Style {})
   expect wasted_places(garden) == []
