@@ -26,6 +26,8 @@ None.
   walls.
 - Ground that no path can reach is gravel, and so is its mirror image.
 - A hedge is 24 cm wide, and 4 cm from the path. Tips and necks under 48 cm wide are trimmed off.
+- Beds are traced on a 5 cm grid, so one that is less than 8 cm wider than `--narrowest-bed` may be
+  gravel too.
 - A bed's area is what lies within the middle of its hedge, both in the legend and for rule 8.
 - A plot where no bed fits still gets a plan, with a hint on standard error.
 - The nearest bed is measured from hedge to hedge, whatever lies between. If several are equally
@@ -33,5 +35,5 @@ None.
 - Beds that face each other across a path get different flowers, from a list of five, unless they
   are twins or a bed already has all five around it.
 - Plant spacing shrinks a little to close each hedge evenly. Where hedges touch, a plant that would
-  share a hole with another is left out.
+  share a hole with another, by standing within 10 cm of it, is left out.
 - The totals have no allowance for spare plants.

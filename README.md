@@ -38,18 +38,37 @@ The numbers of beds and plants also go to standard error. It exits with 1 if the
 its entrances can't be joined, and with 2 for a bad option or a file that it can't read or write.
 
 ## How sure it is
-**Proved.** The hedge total equals the number of plant marks made for the drawing. Each flower's row
-counts the plants of just its own beds, and the rows add up to the total. Writing those marks and
-numbers into the SVG is only tested. Each bed that is kept on one side of the axis is listed with one
-twin, and nothing else is listed.
+**Checked on every run,** before anything is written. A plan that broke one of these rules would stop
+the program.
+- Every entrance connects to every path. Paths connect if their center lines come within 2 cm.
+- No path runs through a tree or a wall, though walls may narrow the way in from an entrance.
+- Every bed has a twin that is its mirror image, with the same flower and plants.
+- No bed is too narrow (to within 4 cm), is outside the walls, or touches a path, a tree or a basin.
+- Each bed has a different flower from its nearest, its twin apart, or from one that is as near to
+  within 5 cm.
 
-**Checked on every run,** before anything is written. Every entrance connects to every path. No path
-runs through a tree or a wall, though walls may narrow the way in from an entrance. Twins are mirror
-images, with the same flower and plants. No bed is too narrow (to within 4 cm), is outside the
-walls, or touches a path or a tree. Each bed has a different flower from its nearest, its twin
-apart, or from one that is as near to within 5 cm. It's proved that `design` returns no plan that
-fails this check. The check itself is tested on spoiled plans.
+It's proved that a plan which passes this check keeps those rules, as src/rules.stet states them, and
+that no other plan is drawn. That proof stops at the measuring. Distances, what lies inside an
+outline or the box around it, mirroring, and which beds are nearest are only tested, each against
+another way to work it out. It's also only tested that the design passes its check.
 
-**Only tested.** That no other axis mirrors noticeably more, that the beds cover 40% of the plainest
-pattern's, that beds that face each other across a path have different flowers, that plants are
-evenly spaced, that bad plots are refused, and that good ones get a plan.
+**Proved.**
+- The hedge total equals the number of plant marks made for the drawing. Each flower's row counts the
+  beds and plants of just that flower, and the rows add up to the totals. The rows' areas, and
+  writing all of this into the SVG, are only tested.
+- Each bed that is kept on one side of the axis is listed with one twin, and nothing else is listed.
+- The search for a size of bed ends on a pattern that covers 40% of what the plainest does, or 40% of
+  the whole plot, or else on the plainest itself. That the finished plan has those beds is only
+  tested.
+
+**Only tested,** mostly on random plots, including Ls, Ts and Us.
+- No other axis mirrors over 1% more, give or take 0.3 m², on Ls, Ts and Us of up to 280 m. On six
+  uneven plots of about 15 m, none mirrors 1.5 m² more.
+- Wherever paths reach and leave room for a bed and its twin, there is one, if it would be 8 cm wider
+  than `--narrowest-bed`.
+- Plants stand evenly on their own bed's hedge, which has no hole, and no two share a place.
+- Beds that face each other across a path have different flowers.
+- A tree in the open has a walk around it, and a basin at its mirror image. No basin lies on a path,
+  a tree, a wall or another basin.
+- The SVG shows the plan's paths, outlines, colors and plants, and each cell of the legend is right.
+- Bad plots are refused, and those with room for their paths get a plan.
