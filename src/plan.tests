@@ -260,3 +260,9 @@ test "in any garden, beds of the size that suits it are kept if they cover enoug
     expect plan.paths == suited.paths and plan.beds == suited.beds
   }
 }
+
+test "a tree by the door costs no beds, since the approach just steps around it" {
+  plan = design(rectangle(20, 30, [tree(10, 1, 0.3), tree(2, 3, 0.5)]), Style {})
+  expect plan.paths[0].kind == :approach and plan.paths[0].shape.line.length() < 1
+  expect plan.beds.any(bed => bed.outline.contains(point(7, 2)))
+}
