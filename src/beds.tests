@@ -76,6 +76,13 @@ test "in any garden, a bed that is wide enough is kept" (seed: Int, bed_area: Sm
   expect wasted_places(garden) == []
 }
 
+test "with a tree by any door, a bed that is wide enough is kept" (seed: Int) {
+  set_time_limit(120s)
+  (plot, style) = gardens.garden_with_tree_by_door(seed)
+  garden = gardens.design_if_open(plot, style) else return
+  expect wasted_places(garden) == []
+}
+
 // The 40% rule is measured against this pattern, so it mustn't lose beds either.
 test "in any garden, the plainest pattern keeps every bed that is wide enough" (seed: Int) {
   set_time_limit(120s)

@@ -27,6 +27,25 @@ pub fn drawn_garden(seed: Int) -> (Plot, Style) {
   (plot, style)
 }
 
+// Returns a drawn garden with one entrance, and a tree that stands in the way in but leaves the
+// doorway itself free. Another may stand farther off, to one side.
+pub fn garden_with_tree_by_door(seed: Int) -> (Plot, Style) {
+  (plot, style) = drawn_garden(seed)
+  var rng = random.new(seed +% 1), trees = copy plot.trees
+  door = plot.entrances[0]
+  wall = plot.boundary.edges().min_by(wall => wall.distance_to(door)) else panic("there are walls")
+  along = (wall.end - wall.start) / wall.length()
+  radius = 0.1 + 0.3 * rng.float()
+  near = (radius + style.path_width * (0.6 + 0.3 * rng.float()), 0.2 * rng.float() - 0.1)
+  far = (4 + 4 * rng.float(), (1 + 0.3 * rng.float()) * if rng.chance(0.5) { 1.0 } else { -1.0 })
+  for (reach, slant) in [near, far] {
+    center = door + (along.perpendicular() * slant.cos() + along * slant.sin()) * reach
+    if plot.boundary.contains(center) { trees.push(tree(center.x, center.y, radius)) }
+  }
+
+  (Plot { ..plot, entrances: [door], trees }, style)
+}
+
 // Returns none if an entrance can't be reached, which is decided before there are any beds.
 pub fn design_if_open(plot: Plot, style: Style) -> Plan? {
   design(plot, style) catch network.AccessError(_) { none }

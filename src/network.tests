@@ -1,4 +1,5 @@
-import ./gardens { drawn_garden }
+import math { tau }
+import ./gardens { drawn_garden, garden_with_tree_by_door }
 import ./geometry { Polygon, point }
 import ./grid
 import ./samples { is_near, rectangle, tree }
@@ -68,4 +69,29 @@ test "a garden is never refused if a path fits from each entrance to the others"
   if steps.size < plot.entrances.size { return }
   reached = grid.flooded(plot, style.path_width, [steps[0]])
   if steps.all(step => reached.has(step)) { expect from_entrances(plot, style.path_width) succeeds }
+}
+
+// The slow and obvious way to find an approach: step straight ahead from the door, in each
+// direction, until there is room for a path. It keeps 5 cm more than it needs from the trees.
+fn shortest_way_in(plot: Plot, door: Point, width: F64) -> F64? {
+  for centimeters in 1..300 {
+    length = F64(centimeters) / 100
+    for i in 0..120 {
+      angle = tau * F64(i) / 120
+      way = Segment { start: door, end: door + point(angle.cos(), angle.sin()) * length }
+      is_open = plot.trees.all(t => way.distance_to(t.center) > t.radius + width / 2 + 0.05)
+        and plot.boundary.depth(way.end) > width / 2 + 0.01
+        and plot.boundary.encloses(way)
+      if is_open { return length }
+    }
+  }
+
+  none
+}
+
+test "past any tree by a door, the approach is the shortest straight way in" (seed: Int) {
+  set_time_limit(120s)
+  (plot, style) = garden_with_tree_by_door(seed)
+  shortest = shortest_way_in(plot, plot.entrances[0], style.path_width) else return
+  expect from_entrances(plot, style.path_width)[0].shape.line.length() <= shortest + 0.05
 }
