@@ -20,8 +20,8 @@ None.
 - The axis may have any angle. If two tie, the one nearer to the first entrance wins.
 - Cuts line up with a tree or an entrance that is near their middle. Each tree on the mirrored ground
   has a walk around it, and so does its mirror image, which gets a water basin if that fits.
-- An entrance's approach is straight, and walls may narrow it, as in a passage. Every other path
-  needs a gap of more than `--path-width` between walls and trees.
+- An entrance's approach is the shortest straight way to a walk, and walls may narrow it, as in a
+  passage. Every other path needs a gap of more than `--path-width` between walls and trees.
 - Ground that has no mirror image, such as one wing of an uneven L, is gravel, with a walk along its
   walls.
 - Ground that no path can reach is gravel, and so is its mirror image.

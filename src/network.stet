@@ -9,6 +9,9 @@ import ./rules
 // Two paths are joined if their center lines come this close.
 const join_gap = 0.02
 
+// An approach is aimed at points that are at most this far apart along the walks.
+const aiming_step = 0.05
+
 // An approach leads in from an entrance, a walk follows a wall or rounds a tree, and avenues and
 // the narrower alleys cut across the ground.
 pub type Kind = approach | walk | avenue | alley | clearing
@@ -61,14 +64,26 @@ pub fn from_entrances(plot: Plot, width: F64) -> List<Path> {
 // Returns the shortest straight way from the entrance to a walk. Walls may narrow it, as in a
 // passage, but trees may not.
 fn approach(plot: Plot, entrance: Point, walks: [Segment], width: F64) -> Segment? {
-  lines = walks.map(walk => Segment { start: entrance, end: walk.nearest(entrance) })
-  for line in lines.sorted_by(line => line.length()) {
-    is_open = plot.boundary.encloses(line)
-      and plot.trees.all(tree => line.distance_to(tree.center) >= tree.radius + width / 2)
+  for line in lines_to(walks, entrance) {
+    is_open = plot.trees.all(tree => line.distance_to(tree.center) >= tree.radius + width / 2)
+      and plot.boundary.encloses(line)
     if is_open { return line }
   }
 
   none
+}
+
+// Returns lines from the entrance to points all along the walks, the shortest first. A walk's
+// nearest point isn't enough, since a tree may hide that and leave the rest in view.
+fn lines_to(walks: [Segment], entrance: Point) -> List<Segment> {
+  var ends = List<Point>()
+  for walk in walks {
+    ends.push(walk.nearest(entrance))
+    steps = (walk.length() / aiming_step).ceil().to_int() else panic("a walk is finite")
+    for i in 0..steps { ends.push(walk.at((F64(i) + 0.5) / F64(steps))) }
+  }
+
+  ends.map(end => Segment { start: entrance, end }).sorted_by(line => line.length())
 }
 
 // Leaves out the paths that can't be reached from the first one.
