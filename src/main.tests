@@ -41,6 +41,14 @@ test "the plan is printed or saved, but never over the plot" with scenarios {
   })
 }
 
+test "a plot that comes from standard input isn't saved over either" with scenarios {
+  with_tool(() => {
+    expect run_command("- -o yard.json", input: yard)
+      == refusal(2, "--out names the plot's own file")
+    expect read_file("yard.json") == yard
+  })
+}
+
 test "a plot with no room for its paths gets no plan" with scenarios {
   with_tool(() => {
     expect run_command("- -o plan.svg", input: yard.replace("16", "0.5"))
