@@ -37,3 +37,4 @@ None.
 - Plant spacing shrinks a little to close each hedge evenly. Where hedges touch, a plant that would
   share a hole with another, by standing within 10 cm of it, is left out.
 - The totals have no allowance for spare plants.
+- The plan is never saved over the plot's file, or over an exact copy of it.

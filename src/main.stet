@@ -35,12 +35,17 @@ Options is cli.Cli {
 
 type WouldOverwritePlot {}
 
-fn run(options: Options) {
-  if options.plot.file() is some(input) and options.out is some(out) {
-    if io.is_same_file(input.path(), out.path()) { fail WouldOverwritePlot {} }
-  }
+// Contents are compared and not names, since a plot that comes from standard input has no name.
+fn holds(file: Path, survey: [u8]) -> Bool {
+  stat = io.stat(file) else return false
+  stat.kind == :file and stat.size == survey.size and io.read(file) == survey
+}
 
-  plot = Plot.parse(io.reader_or_stdin(options.plot.path()).read_all())
+fn run(options: Options) {
+  survey = io.reader_or_stdin(options.plot.path()).read_all()
+  if options.out is some(out) and holds(out.path(), survey) { fail WouldOverwritePlot {} }
+
+  plot = Plot.parse(survey)
   designed = plan.design(plot, Style {
     path_width: options.path_width,
     bed_area: options.bed_area,
