@@ -266,3 +266,22 @@ test "a tree by the door costs no beds, since the approach just steps around it"
   expect plan.paths[0].kind == :approach and plan.paths[0].shape.line.length() < 1
   expect plan.beds.any(bed => bed.outline.contains(point(7, 2)))
 }
+
+test "an alcove in the passage doesn't keep its door from the garden" {
+  // The passage is 0.9 m wide where it meets the yard, and 1.2 m by the door.
+  boundary = samples.polygon([
+    (0, 0),
+    (5.55, 0),
+    (5.55, -3),
+    (6.75, -3),
+    (6.75, -1),
+    (6.45, -1),
+    (6.45, 0),
+    (12, 0),
+    (12, 16),
+    (0, 16),
+  ])
+  doors: List<Point> = [point(6, -3), point(6, 16)]
+  plot = Plot { boundary, entrances: doors[..each(1, 2)], trees: [] }
+  expect design(plot, Style {}).beds.size == 16
+}
