@@ -83,6 +83,14 @@ test "with a tree by any door, a bed that is wide enough is kept" (seed: Int) {
   expect wasted_places(garden) == []
 }
 
+test "behind any straight passage, the yard is planted, and no bed is lost on the way" (seed: Int) {
+  set_time_limit(120s)
+  (plot, style) = gardens.garden_behind_passage(seed)
+  garden = plan.design(plot, style)
+  expect garden.beds.any(bed => bed.heart.y > 9)
+  expect wasted_places(garden) == []
+}
+
 // The 40% rule is measured against this pattern, so it mustn't lose beds either.
 test "in any garden, the plainest pattern keeps every bed that is wide enough" (seed: Int) {
   set_time_limit(120s)

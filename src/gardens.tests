@@ -1,5 +1,6 @@
 // Whole gardens, drawn at random, for the tests of every module.
 import random
+import ./geometry { Point, Polygon, point }
 import ./network
 import ./plan { Plan, Style, design }
 import ./plot { Plot }
@@ -44,6 +45,36 @@ pub fn garden_with_tree_by_door(seed: Int) -> (Plot, Style) {
   }
 
   (Plot { ..plot, entrances: [door], trees }, style)
+}
+
+// Returns a yard of 14 by 18 m, whose first door is at the end of a passage. That has a few
+// stretches, from 0.7 m wide to as wide as a forecourt, and one can see straight through them. The
+// yard's middle is at (0, 9), and it may have a door of its own.
+pub fn garden_behind_passage(seed: Int) -> (Plot, Style) {
+  var rng = random.new(seed), left = List<Point>(), right = List<Point>(), y = 0.0
+  lean = if rng.chance(0.5) { 0.0 } else { 0.6 * rng.float() - 0.3 }
+  for stretch in 0..rng.between(2, 4) {
+    is_narrow = stretch % 2 == 0
+    widest = if is_narrow { 0.1 } else { 4 * rng.float() }
+    (to_left, to_right) = (0.38 + widest * rng.float(), 0.38 + widest * rng.float())
+    length = 0.3 + rng.float() * if is_narrow { 2.0 } else { 7.0 }
+    for at in [y, y - length] {
+      left.push(point(lean * at - to_left, at))
+      right.push(point(lean * at + to_right, at))
+    }
+
+    y -= length
+  }
+
+  yard: List<Point> = [point(7, 0), point(7, 18), point(-7, 18), point(-7, 0)]
+  doors: List<Point> = [point(lean * y, y), point(0, 18)]
+  plot = Plot {
+    boundary: Polygon { corners: left + right.reversed() + yard },
+    entrances: doors[..rng.between(1, 2)],
+    trees: [],
+  }
+
+  (plot, Style { path_width: 0.6 + rng.float() })
 }
 
 // Returns none if an entrance can't be reached, which is decided before there are any beds.
