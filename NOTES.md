@@ -22,6 +22,9 @@ None.
   has a walk around it, and so does its mirror image, which gets a water basin if that fits.
 - An entrance's approach is the shortest straight way to a walk, and walls may narrow it, as in a
   passage. Every other path needs a gap of more than `--path-width` between walls and trees.
+- If that walk isn't the largest court's, as in a porch, a second approach leads straight from the
+  entrance to that court, if its center line can stay 0.3 m from the walls. It may cut through beds,
+  and its mirror image is then a strip of gravel.
 - Ground that has no mirror image, such as one wing of an uneven L, is gravel, with a walk along its
   walls.
 - Ground that no path can reach is gravel, and so is its mirror image.

@@ -3,7 +3,7 @@
 import ./axis { flip }
 import ./field { Field }
 import ./flowers { Flower }
-import ./geometry { Bounds, Point, Polygon, point }
+import ./geometry { Bounds, Capsule, Point, Polygon, point }
 import ./ground { Ground }
 import ./nearby { Index }
 import ./network { Path }
@@ -49,15 +49,16 @@ pub fn Bed.twin(self) -> Bed {
 // needs somewhere. Any that lacks it stays gravel, as does any that the paths don't lead to.
 pub fn right_of_axis(ground: Ground, paths: [Path], narrowest: F64) -> List<Bed> {
   heart_room = narrowest / 2 + verge
-  field = field_between(ground, paths, max(heart_room, trim_radius) + 0.15)
-  index = Index.of(paths.map(path => path.shape.bounds().grown(arms_reach)))
+  ways = ways_between_beds(paths)
+  field = field_between(ground, ways, max(heart_room, trim_radius) + 0.15)
+  index = Index.of(ways.map(way => way.bounds().grown(arms_reach)))
   var beds = List<Bed>()
   for outline in field.contours(verge + hedge_width / 2) {
     if outline.area() <= 0 { continue }
     heart = field.roomy_point(outline, heart_room) else continue
     hedge = outline.evenly_around(0.25)
     is_served = (hedge + hedge.map(p => flip(p))).all(p => {
-      index.overlapping(Bounds.of([p])).any(id => paths[id].shape.distance_to(p) <= arms_reach)
+      index.overlapping(Bounds.of([p])).any(id => ways[id].distance_to(p) <= arms_reach)
     })
 
     if is_served { beds.push(Bed { outline, heart }) }
@@ -66,7 +67,14 @@ pub fn right_of_axis(ground: Ground, paths: [Path], narrowest: F64) -> List<Bed>
   beds
 }
 
-fn field_between(ground: Ground, paths: [Path], reach: F64) -> Field {
+// Approaches are the only paths that can come near a bed and have no mirror image. So their images
+// are kept as gravel, from which a hedge can be clipped as it can from a path.
+fn ways_between_beds(paths: [Path]) -> List<Capsule> {
+  images = paths.filter(path => path.kind == :approach).map(path => path.moved(p => flip(p)).shape)
+  paths.map(path => path.shape) + images
+}
+
+fn field_between(ground: Ground, ways: [Capsule], reach: F64) -> Field {
   plot = ground.boundaries[0].bounds()
   bounds = Bounds {
     low: point(0, plot.low.y),
@@ -75,13 +83,7 @@ fn field_between(ground: Ground, paths: [Path], reach: F64) -> Field {
 
   var field = Field(ground.boundaries, bounds, reach)
   for obstacle in ground.obstacles { field.avoid(obstacle.grown(2 * ground.clearance)) }
-  for path in paths {
-    field.avoid(path.shape)
-
-    // These are the only paths on the left that can come near a bed and have no mirror image.
-    if path.kind == :approach { field.avoid(path.moved(p => flip(p)).shape) }
-  }
-
+  for way in ways { field.avoid(way) }
   field.trim(trim_radius)
   field
 }

@@ -2,6 +2,7 @@ import ./gardens { SmallBedArea, drawn_plan }
 import ./geometry { Segment }
 import ./grid { Square }
 import ./plan { Plan }
+import ./plot
 import ./samples { is_near, rectangle }
 
 fn path(kind: network.Kind, x1: F64, y1: F64, x2: F64, y2: F64) -> Path {
@@ -88,6 +89,27 @@ test "behind any straight passage, the yard is planted, and no bed is lost on th
   (plot, style) = gardens.garden_behind_passage(seed)
   garden = plan.design(plot, style)
   expect garden.beds.any(bed => bed.heart.y > 9)
+  expect wasted_places(garden) == []
+}
+
+test "an approach that crosses a forecourt on one side leaves its beds on both" {
+  boundary = samples.polygon([
+    (0, -12),
+    (20, -12),
+    (20, -0.4),
+    (5.9, -0.4),
+    (5.9, 0),
+    (20, 0),
+    (20, 24),
+    (0, 24),
+    (0, 0),
+    (5, 0),
+    (5, -0.4),
+    (0, -0.4),
+  ])
+  courts = plot.Plot { boundary, entrances: [point(5.45, -12), point(10, -12)], trees: [] }
+  garden = plan.design(courts, plan.Style {})
+  expect garden.beds.any(bed => bed.heart.y > 0) and garden.beds.any(bed => bed.heart.y < 0)
   expect wasted_places(garden) == []
 }
 

@@ -1,5 +1,6 @@
 // The paths, and how they join each other and the entrances.
 import graph
+import ./cell { Cell }
 import ./geometry { Capsule, Point, Segment }
 import ./ground { Ground }
 import ./nearby { Index }
@@ -11,6 +12,9 @@ const join_gap = 0.02
 
 // An approach is aimed at points that are at most this far apart along the walks.
 const aiming_step = 0.05
+
+// An approach only leads on to the largest court if the walls leave it this much width.
+const narrowest_gate = 0.6
 
 // An approach leads in from an entrance, a walk follows a wall or rounds a tree, and avenues and
 // the narrower alleys cut across the ground.
@@ -41,18 +45,21 @@ pub AccessError is Shown {
 }
 
 // Returns an approach for each entrance, in order, and then the walk along the walls that joins
-// them. That walk goes right around the room, so it reaches whatever any other route could.
+// them. That walk goes right around the room, so it reaches whatever any other route could. Any
+// longer approaches come last.
 pub fn from_entrances(plot: Plot, width: F64) -> List<Path> {
   walks = Ground.whole(plot, width).walks()
   if walks.is_empty() { fail AccessError.no_room }
 
   var paths = List<Path>()
   for i, entrance in plot.entrances {
-    line = approach(plot, entrance, walks, width) else fail AccessError.blocked(i + 1)
+    line = lines_to(walks, entrance).first_where(way => is_open(plot, way, width))
+      else fail AccessError.blocked(i + 1)
     paths.push(Path.along(line, :approach, width))
   }
 
   paths.append(walks.map(line => Path.along(line, :walk, width)))
+  paths.append(approaches_to_largest_court(plot, paths, width))
   groups = joined_groups(paths)
   if groups[..plot.entrances.size].find_where(group => group != groups[0]) is some(i) {
     fail AccessError.cut_off(i + 1)
@@ -61,16 +68,44 @@ pub fn from_entrances(plot: Plot, width: F64) -> List<Path> {
   joined_to_first(paths)
 }
 
-// Returns the shortest straight way from the entrance to a walk. Walls may narrow it, as in a
-// passage, but trees may not.
-fn approach(plot: Plot, entrance: Point, walks: [Segment], width: F64) -> Segment? {
-  for line in lines_to(walks, entrance) {
-    is_open = plot.trees.all(tree => line.distance_to(tree.center) >= tree.radius + width / 2)
-      and plot.boundary.encloses(line)
-    if is_open { return line }
+// The nearest walk may only go around a porch, or a corner behind a tree. This returns a longer
+// approach from such an entrance, if there is a straight one. The paths begin with the approaches.
+fn approaches_to_largest_court(plot: Plot, paths: [Path], width: F64) -> List<Path> {
+  groups = joined_groups(paths)
+  var courts = Map<Int, List<Segment>>()
+  for i, path in paths {
+    if path.kind == :walk { courts.get_or_insert(groups[i], []).push(path.shape.line) }
   }
 
-  none
+  largest =
+    courts.entry_list().max_by(court => spanned_area(court.value)) else panic("there are walks")
+  var joined = Set.of([largest.key]), approaches = List<Path>()
+  for i, entrance in plot.entrances {
+    if joined.has(groups[i]) { continue }
+    line = lines_to(largest.value, entrance)
+        .first_where(way => is_open(plot, way, width) and clears_gates(plot, way))
+      else continue
+    approaches.push(Path.along(line, :approach, width))
+    joined.add(groups[i])
+  }
+
+  approaches
+}
+
+fn spanned_area(walks: [Segment]) -> F64 {
+  Cell.around(walks.flat_map(walk => [walk.start, walk.end]))?.area() else 0
+}
+
+// Walls may narrow an approach, as in a passage, but trees may not.
+fn is_open(plot: Plot, way: Segment, width: F64) -> Bool {
+  plot.trees.all(tree => way.distance_to(tree.center) >= tree.radius + width / 2)
+    and plot.boundary.encloses(way)
+}
+
+// The first step doesn't count, since it starts in a wall.
+fn clears_gates(plot: Plot, way: Segment) -> Bool {
+  rest = Segment { ..way, start: way.at(min(narrowest_gate / way.length(), 1)) }
+  plot.boundary.edges().all(wall => wall.gap(rest) >= narrowest_gate / 2)
 }
 
 // Returns lines from the entrance to points all along the walks, the shortest first. A walk's

@@ -24,6 +24,41 @@ test "an entrance may be at the end of a narrow passage" {
   expect 5 < paths[0].shape.line.length() < 5.5
 }
 
+// A yard whose first door is in a porch, which has a gate of this width.
+fn porch(gate: F64) -> Plot {
+  (left, right) = (6 - gate / 2, 6 + gate / 2)
+  boundary = samples.polygon([
+    (0, 0),
+    (left, 0),
+    (left, -0.4),
+    (5, -0.4),
+    (5, -2),
+    (7, -2),
+    (7, -0.4),
+    (right, -0.4),
+    (right, 0),
+    (12, 0),
+    (12, 16),
+    (0, 16),
+  ])
+  Plot { boundary, entrances: [point(6, -2), point(6, 16)], trees: [] }
+}
+
+test "an approach leads on through a porch's gate, but not through a crack" {
+  expect from_entrances(porch(each(0.62, 0.9, 1.0)), 1).count(path => path.kind == :approach) == 3
+  expect from_entrances(porch(1.1), 1).count(path => path.kind == :approach) == 2
+  expect from_entrances(porch(each(0.02, 0.58)), 1) fails AccessError.cut_off(2)
+}
+
+test "a door by a tree leads to the garden, though the corner behind the tree is nearer" {
+  plot = Plot {
+    ..rectangle(20, 10, [tree(1, 1.5, 0.5)]),
+    entrances: [point(0.96, 0), point(10, 10)],
+  }
+
+  expect from_entrances(plot, 1) succeeds
+}
+
 test "an approach doesn't slip through a wall where that has a corner" {
   // The door is in a passage, and the corner at (10, 9) is right behind it.
   boundary = samples.polygon([
