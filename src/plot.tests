@@ -14,6 +14,10 @@ test "an entrance that was measured a little off moves onto its wall" {
   expect survey(square, "[]") fails PlotError.no_entrance
 }
 
+test "an entrance may be just 0.3 m from any wall" {
+  expect survey(square, each("[[4,-0.3]]", "[[9.3,4]]", "[[4,9.3]]", "[[8.7,4]]")) succeeds
+}
+
 test "a boundary has to enclose one piece of ground" {
   expect survey(each("[]", "[[0,0],[1,1],[0,0]]")) fails PlotError.too_few_corners
   expect survey("[[0,0],[9,0],[9,0],[0,9]]") fails PlotError.empty_wall(2)
