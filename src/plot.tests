@@ -37,3 +37,27 @@ test "numbers out of range and misspelled fields are refused" {
     `{"boundary":[[0,0],[9,0],[0,9]],"entrances":[[0,0]],"tree":[]}`
   ) fails json.Error { .. }
 }
+
+type Centimeters = Int where -19_000 <= it <= 19_000
+
+// A position as a surveyor would write it, which a float can only come near.
+fn at(x: Int, y: Int) -> Text {
+  "[{(F64(x) / 100).to_fixed(2)},{(F64(y) / 100).to_fixed(2)}]"
+}
+
+test "each limit on a length is the same wherever the plot lies" (x: Centimeters, y: Centimeters) {
+  corners = "{at(x, y)},{at(x + 900, y)},{at(x + 900, y + 900)},{at(x, y + 900)}"
+  (walls, door) = ("[{corners}]", "[{at(x, y)}]")
+  side = each(-1, 1)
+  expect survey(walls, "[{at(x + 900 + 30 * side, y + 400)}]") succeeds
+  expect survey(walls, "[{at(x + 900 + 31 * side, y + 400)}]") fails PlotError.entrance_off_wall(1)
+
+  expect survey(walls, door, "[\{\"at\":{at(x - 70, y + 400)},\"radius\":0.7}]") succeeds
+  expect survey(
+    walls,
+    door,
+    "[\{\"at\":{at(x - 71, y + 400)},\"radius\":0.7}]",
+  ) fails PlotError.tree_outside(1)
+
+  expect survey("[{corners},{at(x, y + 1)}]", door) succeeds
+}
