@@ -41,3 +41,4 @@ None.
   share a hole with another, by standing within 10 cm of it, is left out.
 - The totals have no allowance for spare plants.
 - The plan is never saved over the plot's file, or over an exact copy of it.
+- A tree may stand outside the walls if its radius reaches them. A wall is at least 1 cm long.

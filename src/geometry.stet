@@ -3,7 +3,7 @@ import math { pi, tau }
 import vectors
 
 // Points that are this near are apart only by rounding.
-const touching = 0.000001
+pub const touching = 0.000001
 
 pub type Point = vectors.Vec2<F64>
 

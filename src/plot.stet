@@ -1,6 +1,6 @@
 // The courtyard as the owner surveyed it, read from JSON and checked.
 import json { Json }
-import ./geometry { Point, Polygon, distance, point }
+import ./geometry { Point, Polygon, distance, point, touching }
 
 // An entrance may be measured this far from its wall, and is moved onto it.
 const entrance_tolerance = 0.3
@@ -56,7 +56,7 @@ pub fn Plot.parse(text: [u8]) -> Plot {
   var entrances = List<Point>(), trees = List<Tree>()
   for i, (x, y) in survey.entrances {
     on_wall = boundary.nearest(point(x, y))
-    if distance(on_wall, point(x, y)) > entrance_tolerance {
+    if distance(on_wall, point(x, y)) > entrance_tolerance + touching {
       fail PlotError.entrance_off_wall(i + 1)
     }
 
@@ -65,7 +65,7 @@ pub fn Plot.parse(text: [u8]) -> Plot {
 
   for i, tree in survey.trees {
     center = point(tree.at.0, tree.at.1)
-    if boundary.depth(center) < -tree.radius { fail PlotError.tree_outside(i + 1) }
+    if boundary.depth(center) < -tree.radius - touching { fail PlotError.tree_outside(i + 1) }
     trees.push(Tree { center, radius: tree.radius })
   }
 
@@ -85,7 +85,7 @@ fn boundary_through(take corners: List<Point>) -> Polygon {
 
 fn check_walls(boundary: Polygon) {
   walls = boundary.edges()
-  if walls.find_where(wall => wall.length() < shortest_wall) is some(i) {
+  if walls.find_where(wall => wall.length() < shortest_wall - touching) is some(i) {
     fail PlotError.empty_wall(i + 1)
   }
 
@@ -100,7 +100,7 @@ fn check_walls(boundary: Polygon) {
         first.gap(second)
       }
 
-      if gap < shortest_wall / 2 { fail PlotError.walls_meet(i + 1, j + 1) }
+      if gap < shortest_wall / 2 - touching { fail PlotError.walls_meet(i + 1, j + 1) }
     }
   }
 }
