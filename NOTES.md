@@ -1,7 +1,12 @@
 # Notes
 
 ## Open questions
-None.
+1. How narrow may walls make the way in from an entrance? Today there's no limit on the way to the
+   nearest walk, so a slit of 2 cm counts. The alternative is to refuse anything under 0.6 m.
+2. Should ground that no path can reach count toward the axis? Today it does, which can leave the
+   court that is reached with no beds. The alternative is to mirror only the ground that is reached.
+3. Should a path cross a tree's mirror image to reach a glade? Today it doesn't, and the glade is
+   gravel. The alternative is a path on one side only, in place of the basin.
 
 ## Rules that must always hold
 1. I can walk from every entrance to every path.
@@ -27,7 +32,8 @@ None.
   and its mirror image is then a strip of gravel.
 - Ground that has no mirror image, such as one wing of an uneven L, is gravel, with a walk along its
   walls.
-- Ground that no path can reach is gravel, and so is its mirror image.
+- Ground that no path can reach is gravel, and so is its mirror image. So is a glade that trees and
+  their mirror images close off between them.
 - A hedge is 24 cm wide, and 4 cm from the path. Tips and necks under 48 cm wide are trimmed off.
 - Beds are traced on a 5 cm grid, so one that is less than 8 cm wider than `--narrowest-bed` may be
   gravel too.

@@ -11,7 +11,7 @@
 - The edge of each limit, plots from 2 cm to 400 m (under 5 s), a round wall of 3,000 corners (9 s),
   repeated trees and doors, a cut file, links, a full disk, and the program piped into itself.
 
-### Bugs
+### Bugs, all fixed since
 1. **A tree by the door sends the approach across the garden, and beds are lost without a word.**
    `{"boundary":[[0,0],[20,0],[20,30],[0,30]],"entrances":[[10,0]],"trees":[{"at":[10,1],"radius":0.3},{"at":[2,3],"radius":0.5}]}`
    The walk is about 1 m from the door, just past the first tree, and README.md promises a bed
@@ -35,7 +35,7 @@
   court of 200 m² opens onto a larger one by a 0.5 m gap, the axis suited the larger, and neither got
   a bed.
 - **Should a path cross a tree's mirror image to reach a glade?** It doesn't, so ground that trees and
-  their images close off is gravel, though one could walk there. It happened in 5 of the 10,000.
+  their images close off is gravel, though one could walk there. It happened in 3 of the 10,000.
 
 The other named gaps did no harm when tried: 2 cm between joined paths, 4 and 8 cm on a bed's width,
 and 5 cm between beds that are equally near.
