@@ -41,25 +41,25 @@ its entrances can't be joined, and with 2 for a bad option or a file that it can
 **Checked on every run,** before anything is written. A plan that broke one of these rules would stop
 the program.
 - Every entrance connects to every path. Paths connect if their center lines come within 2 cm.
-- No path runs through a tree or a wall, though walls may narrow the way in from an entrance.
+- No path runs through a tree or a wall. But walls may narrow the way in from an entrance by any
+  amount, so check that you can get through a tight passage.
 - Every bed has a twin that is its mirror image, with the same flower and plants.
-- No bed is too narrow (to within 4 cm), is outside the walls, or touches a path, a tree or a basin.
-- Each bed has a different flower from its nearest, its twin apart, or from one that is as near to
-  within 5 cm.
+- Every bed is as wide as `--narrowest-bed` somewhere, to within 4 cm.
+- No bed is outside the walls, or touches a path, a tree or a basin.
+- Each bed has a different flower from the bed nearest to it, not counting its twin. If several are
+  equally near, to within 5 cm, one that differs is enough.
 
-It's proved that a plan which passes this check keeps those rules, as src/rules.stet states them, and
-that no other plan is drawn. That proof stops at the measuring. Distances, what lies inside an
-outline or the box around it, mirroring, and which beds are nearest are only tested, each against
-another way to work it out. It's also only tested that the design passes its check.
+It's proved that only a plan which keeps these rules is drawn (src/rules.stet states them). The proof
+takes the measuring on trust: distances, what lies inside an outline, mirroring, and which beds are
+nearest are only tested. So is that a plot gets a plan at all, and that the plan has any beds.
 
-**Proved.**
-- The hedge total equals the number of plant marks made for the drawing. Each flower's row counts the
-  beds and plants of just that flower, and the rows add up to the totals. The rows' areas, and
-  writing all of this into the SVG, are only tested.
-- Each bed that is kept on one side of the axis is listed with one twin, and nothing else is listed.
-- The search for a size of bed ends on a pattern that covers 40% of what the plainest does, or 40% of
-  the whole plot, or else on the plainest itself. That the finished plan has those beds is only
-  tested.
+**Proved,** about the plan as it's worked out. Reading the plot from its file, and writing the plan
+and its totals into the SVG, are only tested.
+- The hedge total equals the number of plant marks.
+- Each flower's row in the legend counts just that flower's beds and plants, and the rows add up to
+  the totals. The rows' areas are only tested.
+- Without `--bed-area`, the pattern that is chosen covers at least 40% of what the plainest does, or
+  40% of the whole plot. That the finished plan keeps all of that pattern's beds is only tested.
 
 **Only tested,** mostly on random plots, including Ls, Ts and Us.
 - No other axis mirrors over 1% more, give or take 0.3 m², on Ls, Ts and Us of up to 280 m. On six
@@ -71,4 +71,7 @@ another way to work it out. It's also only tested that the design passes its che
 - A tree in the open has a walk around it, and a basin at its mirror image. No basin lies on a path,
   a tree, a wall or another basin.
 - The SVG shows the plan's paths, outlines, colors and plants, and each cell of the legend is right.
+- The way in from an entrance is the shortest straight one, even past a tree. It leads on through a
+  porch or an alcove to the yard behind.
 - Bad plots are refused, and those with room for their paths get a plan.
+- The plan is never saved over the plot.
