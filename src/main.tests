@@ -120,3 +120,29 @@ test "beds stay as they are if they cover enough, or if their size is given" wit
     expect run_command("-", input: samples.courtyard_json).stderr == "30 beds, 1328 hedge plants\n"
   })
 }
+
+// A yard of 12 by 16 m, with a passage 3 m long between these two values of x.
+fn yard_with_passage(left: F64, right: F64, entrances: Str) -> Text {
+  `{"boundary":[[0,0],[L,0],[L,-3],[R,-3],[R,0],[12,0],[12,16],[0,16]],"entrances":[E]}`
+    .replace("L", "{left}")
+    .replace("R", "{right}")
+    .replace("E", entrances)
+}
+
+test "a slit is no way in" with scenarios {
+  with_tool(() => {
+    expect run_command("- -o plan.svg", input: yard_with_passage(5.99, 6.01, "[6,-3]"))
+      == refusal(1, "the way in from entrance 1 is narrower than 0.6 m")
+    expect run_command("- -o plan.svg", input: yard_with_passage(5.75, 6.25, "[6,16],[6,-3]"))
+      == refusal(1, "the way in from entrance 2 is narrower than 0.6 m")
+    expect read_file("plan.svg") is none
+  })
+}
+
+test "a passage of 0.6 m is a way in, and so is one with a door in its side" with scenarios {
+  with_tool(() => {
+    plot = each(yard_with_passage(5.7, 6.3, "[6,-3]"), yard_with_passage(5.55, 6.45, "[5.55,-2]"))
+    expect run_command("- -o plan.svg", input: plot)
+      == CommandResult { exit_code: 0, stderr: "16 beds, 518 hedge plants\n" }
+  })
+}
