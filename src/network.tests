@@ -1,4 +1,5 @@
 import math { tau }
+import random
 import ./gardens { drawn_garden, garden_with_tree_by_door }
 import ./geometry { Polygon, point }
 import ./grid
@@ -129,4 +130,134 @@ test "past any tree by a door, the approach is the shortest straight way in" (se
   (plot, style) = garden_with_tree_by_door(seed)
   shortest = shortest_way_in(plot, plot.entrances[0], style.path_width) else return
   expect from_entrances(plot, style.path_width)[0].shape.line.length() <= shortest + 0.05
+}
+
+// A yard of 12 by 16 m. Its passage has these corners, from the left of its mouth to the right.
+fn yard_behind(passage: [(F64, F64)], door: Point) -> Plot {
+  corners: List<(F64, F64)> = [(6, 0), (6, 16), (-6, 16), (-6, 0)]
+  Plot { boundary: samples.polygon(corners + passage), entrances: [door], trees: [] }
+}
+
+// Returns what the owner is told about a plot that is refused.
+fn refusal(plot: Plot, width: F64) -> Text? {
+  _ = from_entrances(plot, width) catch e { return "{e}" }
+  none
+}
+
+const too_narrow = "the way in from entrance 1 is narrower than 0.6 m"
+
+type Centimeters = Int where 1 <= it <= 90
+
+test "a straight passage is a way in if it's 0.6 m wide, or no longer than a doorway" (
+  seed: Int,
+  drawn: Centimeters,
+) {
+  var rng = random.new(seed)
+  for gap in [F64(drawn) / 100, 0.01, 0.599, 0.6] {
+    length = [0.3, 0.6, 0.62, 1 + 20 * rng.float()][rng.below(4)]
+    left = 8 * rng.float() - 4
+    across = if length < 1 { 0.5 } else { [0.0, 1, rng.float()][rng.below(3)] }
+    plot = yard_behind(
+      [(left, 0), (left, -length), (left + gap, -length), (left + gap, 0)],
+      point(left + gap * across, -length),
+    )
+    expect refusal(samples.placed_anywhere(plot, edit rng), 1)
+      == if gap >= 0.6 or length <= 0.6 { none } else { too_narrow }
+  }
+}
+
+test "a slit is named as the reason, however little can be seen through it" {
+  plot = yard_behind([(0, 0), (-3, -30), (-2.99, -30), (0.01, 0)], point(-2.995, -30))
+  expect refusal(plot, each(0.6, 1.0, 1.3, 2.0)) == too_narrow
+}
+
+test "a slit isn't named if a tree or a bend is in the way too" {
+  straight = yard_behind([(0, 0), (0, -3), (0.1, -3), (0.1, 0)], point(0.05, -3))
+  expect from_entrances(Plot { ..straight, trees: [tree(0, 0.3, 0.5)] }, 1) fails :blocked(1)
+
+  bent = yard_behind([(0, 0), (0, -3), (3, -3), (3, -2.7), (0.3, -2.7), (0.3, 0)], point(3, -2.85))
+  expect from_entrances(bent, 1) fails :blocked(1)
+}
+
+test "a door in any wall of a plain or a round yard is a way in, even in a corner" (seed: Int) {
+  var rng = random.new(seed)
+  for boundary in [rectangle(9, 7).boundary, Polygon.around(point(0, 0), 1.5 + 5 * rng.float())] {
+    door = boundary.edge(rng.below(4)).at([0.0, 0.01, rng.float()][rng.below(3)])
+    plot = samples.placed_anywhere(Plot { boundary, entrances: [door], trees: [] }, edit rng)
+    expect refusal(plot, 0.6 + 2 * rng.float()) is none
+  }
+}
+
+test "a door in a sharp corner needs 0.6 m between the walls where its doorway ends" {
+  // There, the first corner is 0.59 m wide and the second 0.61 m.
+  expect refusal(yard_behind([(-2.95, 0), (0, -6), (2.95, 0)], point(0, -6)), 1) == too_narrow
+  expect refusal(yard_behind([(-3.05, 0), (0, -6), (3.05, 0)], point(0, -6)), 1) is none
+}
+
+test "an approach takes the long way if the short one is through a slit" {
+  // The door is in the side of a passage, and faces a slit that leads to a shed.
+  plot = yard_behind(
+    [
+      (0, 0),
+      (0, -6),
+      (0.9, -6),
+      (0.9, -5.1),
+      (1.2, -5.1),
+      (1.2, -6),
+      (4, -6),
+      (4, -4),
+      (1.2, -4),
+      (1.2, -4.9),
+      (0.9, -4.9),
+      (0.9, 0),
+    ],
+    point(0, -5),
+  )
+  expect from_entrances(plot, 1.5)[0].shape.line.end.y > 0
+}
+
+// The slow and obvious way to measure a gap: try each pair of points, 1 cm apart along the walls.
+fn narrowest_across(boundary: Polygon, way: Segment) -> F64 {
+  var least = F64.infinity()
+  if way.length() <= 0.6 { return least }
+  rest = Segment { ..way, start: way.at(0.6 / way.length()) }
+  marks = (boundary.corners + boundary.evenly_around(0.01)).filter(p => rest.distance_to(p) < 0.7)
+  right = marks.filter(p => rest.left_of(p) < -0.00001)
+  for start in marks.filter(p => rest.left_of(p) > 0.00001) {
+    for end in right {
+      gap = Segment { start, end }
+      if gap.length() < least and gap.gap(rest) == 0 { least = gap.length() }
+    }
+  }
+
+  least
+}
+
+// The walls of this passage zigzag, so its narrowest place is seldom straight across.
+fn ragged_passage(edit rng: random.Rng) -> Plot {
+  var sides = [-1.0, 1.0].map(side => List.filled_by(5, i => {
+    y = if i is 0 | 4 { F64(i) } else { F64(i) + rng.float() * 0.8 - 0.4 }
+    (side * (0.1 + 0.38 * rng.float()), -0.5 * y)
+  }))
+
+  yard_behind(sides[0] + sides[1].reversed(), point(0, -2))
+}
+
+test "a ragged passage is a way in just if no walls in it are under 0.6 m apart" (seed: Int) {
+  var rng = random.new(seed)
+  for _ in 0..5 {
+    plot = ragged_passage(edit rng)
+    if refusal(plot, 1) is some(reason) {
+      expect reason == too_narrow
+      expect narrowest_across(plot.boundary, Segment { start: point(0, -2), end: point(0, 0.51) })
+        < 0.61
+    } else {
+      expect narrowest_across(plot.boundary, from_entrances(plot, 1)[0].shape.line) > 0.597
+    }
+  }
+}
+
+test "a porch's gate of just 0.6 m leads on to the yard, wherever the plot lies" (seed: Int) {
+  var rng = random.new(seed)
+  expect refusal(samples.placed_anywhere(porch(0.6), edit rng), 1) is none
 }

@@ -50,6 +50,12 @@ pub fn uneven(seed: Int) -> Plot {
   Plot { boundary, entrances, trees }
 }
 
+// Turns a plot about the origin, and moves it by up to 100 m.
+pub fn placed_anywhere(plot: Plot, edit rng: random.Rng) -> Plot {
+  angle = if rng.chance(0.3) { 0.0 } else { tau * rng.float() }
+  Axis { angle, offset: F64(rng.between(-1000, 1000)) / 10 }.frame(plot)
+}
+
 pub type Letter = ell | tee | you
 
 // A plot in the shape of a letter, whose sides are from half of `size` to all of it. Half of these
