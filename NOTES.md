@@ -1,15 +1,14 @@
 # Notes
 
 ## Open questions
-1. How narrow may walls make the way in from an entrance? Today there's no limit on the way to the
-   nearest walk, so a slit of 2 cm counts. The alternative is to refuse anything under 0.6 m.
-2. Should ground that no path can reach count toward the axis? Today it does, which can leave the
+1. Should ground that no path can reach count toward the axis? Today it does, which can leave the
    court that is reached with no beds. The alternative is to mirror only the ground that is reached.
-3. Should a path cross a tree's mirror image to reach a glade? Today it doesn't, and the glade is
+2. Should a path cross a tree's mirror image to reach a glade? Today it doesn't, and the glade is
    gravel. The alternative is a path on one side only, in place of the basin.
 
 ## Rules that must always hold
-1. I can walk from every entrance to every path.
+1. I can walk from every entrance to every path, without squeezing between walls less than 0.6 m
+   apart. The first 0.6 m is the doorway, which may be narrower.
 2. No path runs through a tree or a wall.
 3. Every bed has a mirror twin. If one is too narrow to plant, both are gravel.
 4. The hedge totals equal the plants marked on the plan.
@@ -25,8 +24,11 @@
 - The axis may have any angle. If two tie, the one nearer to the first entrance wins.
 - Cuts line up with a tree or an entrance that is near their middle. Each tree on the mirrored ground
   has a walk around it, and so does its mirror image, which gets a water basin if that fits.
-- An entrance's approach is the shortest straight way to a walk, and walls may narrow it, as in a
-  passage. Every other path needs a gap of more than `--path-width` between walls and trees.
+- An entrance's approach is the shortest straight way to a walk that keeps rule 1, so walls may narrow
+  it to 0.6 m, as in a passage. That gap is measured from wall to wall, at any slant. Every other
+  path needs a gap of more than `--path-width` between walls and trees.
+- A way in is refused as too narrow if a straight one would be open but for such a gap. If a tree or
+  a bend is in the way too, the entrance is refused as blocked.
 - If that walk isn't the largest court's, as in a porch, a second approach leads straight from the
   entrance to that court, if its center line can stay 0.3 m from the walls. It may cut through beds,
   and its mirror image is then a strip of gravel.

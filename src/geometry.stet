@@ -68,6 +68,14 @@ fn Segment.separates(self, other: Segment) -> Bool {
 
 fn Segment.crosses(self, other: Segment) -> Bool { @separates(other) and other.separates(self) }
 
+// Returns the point where the other's endless line meets the segment, unless they're parallel.
+pub fn Segment.met_by(self, other: Segment) -> Point? {
+  a = (other.end - other.start).cross(@start - other.start)
+  b = (other.end - other.start).cross(@end - other.start)
+  if a == b or min(a, b) > 0 or max(a, b) < 0 { return none }
+  @at(a / (a - b))
+}
+
 // Returns the shortest distance between the two segments.
 pub fn Segment.gap(self, other: Segment) -> F64 {
   if @crosses(other) { return 0 }

@@ -1,11 +1,12 @@
 // The paths, and how they join each other and the entrances.
 import graph
 import ./cell { Cell }
-import ./geometry { Capsule, Point, Segment }
+import ./geometry { Capsule, Point, Segment, touching }
 import ./ground { Ground }
 import ./nearby { Index }
 import ./plot { Plot }
 import ./rules
+import ./squeeze
 
 // Two paths are joined if their center lines come this close.
 const join_gap = 0.02
@@ -13,8 +14,12 @@ const join_gap = 0.02
 // An approach is aimed at points that are at most this far apart along the walks.
 const aiming_step = 0.05
 
-// An approach only leads on to the largest court if the walls leave it this much width.
+// Past its doorway, an approach needs this much width between the walls.
 const narrowest_gate = 0.6
+const doorway_depth = 0.6
+
+// No approach is aimed exactly straight through its doorway, so that may take this much longer.
+const doorway_slack = 0.001
 
 // An approach leads in from an entrance, a walk follows a wall or rounds a tree, and avenues and
 // the narrower alleys cut across the ground.
@@ -32,13 +37,14 @@ pub fn Path.moved(self, move: fn(Point) -> Point) -> Path {
 }
 
 // Entrances are numbered from 1.
-pub type AccessError = no_room | blocked(Int) | cut_off(Int)
+pub type AccessError = no_room | blocked(Int) | narrow(Int) | cut_off(Int)
 
 pub AccessError is Shown {
   fn text(self) -> LogLine {
     match self {
       :no_room => "the plot has no room for a path"
       :blocked(entrance) => "entrance {entrance} is blocked by a tree or a wall"
+      :narrow(entrance) => "the way in from entrance {entrance} is narrower than 0.6 m"
       :cut_off(entrance) => "no path fits between entrance 1 and entrance {entrance}"
     }
   }
@@ -53,9 +59,7 @@ pub fn from_entrances(plot: Plot, width: F64) -> List<Path> {
 
   var paths = List<Path>()
   for i, entrance in plot.entrances {
-    line = lines_to(walks, entrance).first_where(way => is_open(plot, way, width))
-      else fail AccessError.blocked(i + 1)
-    paths.push(Path.along(line, :approach, width))
+    paths.push(Path.along(way_in(plot, walks, entrance, i + 1, width), :approach, width))
   }
 
   paths.append(walks.map(line => Path.along(line, :walk, width)))
@@ -66,6 +70,28 @@ pub fn from_entrances(plot: Plot, width: F64) -> List<Path> {
   }
 
   joined_to_first(paths)
+}
+
+// Returns the shortest straight way from an entrance to a walk.
+fn way_in(plot: Plot, walks: [Segment], entrance: Point, number: Int, width: F64) -> Segment {
+  var is_narrow = false
+  for way in lines_to(walks, entrance) {
+    if not is_open(plot, way, width) { continue }
+    if not is_squeezed(plot, way) { return way }
+    is_narrow = true
+  }
+
+  // The view through a slit can fall between the points that are aimed at, but a corner bounds it.
+  if is_narrow or plot.boundary.corners.any(corner => {
+    walks
+      .filter_map(walk => walk.met_by(Segment { start: entrance, end: corner }))
+      .map(end => Segment { start: entrance, end })
+      .any(way => is_open(plot, way, width) and is_squeezed(plot, way))
+  }) {
+    fail AccessError.narrow(number)
+  }
+
+  fail AccessError.blocked(number)
 }
 
 // The nearest walk may only go around a porch, or a corner behind a tree. This returns a longer
@@ -102,10 +128,14 @@ fn is_open(plot: Plot, way: Segment, width: F64) -> Bool {
     and plot.boundary.encloses(way)
 }
 
-// The first step doesn't count, since it starts in a wall.
+fn is_squeezed(plot: Plot, way: Segment) -> Bool {
+  squeeze.is_squeezed(plot.boundary, way, doorway_depth + doorway_slack, narrowest_gate - touching)
+}
+
+// A longer approach has to keep half of the width on each side, so it's never squeezed either.
 fn clears_gates(plot: Plot, way: Segment) -> Bool {
-  rest = Segment { ..way, start: way.at(min(narrowest_gate / way.length(), 1)) }
-  plot.boundary.edges().all(wall => wall.gap(rest) >= narrowest_gate / 2)
+  rest = Segment { ..way, start: way.at(min(doorway_depth / way.length(), 1)) }
+  plot.boundary.edges().all(wall => wall.gap(rest) >= (narrowest_gate - touching) / 2)
 }
 
 // Returns lines from the entrance to points all along the walks, the shortest first. A walk's
