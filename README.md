@@ -34,15 +34,17 @@ Without `--bed-area`, the beds cover at least 40% of what they would in the plai
 is that of `--bed-area 10000`. If the size that suits the plot falls short of that, it's raised by a
 quarter at a time until it doesn't. A `--bed-area` that you give is used however little it plants.
 
-The numbers of beds and plants also go to standard error. It exits with 1 if the plot is invalid or
-its entrances can't be joined, and with 2 for a bad option or a file that it can't read or write.
+The numbers of beds and plants also go to standard error. It exits with 1 if the plot is invalid, its
+entrances can't be joined or a way in is narrower than 0.6 m, and with 2 for a bad option or a file
+that it can't read or write.
 
 ## How sure it is
 **Checked on every run,** before anything is written. A plan that broke one of these rules would stop
 the program.
 - Every entrance connects to every path. Paths connect if their center lines come within 2 cm.
-- No path runs through a tree or a wall. But walls may narrow the way in from an entrance by any
-  amount, so check that you can get through a tight passage.
+- No path runs through a tree or a wall.
+- After its first 0.6 m, the way in from an entrance passes between no walls that are less than 0.6 m
+  apart, to within 2 mm.
 - Every bed has a twin that is its mirror image, with the same flower and plants.
 - Every bed is as wide as `--narrowest-bed` somewhere, to within 4 cm.
 - No bed is outside the walls, or touches a path, a tree or a basin.
@@ -50,8 +52,9 @@ the program.
   equally near, to within 5 cm, one that differs is enough.
 
 It's proved that only a plan which keeps these rules is drawn (src/rules.stet states them). The proof
-takes the measuring on trust: distances, what lies inside an outline, mirroring, and which beds are
-nearest are only tested. So is that a plot gets a plan at all, and that the plan has any beds.
+takes the measuring on trust: distances, the gaps between walls, what lies inside an outline,
+mirroring, and which beds are nearest are only tested. So is that a plot gets a plan at all, and that
+the plan has any beds.
 
 **Proved,** about the plan as it's worked out. Reading the plot from its file, and writing the plan
 and its totals into the SVG, are only tested.

@@ -7,12 +7,17 @@ import ./neighbors
 import ./network
 import ./plan { Plan }
 import ./rules
+import ./squeeze
 
 // Turning a plan into the axis's frame and back moves it by much less than this.
 const rounding = 0.000001
 
 // A traced outline can be this far off.
 const tracing = 0.02
+
+// A doorway is 0.6 m deep and a way in 0.6 m wide, but measuring either can be 2 mm off.
+const deepest_doorway = 0.602
+const narrowest_way_in = 0.598
 
 // Beds count as equally near to another if their gaps differ by at most this much.
 const equally_near = 0.05
@@ -22,6 +27,7 @@ pub type Fault =
   | paths_not_joined
   | path_through_tree
   | path_through_wall
+  | way_in_too_narrow
   | bed_without_twin
   | bed_too_narrow
   | bed_outside
@@ -35,6 +41,7 @@ pub fn first_fault(plan: Plan) -> Fault? {
   if not network.are_joined(plan.paths) { return :paths_not_joined }
   if not paths_miss_trees(plan) { return :path_through_tree }
   if not paths_miss_walls(plan) { return :path_through_wall }
+  if not ways_in_are_wide(plan) { return :way_in_too_narrow }
   if not beds_have_twins(plan) { return :bed_without_twin }
   if not plan.beds.all(bed => is_wide(bed, plan.style.narrowest_bed)) { return :bed_too_narrow }
   if not plan.beds.all(bed => plan.plot.boundary.contains(bed.heart)) { return :bed_outside }
@@ -69,6 +76,17 @@ fn paths_miss_walls(plan: Plan) -> Bool {
     if path.kind == :approach { return plan.plot.boundary.encloses(line) }
     plan.plot.boundary.contains(line.at(0.5))
       and walls.all(wall => wall.gap(line) >= radius - rounding)
+  })
+}
+
+fn ways_in_are_wide(plan: Plan) -> Bool {
+  claim result == rules.no_way_in_is_too_narrow(plan)
+
+  plan.paths.all(path => {
+    path.kind != :approach
+      or not squeeze.is_squeezed(
+        plan.plot.boundary, path.shape.line, deepest_doorway, narrowest_way_in,
+      )
   })
 }
 

@@ -9,6 +9,15 @@ fn alley(x1: F64, y1: F64, x2: F64, y2: F64) -> Path {
   Path.along(Segment { start: point(x1, y1), end: point(x2, y2) }, :alley, 0.6)
 }
 
+// Adds a passage to the first wall, and an approach that runs all along it at this x.
+fn add_passage(edit plan: Plan, x: F64, width: F64, length: F64) {
+  (left, right) = (x - width / 2, x + width / 2)
+  passage = samples.polygon([(left, 0), (left, -length), (right, -length), (right, 0)]).corners
+  yard = plan.plot.boundary.corners
+  plan.plot.boundary = geometry.Polygon { corners: yard[..1] + passage + yard[1..] }
+  plan.paths.push(approach(x, -length, x, 0.5))
+}
+
 test "each way of spoiling a plan is caught" {
   // Its axis is at x = 6, and each quarter is one bed.
   sound = plan.design(rectangle(12, 16), Style { bed_area: 1000 })
@@ -21,6 +30,7 @@ test "each way of spoiling a plan is caught" {
     :paths_not_joined => spoiled.paths.push(alley(3, 3, 3, 4))
     :path_through_tree => spoiled.plot.trees.push(tree(6.7, 3, 0.25))
     :path_through_wall => spoiled.paths.push(alley(0.2, 3, 0.6, 3))
+    :way_in_too_narrow => add_passage(edit spoiled, 6, 0.5, 3)
     :bed_without_twin => spoiled.beds[1].plants[0].x += 0.01
     :bed_too_narrow => spoiled.style.narrowest_bed = 5
     :bed_outside => for i in 0..2 { spoiled.beds[i] = sound.beds[i].moved(p => p + point(0, 40)) }
@@ -114,6 +124,19 @@ test "an approach may not go through a wall, or lead outside" {
   expect fault_with_paths(plan, [approach(0, 15.1, 10, 15.1)]) == :path_through_wall
   expect fault_with_paths(plan, [approach(0, 17, 10, 17)]) == :path_through_wall
   expect fault_with_paths(plan, [approach(10, 0, 10, -1)]) == :path_through_wall
+}
+
+fn fault_with_passage(width: F64, length: F64) -> Fault? {
+  var plan = yard_with()
+  add_passage(edit plan, 10, width, length)
+  first_fault(plan)
+}
+
+test "past its doorway, an approach needs 0.6 m between the walls" {
+  expect fault_with_passage(0.6, 3) is none
+  expect fault_with_passage(0.597, 3) == :way_in_too_narrow
+  expect fault_with_passage(0.1, 0.6) is none
+  expect fault_with_passage(0.1, 0.603) == :way_in_too_narrow
 }
 
 type Unlike =

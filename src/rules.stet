@@ -6,6 +6,7 @@ import ./geometry { Capsule, Point, disc, distance }
 import ./neighbors
 import ./network { Path }
 import ./plan { Plan }
+import ./squeeze
 
 const micrometer = 0.000001
 const half_hedge = 0.12
@@ -15,6 +16,7 @@ pub spec fn are_kept(plan: Plan) -> Bool {
     and are_one_network(plan.paths)
     and no_path_runs_through_a_tree(plan)
     and no_path_runs_through_a_wall(plan)
+    and no_way_in_is_too_narrow(plan)
     and every_bed_has_a_twin(plan)
     and no_bed_is_too_narrow(plan)
     and beds_have_their_ground_to_themselves(plan)
@@ -63,6 +65,15 @@ pub spec fn no_path_runs_through_a_wall(plan: Plan) -> Bool {
       boundary.contains(path.shape.line.at(0.5)) and every wall in boundary.edges() {
         wall.gap(path.shape.line) >= path.shape.radius - micrometer
       }
+    }
+  }
+}
+
+// After its first 0.6 m, no approach passes between walls less than 0.6 m apart, to within 2 mm.
+pub spec fn no_way_in_is_too_narrow(plan: Plan) -> Bool {
+  every path in plan.paths {
+    if path.kind == :approach {
+      not squeeze.is_squeezed(plan.plot.boundary, path.shape.line, 0.602, 0.598)
     }
   }
 }
