@@ -146,3 +146,46 @@ test "a passage of 0.6 m is a way in, and so is one with a door in its side" wit
       == CommandResult { exit_code: 0, stderr: "16 beds, 518 hedge plants\n" }
   })
 }
+
+// A court of 10 by 20 m, from which a gap of 0.5 m leads on to a larger one.
+const courts_with_gap = `{"boundary":[[0,0],[10,0],[10,3],[10.4,3],[10.4,-8],[34,-8],[34,8],`
+  + `[10.4,8],[10.4,3.5],[10,3.5],[10,20],[0,20]],"entrances":[[5,0]]}`
+
+// The same court, with a wide passage that a tree blocks.
+const courts_with_tree = `{"boundary":[[0,0],[10,0],[10,2],[14,2],[14,-8],[38,-8],[38,8],[14,8],`
+  + `[14,5],[10,5],[10,20],[0,20]],"entrances":[[5,0]],"trees":[{"at":[12,3.5],"radius":1}]}`
+
+// A forecourt, with a gate of 0.9 m to a garden of 12 by 16 m.
+const gated_garden = `{"boundary":[[0,0],[5.55,0],[5.55,-1],[2,-1],[2,-9],[10,-9],[10,-1],`
+  + `[6.45,-1],[6.45,0],[12,0],[12,16],[0,16]],"entrances":[[2,-5]]}`
+
+fn warning(area: Int) -> Text {
+  "No path reaches about {area} m² of the plot. A path needs a gap wider than --path-width."
+}
+
+test "a court gets its own beds, though a larger one is cut off from it" with scenarios {
+  with_tool(() => {
+    (plot, whole) = each((courts_with_gap, 578), (courts_with_tree, 596))
+    ran = run_command("-", input: plot)
+    expect ran.exit_code == 0 and ran.stderr.starts_with("16 beds, ")
+    expect ran.stdout.contains(">198 of {whole} m² can be mirrored")
+    expect ran.stdout.contains(`id="axis" points="5,-8 5,20"`)
+  })
+}
+
+test "cut-off ground is reported, just after the counts" with scenarios {
+  with_tool(() => {
+    (plot, area) = each((courts_with_gap, 378), (courts_with_tree, 388), (gated_garden, 192))
+    ran = run_command("- -o plan.svg", input: plot)
+    expect ran.exit_code == 0 and read_file("plan.svg") is not none
+    expect ran.stderr.lines().get(1) == warning(area)
+  })
+}
+
+test "nothing is cut off from a path that is narrower than the gate" with scenarios {
+  with_tool(() => {
+    expect run_command("- -o plan.svg --path-width 0.8", input: gated_garden)
+      == CommandResult { exit_code: 0, stderr: "28 beds, 782 hedge plants\n" }
+    expect run_command("- --path-width 0.899", input: gated_garden).stderr.lines().size == 1
+  })
+}
