@@ -3,7 +3,7 @@ import random
 import ./geometry { Point, Polygon, point }
 import ./network
 import ./plan { Plan, Style, design }
-import ./plot { Plot }
+import ./plot { Plot, Tree }
 import ./samples { Letter, rectangle, tree }
 
 // Returns a plain or an uneven plot, or an L, a T or a U, and options with which it usually has
@@ -87,4 +87,48 @@ pub type SmallBedArea = Int where 4 <= it <= 24
 pub fn drawn_plan(seed: Int, bed_area: SmallBedArea?) -> Plan? {
   (plot, style) = drawn_garden(seed)
   design_if_open(plot, Style { ..style, bed_area: bed_area.map(n => F64(n)) })
+}
+
+// `plot` is `court` with some more ground, which has this area and which no path can enter.
+pub data Annexed { court: Plot, plot: Plot, cut_off: F64, gap_area: F64, style: Style }
+
+// Returns a plain court with an annex behind its far wall, which may be thin. The gap between them
+// is too narrow for any path, or else a tree blocks it. The annex has a wing with no room for one.
+pub fn court_with_annex(seed: Int) -> Annexed {
+  var rng = random.new(seed)
+  court = rectangle(F64(rng.between(7, 11)), F64(rng.between(13, 18)))
+  far = court.boundary.corners[2]
+  has_tree = rng.chance(0.3)
+  gap = if has_tree { 1.5 } else { 0.02 + 0.5 * rng.float() }
+  middle = if rng.chance(0.3) { far.x / 2 } else { 1 + (far.x - 2) * rng.float() }
+  (left, right) = (middle - gap / 2, middle + gap / 2)
+  low = far.y + [0.02, 0.4, 1][rng.below(3)]
+  high = low + 3 + 20 * rng.float()
+  (west, east) = (left - 1 - 15 * rng.float(), right + 1 + 15 * rng.float())
+  annex = samples.polygon([
+    (right, low),
+    (east, low),
+    (east, high - 0.5),
+    (east + 8, high - 0.5),
+    (east + 8, high),
+    (west, high),
+    (west, low),
+    (left, low),
+  ])
+  corners = court.boundary.corners[..3]
+    + [point(right, far.y)]
+    + annex.corners
+    + [point(left, far.y), point(0, far.y)]
+  trees: List<Tree> = if has_tree { [tree(middle, (far.y + low) / 2, 0.4)] } else { [] }
+  var same_rng = copy rng
+  Annexed {
+    court: samples.placed_anywhere(court, edit rng),
+    plot: samples.placed_anywhere(
+      Plot { ..court, boundary: Polygon { corners }, trees },
+      edit same_rng,
+    ),
+    cut_off: annex.area(),
+    gap_area: gap * (low - far.y) + if has_tree { 0.5 } else { 0.0 },
+    style: Style { path_width: 0.6 + 0.6 * rng.float() },
+  }
 }

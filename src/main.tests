@@ -1,6 +1,7 @@
 // These tests run the real main on a simulated machine.
 import server/scenarios { CommandResult, read_file, run_command }
 import ./flowers { Flower }
+import ./gardens
 import ./samples
 
 const yard = `{"boundary":[[0,0],[12,0],[12,16],[0,16]],"entrances":[[6,0]]}`
@@ -187,5 +188,53 @@ test "nothing is cut off from a path that is narrower than the gate" with scenar
     expect run_command("- -o plan.svg --path-width 0.8", input: gated_garden)
       == CommandResult { exit_code: 0, stderr: "28 beds, 782 hedge plants\n" }
     expect run_command("- --path-width 0.899", input: gated_garden).stderr.lines().size == 1
+  })
+}
+
+fn survey_of(plot: Plot) -> Text {
+  corners = plot.boundary.corners.map(p => "[{p.x},{p.y}]").join(",")
+  doors = plot.entrances.map(p => "[{p.x},{p.y}]").join(",")
+  trees = plot.trees.map(t => "\{\"at\":[{t.center.x},{t.center.y}],\"radius\":{t.radius}}")
+  "\{\"boundary\":[{corners}],\"entrances\":[{doors}],\"trees\":[{trees.join(",")}]}"
+}
+
+test "whatever is cut off behind a court, all of it is reported" (seed: Int) with scenarios {
+  set_time_limit(120s)
+  drawn = gardens.court_with_annex(seed)
+  least = (drawn.cut_off - drawn.gap_area).round().to_int_clamped()
+  most = (drawn.cut_off + drawn.gap_area).round().to_int_clamped()
+  with_tool(() => {
+    ran = run_command(
+      "- -o plan.svg --path-width {drawn.style.path_width}",
+      input: survey_of(drawn.plot),
+    )
+    expect ran.exit_code == 0
+    expect any area in least..=most { ran.stderr.lines().get(1) == warning(area) }
+  })
+}
+
+// Returns the lines after the counts, for a yard with closets of these areas behind slits.
+fn notes_for_closets(first: F64, second: F64, options: Str = "") -> List<Text> {
+  var corners: List<(F64, F64)> = [(0, 0), (12, 0), (12, 16)]
+  for (x, area) in [(8.0, first), (2.0, second)] {
+    top = 16.1 + area / 2
+    corners.extend([(x + 0.1, 16), (x + 0.1, 16.1), (x + 2, 16.1), (x + 2, top), (x, top), (x, 16)])
+  }
+
+  plot = Plot { ..samples.rectangle(12, 16), boundary: samples.polygon(corners + [(0, 16)]) }
+  ran = run_command("- -o plan.svg {options}", input: survey_of(plot))
+  ran.stderr.lines()[1..].map(line => "{line}")
+}
+
+test "cut-off ground is added up, and reported from 5 m²" with scenarios {
+  with_tool(() => {
+    expect notes_for_closets(2.5, 2.4) == []
+    expect notes_for_closets(2.5, 2.5) == [warning(5)]
+
+    // The second closet has no room for a path, so it isn't cut off.
+    expect notes_for_closets(6.6, 1.8) == [warning(7)]
+
+    notes = notes_for_closets(4, 4, "--narrowest-bed 5")
+    expect notes.size == 2 and notes[0] == warning(8) and notes[1].starts_with("No bed fits")
   })
 }

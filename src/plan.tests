@@ -285,3 +285,61 @@ test "an alcove in the passage doesn't keep its door from the garden" {
   plot = Plot { boundary, entrances: doors[..each(1, 2)], trees: [] }
   expect design(plot, Style {}).beds.size == 16
 }
+
+test "whatever is cut off behind it, a court is mirrored and planted as if it were alone" (
+  seed: Int,
+) {
+  set_time_limit(120s)
+  drawn = gardens.court_with_annex(seed)
+  alone = design(drawn.court, drawn.style)
+  plan = design(drawn.plot, drawn.style)
+  expect samples.is_near(plan.mirrored_area, alone.mirrored_area, 0.3 + drawn.gap_area)
+  expect drawn.court.boundary.corners.all(p => {
+    distance(plan.axis.mirror(p), alone.axis.mirror(p)) < 0.05
+  })
+
+  expect planted(plan)
+    >= 0.4 * planted(design(drawn.court, Style { ..drawn.style, bed_area: 10_000 }))
+  expect plan.beds.all(bed => drawn.court.boundary.contains(bed.heart))
+}
+
+// A yard of 12 by 16 m. These corners come before its first wall, and these in its far one.
+fn yard_between(near: [(F64, F64)], far: [(F64, F64)], door: Point) -> Plot {
+  boundary = samples.polygon(near + [(12, 0), (12, 16)] + far + [(0, 16), (0, 0)])
+  Plot { boundary, entrances: [door], trees: [] }
+}
+
+// A court of 30 by 30 m, behind a gap of 0.4 m that is on the yard's axis.
+const annex: List<(F64, F64)> = [
+  (6.2, 16),
+  (6.2, 17),
+  (21, 17),
+  (21, 47),
+  (-9, 47),
+  (-9, 17),
+  (5.8, 17),
+  (5.8, 16),
+]
+
+test "a pattern is centered on the ground that is reached, even if the rest is on its axis" {
+  alone = design(rectangle(12, 16), Style {})
+  plan = design(yard_between([], annex, point(6, 0)), Style {})
+  expect plan.beds.size == alone.beds.size
+  expect samples.is_near(planted(plan), planted(alone), 1)
+}
+
+test "a porch leads on to its yard, even if a larger court is cut off" {
+  porch: List<(F64, F64)> = [
+    (5.55, 0),
+    (5.55, -0.4),
+    (5, -0.4),
+    (5, -2),
+    (7, -2),
+    (7, -0.4),
+    (6.45, -0.4),
+    (6.45, 0),
+  ]
+  alone = design(yard_between(porch, [], point(6, -2)), Style {})
+  plan = design(yard_between(porch, annex, point(6, -2)), Style {})
+  expect alone.beds.size > 0 and plan.beds.size == alone.beds.size
+}
