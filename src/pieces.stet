@@ -1,0 +1,177 @@
+// Splits a polygon along straight cuts, which may cross each other, stop short or lie outside it.
+// It's sliced into rows in which no line ends or crosses another, so that each row is a few tiles.
+import arrays
+import graph
+import math { pi }
+import ./axis { Axis }
+import ./geometry { Point, Polygon, Segment, Span, distance, point, touching }
+
+// The ground between two lines in one row. The lines are named by their positions.
+data Tile { left: Int, right: Int, id: Size }
+
+data Row { low: F64, high: F64, tiles: List<Tile> }
+
+// The lines and the rows are in the frame of `turn`, in which no line is level.
+pub type Pieces { turn: Axis, lines: List<Segment>, rows: List<Row>, piece_of_tile: List<Size> }
+
+pub fn Pieces.new(outline: Polygon, cuts: [Segment]) -> Pieces {
+  turn = turn_off_level(outline.edges() + cuts)
+  lines = (outline.edges() + cuts).map(line => {
+    (start, end) = (turn.to_frame(line.start), turn.to_frame(line.end))
+    if start.y < end.y { Segment { start, end } } else { Segment { start: end, end: start } }
+  })
+
+  levels = levels_of(lines, outline.corners.size)
+  var rows = List<Row>(), sets = graph.UnionFind.new(), count: Size = 0
+  for i in 1..levels.size {
+    var row = Row { low: levels[i - 1], high: levels[i], tiles: [] }, is_inside = false
+    sides = lines_through(lines, row)
+    for k in 1..sides.size {
+      if sides[k - 1] < outline.corners.size { is_inside = not is_inside }
+      if not is_inside { continue }
+      row.tiles.push(Tile { left: sides[k - 1], right: sides[k], id: count })
+      count += 1
+    }
+
+    if rows.last() is some(below) { join_rows(edit sets, lines, below, row) }
+    rows.push(row)
+  }
+
+  Pieces { turn, lines, rows, piece_of_tile: sets.labels(count) }
+}
+
+// Returns the turn that leaves the lines as far from level as they can all be.
+fn turn_off_level(lines: [Segment]) -> Axis {
+  var angles = lines
+    .map(line => (line.end - line.start).y.atan2((line.end - line.start).x))
+    .map(angle => angle - (angle / pi).floor() * pi)
+    .sorted_by(angle => angle)
+  angles.push(angles[0] + pi)
+  widest = List.filled_by(lines.size, i => angles[i + 1] - angles[i]).find_max_by(gap => gap)
+    else panic("an outline has edges")
+  Axis { angle: (angles[widest] + angles[widest + 1]) / 2, offset: 0 }
+}
+
+// Returns each height at which a line ends, or a cut meets another line, in order.
+fn levels_of(lines: [Segment], first_cut: Int) -> List<F64> {
+  var levels = lines.flat_map(line => [line.start.y, line.end.y])
+  for i in first_cut..lines.size {
+    for other in lines[..i] {
+      if lines[i].met_by(other) is some(p) and other.met_by(lines[i]) is not none {
+        levels.push(p.y)
+      }
+    }
+  }
+
+  levels.sort_by(y => y)
+  levels.dedup()
+  levels
+}
+
+// Returns the positions of the lines that run through the row, from left to right.
+fn lines_through(lines: [Segment], row: Row) -> List<Int> {
+  var found = List<Int>()
+  for i, line in lines {
+    if line.start.y <= row.low and row.high <= line.end.y { found.push(i) }
+  }
+
+  found.sorted_by(i => x_at(lines[i], (row.low + row.high) / 2))
+}
+
+fn x_at(line: Segment, y: F64) -> F64 {
+  line.at((y - line.start.y) / (line.end.y - line.start.y)).x
+}
+
+fn join_rows(edit sets: graph.UnionFind, lines: [Segment], below: Row, above: Row) {
+  var i = 0, j = 0
+  while i < below.tiles.size and j < above.tiles.size {
+    pair = [below.tiles[i], above.tiles[j]]
+    lefts = arrays.map(pair, tile => x_at(lines[tile.left], above.low))
+    rights = arrays.map(pair, tile => x_at(lines[tile.right], above.low))
+    if min(rights[0], rights[1]) - max(lefts[0], lefts[1]) > touching {
+      _ = sets.union(pair[0].id, pair[1].id)
+    }
+
+    if rights[0] < rights[1] { i += 1 } else { j += 1 }
+  }
+}
+
+// Returns the number of the piece that holds the point, or none if that's outside.
+pub fn Pieces.at(self, place: Point) -> Size? {
+  p = @turn.to_frame(place)
+  row = try @rows.get(@rows.partition_point(row => row.high < p.y))
+  tile = try row.tiles.first_where(tile => {
+    row.low <= p.y and x_at(@lines[tile.left], p.y) <= p.x <= x_at(@lines[tile.right], p.y)
+  })
+
+  @piece_of_tile[tile.id]
+}
+
+// Returns the pieces that the first ones lead to across the cuts, without entering an avoided one.
+pub fn Pieces.flooded(self, first: Set<Size>, avoided: Set<Size>) -> Set<Size> {
+  var sets = graph.UnionFind.new()
+  for row in @rows {
+    for i in 1..row.tiles.size {
+      (a, b) = (@piece_of_tile[row.tiles[i - 1].id], @piece_of_tile[row.tiles[i].id])
+      is_open = not avoided.has(a) and not avoided.has(b)
+      if is_open and row.tiles[i - 1].right == row.tiles[i].left { _ = sets.union(a, b) }
+    }
+  }
+
+  groups = sets.labels(@piece_of_tile.size)
+  reached = Set.of(first.map(piece => groups[piece]))
+  Set.of(@piece_of_tile.filter(piece => reached.has(groups[piece])))
+}
+
+// Returns the outlines of these pieces together. That of a hole runs clockwise.
+pub fn Pieces.outlines(self, kept: Set<Size>) -> List<Polygon> {
+  // Each stretch of a line that has kept ground on just one side, by whether that's its left.
+  var stretches = Map<(Int, Bool), List<Span>>()
+  for row in @rows {
+    tiles = row.tiles.filter(tile => kept.has(@piece_of_tile[tile.id]))
+    var sides = List<(Int, Bool)>()
+    for tile in tiles {
+      if sides.last() == (tile.left, true) {
+        _ = sides.pop()
+      } else {
+        sides.push((tile.left, false))
+      }
+
+      sides.push((tile.right, true))
+    }
+
+    for side in sides {
+      edit spans = stretches.get_or_insert(side, [])
+      low = if spans.last()?.high == row.low { spans.remove(spans.size - 1).low } else { row.low }
+      spans.push(Span { low, high: row.high })
+    }
+  }
+
+  var edges = List<Segment>()
+  for (line, runs_up), spans in stretches {
+    for span in spans {
+      heights = if runs_up { [span.low, span.high] } else { [span.high, span.low] }
+      ends = heights.map(y => @turn.to_plot(point(x_at(@lines[line], y), y)))
+      edges.push(Segment { start: ends[0], end: ends[1] })
+    }
+  }
+
+  linked(edges.filter(edge => edge.length() > touching))
+}
+
+// Follows each edge with the one that starts nearest to its end, until that's the first again.
+fn linked(take edges: List<Segment>) -> List<Polygon> {
+  var outlines = List<Polygon>()
+  while edges.pop() is some(first) {
+    var corners: List<Point> = [first.start], end = first.end
+    while edges.find_min_by(edge => distance(edge.start, end)) is some(next)
+        and distance(edges[next].start, end) < distance(first.start, end) {
+      corners.push(edges[next].start)
+      end = edges.swap_remove(next).end
+    }
+
+    if corners.size >= 3 { outlines.push(Polygon { corners }) }
+  }
+
+  outlines
+}

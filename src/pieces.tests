@@ -1,0 +1,67 @@
+import random
+import ./samples { is_near, rectangle }
+
+fn cut(x1: F64, y1: F64, x2: F64, y2: F64) -> Segment {
+  Segment { start: point(x1, y1), end: point(x2, y2) }
+}
+
+fn piece_at(pieces: Pieces, x: F64, y: F64) -> Size {
+  pieces.at(point(x, y)) else panic("the point is inside")
+}
+
+// Returns the areas of the outlines of the piece at a point, the smallest first.
+fn areas_at(pieces: Pieces, x: F64, y: F64) -> List<Text> {
+  areas = pieces.outlines(Set.of([piece_at(pieces, x, y)])).map(outline => outline.area())
+  areas.sorted_by(area => area).map(area => area.to_fixed(3))
+}
+
+test "a cut only parts the ground if it goes all the way across" {
+  yard = rectangle(10, 6).boundary
+  expect areas_at(Pieces(yard, [cut(4, 0, 4, 6)]), 1, 1) == ["24.000"]
+  expect areas_at(Pieces(yard, [cut(4, -2, 4, 9), cut(4, 6, 4, 0)]), 9, 1) == ["36.000"]
+  expect areas_at(Pieces(yard, [cut(4, 0, 4, 5.999)]), 1, 1) == ["60.000"]
+  expect Pieces(yard, [cut(4, -2, 4, 9)]).at(each(point(5, -1), point(5, 90), point(5, -90)))
+    is none
+}
+
+test "a ring of cuts leaves a hole" {
+  pieces = Pieces(rectangle(10, 6).boundary, samples.square(3, 3).edges())
+  expect areas_at(pieces, 1, 1) == ["-4.000", "60.000"]
+  expect areas_at(pieces, 4, 4) == ["4.000"]
+}
+
+test "a flood crosses cuts, but stops at a piece that is avoided" {
+  pieces = Pieces(rectangle(10, 6).boundary, [2.0, 4, 6].map(x => cut(x, 0, x, 6)))
+  row = [1.0, 3, 5, 7].map(x => piece_at(pieces, x, 3))
+  flooded = pieces.flooded(Set.of([row[0]]), Set.of([row[2]]))
+  expect row.map(piece => flooded.has(piece)) == [true, true, false, false]
+}
+
+// Whole numbers put the cuts on each other, along the walls and through the corners.
+test "however it's cut, a piece's outlines hold just its own points" (seed: Int) {
+  var rng = random.new(seed)
+  outline = samples.polygon([(0, 0), (6, 0), (6, 3), (3, 3), (3, 6), (0, 6)])
+  cuts = List.filled_by(rng.below(12), _ => {
+    ends = List.filled_by(4, _ => F64(rng.between(-1, 7)))
+    cut(ends[0], ends[1], ends[2], ends[3])
+  })
+
+  pieces = Pieces(outline, cuts.filter(line => line.length() > 0))
+  points = List.filled_by(40, _ => point(6 * rng.float(), 6 * rng.float()))
+  for p in points {
+    expect (pieces.at(p) is not none) == outline.contains(p)
+    piece = pieces.at(p) else continue
+    outlines = pieces.outlines(Set.of([piece]))
+    for q in points {
+      expect (outlines.count(around => around.contains(q)) % 2 == 1) == (pieces.at(q) == piece)
+
+      line = Segment { start: p, end: q }
+      if (outline.edges() + cuts).all(other => other.gap(line) > 0.001) {
+        expect pieces.at(q) == piece
+      }
+    }
+  }
+
+  whole = pieces.outlines(Set.of(pieces.piece_of_tile))
+  expect whole.size == 1 and is_near(whole[0].area(), 27, 0.0001)
+}
