@@ -34,7 +34,10 @@ Without `--bed-area`, the beds cover at least 40% of what they would in the plai
 is that of `--bed-area 10000`. If the size that suits the plot falls short of that, it's raised by a
 quarter at a time until it doesn't. A `--bed-area` that you give is used however little it plants.
 
-The numbers of beds and plants also go to standard error. It exits with 1 if the plot is invalid, its
+The numbers of beds and plants also go to standard error. Ground that has room for a path, but that no
+path reaches, is cut off. If there's 5 m² or more of it, the next line says how much.
+
+It exits with 1 if the plot is invalid, its
 entrances can't be joined or a way in is narrower than 0.6 m, and with 2 for a bad option or a file
 that it can't read or write.
 

@@ -1,7 +1,8 @@
 // Finds the line about which the most usable ground can be mirrored.
 import math { pi }
-import ./geometry { Point, Polygon, Span, point, spans_without }
+import ./geometry { Point, Polygon, Span, point }
 import ./plot { Plot, Tree }
+import ./strips { Strip, slice }
 
 // The ground this near an entrance is needed for coming and going, so it isn't usable.
 const landing_radius = 1.0
@@ -98,39 +99,10 @@ fn best_at_angle(plot: Plot, angle: F64) -> Choice {
   Choice { axis: Axis { angle, offset }, area: mirrored_area(strips, offset) }
 }
 
-// A thin slice of the usable ground, at right angles to the axis. Its spans are in order.
-data Strip { thickness: F64, spans: List<Span> }
-
-// No strip straddles a corner, so a wall that runs along the strips adds no error.
+// The strips are at right angles to the axis.
 fn usable_strips(plot: Plot) -> List<Strip> {
   unusable = plot.trees + plot.entrances.map(center => Tree { center, radius: landing_radius })
-  levels = plot.boundary.corners.map(p => p.y).sorted_by(y => y)
-  thickest = plot.boundary.bounds().extent().y / 300
-  var strips = List<Strip>()
-  for i in 1..levels.size {
-    height = levels[i] - levels[i - 1]
-    count = (height / thickest).ceil().to_int() else panic("a plot has a height")
-    for k in 0..count {
-      thickness = height / F64(count)
-      y = levels[i - 1] + thickness * (F64(k) + 0.5)
-      strips.push(Strip { thickness, spans: usable_spans(plot.boundary, unusable, y) })
-    }
-  }
-
-  strips
-}
-
-fn usable_spans(boundary: Polygon, unusable: [Tree], y: F64) -> List<Span> {
-  xs = boundary.crossings(y)
-  var spans = List.filled_by(xs.size / 2, i => Span { low: xs[2 * i], high: xs[2 * i + 1] })
-  for circle in unusable {
-    rise = y - circle.center.y
-    if rise.abs() >= circle.radius { continue }
-    half = (circle.radius * circle.radius - rise * rise).sqrt()
-    spans = spans_without(spans, Span { low: circle.center.x - half, high: circle.center.x + half })
-  }
-
-  spans
+  slice([plot.boundary], unusable, plot.boundary.bounds().extent().y / 300)
 }
 
 // Merges each strip's spans with their mirror images, which come in the opposite order.

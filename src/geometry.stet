@@ -66,7 +66,7 @@ fn Segment.separates(self, other: Segment) -> Bool {
   min(a, b) < -1e-9 and max(a, b) > 1e-9
 }
 
-fn Segment.crosses(self, other: Segment) -> Bool { @separates(other) and other.separates(self) }
+pub fn Segment.crosses(self, other: Segment) -> Bool { @separates(other) and other.separates(self) }
 
 // Returns the point where the other's endless line meets the segment, unless they're parallel.
 pub fn Segment.met_by(self, other: Segment) -> Point? {
@@ -83,6 +83,13 @@ pub fn Segment.gap(self, other: Segment) -> F64 {
     min(@distance_to(other.start), @distance_to(other.end)),
     min(other.distance_to(@start), other.distance_to(@end)),
   )
+}
+
+// Returns the shortest line between two segments that don't cross.
+pub fn Segment.link(self, other: Segment) -> Segment {
+  links = [@start, @end].map(start => Segment { start, end: other.nearest(start) })
+    + [other.start, other.end].map(end => Segment { start: @nearest(end), end })
+  links.min_by(link => link.length()) else panic("there are four")
 }
 
 // A range of numbers, such as the fractions of the way along a segment.

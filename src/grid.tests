@@ -31,3 +31,8 @@ pub fn flooded(plot: Plot, path_width: F64, take starts: List<Square>) -> Set<Sq
 
   reached
 }
+
+// Returns the squares that a path could perhaps reach from these: all that it can, and a few more.
+pub fn flooded_generously(plot: Plot, path_width: F64, take starts: List<Square>) -> Set<Square> {
+  flooded(plot, path_width - 2.5 * step, starts)
+}

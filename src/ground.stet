@@ -1,7 +1,7 @@
 // Where a path has room to run. A line that is clipped to that room always ends on one of its
 // walks, which is what joins the paths up.
 import ./axis { flip }
-import ./geometry { Capsule, Point, Polygon, Segment, Span, disc, spans_without }
+import ./geometry { Capsule, Point, Polygon, Segment, Span, disc, spans_without, touching }
 import ./nearby { Index }
 import ./plot { Plot }
 
@@ -71,4 +71,28 @@ pub fn Ground.walks(self) -> List<Segment> {
     outline = kept_off.sides() + Polygon.around(kept_off.line.start, kept_off.radius).edges()
     outline.flat_map(line => @clip(line))
   })
+}
+
+// Returns lines that close every gap of up to this width, from a wall or a tree's center to
+// another. A gap needs no line of its own if something else is nearer to its middle, since the
+// narrower gaps on each side of that are closed.
+pub fn Ground.gaps(self, widest: F64) -> List<Segment> {
+  var gaps = List<Segment>()
+  for i, first in @obstacles {
+    near = @index.overlapping(first.bounds().grown(widest))
+    for j in near.filter(id => id > i) {
+      link = first.line.link(@obstacles[j].line)
+      gap = link.length() - first.radius - @obstacles[j].radius
+      if gap > widest or link.length() <= touching { continue }
+      middle = link.at((first.radius + gap / 2) / link.length())
+
+      // Where a tree overlaps a wall, the gap has no middle.
+      is_on_wall = first.radius == 0 and gap < 0
+      if is_on_wall or near.all(id => @obstacles[id].distance_to(middle) >= gap / 2 - touching) {
+        gaps.push(link)
+      }
+    }
+  }
+
+  gaps
 }

@@ -2,11 +2,15 @@ import cli
 import io
 import json
 import ./drawing
+import ./geometry { touching }
 import ./hedges
 import ./network { AccessError }
 import ./plan { BedArea, BedWidth, PathWidth, Spacing, Style }
 import ./plot { Plot, PlotError }
 import ./rules
+
+// Less cut-off ground than this isn't reported, in square meters.
+const least_reported_area = 5.0
 
 // Only a plan that keeps the rules is drawn, and nothing is saved until there is one.
 claim before drawing.svg(drawn) { rules.are_kept(drawn) }
@@ -56,6 +60,13 @@ fn run(options: Options) {
   io.save_or_print(options.out?.path(), add => add(drawing.svg(designed)))
   plants = hedges.schedule(designed.beds).plants
   io.print_error("{designed.beds.size} beds, {plants} hedge plants")
+  if designed.cut_off_area >= least_reported_area - touching {
+    io.print_error(
+      "No path reaches about {designed.cut_off_area.to_fixed(0)} m² of the plot. "
+        + "A path needs a gap wider than --path-width."
+    )
+  }
+
   if designed.beds.is_empty() {
     io.print_error(
       "No bed fits where the paths reach. Try a smaller --path-width or --narrowest-bed."

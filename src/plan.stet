@@ -9,6 +9,7 @@ import ./hedges
 import ./inspection
 import ./network { Path }
 import ./plot { Plot }
+import ./reach
 import ./rules
 
 // The bed area that gives the plainest pattern.
@@ -41,6 +42,7 @@ pub data Plan {
   style: Style,
   axis: Axis,
   mirrored_area: F64,
+  cut_off_area: F64 = 0,
   paths: List<Path>,
   beds: List<Bed>,
 }
@@ -66,6 +68,7 @@ pub fn design(plot: Plot, style: Style) -> Plan {
     style,
     axis: choice.axis,
     mirrored_area: choice.area,
+    cut_off_area: reach.of(framed, access, style.path_width)?.cut_off_area else 0,
     paths: paths.map(path => path.moved(p => choice.axis.to_plot(p))),
     beds: beds.with_twins(right).map(bed => bed.moved(p => choice.axis.to_plot(p))),
   }

@@ -1,0 +1,62 @@
+// Finds the ground that is cut off: it has room for a path, but none from an entrance gets there.
+import ./geometry { Polygon, Segment, point }
+import ./ground { Ground }
+import ./nearby { Index }
+import ./network { Path }
+import ./pieces { Pieces }
+import ./plot { Plot }
+import ./strips
+
+// A walk keeps a little more than it needs from each side, so it may miss a gap that is this much
+// wider than a path.
+const doubtful = 0.01
+
+// Cut-off ground is measured in strips that are at most this thick.
+const measuring_step = 0.05
+
+// The ground that isn't cut off is within the outline, and outside the glades that trees close off.
+// The area is without the trees.
+pub data Reach { outline: Polygon, glades: List<Polygon>, cut_off_area: F64 }
+
+// Returns none if nothing is cut off. `access` has the paths from the entrances, and both it and
+// the plot are in the frame of an axis.
+pub fn of(plot: Plot, access: [Path], width: F64) -> Reach? {
+  ground = Ground.whole(plot, width)
+  gaps = ground.gaps(width + doubtful)
+  if gaps.is_empty() { return none }
+
+  // An approach gets through gaps that a walk doesn't, and so may the avenue, if it just fits.
+  bounds = plot.boundary.bounds()
+  avenue = ground.clip(Segment { start: point(0, bounds.low.y), end: point(0, bounds.high.y) })
+  walks = ground.walks()
+  ways = access.map(path => path.shape.line)
+  pieces = Pieces(plot.boundary, uncrossed(gaps, ways + avenue + walks))
+
+  // Wherever there's room for a path, there's a walk around that room.
+  entered = Set.of(ways.filter_map(way => pieces.at(way.end)))
+  cut_off = Set.of(walks.filter_map(walk => pieces.at(walk.end))).difference(entered)
+  if cut_off.is_empty() { return none }
+
+  // A piece with no room, such as a narrow wing, goes with the ground that it's entered from.
+  outlines = pieces.outlines(pieces.flooded(entered, cut_off))
+  Reach {
+    outline: outlines.max_by(outline => outline.area()) else panic("some ground is reached"),
+    glades: outlines.filter(outline => outline.area() < 0),
+    cut_off_area: strips.slice([plot.boundary] + outlines, plot.trees, measuring_step)
+      .sum(strip => strip.thickness * strip.spans.sum(span => span.high - span.low)),
+  }
+}
+
+fn uncrossed(gaps: [Segment], lines: [Segment]) -> List<Segment> {
+  index = Index.of(gaps.map(gap => gap.bounds()))
+  var closed = List<Segment>(), crossed = Set<Int>()
+  for line in lines {
+    crossed.extend(index.overlapping(line.bounds()).filter(id => gaps[id].crosses(line)))
+  }
+
+  for id, gap in gaps {
+    if not crossed.has(id) { closed.push(gap) }
+  }
+
+  closed
+}
