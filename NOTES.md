@@ -1,10 +1,7 @@
 # Notes
 
 ## Open questions
-1. Should ground that no path can reach count toward the axis? Today it does, which can leave the
-   court that is reached with no beds. The alternative is to mirror only the ground that is reached.
-2. Should a path cross a tree's mirror image to reach a glade? Today it doesn't, and the glade is
-   gravel. The alternative is a path on one side only, in place of the basin.
+None.
 
 ## Rules that must always hold
 1. I can walk from every entrance to every path, without squeezing between walls less than 0.6 m
@@ -13,14 +10,19 @@
 3. Every bed has a mirror twin. If one is too narrow to plant, both are gravel.
 4. The hedge totals equal the plants marked on the plan.
 5. No bed lies on a path, on a tree or outside my walls.
-6. No other axis would mirror noticeably more of my ground.
+6. No other axis would mirror noticeably more of the ground that my paths reach. Noticeably means 1%
+   plus 0.3 m².
 7. No bed has the same flower as its nearest neighbor, its twin apart.
 8. Unless I choose the size of the beds myself, the pattern leaves me at least 40% of the bed area
    that the plainest pattern would.
 
 ## Other rules
-- Usable ground is the plot without its trees, and without the 1 m around each entrance. Whether a
-  path can reach it doesn't count toward the choice of axis.
+- Usable ground is the plot without its trees, its cut-off ground and the 1 m around each entrance.
+  Only that counts toward the axis, the size that suits the beds and the legend's mirrored area, so
+  all three may depend on `--path-width`.
+- Cut-off ground begins at the far end of the gap, or at the middle of a tree that blocks it. Ground
+  with no room for a path, such as a narrow wing, goes with the ground that it's entered from. The
+  figure for cut-off ground leaves out its trees.
 - The axis may have any angle. If two tie, the one nearer to the first entrance wins.
 - Cuts line up with a tree or an entrance that is near their middle. Each tree on the mirrored ground
   has a walk around it, and so does its mirror image, which gets a water basin if that fits.
@@ -34,8 +36,9 @@
   and its mirror image is then a strip of gravel.
 - Ground that has no mirror image, such as one wing of an uneven L, is gravel, with a walk along its
   walls.
-- Ground that no path can reach is gravel, and so is its mirror image. So is a glade that trees and
-  their mirror images close off between them.
+- Cut-off ground is gravel, and so is its mirror image. The pattern is laid out as if a wall closed
+  the gap.
+- A glade that trees and their mirror images close off between them is gravel, but isn't cut off.
 - A hedge is 24 cm wide, and 4 cm from the path. Tips and necks under 48 cm wide are trimmed off.
 - Beds are traced on a 5 cm grid, so one that is less than 8 cm wider than `--narrowest-bed` may be
   gravel too.

@@ -38,7 +38,7 @@ pub fn Axis.mirror(self, p: Point) -> Point { @to_plot(flip(@to_frame(p))) }
 
 pub fn Axis.frame(self, plot: Plot) -> Plot {
   Plot {
-    boundary: Polygon { corners: plot.boundary.corners.map(p => @to_frame(p)) },
+    boundary: plot.boundary.moved(p => @to_frame(p)),
     entrances: plot.entrances.map(p => @to_frame(p)),
     trees: plot.trees.map(tree => Tree { ..tree, center: @to_frame(tree.center) }),
   }
@@ -48,10 +48,10 @@ pub fn Axis.frame(self, plot: Plot) -> Plot {
 pub data Choice { axis: Axis, area: F64 }
 
 // Tries every degree, and then looks closely around the most promising. A tie goes to the axis that
-// is nearest to the first entrance.
-pub fn choose(plot: Plot) -> Choice {
+// is nearest to the first entrance. The holes are within the boundary, and aren't usable.
+pub fn choose(plot: Plot, holes: [Polygon] = []) -> Choice {
   degree = pi / 180
-  coarse = List.filled_by(180, i => best_at_angle(plot, F64(i) * degree))
+  coarse = List.filled_by(180, i => best_at_angle(plot, holes, F64(i) * degree))
   var peaks = List<Choice>()
   for i, choice in coarse {
     if choice.area >= max(coarse[(i + 179) % 180].area, coarse[(i + 1) % 180].area) {
@@ -60,8 +60,8 @@ pub fn choose(plot: Plot) -> Choice {
   }
 
   finalists = peaks.sorted_by(peak => -peak.area).first_items(8).map(peak => {
-    angle = climb(peak.axis.angle, degree, angle => best_at_angle(plot, angle).area)
-    best_at_angle(plot, angle)
+    angle = climb(peak.axis.angle, degree, angle => best_at_angle(plot, holes, angle).area)
+    best_at_angle(plot, holes, angle)
   })
 
   best = finalists.max_by(choice => choice.area) else panic("some angle is the best")
@@ -88,9 +88,10 @@ fn climb(start: F64, first_step: F64, score: fn(F64) -> F64) -> F64 {
   best
 }
 
-fn best_at_angle(plot: Plot, angle: F64) -> Choice {
-  turned = Axis { angle, offset: 0 }.frame(plot)
-  strips = usable_strips(turned)
+fn best_at_angle(plot: Plot, holes: [Polygon], angle: F64) -> Choice {
+  turn = Axis { angle, offset: 0 }
+  turned = turn.frame(plot)
+  strips = usable_strips(turned, holes.map(hole => hole.moved(p => turn.to_frame(p))))
   bounds = turned.boundary.bounds()
   step = bounds.extent().x / F64(offset_steps)
   rough = mirrored_areas(strips, bounds.low.x, step).find_max_by(area => area)
@@ -100,9 +101,9 @@ fn best_at_angle(plot: Plot, angle: F64) -> Choice {
 }
 
 // The strips are at right angles to the axis.
-fn usable_strips(plot: Plot) -> List<Strip> {
+fn usable_strips(plot: Plot, holes: [Polygon] = []) -> List<Strip> {
   unusable = plot.trees + plot.entrances.map(center => Tree { center, radius: landing_radius })
-  slice([plot.boundary], unusable, plot.boundary.bounds().extent().y / 300)
+  slice([plot.boundary] + holes, unusable, plot.boundary.bounds().extent().y / 300)
 }
 
 // Merges each strip's spans with their mirror images, which come in the opposite order.

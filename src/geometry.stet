@@ -179,6 +179,10 @@ pub fn Polygon.edge(self, index: Int) -> Segment {
 
 pub fn Polygon.edges(self) -> List<Segment> { List.filled_by(@corners.size, i => @edge(i)) }
 
+pub fn Polygon.moved(self, move: fn(Point) -> Point) -> Polygon {
+  Polygon { corners: @corners.map(p => move(p)) }
+}
+
 pub fn Polygon.bounds(self) -> Bounds { Bounds.of(@corners) }
 
 // The area is negative if the corners run clockwise.

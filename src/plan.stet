@@ -1,5 +1,5 @@
 // Puts the whole design together.
-import ./axis { Axis, flip }
+import ./axis { Axis, Choice, flip }
 import ./beds { Bed }
 import ./carving
 import ./flowers
@@ -54,9 +54,7 @@ pub fn design(plot: Plot, style: Style) -> Plan {
     identical(result.plot, plot) and identical(result.style, style)
   }
 
-  choice = axis.choose(plot)
-  framed = choice.axis.frame(plot)
-  access = network.from_entrances(framed, style.path_width)
+  Site { choice, framed, access, cut_off_area } = site_in(plot, style.path_width)
   Layout { paths, beds: bare } = match style.bed_area {
     some(bed_area) => lay_out(framed, access, style, bed_area)
     none => fitting_layout(framed, access, style, choice.area)
@@ -68,7 +66,7 @@ pub fn design(plot: Plot, style: Style) -> Plan {
     style,
     axis: choice.axis,
     mirrored_area: choice.area,
-    cut_off_area: reach.of(framed, access, style.path_width)?.cut_off_area else 0,
+    cut_off_area,
     paths: paths.map(path => path.moved(p => choice.axis.to_plot(p))),
     beds: beds.with_twins(right).map(bed => bed.moved(p => choice.axis.to_plot(p))),
   }
@@ -99,6 +97,31 @@ pub fn Plan.basins(self) -> List<Capsule> {
   basins
 }
 
+// The plot without its cut-off ground, and the paths from its entrances, in the chosen axis's
+// frame.
+type Site { choice: Choice, framed: Plot, access: List<Path>, cut_off_area: F64 }
+
+// The whole plot's axis is tried first, and is kept if the paths that are laid for it cut nothing
+// off.
+fn site_in(plot: Plot, path_width: F64) -> Site {
+  first = axis.choose(plot)
+  framed = first.axis.frame(plot)
+  access = network.from_entrances(framed, path_width)
+  found = reach.of(framed, access, path_width)
+    else return Site { choice: first, framed, access, cut_off_area: 0 }
+
+  reached = Plot { ..plot, boundary: found.outline.moved(p => first.axis.to_plot(p)) }
+  choice = axis.choose(reached, found.glades.map(glade => glade.moved(p => first.axis.to_plot(p))))
+
+  // The paths are moved and not laid again, since in another frame they could reach other ground.
+  Site {
+    choice,
+    framed: choice.axis.frame(reached),
+    access: access.map(path => path.moved(p => choice.axis.to_frame(first.axis.to_plot(p)))),
+    cut_off_area: found.cut_off_area,
+  }
+}
+
 // All the paths, and the beds that they leave to the right of the axis, in the axis's frame.
 type Layout { paths: List<Path>, beds: List<Bed> }
 
@@ -115,7 +138,7 @@ fn lay_out(framed: Plot, access: [Path], style: Style, bed_area: F64) -> Layout 
 
 // Starts with beds that suit the plot, and makes them larger until enough of it is planted.
 fn fitting_layout(framed: Plot, access: [Path], style: Style, mirrored_area: F64) -> Layout {
-  // It covers 40% of the plot, or 40% of what the plainest pattern does, or it is that pattern.
+  // It covers 40% of the site, or 40% of what the plainest pattern does, or it is that pattern.
   spec plain = lay_out(framed, access, style, 10_000)
   claim if result.covered() < 0.4 * framed.boundary.area()
       and result.covered() < 0.4 * plain.covered() {
@@ -125,7 +148,7 @@ fn fitting_layout(framed: Plot, access: [Path], style: Style, mirrored_area: F64
   var bed_area = fitting_bed_area(mirrored_area, style.path_width)
   var layout = lay_out(framed, access, style, bed_area)
 
-  // No pattern covers more than the whole plot, which saves tracing most large ones twice.
+  // No pattern covers more than the whole site, which saves tracing most large ones twice.
   if layout.covered() >= least_share * framed.boundary.area() { return layout }
 
   plainest = lay_out(framed, access, style, largest_bed_area)

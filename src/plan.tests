@@ -72,8 +72,11 @@ test "a room that no path can enter gets no beds, and nor does its mirror image"
     trees: [tree(9, 1.7, 1.5), tree(9, 5.2, 1.5)],
   }
 
+  // What's left is an L, which is mirrored about its diagonal.
   plan = design(plot, Style {})
-  expect plan.beds.size > 0 and plan.beds.all(bed => 9 < bed.heart.x < 21)
+  expect distance(plan.axis.mirror(point(15, 15)), point(26, 3.5)) < 1
+  expect plan.beds.size > 0
+    and plan.beds.all(bed => bed.heart.x > 9 and plan.axis.mirror(bed.heart).x > 9)
   expect plan.paths.all(path => path.shape.line.start.x > 9)
 }
 
@@ -342,4 +345,33 @@ test "a porch leads on to its yard, even if a larger court is cut off" {
   alone = design(yard_between(porch, [], point(6, -2)), Style {})
   plan = design(yard_between(porch, annex, point(6, -2)), Style {})
   expect alone.beds.size > 0 and plan.beds.size == alone.beds.size
+}
+
+// Trees with gaps of 0.8 m between them, around a square of 4 m that has this lower left corner.
+fn trees_around(x: F64, y: F64) -> List<Tree> {
+  [(0.0, 0.0), (2, 0), (4, 0), (4, 2), (4, 4), (2, 4), (0, 4), (0, 2)].map(
+    ((right, up)) => tree(x + right, y + up, 0.6)
+  )
+}
+
+test "a glade that trees close off counts on neither side of the axis" {
+  // The axis goes through the glade, so that it costs its ground only once.
+  plot = rectangle(20, 30, trees_around(3, 13))
+  open = design(plot, Style { path_width: 0.7 })
+  closed = design(plot, Style {})
+  expect open.cut_off_area == 0 and closed.cut_off_area > 12
+  expect samples.is_near(closed.mirrored_area, open.mirrored_area - closed.cut_off_area, 0.5)
+}
+
+test "a glade that needs the trees' images to close it is gravel, but isn't cut off" {
+  // The square's right side is missing, and the yard's axis runs through its middle.
+  plot = Plot {
+    boundary: samples.polygon([(0, 0), (20, 0), (17, 30), (3, 30)]),
+    entrances: [point(10, 0)],
+    trees: trees_around(8, 13).filter(t => t.center.x < 11),
+  }
+
+  plan = design(plot, Style {})
+  expect plan.paths.all(path => path.shape.distance_to(point(10, 15)) > 1)
+  expect plan.cut_off_area == 0
 }
