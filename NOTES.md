@@ -33,7 +33,8 @@ None.
   a bend is in the way too, the entrance is refused as blocked.
 - If that walk isn't the largest court's, as in a porch, a second approach leads straight from the
   entrance to that court, if its center line can stay 0.3 m from the walls. It may cut through beds,
-  and its mirror image is then a strip of gravel.
+  and its mirror image is then a strip of gravel. A court that no entrance can reach doesn't count as
+  the largest.
 - Ground that has no mirror image, such as one wing of an uneven L, is gravel, with a walk along its
   walls.
 - Cut-off ground is gravel, and so is its mirror image. The pattern is laid out as if a wall closed

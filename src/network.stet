@@ -103,19 +103,22 @@ fn approaches_to_largest_court(plot: Plot, paths: [Path], width: F64) -> List<Pa
     if path.kind == :walk { courts.get_or_insert(groups[i], []).push(path.shape.line) }
   }
 
-  largest =
-    courts.entry_list().max_by(court => spanned_area(court.value)) else panic("there are walks")
-  var joined = Set.of([largest.key]), approaches = List<Path>()
-  for i, entrance in plot.entrances {
-    if joined.has(groups[i]) { continue }
-    line = lines_to(largest.value, entrance)
-        .first_where(way => is_open(plot, way, width) and clears_gates(plot, way))
-      else continue
-    approaches.push(Path.along(line, :approach, width))
-    joined.add(groups[i])
+  for court in courts.entry_list().sorted_by(court => -spanned_area(court.value)) {
+    var joined = Set.of([court.key]), approaches = List<Path>()
+    for i, entrance in plot.entrances {
+      if joined.has(groups[i]) { continue }
+      line = lines_to(court.value, entrance)
+          .first_where(way => is_open(plot, way, width) and clears_gates(plot, way))
+        else continue
+      approaches.push(Path.along(line, :approach, width))
+      joined.add(groups[i])
+    }
+
+    // A court that no entrance leads to is cut off, so it doesn't count as the largest.
+    if groups[..plot.entrances.size].any(group => joined.has(group)) { return approaches }
   }
 
-  approaches
+  panic("an approach ends on some court's walk")
 }
 
 fn spanned_area(walks: [Segment]) -> F64 {
