@@ -1,7 +1,10 @@
 # Notes
 
 ## Open questions
-None.
+1. Should a gap under 0.6 m *between two courts* be named as a narrow way in? Today the way in ends at
+   the first court with room for a path, even a porch. So with one entrance the rest is cut off, and
+   with one in each court the message is still "no path fits between…; try a smaller --path-width",
+   though that can't help.
 
 ## Rules that must always hold
 1. I can walk from every entrance to every path, without squeezing between walls less than 0.6 m

@@ -1,9 +1,9 @@
 # Formal Garden Beds
 
-Designs a parterre for an uneven courtyard. It finds the axis that mirrors the most usable ground,
-cuts that ground with avenues, alleys and round clearings, and insets what's left as hedged beds. The
-result is an SVG plan with alternating flower colors, a dot for each hedge plant and the totals to
-order.
+Designs a parterre for an uneven courtyard. It finds the axis that mirrors the most usable ground that
+paths can reach, cuts that ground with avenues, alleys and round clearings, and insets what's left as
+hedged beds. The result is an SVG plan with alternating flower colors, a dot for each hedge plant and
+the totals to order.
 
     stet build
     tmp/main examples/courtyard.json -o plan.svg
@@ -37,9 +37,8 @@ quarter at a time until it doesn't. A `--bed-area` that you give is used however
 The numbers of beds and plants also go to standard error. Ground that has room for a path, but that no
 path reaches, is cut off. If there's 5 m² or more of it, the next line says how much.
 
-It exits with 1 if the plot is invalid, its
-entrances can't be joined or a way in is narrower than 0.6 m, and with 2 for a bad option or a file
-that it can't read or write.
+It exits with 1 if the plot is invalid, its entrances can't be joined or a way in is narrower than
+0.6 m, and with 2 for a bad option or a file that it can't read or write.
 
 ## How sure it is
 **Checked on every run,** before anything is written. A plan that broke one of these rules would stop
@@ -65,11 +64,14 @@ and its totals into the SVG, are only tested.
 - Each flower's row in the legend counts just that flower's beds and plants, and the rows add up to
   the totals. The rows' areas are only tested.
 - Without `--bed-area`, the pattern that is chosen covers at least 40% of what the plainest does, or
-  40% of the whole plot. That the finished plan keeps all of that pattern's beds is only tested.
+  40% of the ground that it's laid out on. That this is all the ground that paths reach, and that the
+  finished plan keeps all of the pattern's beds, are only tested.
 
 **Only tested,** mostly on random plots, including Ls, Ts and Us.
 - No other axis mirrors over 1% more, give or take 0.3 m², on Ls, Ts and Us of up to 280 m. On six
   uneven plots of about 15 m, none mirrors 1.5 m² more.
+- The cut-off ground is that which no path can reach, in woods and behind slits, and its figure is
+  right. A plain court gets the same axis as it would alone, whatever is cut off behind it.
 - Wherever paths reach and leave room for a bed and its twin, there is one, if it would be 8 cm wider
   than `--narrowest-bed`.
 - Plants stand evenly on their own bed's hedge, which has no hole, and no two share a place.
@@ -79,5 +81,7 @@ and its totals into the SVG, are only tested.
 - The SVG shows the plan's paths, outlines, colors and plants, and each cell of the legend is right.
 - The way in from an entrance is the shortest straight one, even past a tree. It leads on through a
   porch or an alcove to the yard behind.
+- A gap of 0.6 m is enough for a way in, wherever the plot lies, and a narrower one is named as the
+  reason for a refusal.
 - Bad plots are refused, and those with room for their paths get a plan.
 - The plan is never saved over the plot.

@@ -22,4 +22,9 @@ END
 draw park.json
 draw park.json --bed-area 4 --path-width 0.6 --narrowest-bed 0.5 --spacing 0.15
 
+# The same, with a tree that cuts off a corner.
+sed 's/\[50,50\], "radius": 3/[190,190], "radius": 10/' park.json > corner.json
+draw corner.json
+grep -q 'No path reaches about 21 m²' summary
+
 "$PROGRAM" --help | grep -q usage
