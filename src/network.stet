@@ -81,17 +81,21 @@ fn way_in(plot: Plot, walks: [Segment], entrance: Point, number: Int, width: F64
     is_narrow = true
   }
 
-  // The view through a slit can fall between the points that are aimed at, but a corner bounds it.
-  if is_narrow or plot.boundary.corners.any(corner => {
-    walks
-      .filter_map(walk => walk.met_by(Segment { start: entrance, end: corner }))
-      .map(end => Segment { start: entrance, end })
-      .any(way => is_open(plot, way, width) and is_squeezed(plot, way))
-  }) {
+  if is_narrow or sees_through_slit(plot, walks, entrance, width) {
     fail AccessError.narrow(number)
   }
 
   fail AccessError.blocked(number)
+}
+
+// The view through a slit can fall between the points that are aimed at, but a corner bounds it.
+fn sees_through_slit(plot: Plot, walks: [Segment], entrance: Point, width: F64) -> Bool {
+  plot.boundary.corners.any(corner => {
+    walks
+      .filter_map(walk => walk.met_by(Segment { start: entrance, end: corner }))
+      .map(end => Segment { start: entrance, end })
+      .any(way => is_open(plot, way, width) and is_squeezed(plot, way))
+  })
 }
 
 // The nearest walk may only go around a porch, or a corner behind a tree. This returns a longer

@@ -1,6 +1,5 @@
 // Splits a polygon along straight cuts, which may cross each other, stop short or lie outside it.
 // It's sliced into rows in which no line ends or crosses another, so that each row is a few tiles.
-import arrays
 import graph
 import math { pi }
 import ./axis { Axis }
@@ -82,17 +81,21 @@ fn x_at(line: Segment, y: F64) -> F64 {
   line.at((y - line.start.y) / (line.end.y - line.start.y)).x
 }
 
+fn Tile.span_at(self, lines: [Segment], y: F64) -> Span {
+  Span { low: x_at(lines[@left], y), high: x_at(lines[@right], y) }
+}
+
+// Joins the tiles that share a stretch of the level between two rows.
 fn join_rows(edit sets: graph.UnionFind, lines: [Segment], below: Row, above: Row) {
   var i = 0, j = 0
   while i < below.tiles.size and j < above.tiles.size {
-    pair = [below.tiles[i], above.tiles[j]]
-    lefts = arrays.map(pair, tile => x_at(lines[tile.left], above.low))
-    rights = arrays.map(pair, tile => x_at(lines[tile.right], above.low))
-    if min(rights[0], rights[1]) - max(lefts[0], lefts[1]) > touching {
-      _ = sets.union(pair[0].id, pair[1].id)
+    a = below.tiles[i].span_at(lines, above.low)
+    b = above.tiles[j].span_at(lines, above.low)
+    if min(a.high, b.high) - max(a.low, b.low) > touching {
+      _ = sets.union(below.tiles[i].id, above.tiles[j].id)
     }
 
-    if rights[0] < rights[1] { i += 1 } else { j += 1 }
+    if a.high < b.high { i += 1 } else { j += 1 }
   }
 }
 
@@ -101,7 +104,8 @@ pub fn Pieces.at(self, place: Point) -> Size? {
   p = @turn.to_frame(place)
   row = try @rows.get(@rows.partition_point(row => row.high < p.y))
   tile = try row.tiles.first_where(tile => {
-    row.low <= p.y and x_at(@lines[tile.left], p.y) <= p.x <= x_at(@lines[tile.right], p.y)
+    span = tile.span_at(@lines, p.y)
+    row.low <= p.y and span.low <= p.x <= span.high
   })
 
   @piece_of_tile[tile.id]
