@@ -31,7 +31,7 @@
   has a walk around it, and so does its mirror image, which gets a water basin if that fits.
 - An entrance's approach is the shortest straight way to a walk that keeps rule 1, so walls may narrow
   it to 0.6 m, as in a passage. That gap is measured from wall to wall, at any slant. Every other
-  path needs a gap of more than `--path-width` between walls and trees.
+  path needs a gap of more than `--path-width` between walls and trees, sometimes by up to 1 cm.
 - A way in is refused as too narrow if a straight one would be open but for such a gap. If a tree or
   a bend is in the way too, the entrance is refused as blocked.
 - If that walk isn't the largest court's, as in a porch, a second approach leads straight from the
