@@ -34,7 +34,7 @@
   path needs a gap of more than `--path-width` between walls and trees, sometimes by up to 1 cm.
 - A way in is refused as too narrow if a straight one would be open but for such a gap. If a tree or
   a bend is in the way too, the entrance is refused as blocked.
-- If that walk isn't the largest court's, as in a porch, a second approach leads straight from the
+- If an approach's walk isn't the largest court's, as in a porch, a second one leads straight from the
   entrance to that court, if its center line can stay 0.3 m from the walls. It may cut through beds,
   and its mirror image is then a strip of gravel. A court that no entrance can reach doesn't count as
   the largest.
