@@ -1,10 +1,9 @@
 # Notes
 
 ## Open questions
-1. Should a gap under 0.6 m *between two courts* be named as a narrow way in? Today the way in ends at
-   the first court with room for a path, even a porch. So with one entrance the rest is cut off, and
-   with one in each court the message is still "no path fits between…; try a smaller --path-width",
-   though that can't help.
+1. Should the view give up the beds at my far left and right, when they'd make it very wide? Today it
+   takes in every bed that I can see. From a low window on a wide garden that takes a very wide
+   angle, so the nearest beds look stretched and the far ones small.
 
 ## Rules that must always hold
 1. I can walk from every entrance to every path, without squeezing between walls less than 0.6 m
@@ -14,10 +13,12 @@
 4. The hedge totals equal the plants marked on the plan.
 5. No bed lies on a path, on a tree or outside my walls.
 6. No other axis would mirror noticeably more of the ground that my paths reach. Noticeably means 1%
-   plus 0.3 m².
+   plus 0.3 m². With a window, the axis passes through it, within the swing, and only such axes count.
 7. No bed has the same flower as its nearest neighbor, its twin apart.
 8. Unless I choose the size of the beds myself, the pattern leaves me at least 40% of the bed area
    that the plainest pattern would.
+9. The view shows the same garden as the plan, with each bed where my eye would find it.
+10. Without a window, I get the same axis, paths, beds and plants as before there were windows.
 
 ## Other rules
 - Usable ground is the plot without its trees, its cut-off ground and the 1 m around each entrance.
@@ -26,7 +27,20 @@
 - Cut-off ground begins at the far end of the gap, or at the middle of a tree that blocks it. Ground
   with no room for a path, such as a narrow wing, goes with the ground that it's entered from. The
   figure for cut-off ground leaves out its trees.
-- The axis may have any angle. If two tie, the one nearer to the first entrance wins.
+- Without a window, the axis may have any angle. If two tie, the one nearer to the first entrance wins.
+- With a window, a tie goes to the smaller turn, and then to the turn to my left. Areas within 0.02%
+  of each other tie.
+- A window's axis that mirrors nothing still gets a plan, with its walks and no beds.
+- The 75% below which a window's cost is reported is judged before the two areas are rounded.
+- A line of sight that only touches a wall, a corner or a tree's circle isn't blocked. From a window
+  that is inside a tree's circle, every bed is hidden.
+- The view draws hidden beds too, since heights do count there, and I may see one over a wall.
+- Behind my eye means behind the upright plane through the window, square to the axis. A bed there
+  isn't in the view, even if it isn't hidden.
+- In the view, flowers stand 0.3 m high, an entrance is a door in its wall, and a tree's crown is as
+  wide as its circle. A tree's height is made up from its radius. The house isn't drawn.
+- The key lists only what the plan has, with or without a window. Every plan has paving and gravel.
+- `--swing 0` needs a window too.
 - Cuts line up with a tree or an entrance that is near their middle. Each tree on the mirrored ground
   has a walk around it, and so does its mirror image, which gets a water basin if that fits.
 - An entrance's approach is the shortest straight way to a walk that keeps rule 1, so walls may narrow
@@ -34,6 +48,8 @@
   path needs a gap of more than `--path-width` between walls and trees, sometimes by up to 1 cm.
 - A way in is refused as too narrow if a straight one would be open but for such a gap. If a tree or
   a bend is in the way too, the entrance is refused as blocked.
+- A gap between two courts isn't a way in. "No path fits between" suggests a smaller `--path-width`
+  only if 0.6 would join the two entrances that it names, whatever becomes of any others.
 - If an approach's walk isn't the largest court's, as in a porch, a second one leads straight from the
   entrance to that court, if its center line can stay 0.3 m from the walls. It may cut through beds,
   and its mirror image is then a strip of gravel. A court that no entrance can reach doesn't count as
