@@ -80,7 +80,8 @@ fn main() -> u8 {
     return match e {
       json.Error(reason) => io.report(1, "parterre: {reason}")
       PlotError(reason) => io.report(1, "parterre: {reason}")
-      AccessError(reason) if reason is :narrow(_) => io.report(1, "parterre: {reason}")
+      AccessError(reason) if reason is :narrow(_) | :cut_off(_) =>
+        io.report(1, "parterre: {reason}")
       AccessError(reason) => io.report(1, "parterre: {reason}; try a smaller --path-width")
       WouldOverwritePlot(_) => io.report(2, "parterre: --out names the plot's own file")
       io.Error(reason) => io.report(2, "parterre: {reason}")

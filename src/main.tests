@@ -238,3 +238,24 @@ test "cut-off ground is added up, and reported from 5 m²" with scenarios {
     expect notes.size == 2 and notes[0] == warning(8) and notes[1].starts_with("No bed fits")
   })
 }
+
+test "a smaller path width isn't suggested for a gap that no path fits" with scenarios {
+  with_tool(() => {
+    plot = courts_with_gap.replace("[[5,0]]", "[[5,0],[34,0]]")
+    expect run_command("- -o plan.svg {each("", "--path-width 0.6")}", input: plot)
+      == refusal(1, "no path fits between entrance 1 and entrance 2")
+  })
+}
+
+test "a smaller path width is suggested if 0.6 would join the two that are named" with scenarios {
+  with_tool(() => {
+    // The tree leaves 0.8 m on each side, between the first door and the one at the far end.
+    divided = courts_with_gap.replace("]]}", `],DOORS],"trees":[{"at":[5,12],"radius":4.2}]}`)
+    apart = "no path fits between entrance 1 and entrance 2"
+    expect run_command("-", input: divided.replace("DOORS", each("[5,20]", "[5,20],[34,0]")))
+      == refusal(1, "{apart}; try a smaller --path-width")
+    expect run_command("-", input: divided.replace("DOORS", "[34,0],[5,20]")) == refusal(1, apart)
+    expect run_command("- --path-width 0.6", input: divided.replace("DOORS", "[5,20]")).exit_code
+      == 0
+  })
+}

@@ -8,6 +8,8 @@ import ./plot { Plot }
 import ./rules
 import ./squeeze
 
+pub const narrowest_path = 0.6
+
 // Two paths are joined if their center lines come this close.
 const join_gap = 0.02
 
@@ -37,7 +39,12 @@ pub fn Path.moved(self, move: fn(Point) -> Point) -> Path {
 }
 
 // Entrances are numbered from 1.
-pub type AccessError = no_room | blocked(Int) | narrow(Int) | cut_off(Int)
+pub type AccessError =
+  | no_room
+  | blocked(Int)
+  | narrow(Int)
+  | cut_off(Int)        // even the narrowest path wouldn't join it to the first
+  | path_too_wide(Int)  // the narrowest would
 
 pub AccessError is Shown {
   fn text(self) -> LogLine {
@@ -45,7 +52,8 @@ pub AccessError is Shown {
       :no_room => "the plot has no room for a path"
       :blocked(entrance) => "entrance {entrance} is blocked by a tree or a wall"
       :narrow(entrance) => "the way in from entrance {entrance} is narrower than 0.6 m"
-      :cut_off(entrance) => "no path fits between entrance 1 and entrance {entrance}"
+      :cut_off(entrance) | :path_too_wide(entrance) =>
+        "no path fits between entrance 1 and entrance {entrance}"
     }
   }
 }
@@ -54,6 +62,25 @@ pub AccessError is Shown {
 // them. That walk goes right around the room, so it reaches whatever any other route could. Any
 // longer approaches come last.
 pub fn from_entrances(plot: Plot, width: F64) -> List<Path> {
+  paths = approaches_and_walks(plot, width)
+  groups = joined_groups(paths)
+  if groups[..plot.entrances.size].find_where(group => group != groups[0]) is some(i) {
+    if narrowest_path_joins(plot, i) { fail AccessError.path_too_wide(i + 1) }
+    fail AccessError.cut_off(i + 1)
+  }
+
+  joined_to_first(paths)
+}
+
+// Whether the narrowest path would join the entrance at this position to the first.
+fn narrowest_path_joins(plot: Plot, entrance: Int) -> Bool {
+  paths = approaches_and_walks(plot, narrowest_path) catch AccessError(_) { return false }
+  groups = joined_groups(paths)
+  groups[entrance] == groups[0]
+}
+
+// The paths begin with an approach for each entrance, and may not all be joined.
+fn approaches_and_walks(plot: Plot, width: F64) -> List<Path> {
   walks = Ground.whole(plot, width).walks()
   if walks.is_empty() { fail AccessError.no_room }
 
@@ -64,12 +91,7 @@ pub fn from_entrances(plot: Plot, width: F64) -> List<Path> {
 
   paths.append(walks.map(line => Path.along(line, :walk, width)))
   paths.append(approaches_to_largest_court(plot, paths, width))
-  groups = joined_groups(paths)
-  if groups[..plot.entrances.size].find_where(group => group != groups[0]) is some(i) {
-    fail AccessError.cut_off(i + 1)
-  }
-
-  joined_to_first(paths)
+  paths
 }
 
 // Returns the shortest straight way from an entrance to a walk.

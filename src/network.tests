@@ -82,7 +82,7 @@ test "a plot that can't be walked is refused, with the reason" {
   expect from_entrances(rectangle(20, 10, [tree(10, 0.5, 0.4)]), 1) fails AccessError.blocked(1)
 
   divided = Plot { ..rectangle(4, 20, [tree(2, 10, 1.2)]), entrances: [point(2, 0), point(2, 20)] }
-  expect from_entrances(divided, 1) fails AccessError.cut_off(2)
+  expect from_entrances(divided, 1) fails AccessError.path_too_wide(2)
   expect from_entrances(divided, 0.7).count(path => path.kind == :approach) == 2
 }
 

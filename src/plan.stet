@@ -22,7 +22,7 @@ const least_share = 0.4
 // is passed over.
 const bed_growth = 1.25
 
-pub type PathWidth = F64 where 0.6 <= it <= 5, "must be from 0.6 to 5 meters"
+pub type PathWidth = F64 where network.narrowest_path <= it <= 5, "must be from 0.6 to 5 meters"
 pub type BedArea = F64 where 4 <= it <= largest_bed_area, "must be from 4 to 10000 square meters"
 pub type BedWidth = F64 where 0.5 <= it <= 5, "must be from 0.5 to 5 meters"
 pub type Spacing = F64 where 0.15 <= it <= 0.6, "must be from 0.15 to 0.6 meters"
