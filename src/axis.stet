@@ -41,6 +41,7 @@ pub fn Axis.frame(self, plot: Plot) -> Plot {
     boundary: plot.boundary.moved(p => @to_frame(p)),
     entrances: plot.entrances.map(p => @to_frame(p)),
     trees: plot.trees.map(tree => Tree { ..tree, center: @to_frame(tree.center) }),
+    window: plot.window.map(window => window.moved(p => @to_frame(p))),
   }
 }
 

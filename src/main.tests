@@ -259,3 +259,16 @@ test "a smaller path width is suggested if 0.6 would join the two that are named
       == 0
   })
 }
+
+// Returns the plot with a window at this place.
+fn with_window(plot: Str, at: Str) -> Text {
+  plot.replace(`"entrances"`, "\"window\":\{\"at\":{at}},\"entrances\"")
+}
+
+test "a window that isn't on a wall is refused" with scenarios {
+  with_tool(() => {
+    expect run_command("- -o plan.svg", input: with_window(yard, "[6,0.4]"))
+      == refusal(1, "the window isn't on the boundary")
+    expect read_file("plan.svg") is none
+  })
+}

@@ -1,30 +1,45 @@
 // The courtyard as the owner surveyed it, read from JSON and checked.
 import json { Json }
-import ./geometry { Point, Polygon, distance, point, touching }
+import ./geometry { Point, Polygon, Segment, distance, point, touching }
 
-// An entrance may be measured this far from its wall, and is moved onto it.
-const entrance_tolerance = 0.3
+// An entrance or a window may be measured this far from its wall, and is moved onto it.
+const wall_tolerance = 0.3
 
 // Corners that are closer than this count as the same place.
 const shortest_wall = 0.01
 
 type Coordinate = F64 where -200 <= it <= 200, "must be from -200 to 200 meters"
 type Radius = F64 where 0 < it <= 200, "must be above 0, and at most 200 meters"
+type EyeHeight = F64 where 2 <= it <= 30, "must be from 2 to 30 meters"
 type Position = (Coordinate, Coordinate)
 
 data SurveyedTree { at: Position, radius: Radius }
+data SurveyedWindow { at: Position, height: EyeHeight = 4.5 }
 
 data Survey is Json {
   boundary: List<Position>,
   entrances: List<Position>,
   trees: List<SurveyedTree> = [],
+  window: SurveyedWindow? = none,
 }
 
 // The radius covers the trunk and the roots that no path or bed may disturb.
 pub data Tree { center: Point, radius: F64 }
 
+// The window is on its wall, which has the plot to its left. The height is the eye's.
+pub data Window { at: Point, wall: Segment, height: F64 }
+
+pub fn Window.moved(self, move: fn(Point) -> Point) -> Window {
+  Window { ..self, at: move(@at), wall: Segment { start: move(@wall.start), end: move(@wall.end) } }
+}
+
 // The boundary runs counterclockwise and doesn't touch itself, and the entrances are on it.
-pub data Plot { boundary: Polygon, entrances: List<Point>, trees: List<Tree> }
+pub data Plot {
+  boundary: Polygon,
+  entrances: List<Point>,
+  trees: List<Tree>,
+  window: Window? = none,
+}
 
 // Walls, entrances and trees are numbered from 1, in the order of the file.
 pub type PlotError =
@@ -34,6 +49,7 @@ pub type PlotError =
   | no_entrance
   | entrance_off_wall(Int)
   | tree_outside(Int)
+  | window_off_wall
 
 pub PlotError is Shown {
   fn text(self) -> LogLine {
@@ -44,19 +60,26 @@ pub PlotError is Shown {
       :no_entrance => "the plot needs at least one entrance"
       :entrance_off_wall(entrance) => "entrance {entrance} isn't on the boundary"
       :tree_outside(tree) => "tree {tree} is outside the boundary"
+      :window_off_wall => "the window isn't on the boundary"
     }
   }
 }
 
 pub fn Plot.parse(text: [u8]) -> Plot {
   survey = json.decode_strict<Survey>(text)
-  boundary = boundary_through(survey.boundary.map(((x, y)) => point(x, y)))
+  as_listed = outline_through(survey.boundary.map(((x, y)) => point(x, y)))
+  boundary = if as_listed.area() < 0 {
+    Polygon { corners: as_listed.corners.reversed() }
+  } else {
+    as_listed
+  }
+
   if survey.entrances.is_empty() { fail PlotError.no_entrance }
 
   var entrances = List<Point>(), trees = List<Tree>()
   for i, (x, y) in survey.entrances {
     on_wall = boundary.nearest(point(x, y))
-    if distance(on_wall, point(x, y)) > entrance_tolerance + touching {
+    if distance(on_wall, point(x, y)) > wall_tolerance + touching {
       fail PlotError.entrance_off_wall(i + 1)
     }
 
@@ -69,18 +92,35 @@ pub fn Plot.parse(text: [u8]) -> Plot {
     trees.push(Tree { center, radius: tree.radius })
   }
 
-  Plot { boundary, entrances, trees }
+  Plot {
+    boundary,
+    entrances,
+    trees,
+    window: survey.window.map(window => window_in(as_listed, window)),
+  }
 }
 
-fn boundary_through(take corners: List<Point>) -> Polygon {
+// Of walls that are equally near, the first in the file is the window's.
+fn window_in(as_listed: Polygon, window: SurveyedWindow) -> Window {
+  measured = point(window.at.0, window.at.1)
+  gap = distance(as_listed.nearest(measured), measured)
+  if gap > wall_tolerance + touching { fail PlotError.window_off_wall }
+
+  var wall = as_listed.edges().first_where(edge => edge.distance_to(measured) <= gap + touching)
+    else panic("some wall is the nearest")
+  if as_listed.area() < 0 { wall = Segment { start: wall.end, end: wall.start } }
+  Window { at: wall.nearest(measured), wall, height: window.height }
+}
+
+// The outline keeps the order of the file, so it may run either way.
+fn outline_through(take corners: List<Point>) -> Polygon {
   // Some people close the outline by repeating its first corner.
   if corners.size > 1 and corners.first() == corners.last() { _ = corners.pop() }
   if corners.size < 3 { fail PlotError.too_few_corners }
 
-  var boundary = Polygon { corners }
-  check_walls(boundary)
-  if boundary.area() < 0 { boundary.corners.reverse() }
-  boundary
+  outline = Polygon { corners }
+  check_walls(outline)
+  outline
 }
 
 fn check_walls(boundary: Polygon) {

@@ -61,3 +61,53 @@ test "each limit on a length is the same wherever the plot lies" (x: Centimeters
 
   expect survey("[{corners},{at(x, y + 1)}]", door) succeeds
 }
+
+fn window_of(boundary: Str, window: Str) -> Window {
+  plot = Plot.parse("\{\"boundary\":{boundary},\"entrances\":[[0,0]],\"window\":{window}}")
+  plot.window else panic("the plot has a window")
+}
+
+// Returns the direction in which the window faces.
+fn facing(window: Window) -> Point {
+  (window.wall.end - window.wall.start).perpendicular() / window.wall.length()
+}
+
+test "a window moves onto its wall, and faces into the plot whichever way that runs" {
+  window = window_of(each(square, "[[0,0],[0,9],[9,9],[9,0]]"), `{"at":[4.5,-0.2]}`)
+  expect window.at == point(4.5, 0) and facing(window) == point(0, 1)
+  expect survey(square).window is none
+}
+
+test "a window may be just 0.3 m from any wall" {
+  expect window_of(square, "\{\"at\":{each("[4,-0.3]", "[9.3,4]", "[4,9.3]", "[8.7,4]")}}") succeeds
+  expect window_of(
+    square,
+    each(`{"at":[4,0.31]}`, `{"at":[9.3,9.3]}`),
+  ) fails PlotError.window_off_wall
+}
+
+test "an eye is from 2 to 30 m high, and 4.5 m if that's left out" {
+  expect window_of(square, `{"at":[4,0]}`).height == 4.5
+  height = each(2.0, 30.0)
+  expect window_of(square, "\{\"at\":[4,0],\"height\":{height}}").height == height
+  expect window_of(square, "\{\"at\":[4,0],\"height\":{each(1.99, 30.01)}}") fails json.Error { .. }
+}
+
+test "of equally near walls, the first in the file is the window's" (
+  x: Centimeters,
+  y: Centimeters,
+) {
+  (a, b, c, d) = (at(x, y), at(x + 900, y), at(x + 900, y + 900), at(x, y + 900))
+  aside = each(-20, 0, 10)
+  (corners, expected) = each(
+    ([a, b, c, d], point(0, 1)),
+    ([a, d, c, b], point(1, 0)),
+    ([b, c, d, a], point(1, 0)),
+    ([c, b, a, d], point(0, 1)),
+  )
+  plot = Plot.parse(
+    "\{\"boundary\":[{corners.join(",")}],\"entrances\":[{c}],"
+      + "\"window\":\{\"at\":{at(x + aside, y + aside)}}}"
+  )
+  expect plot.window is some(window) and facing(window) == expected
+}
