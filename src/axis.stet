@@ -1,7 +1,7 @@
 // Finds the line about which the most usable ground can be mirrored.
 import math { pi }
 import ./geometry { Point, Polygon, Span, point }
-import ./plot { Plot, Tree }
+import ./plot { Plot, Tree, Window }
 import ./strips { Strip, slice }
 
 // The ground this near an entrance is needed for coming and going, so it isn't usable.
@@ -70,6 +70,15 @@ pub fn choose(plot: Plot, holes: [Polygon] = []) -> Choice {
       .filter(choice => choice.area >= best.area * (1 - tie))
       .min_by(choice => choice.axis.to_frame(plot.entrances[0]).x.abs())
     else panic("the best ties with itself")
+}
+
+// Returns the axis through the window, square to its wall. In its frame, the window looks up y.
+pub fn through(window: Window, plot: Plot, holes: [Polygon] = []) -> Choice {
+  along = window.wall.end - window.wall.start
+  turn = Axis { angle: along.y.atan2(along.x), offset: 0 }
+  strips = usable_strips(turn.frame(plot), holes.map(hole => hole.moved(p => turn.to_frame(p))))
+  offset = turn.to_frame(window.at).x
+  Choice { axis: Axis { ..turn, offset }, area: mirrored_area(strips, offset) }
 }
 
 // Returns the place near `start` where the score peaks, to a thousandth of the first step.

@@ -272,3 +272,13 @@ test "a window that isn't on a wall is refused" with scenarios {
     expect read_file("plan.svg") is none
   })
 }
+
+const square_yard = `{"boundary":[[0,0],[20,0],[20,20],[0,20]],"entrances":[[20,20]]}`
+
+test "a window in a corner gets a plan with no beds" with scenarios {
+  with_tool(() => {
+    ran = run_command("- -o plan.svg", input: with_window(square_yard, "[0,0]"))
+    expect ran.exit_code == 0 and read_file("plan.svg") is not none
+    expect ran.stderr.starts_with("0 beds, 0 hedge plants\nNo bed fits")
+  })
+}

@@ -3,7 +3,7 @@ import ./axis { Axis, Choice, flip }
 import ./beds { Bed }
 import ./carving
 import ./flowers
-import ./geometry { Capsule, disc, distance }
+import ./geometry { Capsule, Polygon, disc, distance }
 import ./ground { Ground }
 import ./hedges
 import ./inspection
@@ -104,14 +104,14 @@ type Site { choice: Choice, framed: Plot, access: List<Path>, cut_off_area: F64 
 // The whole plot's axis is tried first, and is kept if the paths that are laid for it cut nothing
 // off.
 fn site_in(plot: Plot, path_width: F64) -> Site {
-  first = axis.choose(plot)
+  first = best_axis(plot, [])
   framed = first.axis.frame(plot)
   access = network.from_entrances(framed, path_width)
   found = reach.of(framed, access, path_width)
     else return Site { choice: first, framed, access, cut_off_area: 0 }
 
   reached = Plot { ..plot, boundary: found.outline.moved(p => first.axis.to_plot(p)) }
-  choice = axis.choose(reached, found.glades.map(glade => glade.moved(p => first.axis.to_plot(p))))
+  choice = best_axis(reached, found.glades.map(glade => glade.moved(p => first.axis.to_plot(p))))
 
   // The paths are moved and not laid again, since in another frame they could reach other ground.
   Site {
@@ -122,6 +122,13 @@ fn site_in(plot: Plot, path_width: F64) -> Site {
   }
 }
 
+fn best_axis(plot: Plot, glades: [Polygon]) -> Choice {
+  match plot.window {
+    some(window) => axis.through(window, plot, glades)
+    none => axis.choose(plot, glades)
+  }
+}
+
 // All the paths, and the beds that they leave to the right of the axis, in the axis's frame.
 type Layout { paths: List<Path>, beds: List<Bed> }
 
@@ -129,6 +136,12 @@ type Layout { paths: List<Path>, beds: List<Bed> }
 fn Layout.covered(self) -> F64 { 2 * @beds.sum(bed => bed.outline.area()) }
 
 fn lay_out(framed: Plot, access: [Path], style: Style, bed_area: F64) -> Layout {
+  // A window's axis may run along the edge of the site, or miss it altogether.
+  bounds = framed.boundary.bounds()
+  if min(bounds.high.x, -bounds.low.x) < style.path_width / 2 {
+    return Layout { paths: access, beds: [] }
+  }
+
   right = carving.carve(framed, style.path_width, bed_area)
   left = right.filter(path => not is_on_axis(path)).map(path => path.moved(p => flip(p)))
   paths = network.joined_to_first(access + right + left)

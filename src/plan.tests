@@ -375,3 +375,33 @@ test "a glade that needs the trees' images to close it is gravel, but isn't cut 
   expect plan.paths.all(path => path.shape.distance_to(point(10, 15)) > 1)
   expect plan.cut_off_area == 0
 }
+
+test "a window's axis is square to its wall, though a tree would turn it or stands on it" {
+  plot = rectangle(12, 16, [tree(each(3.0, 6.0), 8, 0.8)])
+  plan = design(samples.with_window(plot, 6, 0), Style {})
+  expect plan.axis == Axis { angle: 0, offset: 6 } and plan.beds.size >= 8
+}
+
+test "a window needs no path and takes no ground" {
+  without = design(rectangle(12, 16), Style {})
+  plan = design(samples.with_window(rectangle(12, 16), 6, 16), Style {})
+  expect samples.is_near(plan.mirrored_area, without.mirrored_area)
+  expect plan.paths.count(path => path.kind == :approach) == 1
+}
+
+test "a window over cut-off ground gets a plan, with beds only if its axis mirrors some that's reached" {
+  plot = yard_between([], annex, point(6, 0))
+  aside = design(samples.with_window(plot, each(-5.0, 0.0, 12.0, 12.01, 15.0), 47), Style {})
+  expect aside.beds.is_empty() and aside.mirrored_area < 0.001 and aside.cut_off_area > 899
+  expect design(samples.with_window(plot, 6, 47), Style {}).beds.size == 16
+}
+
+test "in any garden that gets a plan, any window gets one too" (seed: Int) {
+  set_time_limit(120s)
+  annexed = gardens.court_with_annex(seed)
+  for (plot, style) in [drawn_garden(seed), (annexed.plot, annexed.style)] {
+    without = design_if_open(plot, style) else continue
+    plan = design(samples.with_any_window(plot, seed), style)
+    expect plan.mirrored_area <= 1.01 * without.mirrored_area + 0.3
+  }
+}

@@ -3,7 +3,7 @@ import math { tau }
 import random
 import ./axis { Axis }
 import ./geometry { Point, Polygon, point }
-import ./plot { Plot, Tree }
+import ./plot { Plot, Tree, Window }
 
 pub const courtyard_json: [u8] = embed "../examples/courtyard.json"
 const ell_json: [u8] = embed "../examples/ell.json"
@@ -22,6 +22,22 @@ pub fn polygon(corners: [(F64, F64)]) -> Polygon {
 pub fn rectangle(width: F64, height: F64, take trees: List<Tree> = []) -> Plot {
   corners: List<Point> = [point(0, 0), point(width, 0), point(width, height), point(0, height)]
   Plot { boundary: Polygon { corners }, entrances: [point(width / 2, 0)], trees }
+}
+
+// Returns the plot with a window in the wall that is nearest to this place.
+pub fn with_window(plot: Plot, x: F64, y: F64, height: F64 = 4.5) -> Plot {
+  wall = plot.boundary.edges().min_by(wall => wall.distance_to(point(x, y)))
+    else panic("there are walls")
+  Plot { ..plot, window: Window { at: wall.nearest(point(x, y)), wall, height } }
+}
+
+// Returns the plot with a window in any wall, often at its corner or its middle, and often low.
+pub fn with_any_window(plot: Plot, seed: Int) -> Plot {
+  var rng = random.new(seed +% 2)
+  wall = plot.boundary.edge(rng.below(plot.boundary.corners.size))
+  at = wall.at([0, 0.5, 0.5, rng.float(), rng.float()][rng.below(5)])
+  height = [2, 2.5, 4.5, 30, 2 + 10 * rng.float()][rng.below(5)]
+  Plot { ..plot, window: Window { at, wall, height } }
 }
 
 // The outline of a bed that is 2 m square.
