@@ -28,8 +28,7 @@
   with no room for a path, such as a narrow wing, goes with the ground that it's entered from. The
   figure for cut-off ground leaves out its trees.
 - Without a window, the axis may have any angle. If two tie, the one nearer to the first entrance wins.
-- With a window, a tie goes to the smaller turn, and then to the turn to my left. Areas within 0.02%
-  of each other tie.
+- Two axes tie if the areas that they mirror are within 0.02% of each other.
 - A window's axis that mirrors nothing still gets a plan, with its walks and no beds.
 - The 75% below which a window's cost is reported is judged before the two areas are rounded.
 - A line of sight that only touches a wall, a corner or a tree's circle isn't blocked. From a window

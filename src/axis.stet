@@ -1,6 +1,6 @@
 // Finds the line about which the most usable ground can be mirrored.
 import math { pi }
-import ./geometry { Point, Polygon, Span, point }
+import ./geometry { Point, Polygon, Span, distance, point, touching }
 import ./plot { Plot, Tree, Window }
 import ./strips { Strip, slice }
 
@@ -13,6 +13,10 @@ const tie = 0.0002
 // The axis is tried at this many offsets across the plot. On the largest plot they're still much
 // closer than a path is wide, so the axis of a thin wing can't fall between two of them.
 const offset_steps = 4096
+
+// From one turn about a window to the next, the axis moves at most this far at the plot's far end.
+// That's less than a path is wide, so it can't pass over a thin wing either.
+const widest_sweep = 0.5
 
 // In the axis's frame, x is the distance to its right and y the distance along it, so mirroring
 // negates x. The angle is in radians, counterclockwise from the plot's y axis.
@@ -72,13 +76,58 @@ pub fn choose(plot: Plot, holes: [Polygon] = []) -> Choice {
     else panic("the best ties with itself")
 }
 
-// Returns the axis through the window, square to its wall. In its frame, the window looks up y.
-pub fn through(window: Window, plot: Plot, holes: [Polygon] = []) -> Choice {
+// Returns the best axis through the window, of those that turn at most `swing` radians from square
+// to its wall. A tie goes to the smaller turn.
+pub fn through(window: Window, swing: F64, plot: Plot, holes: [Polygon] = []) -> Choice {
+  if swing == 0 { return turned(window, 0, plot, holes).choice() }
+
+  reach = plot.boundary.corners.map(corner => distance(corner, window.at)).max_by(far => far)
+    else panic("a plot has corners")
+  steps =
+    (swing / min(pi / 180, widest_sweep / reach)).ceil().to_int() else panic("a plot is finite")
+  step = swing / F64(steps)
+  coarse = List.filled_by(2 * steps + 1, i => turned(window, step * F64(i - steps), plot, holes))
+  var peaks = List<Turned>()
+  for i, tried in coarse {
+    if tried.area >= max(coarse[max(i - 1, 0)].area, coarse[min(i + 1, 2 * steps)].area) {
+      peaks.push(tried)
+    }
+  }
+
+  finalists = peaks.sorted_by(peak => -peak.area).first_items(8).map(peak => {
+    top = climb(peak.turn, step, turn => {
+      if turn.abs() > swing { 0 } else { turned(window, turn, plot, holes).area }
+    })
+
+    turned(window, top, plot, holes)
+  })
+
+  best = finalists.max_by(tried => tried.area) else panic("some turn is the best")
+  (coarse + finalists)
+      .filter(tried => tried.area >= best.area * (1 - tie) - touching)
+      .min_by(tried => tried.turn.abs())
+      ?.choice()
+    else panic("the best ties with itself")
+}
+
+// The turn is to the left of square to the window's wall.
+data Turned { turn: F64, axis: Axis, area: F64 }
+
+fn Turned.choice(self) -> Choice { Choice { axis: @axis, area: @area } }
+
+// In the axis's frame, the window looks up y.
+fn turned(window: Window, turn: F64, plot: Plot, holes: [Polygon]) -> Turned {
   along = window.wall.end - window.wall.start
-  turn = Axis { angle: along.y.atan2(along.x), offset: 0 }
-  strips = usable_strips(turn.frame(plot), holes.map(hole => hole.moved(p => turn.to_frame(p))))
-  offset = turn.to_frame(window.at).x
-  Choice { axis: Axis { ..turn, offset }, area: mirrored_area(strips, offset) }
+  upright = Axis { angle: along.y.atan2(along.x) + turn, offset: 0 }
+  framed = upright.frame(plot)
+
+  // After a slight turn, the window's own wall would lie within one strip, and be measured so
+  // roughly that the turn could seem to help.
+  longest_run = framed.boundary.bounds().extent().x / 50
+  strips =
+    usable_strips(framed, holes.map(hole => hole.moved(p => upright.to_frame(p))), longest_run)
+  offset = upright.to_frame(window.at).x
+  Turned { turn, axis: Axis { ..upright, offset }, area: mirrored_area(strips, offset) }
 }
 
 // Returns the place near `start` where the score peaks, to a thousandth of the first step.
@@ -111,9 +160,13 @@ fn best_at_angle(plot: Plot, holes: [Polygon], angle: F64) -> Choice {
 }
 
 // The strips are at right angles to the axis.
-fn usable_strips(plot: Plot, holes: [Polygon] = []) -> List<Strip> {
+fn usable_strips(
+  plot: Plot,
+  holes: [Polygon] = [],
+  longest_run: F64 = F64.infinity(),
+) -> List<Strip> {
   unusable = plot.trees + plot.entrances.map(center => Tree { center, radius: landing_radius })
-  slice([plot.boundary] + holes, unusable, plot.boundary.bounds().extent().y / 300)
+  slice([plot.boundary] + holes, unusable, plot.boundary.bounds().extent().y / 300, longest_run)
 }
 
 // Merges each strip's spans with their mirror images, which come in the opposite order.

@@ -241,3 +241,65 @@ test "the areas that are found in one pass are those found one at a time" (seed:
     expect is_near(areas[i], mirrored_area(strips, bounds.low.x + F64(i) * step), 0.000001)
   }
 }
+
+// Returns the degrees by which the best axis through the plot's window turns to the left.
+fn best_turn(plot: Plot, swing: F64) -> F64 {
+  window = plot.window else panic("the plot has a window")
+  axis = through(window, swing.to_radians(), plot).axis
+  expect passes_through(axis, [window.at])
+  along = axis.to_frame(window.wall.end) - axis.to_frame(window.wall.start)
+  -along.y.atan2(along.x).to_degrees()
+}
+
+test "a window's axis turns as far as helps, but no farther than the swing" {
+  (x, side) = each((0.0, -1.0), (20.0, 1.0))
+  plot =
+    Axis { angle: each(0.0, 2.0), offset: 3 }.frame(samples.with_window(rectangle(20, 20), x, 0))
+  for (swing, turn) in [(0.0, 0.0), (0.3, 0.3), (30, 30), (45.4, 45), (60, 45)] {
+    expect is_near(best_turn(plot, swing), side * turn)
+  }
+}
+
+test "a tie between turns goes to the smaller" {
+  // The window is at the tip of a notch in a round court, so most turns lose just twice the notch.
+  rim = Polygon.around(point(0, 0), 10).corners
+    .filter(p => p.x > -9.8)
+    .sorted_by(p => p.y.atan2(p.x))
+  court = Plot { boundary: Polygon { corners: rim + [point(0, 0)] }, entrances: [], trees: [] }
+  expect is_near(best_turn(samples.with_window(court, 0, 0), 60), 0)
+}
+
+test "a slight turn isn't taken for a gain, where the window's wall is long" {
+  plot = samples.with_any_window(samples.lettered(0, :you, 280), 0)
+  window = plot.window else panic("the plot has a window")
+  choice = through(window, F64(2).to_radians(), plot)
+  expect is_near(choice.area, measured_area(plot, choice.axis), 1)
+}
+
+type Degrees = Int where 0 <= it <= 60
+
+test "no other axis through a window, within its swing, mirrors more of any L, T or U" (
+  seed: Int,
+  letter: samples.Letter,
+  scale: Scale,
+  swing: Degrees,
+) {
+  set_time_limit(120s)
+  plot = samples.with_any_window(samples.lettered(seed, letter, scale.meters), seed)
+  window = plot.window else panic("the plot has a window")
+  choice = through(window, F64(swing).to_radians(), plot)
+  area = measured_area(plot, choice.axis)
+  unnoticed = 0.01 * area + 0.3
+  expect is_near(choice.area, area, unnoticed)
+  expect best_turn(plot, F64(swing)).abs() <= F64(swing) + 0.000001
+
+  along = (window.wall.end - window.wall.start) / window.wall.length()
+  for step in -23 * swing..=23 * swing {
+    turn = (F64(step) / 23).to_radians()
+    right = along * turn.cos() + along.perpendicular() * turn.sin()
+    other = axis_between(window.at - right, window.at + right)
+    if shared_area(plot.boundary, other) > area + unnoticed {
+      expect measured_area(plot, other) <= area + unnoticed
+    }
+  }
+}

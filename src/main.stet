@@ -5,7 +5,7 @@ import ./drawing
 import ./geometry { touching }
 import ./hedges
 import ./network { AccessError }
-import ./plan { BedArea, BedWidth, PathWidth, Spacing, Style }
+import ./plan { BedArea, BedWidth, PathWidth, Spacing, Style, Swing }
 import ./plot { Plot, PlotError }
 import ./rules
 
@@ -26,6 +26,7 @@ data Options {
   narrowest_bed: BedWidth = Style {}.narrowest_bed,
   bed_area: BedArea?,  // cut until each bed and its share of path has about this area
   spacing: Spacing = Style {}.spacing,  // the distance between hedge plants
+  swing: Swing?,  // let the axis turn this far either way about the window (default 0)
 }
 
 Options is cli.Cli {
@@ -34,10 +35,12 @@ Options is cli.Cli {
   path_width as "--path-width M",
   bed_area as "--bed-area M2",
   narrowest_bed as "--narrowest-bed M",
-  spacing as "--spacing M"
+  spacing as "--spacing M",
+  swing as "--swing DEG"
 }
 
 type WouldOverwritePlot {}
+type NeedsWindow { option: LogLine }
 
 // Contents are compared and not names, since a plot that comes from standard input has no name.
 fn holds(file: Path, survey: [u8]) -> Bool {
@@ -50,11 +53,14 @@ fn run(options: Options) {
   if options.out is some(out) and holds(out.path(), survey) { fail WouldOverwritePlot {} }
 
   plot = Plot.parse(survey)
+  if plot.window is none and options.swing is not none { fail NeedsWindow { option: "--swing" } }
+
   designed = plan.design(plot, Style {
     path_width: options.path_width,
     bed_area: options.bed_area,
     narrowest_bed: options.narrowest_bed,
     spacing: options.spacing,
+    swing: options.swing else Style {}.swing,
   })
 
   io.save_or_print(options.out?.path(), add => add(drawing.svg(designed)))
@@ -84,6 +90,7 @@ fn main() -> u8 {
         io.report(1, "parterre: {reason}")
       AccessError(reason) => io.report(1, "parterre: {reason}; try a smaller --path-width")
       WouldOverwritePlot(_) => io.report(2, "parterre: --out names the plot's own file")
+      NeedsWindow(lack) => io.report(2, "parterre: {lack.option} needs a window in the plot")
       io.Error(reason) => io.report(2, "parterre: {reason}")
     }
   }

@@ -282,3 +282,21 @@ test "a window in a corner gets a plan with no beds" with scenarios {
     expect ran.stderr.starts_with("0 beds, 0 hedge plants\nNo bed fits")
   })
 }
+
+test "a swing lets a corner's window look along the diagonal" with scenarios {
+  with_tool(() => {
+    plot = with_window(square_yard, "[0,0]")
+    expect run_command("- -o plan.svg --swing {each(45, 60)}", input: plot)
+      == CommandResult { exit_code: 0, stderr: "16 beds, 988 hedge plants\n" }
+    expect run_command("- --swing 0", input: plot) == run_command("-", input: plot)
+    expect run_command("- --swing {each("-1", "60.1", "nan")}", input: plot).exit_code == 2
+  })
+}
+
+test "a swing needs a window, even if it's 0" with scenarios {
+  with_tool(() => {
+    expect run_command("yard.json -o plan.svg --swing {each(0, 10)}")
+      == refusal(2, "--swing needs a window in the plot")
+    expect read_file("plan.svg") is none
+  })
+}

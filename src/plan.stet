@@ -26,6 +26,7 @@ pub type PathWidth = F64 where network.narrowest_path <= it <= 5, "must be from 
 pub type BedArea = F64 where 4 <= it <= largest_bed_area, "must be from 4 to 10000 square meters"
 pub type BedWidth = F64 where 0.5 <= it <= 5, "must be from 0.5 to 5 meters"
 pub type Spacing = F64 where 0.15 <= it <= 0.6, "must be from 0.15 to 0.6 meters"
+pub type Swing = F64 where 0 <= it <= 60, "must be from 0 to 60 degrees"
 
 // Without a bed area, one is chosen to suit the plot.
 pub data Style {
@@ -33,6 +34,7 @@ pub data Style {
   bed_area: BedArea? = none,
   narrowest_bed: BedWidth = 0.9,
   spacing: Spacing = 0.25,
+  swing: Swing = 0,
 }
 
 // Everything here is in the plot's own coordinates. Each bed at an even position is followed by its
@@ -54,7 +56,7 @@ pub fn design(plot: Plot, style: Style) -> Plan {
     identical(result.plot, plot) and identical(result.style, style)
   }
 
-  Site { choice, framed, access, cut_off_area } = site_in(plot, style.path_width)
+  Site { choice, framed, access, cut_off_area } = site_in(plot, style)
   Layout { paths, beds: bare } = match style.bed_area {
     some(bed_area) => lay_out(framed, access, style, bed_area)
     none => fitting_layout(framed, access, style, choice.area)
@@ -103,15 +105,16 @@ type Site { choice: Choice, framed: Plot, access: List<Path>, cut_off_area: F64 
 
 // The whole plot's axis is tried first, and is kept if the paths that are laid for it cut nothing
 // off.
-fn site_in(plot: Plot, path_width: F64) -> Site {
-  first = best_axis(plot, [])
+fn site_in(plot: Plot, style: Style) -> Site {
+  first = best_axis(plot, [], style.swing)
   framed = first.axis.frame(plot)
-  access = network.from_entrances(framed, path_width)
-  found = reach.of(framed, access, path_width)
+  access = network.from_entrances(framed, style.path_width)
+  found = reach.of(framed, access, style.path_width)
     else return Site { choice: first, framed, access, cut_off_area: 0 }
 
   reached = Plot { ..plot, boundary: found.outline.moved(p => first.axis.to_plot(p)) }
-  choice = best_axis(reached, found.glades.map(glade => glade.moved(p => first.axis.to_plot(p))))
+  glades = found.glades.map(glade => glade.moved(p => first.axis.to_plot(p)))
+  choice = best_axis(reached, glades, style.swing)
 
   // The paths are moved and not laid again, since in another frame they could reach other ground.
   Site {
@@ -122,9 +125,9 @@ fn site_in(plot: Plot, path_width: F64) -> Site {
   }
 }
 
-fn best_axis(plot: Plot, glades: [Polygon]) -> Choice {
+fn best_axis(plot: Plot, glades: [Polygon], swing: Swing) -> Choice {
   match plot.window {
-    some(window) => axis.through(window, plot, glades)
+    some(window) => axis.through(window, swing.to_radians(), plot, glades)
     none => axis.choose(plot, glades)
   }
 }

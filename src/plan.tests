@@ -396,12 +396,16 @@ test "a window over cut-off ground gets a plan, with beds only if its axis mirro
   expect design(samples.with_window(plot, 6, 47), Style {}).beds.size == 16
 }
 
-test "in any garden that gets a plan, any window gets one too" (seed: Int) {
+test "in any garden that gets a plan, any window gets one too" (seed: Int, swings: Bool) {
   set_time_limit(120s)
   annexed = gardens.court_with_annex(seed)
   for (plot, style) in [drawn_garden(seed), (annexed.plot, annexed.style)] {
     without = design_if_open(plot, style) else continue
-    plan = design(samples.with_any_window(plot, seed), style)
+    plan = design(samples.with_any_window(plot, seed), Style {
+      ..style,
+      swing: if swings { 60 } else { 0 },
+    })
+
     expect plan.mirrored_area <= 1.01 * without.mirrored_area + 0.3
   }
 }

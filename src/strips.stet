@@ -1,14 +1,23 @@
 // Slices ground into thin, level strips, by which it can be measured and mirrored.
-import ./geometry { Polygon, Span, spans_without }
+import ./geometry { Polygon, Segment, Span, spans_without }
 import ./plot { Tree }
 
 // Its spans are in order.
 pub data Strip { thickness: F64, spans: List<Span> }
 
 // Slices what's inside an odd number of the outlines, without the unusable circles. No strip
-// straddles a corner, so a wall that runs along the strips adds no error.
-pub fn slice(outlines: [Polygon], unusable: [Tree], thickest: F64) -> List<Strip> {
-  levels = outlines.flat_map(outline => outline.corners.map(p => p.y)).sorted_by(y => y)
+// straddles a corner, so a wall that runs along the strips adds no error. No wall runs more
+// than `longest_run` along one strip.
+pub fn slice(
+  outlines: [Polygon],
+  unusable: [Tree],
+  thickest: F64,
+  longest_run: F64 = F64.infinity(),
+) -> List<Strip> {
+  levels = outlines
+    .flat_map(outline => outline.edges())
+    .flat_map(wall => levels_along(wall, longest_run))
+    .sorted_by(y => y)
   var strips = List<Strip>()
   for i in 1..levels.size {
     height = levels[i] - levels[i - 1]
@@ -21,6 +30,14 @@ pub fn slice(outlines: [Polygon], unusable: [Tree], thickest: F64) -> List<Strip
   }
 
   strips
+}
+
+// Returns the y at which the wall starts, and one more after each run.
+fn levels_along(wall: Segment, longest_run: F64) -> List<F64> {
+  runs = 1
+    + (((wall.end - wall.start).x.abs() / longest_run).floor().to_int()
+      else panic("a wall is finite"))
+  List.filled_by(runs, i => wall.at(F64(i) / F64(runs)).y)
 }
 
 fn spans_at(outlines: [Polygon], unusable: [Tree], y: F64) -> List<Span> {
