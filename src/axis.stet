@@ -1,6 +1,6 @@
 // Finds the line about which the most usable ground can be mirrored.
 import math { pi }
-import ./geometry { Point, Polygon, Span, distance, point, touching }
+import ./geometry { Point, Polygon, Segment, Span, distance, point, touching }
 import ./plot { Plot, Tree, Window }
 import ./strips { Strip, slice }
 
@@ -39,6 +39,12 @@ pub fn flip(p: Point) -> Point { point(-p.x, p.y) }
 
 // Mirrors a point that is in the plot's coordinates.
 pub fn Axis.mirror(self, p: Point) -> Point { @to_plot(flip(@to_frame(p))) }
+
+// Returns how far the axis is turned, either way, from leading straight in from the wall.
+pub fn Axis.degrees_from_square(self, wall: Segment) -> F64 {
+  along = @to_frame(wall.end) - @to_frame(wall.start)
+  along.y.atan2(along.x).to_degrees().abs()
+}
 
 pub fn Axis.frame(self, plot: Plot) -> Plot {
   Plot {

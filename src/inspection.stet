@@ -33,6 +33,7 @@ pub type Fault =
   | bed_outside
   | bed_obstructed
   | bed_like_its_nearest
+  | axis_misses_window
 
 pub fn first_fault(plan: Plan) -> Fault? {
   claim if result is none { rules.are_kept(plan) }
@@ -47,7 +48,16 @@ pub fn first_fault(plan: Plan) -> Fault? {
   if not plan.beds.all(bed => plan.plot.boundary.contains(bed.heart)) { return :bed_outside }
   if not beds_are_clear(plan) { return :bed_obstructed }
   if not flowers_alternate(plan) { return :bed_like_its_nearest }
+  if not axis_suits_window(plan) { return :axis_misses_window }
   none
+}
+
+fn axis_suits_window(plan: Plan) -> Bool {
+  claim result == rules.axis_runs_through_the_window(plan)
+
+  window = plan.plot.window else return true
+  plan.axis.to_frame(window.at).x.abs() <= rounding
+    and plan.axis.degrees_from_square(window.wall) <= plan.style.swing + rounding
 }
 
 fn entrances_have_paths(plan: Plan) -> Bool {

@@ -39,6 +39,7 @@ test "each way of spoiling a plan is caught" {
       else => spoiled.plot.trees.push(tree(3, 3, 0.2))
     }
     :bed_like_its_nearest => for edit bed in spoiled.beds { bed.flower = :rose }
+    :axis_misses_window => spoiled.plot = samples.with_window(sound.plot, 5, 0)
   }
 
   expect first_fault(spoiled) == fault
@@ -220,4 +221,20 @@ test "of beds that are equally near to within 5 cm, one that differs is enough" 
   others = [bed_at(12, 1, :daisy), bed_at(12, 4, :rose), bed_at(12, 8, :rose)]
   expect first_fault(yard_with(others + [bed_at(12, 12.04, :daisy)])) is none
   expect first_fault(yard_with(others + [bed_at(12, 12.06, :daisy)])) == :bed_like_its_nearest
+}
+
+test "the axis has to pass through the window, and lead in from it within the swing" {
+  var plan = yard_with()
+  for (x, y, is_kept) in [(10.0, 0.0, true), (10.001, 0.0, false), (10.0, 20.0, false)] {
+    plan.plot = samples.with_window(plan.plot, x, y)
+    expect first_fault(plan) == if is_kept { none } else { Fault.axis_misses_window }
+  }
+
+  plan.plot = samples.with_window(plan.plot, 10, 0)
+  angle = each(-30.0, 30.0).to_radians()
+  plan.axis = Axis { angle, offset: 10 * angle.cos() }
+  plan.style.swing = 30
+  expect first_fault(plan) is none
+  plan.style.swing = 29.99
+  expect first_fault(plan) == :axis_misses_window
 }

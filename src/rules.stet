@@ -21,6 +21,7 @@ pub spec fn are_kept(plan: Plan) -> Bool {
     and no_bed_is_too_narrow(plan)
     and beds_have_their_ground_to_themselves(plan)
     and no_bed_is_like_its_nearest(plan)
+    and axis_runs_through_the_window(plan)
 }
 
 pub spec fn entrances_are_on_paths(plan: Plan) -> Bool {
@@ -132,5 +133,12 @@ pub spec fn no_bed_is_like_its_nearest(plan: Plan) -> Bool {
   nearest = neighbors.nearest(side.map(bed => bed.outline), 0.05)
   side.size < 2 or every i, bed in side {
     any j in nearest[i] { side.get(j) is some(other) and other.flower != bed.flower }
+  }
+}
+
+pub spec fn axis_runs_through_the_window(plan: Plan) -> Bool {
+  if plan.plot.window is some(window) {
+    plan.axis.to_frame(window.at).x.abs() <= micrometer
+      and plan.axis.degrees_from_square(window.wall) <= plan.style.swing + 0.000001
   }
 }
