@@ -5,12 +5,15 @@ import ./drawing
 import ./geometry { touching }
 import ./hedges
 import ./network { AccessError }
-import ./plan { BedArea, BedWidth, PathWidth, Spacing, Style, Swing }
+import ./plan { BedArea, BedWidth, PathWidth, Plan, Spacing, Style, Swing }
 import ./plot { Plot, PlotError }
 import ./rules
 
 // Less cut-off ground than this isn't reported, in square meters.
 const least_reported_area = 5.0
+
+// A window is reported if its axis mirrors less than this share of what could be without it.
+const least_unreported_share = 0.75
 
 // Only a plan that keeps the rules is drawn, and nothing is saved until there is one.
 claim before drawing.svg(drawn) { rules.are_kept(drawn) }
@@ -76,6 +79,18 @@ fn run(options: Options) {
   if designed.beds.is_empty() {
     io.print_error(
       "No bed fits where the paths reach. Try a smaller --path-width or --narrowest-bed."
+    )
+  }
+
+  if plot.window is not none { report_on_window(designed) }
+}
+
+fn report_on_window(designed: Plan) {
+  if designed.area_without_window() is some(most)
+      and designed.mirrored_area < least_unreported_share * most - touching {
+    io.print_error(
+      "The window's axis mirrors {designed.mirrored_area.to_fixed(0)} m². "
+        + "Without the window, {most.to_fixed(0)} m² could be mirrored."
     )
   }
 }

@@ -300,3 +300,34 @@ test "a swing needs a window, even if it's 0" with scenarios {
     expect read_file("plan.svg") is none
   })
 }
+
+fn window_cost(mirrored: Int, without: Int) -> Text {
+  "The window's axis mirrors {mirrored} m². Without the window, {without} m² could be mirrored."
+}
+
+// Returns the lines after the counts.
+fn notes_for(plot: Str) -> List<Text> {
+  ran = run_command("- -o plan.svg", input: plot)
+  expect ran.exit_code == 0 and ran.stdout == ""
+  ran.stderr.lines()[1..].map(line => "{line}")
+}
+
+test "a window is reported if its axis mirrors under 75% of what another would" with scenarios {
+  with_tool(() => {
+    plot = `{"boundary":[[0,0],[20,0],[20,30],[0,30]],"entrances":[[10,0],[10,30]]}`
+    expect notes_for(with_window(plot, "[4,0]")) == [window_cost(240, 597)]
+
+    // The doors cost their ground twice, so 75% of 596.9 m² is mirrored from x = 7.566.
+    expect notes_for(with_window(plot, "[7.55,0]")) == [window_cost(447, 597)]
+    expect notes_for(with_window(plot, "[7.58,0]")) == []
+  })
+}
+
+test "a window over cut-off ground is reported last, against the ground that is reached"
+    with scenarios {
+  with_tool(() => {
+    notes = notes_for(with_window(courts_with_gap, "[22,-8]"))
+    expect notes.size == 3 and notes[0] == warning(378) and notes[1].starts_with("No bed fits")
+    expect notes[2] == window_cost(0, 198)
+  })
+}

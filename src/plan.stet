@@ -77,6 +77,16 @@ pub fn design(plot: Plot, style: Style) -> Plan {
   plan
 }
 
+// Returns the area that the same plot and style would mirror without the window. That's none if
+// they'd get no plan, as they may not where a gap is within 1 cm of a path's width.
+pub fn Plan.area_without_window(self) -> F64? {
+  site = site_in(Plot { ..@plot, window: none }, @style) catch network.AccessError(_) {
+    return none
+  }
+
+  site.choice.area
+}
+
 // Returns the first bed of each pair of twins.
 pub fn Plan.one_side(self) -> List<Bed> { List.filled_by(@beds.size / 2, pair => @beds[2 * pair]) }
 
