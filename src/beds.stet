@@ -21,12 +21,13 @@ const arms_reach = 0.5
 
 // The outline is the middle of the hedge, and runs counterclockwise. The heart is a point where the
 // bed is wide enough to plant. The flower and the hedge's plants are chosen once all beds are
-// known.
+// known. Whether it's hidden from the window is judged last, and may differ from its twin.
 pub data Bed {
   outline: Polygon,
   heart: Point,
   flower: Flower = :lavender,
   plants: List<Point> = [],
+  is_hidden: Bool = false,
 }
 
 pub fn Bed.moved(self, move: fn(Point) -> Point) -> Bed {

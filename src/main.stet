@@ -93,6 +93,11 @@ fn report_on_window(designed: Plan) {
         + "Without the window, {most.to_fixed(0)} m² could be mirrored."
     )
   }
+
+  hidden = designed.beds.count(bed => bed.is_hidden)
+  if hidden > 0 {
+    io.print_error("Hidden from the window: {hidden} of {designed.beds.size} beds.")
+  }
 }
 
 fn main() -> u8 {

@@ -331,3 +331,25 @@ test "a window over cut-off ground is reported last, against the ground that is 
     expect notes[2] == window_cost(0, 198)
   })
 }
+
+// A yard of 20 by 12 m, whose door is at the end of a passage that is 2 m wide and 6 m long.
+const yard_down_passage = `{"boundary":[[0,0],[9,0],[9,-6],[11,-6],[11,0],[20,0],[20,12],[0,12]],`
+  + `"entrances":[[10,-6]]}`
+
+test "hidden beds are reported, and are still planted and counted" with scenarios {
+  with_tool(() => {
+    counts = run_command("- -o plan.svg", input: yard_down_passage).stderr
+    expect run_command("- -o plan.svg", input: with_window(yard_down_passage, "[10,-6]"))
+      == CommandResult { exit_code: 0, stderr: counts + "Hidden from the window: 14 of 16 beds.\n" }
+  })
+}
+
+test "hidden beds are reported after the window's cost" with scenarios {
+  with_tool(() => {
+    // This yard goes on for another 20 m to the right, which has no mirror image.
+    wider = yard_down_passage.replace("[20,", "[40,")
+    notes = notes_for(with_window(wider, "[10,-6]"))
+    expect notes.size == 2 and notes[0].starts_with("The window's axis mirrors 250 m².")
+    expect notes[1] == "Hidden from the window: 14 of 16 beds."
+  })
+}

@@ -11,6 +11,7 @@ import ./network { Path }
 import ./plot { Plot }
 import ./reach
 import ./rules
+import ./sight
 
 // The bed area that gives the plainest pattern.
 const largest_bed_area = 10_000.0
@@ -63,6 +64,7 @@ pub fn design(plot: Plot, style: Style) -> Plan {
   }
 
   right = planted_beds(bare, style)
+  placed = beds.with_twins(right).map(bed => bed.moved(p => choice.axis.to_plot(p)))
   plan = Plan {
     plot,
     style,
@@ -70,7 +72,7 @@ pub fn design(plot: Plot, style: Style) -> Plan {
     mirrored_area: choice.area,
     cut_off_area,
     paths: paths.map(path => path.moved(p => choice.axis.to_plot(p))),
-    beds: beds.with_twins(right).map(bed => bed.moved(p => choice.axis.to_plot(p))),
+    beds: placed.map(bed => Bed { ..bed, is_hidden: sight.is_hidden(bed, plot) }),
   }
 
   if inspection.first_fault(plan) is some(fault) { panic("the plan breaks a rule: {fault.name}") }
