@@ -7,6 +7,7 @@ import ./geometry { Bounds, Capsule, Point, Segment, point }
 import ./hedges
 import ./legend
 import ./network { Path }
+import ./palette { gravel, hedge, ink, paving }
 import ./plan { Plan }
 import ./plot { Plot, Tree }
 
@@ -15,10 +16,6 @@ const garden_size = 1000.0  // pixels along the garden's longer side
 const wall_thickness = 0.3
 
 const paper = "#fbf8f0"
-const ink = "#3d382f"
-const gravel = "#e3d7bb"
-const hedge = "#2c4f2b"
-const paving = "#ede3cb"
 
 pub fn svg(plan: Plan) -> Text {
   bounds = shown_bounds(plan.plot)
@@ -59,7 +56,7 @@ fn garden(plan: Plan, pixel: F64) -> Html {
     <clipPath id="plot"><polygon points="{boundary}"/></clipPath>
     <pattern id="grit" width="0.5" height="0.5" patternUnits="userSpaceOnUse" patternTransform="rotate(23)">
     <rect width="0.5" height="0.5" fill="{gravel}"/>
-    <path d="M.05 .1h0M.3 .04h0M.2 .24h0M.44 .2h0M.08 .38h0M.35 .42h0" stroke="#c9ba98" stroke-width="0.035"/>
+    <path d="M.05 .1h0M.3 .04h0M.2 .24h0M.44 .2h0M.08 .38h0M.35 .42h0" stroke="{palette.grit}" stroke-width="0.035"/>
     </pattern>
     {Flower.all.map(flower => blossoms(flower))}
     <polygon points="{boundary}" fill="none" stroke="#7d6b5a" stroke-width="{number(2 * wall_thickness)}" stroke-linejoin="miter" stroke-miterlimit="3"/>
@@ -77,7 +74,7 @@ fn garden(plan: Plan, pixel: F64) -> Html {
     <g stroke="{hedge}" stroke-width="{number(hedge_width)}">
     {plan.beds.map(bed => hedged(bed))}
     </g>
-    <g fill="#79a854">
+    <g fill="{palette.hedge_plant}">
     {plant_marks(plan.beds)}
     </g>
     {plan.plot.trees.map(tree => crown(tree))}
@@ -93,7 +90,7 @@ fn doorway(plan: Plan, entrance: Point, pixel: F64) -> Html {
   """
     <g class="entrance" transform="translate({pair(entrance)}) rotate({number(heading)})">
     <path d="M0 {number(depth)}V{number(-depth)}" stroke="{paving}" stroke-width="{number(plan.style.path_width)}" stroke-linecap="butt"/>
-    <path d="M0 -4l8 -14h-16z" fill="#9c3d2e" transform="translate(0 {number(-depth)}) scale({pixel.to_fixed(6)})"/>
+    <path d="M0 -4l8 -14h-16z" fill="{palette.entrance_arrow}" transform="translate(0 {number(-depth)}) scale({pixel.to_fixed(6)})"/>
     </g>
 
     """
@@ -127,7 +124,7 @@ fn rosette(clearing: Capsule, axis: Axis) -> Html {
 fn basin(spot: Capsule) -> Html {
   """
     <g class="basin" transform="translate({pair(spot.line.start)}) scale({number(spot.radius)})">
-    <circle r="0.88" fill="#8fbfcc" stroke="#a79c88" stroke-width="0.24"/>
+    <circle r="0.88" fill="{palette.water}" stroke="{palette.basin_rim}" stroke-width="0.24"/>
     <circle r="0.42" fill="none" stroke="#c5e2e8" stroke-width="0.07"/>
     <circle r="0.14" fill="#f2fafb"/>
     </g>
@@ -188,8 +185,8 @@ fn crown(tree: Tree) -> Html {
   """
     <g class="tree" transform="translate({pair(tree.center)}) scale({number(tree.radius)})">
     <circle r="1" fill="#8a7352"/>
-    <circle r="0.78" fill="none" stroke="#4f7a3f" stroke-width="0.44" stroke-dasharray="0 0.3501"/>
-    <circle r="0.8" fill="#4f7a3f"/>
+    <circle r="0.78" fill="none" stroke="{palette.foliage}" stroke-width="0.44" stroke-dasharray="0 0.3501"/>
+    <circle r="0.8" fill="{palette.foliage}"/>
     <circle r="0.47" fill="#6b9650" stroke="#6b9650" stroke-width="0.38" stroke-dasharray="0 0.3281"/>
     <circle r="0.2" fill="#8bb265" stroke="#8bb265" stroke-width="0.28" stroke-dasharray="0 0.2513"/>
     <circle r="0.09" fill="#54402b"/>

@@ -170,8 +170,33 @@ test "the legend's headings, areas and scale bar are true" {
   expect cells(between(sheet, `<g font-size="14"`, "</g>"), "124") == ["Beds", "m²", "plants"]
   expect sheet.contains(">190 of 192 m² can be mirrored") and sheet.contains("about 30 cm apart")
 
-  bar = between(sheet, `translate(0 220)`, "</g>")
+  bar = between(sheet, `id="scale-bar"`, "</g>")
   pixels_per_meter = read_number(between(sheet, " scale(", " "))
   expect bar.contains(">5 m<")
     and is_near(read_number(attribute(bar, "width")), 5 * pixels_per_meter)
+}
+
+// Returns the first word of each line of the key.
+fn key_of(plot: Plot, style: Style = Style {}) -> List<Text> {
+  key = between(svg(plan.design(plot, style)), `id="key"`, `id="scale-bar"`)
+  key.split_text("<text").list()[1..].map(cell => copy between(cell, ">", "<").cut(' ').0)
+}
+
+test "the key lists only what the plan has" {
+  expect key_of(samples.rectangle(12, 16), Style { narrowest_bed: 5 })
+    == ["Paving,", "Gravel", "Entrance"]
+  expect key_of(samples.rectangle(12, 16)) == ["Each", "Paving,", "Gravel", "Entrance"]
+
+  // A tree on the axis needs no basin.
+  expect key_of(samples.rectangle(12, 16, [samples.tree(6, 8, 0.5)]))[4..] == ["Existing"]
+  expect key_of(samples.courtyard())[4..] == ["Existing", "Water"]
+}
+
+test "the key has the plan's colors for paving and for gravel" {
+  sheet = svg(plan.design(samples.rectangle(12, 16), Style {}))
+  paved = attribute(between(sheet, "<g clip-path", ">"), "stroke")
+  graveled = attribute(between(sheet, `<pattern id="grit"`, "</pattern>"), "fill")
+  expect paved != graveled
+  expect attribute(between(sheet, "cm apart<", ">Paving"), "fill") == paved
+  expect attribute(between(sheet, ">Paving", ">Gravel"), "fill") == graveled
 }

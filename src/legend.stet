@@ -1,17 +1,20 @@
-// The title, the table of plants to order and the scale bar. Lengths here are in pixels.
+// The title, the table of plants to order, the key and the scale bar. Lengths here are in pixels.
 import markup
 import ./hedges { Row }
+import ./palette
 import ./plan { Plan }
 
 pub const width = 400.0
-pub const height = 580.0
+pub const height = 680.0
 
 const row_height = 34
+const key_row_height = 30
 
 // `scale` is the garden's, in pixels per meter.
 pub fn draw(plan: Plan, scale: F64) -> Html {
   schedule = hedges.schedule(plan.beds)
   used = schedule.rows.filter(row => row.beds > 0)
+  key = key_for(plan)
   plot_area = plan.plot.boundary.area().to_fixed(0)
   """
     <text y="34" font-size="42" letter-spacing="5">PARTERRE</text>
@@ -20,26 +23,22 @@ pub fn draw(plan: Plan, scale: F64) -> Html {
     <text x="250" y="124">Beds</text><text x="310" y="124">m²</text>
     <text x="400" y="108">Hedge</text><text x="400" y="124">plants</text>
     </g>
-    <path d="M0 134H400" stroke="#3d382f"/>
+    <path d="M0 134H400" stroke="{palette.ink}"/>
     <g font-size="18">
     {List.filled_by(used.size, i => flower_row(used[i], 162 + i * row_height))}
     </g>
     <g transform="translate(0 {146 + used.size * row_height})">
-    <path d="M0 0H400" stroke="#3d382f"/>
+    <path d="M0 0H400" stroke="{palette.ink}"/>
     <g font-size="18" font-weight="bold">
     <text y="28">Total</text>
     <text x="250" y="28" text-anchor="end">{plan.beds.size}</text>
     <text id="plants-total" x="400" y="28" text-anchor="end">{schedule.plants}</text>
     </g>
     <g font-size="16">
-    <path d="M8 80h12" stroke="#2c4f2b" stroke-width="12" stroke-linecap="round"/>
-    <path d="M8 80h0M20 80h0" stroke="#79a854" stroke-width="5" stroke-linecap="round"/>
-    <text x="38" y="85">Each dot is a hedge plant, about {(plan.style.spacing * 100).to_fixed(0)} cm apart</text>
-    <path d="M14 117l8 -14h-16z" fill="#9c3d2e"/><text x="38" y="115">Entrance</text>
-    <circle cx="14" cy="140" r="10" fill="#4f7a3f"/><text x="38" y="145">Existing tree</text>
-    <circle cx="14" cy="170" r="9" fill="#8fbfcc" stroke="#a79c88" stroke-width="3"/>
-    <text x="38" y="175">Water basin, to balance a tree</text>
-    <g transform="translate(0 220)">{scale_bar(scale)}</g>
+    <g id="key">
+    {List.filled_by(key.size, i => key_row(key[i], 80 + i * key_row_height))}
+    </g>
+    <g id="scale-bar" transform="translate(0 {100 + key.size * key_row_height})">{scale_bar(scale)}</g>
     </g>
     </g>
     """
@@ -47,11 +46,71 @@ pub fn draw(plan: Plan, scale: F64) -> Html {
 
 fn flower_row(row: Row, y: Int) -> Html {
   """
-    <rect y="{y - 16}" width="28" height="20" rx="5" fill="{row.flower.color}" stroke="#2c4f2b" stroke-width="2"/>
+    <rect y="{y - 16}" width="28" height="20" rx="5" fill="{row.flower.color}" stroke="{palette.hedge}" stroke-width="2"/>
     <text x="38" y="{y}">{row.flower.label}</text>
     <text x="250" y="{y}" text-anchor="end">{row.beds}</text>
     <text x="310" y="{y}" text-anchor="end">{row.area.to_fixed(0)}</text>
     <text id="plants-{row.flower.name}" x="400" y="{y}" text-anchor="end">{row.plants}</text>
+
+    """
+}
+
+// The symbol is drawn around the origin.
+type KeyEntry { symbol: Html, label: Text }
+
+// Lists only what the plan has. Every plan has an entrance, paving and some gravel beside that.
+fn key_for(plan: Plan) -> List<KeyEntry> {
+  var key = List<KeyEntry>()
+  if not plan.beds.is_empty() {
+    key.push(KeyEntry {
+      symbol: """
+        <path d="M-6 0h12" stroke="{palette.hedge}" stroke-width="12" stroke-linecap="round"/>
+        <path d="M-6 0h0M6 0h0" stroke="{palette.hedge_plant}" stroke-width="5" stroke-linecap="round"/>
+        """,
+      label: "Each dot is a hedge plant, about {(plan.style.spacing * 100).to_fixed(0)} cm apart",
+    })
+  }
+
+  key.push(KeyEntry { symbol: swatch(palette.paving), label: "Paving, for paths and clearings" })
+  key.push(KeyEntry {
+    symbol: """
+      {swatch(palette.gravel)}
+      <path d="M-9 -5h0M1 -6h0M9 -3h0M-4 0h0M4 2h0M-9 5h0M-1 6h0M9 6h0" stroke="{palette.grit}" stroke-width="2.5" stroke-linecap="round"/>
+      """,
+    label: "Gravel",
+  })
+
+  key.push(KeyEntry {
+    symbol: "<path d='M0 7l8 -14h-16z' fill='{palette.entrance_arrow}'/>",
+    label: "Entrance",
+  })
+
+  if not plan.plot.trees.is_empty() {
+    key.push(KeyEntry {
+      symbol: "<circle r='10' fill='{palette.foliage}'/>",
+      label: "Existing tree",
+    })
+  }
+
+  if not plan.basins().is_empty() {
+    key.push(KeyEntry {
+      symbol: "<circle r='9' fill='{palette.water}' stroke='{palette.basin_rim}' stroke-width='3'/>",
+      label: "Water basin, to balance a tree",
+    })
+  }
+
+  key
+}
+
+fn swatch(color: Str) -> Html {
+  """
+    <rect x="-14" y="-10" width="28" height="20" fill="{color}" stroke="{palette.basin_rim}"/>
+    """
+}
+
+fn key_row(entry: KeyEntry, y: Int) -> Html {
+  """
+    <g transform="translate(14 {y})">{entry.symbol}</g><text x="38" y="{y + 5}">{entry.label}</text>
 
     """
 }
@@ -62,7 +121,7 @@ fn scale_bar(scale: F64) -> Html {
     else panic("a plot with room for a path is over 0.3 m long")
   length = meters * scale
   """
-    <rect width="{length.to_fixed(2)}" height="8" fill="none" stroke="#3d382f"/>
+    <rect width="{length.to_fixed(2)}" height="8" fill="none" stroke="{palette.ink}"/>
     <rect width="{(length / 2).to_fixed(2)}" height="8"/>
     <text x="{(length + 10).to_fixed(2)}" y="9">{meters} m</text>
     """
