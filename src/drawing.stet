@@ -9,7 +9,7 @@ import ./legend
 import ./network { Path }
 import ./palette { gravel, hedge, ink, paving }
 import ./plan { Plan }
-import ./plot { Plot, Tree }
+import ./plot { Plot, Tree, Window }
 
 const margin = 70.0
 const garden_size = 1000.0  // pixels along the garden's longer side
@@ -52,6 +52,7 @@ fn shown_bounds(plot: Plot) -> Bounds {
 // `pixel` is a pixel's size in meters, for marks that shouldn't shrink with a large garden.
 fn garden(plan: Plan, pixel: F64) -> Html {
   boundary = points(plan.plot.boundary.corners)
+  nothing: Html = ""
   """
     <clipPath id="plot"><polygon points="{boundary}"/></clipPath>
     <pattern id="grit" width="0.5" height="0.5" patternUnits="userSpaceOnUse" patternTransform="rotate(23)">
@@ -78,6 +79,7 @@ fn garden(plan: Plan, pixel: F64) -> Html {
     {plant_marks(plan.beds)}
     </g>
     {plan.plot.trees.map(tree => crown(tree))}
+    {plan.plot.window.map(window => window_marks(window, plan.beds, pixel)) else nothing}
     """
 }
 
@@ -85,13 +87,37 @@ fn garden(plan: Plan, pixel: F64) -> Html {
 fn doorway(plan: Plan, entrance: Point, pixel: F64) -> Html {
   wall = plan.plot.boundary.edges().min_by(wall => wall.distance_to(entrance))
     else panic("a plot has walls")
-  heading = (wall.end - wall.start).y.atan2((wall.end - wall.start).x).to_degrees()
   depth = wall_thickness + pixel
   """
-    <g class="entrance" transform="translate({pair(entrance)}) rotate({number(heading)})">
+    <g class="entrance" transform="translate({pair(entrance)}) rotate({heading(wall)})">
     <path d="M0 {number(depth)}V{number(-depth)}" stroke="{paving}" stroke-width="{number(plan.style.path_width)}" stroke-linecap="butt"/>
     <path d="M0 -4l8 -14h-16z" fill="{palette.entrance_arrow}" transform="translate(0 {number(-depth)}) scale({pixel.to_fixed(6)})"/>
     </g>
+
+    """
+}
+
+// Returns the wall's direction, in degrees.
+fn heading(wall: Segment) -> Text {
+  number((wall.end - wall.start).y.atan2((wall.end - wall.start).x).to_degrees())
+}
+
+// The window itself, and hatching on the beds that are hidden from it.
+fn window_marks(window: Window, beds: [Bed], pixel: F64) -> Html {
+  """
+    <pattern id="hatching" width="7" height="7" patternUnits="userSpaceOnUse" patternTransform="scale({pixel.to_fixed(6)}) rotate(45)">
+    <path d="M0 3.5h7" stroke="{ink}" stroke-width="{legend.hatch_width}" opacity="{legend.hatch_opacity}"/>
+    </pattern>
+    {beds.filter(bed => bed.is_hidden).map(bed => hatched(bed))}
+    <g class="window" transform="translate({pair(window.at)}) rotate({heading(window.wall)}) scale({pixel.to_fixed(6)} {(-pixel).to_fixed(6)})">
+    {legend.window_symbol()}
+    </g>
+    """
+}
+
+fn hatched(bed: Bed) -> Html {
+  """
+    <polygon class="hidden" points="{points(bed.outline.corners)}" fill="url(#hatching)"/>
 
     """
 }

@@ -200,3 +200,26 @@ test "the key has the plan's colors for paving and for gravel" {
   expect attribute(between(sheet, "cm apart<", ">Paving"), "fill") == paved
   expect attribute(between(sheet, ">Paving", ">Gravel"), "fill") == graveled
 }
+
+test "the key explains the window and the hatching, if the plan has them" {
+  expect key_of(samples.with_window(samples.rectangle(12, 16), 6, 0))[4..] == ["Window,"]
+
+  screened = samples.rectangle(12, 16, [samples.tree(6, 3, 1.2)])
+  expect key_of(samples.with_window(screened, 6, 0))[4..] == ["Existing", "Window,", "Hatched"]
+}
+
+test "in any garden, the window is marked, and just the hidden beds are hatched" (seed: Int) {
+  set_time_limit(120s)
+  (drawn, style) = gardens.drawn_garden(seed)
+  plot = samples.with_any_window(drawn, seed)
+  window = plot.window else panic("the plot has a window")
+  designed = gardens.design_if_open(plot, Style { ..style, swing: 30 }) else return
+  sheet = svg(designed)
+  expect_drawn_as_planned(designed, sheet)
+  expect_true_legend(designed, sheet)
+  expect are_within_a_millimeter(places(sheet, "window"), [window.at])
+  expect are_within_a_millimeter(
+    elements(sheet, "hidden").flat_map(element => read_points(attribute(element, "points"))),
+    designed.beds.filter(bed => bed.is_hidden).flat_map(bed => bed.outline.corners),
+  )
+}

@@ -7,6 +7,9 @@ import ./plan { Plan }
 pub const width = 400.0
 pub const height = 680.0
 
+pub const hatch_width = 1.3
+pub const hatch_opacity = 0.5
+
 const row_height = 34
 const key_row_height = 30
 
@@ -99,7 +102,31 @@ fn key_for(plan: Plan) -> List<KeyEntry> {
     })
   }
 
+  if plan.plot.window is some(window) {
+    key.push(KeyEntry {
+      symbol: "<g transform='translate(0 6) scale(0.8)'>{window_symbol()}</g>",
+      label: "Window, with the eye {window.height.to_fixed(2).without_trailing_zeros()} m up",
+    })
+  }
+
+  if plan.beds.any(bed => bed.is_hidden) {
+    key.push(KeyEntry {
+      symbol: """
+        {swatch("none")}
+        <path d="M-14 0l10 -10M-14 10l20 -20M-4 10l18 -18M6 10l8 -8" stroke="{palette.ink}" stroke-width="{hatch_width}" opacity="{hatch_opacity}"/>
+        """,
+      label: "Hatched beds are hidden from the window",
+    })
+  }
+
   key
+}
+
+// Two panes, with rays that point up, the way that the window faces.
+pub fn window_symbol() -> Html {
+  """
+    <path d="M-17 -4h34v8h-34zM0 -4v8M-9 -9l-6 -9M0 -9v-11M9 -9l6 -9" fill="#d6ecf7" stroke="#1f4e79" stroke-width="2" stroke-linecap="round"/>
+    """
 }
 
 fn swatch(color: Str) -> Html {
