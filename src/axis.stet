@@ -22,7 +22,7 @@ const widest_sweep = 0.5
 // negates x. The angle is in radians, counterclockwise from the plot's y axis.
 pub data Axis { angle: F64, offset: F64 }
 
-fn Axis.right(self) -> Point { point(@angle.cos(), @angle.sin()) }
+pub fn Axis.right(self) -> Point { point(@angle.cos(), @angle.sin()) }
 
 pub fn Axis.to_frame(self, p: Point) -> Point {
   right = @right()
