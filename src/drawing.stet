@@ -130,18 +130,21 @@ fn paved(path: Path) -> Html {
     """
 }
 
-// A clearing is paved with a star, which points along the axis.
-fn rosette(clearing: Capsule, axis: Axis) -> Html {
-  star = List.filled_by(16, i => {
+// Returns the star for a clearing whose radius is 1.
+pub fn star() -> List<Point> {
+  List.filled_by(16, i => {
     angle = (F64(i) * 22.5).to_radians()
     point(angle.cos(), angle.sin()) * [0.74, 0.24, 0.52, 0.24][i % 4]
   })
+}
 
+// A clearing is paved with a star, which points along the axis.
+fn rosette(clearing: Capsule, axis: Axis) -> Html {
   """
-    <g transform="translate({pair(clearing.line.start)}) rotate({number(axis.angle.to_degrees())}) scale({number(clearing.radius)})" stroke="#c4b28c">
-    <circle r="0.9" fill="#f7f1e1" stroke-width="0.11" stroke-dasharray="0.1476 0.0291" stroke-linecap="butt"/>
-    <polygon points="{points(star)}" fill="#cdb88e" stroke="none"/>
-    <circle r="0.12" fill="#f7f1e1" stroke="none"/>
+    <g transform="translate({pair(clearing.line.start)}) rotate({number(axis.angle.to_degrees())}) scale({number(clearing.radius)})" stroke="{palette.ring_stone}">
+    <circle r="0.9" fill="{palette.pale_stone}" stroke-width="0.11" stroke-dasharray="0.1476 0.0291" stroke-linecap="butt"/>
+    <polygon points="{points(star())}" fill="{palette.star_stone}" stroke="none"/>
+    <circle r="0.12" fill="{palette.pale_stone}" stroke="none"/>
     </g>
 
     """
@@ -151,8 +154,8 @@ fn basin(spot: Capsule) -> Html {
   """
     <g class="basin" transform="translate({pair(spot.line.start)}) scale({number(spot.radius)})">
     <circle r="0.88" fill="{palette.water}" stroke="{palette.basin_rim}" stroke-width="0.24"/>
-    <circle r="0.42" fill="none" stroke="#c5e2e8" stroke-width="0.07"/>
-    <circle r="0.14" fill="#f2fafb"/>
+    <circle r="0.42" fill="none" stroke="{palette.ripple}" stroke-width="0.07"/>
+    <circle r="0.14" fill="{palette.spray}"/>
     </g>
 
     """

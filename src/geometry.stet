@@ -183,6 +183,18 @@ pub fn Polygon.moved(self, move: fn(Point) -> Point) -> Polygon {
   Polygon { corners: @corners.map(p => move(p)) }
 }
 
+// Moves each edge of a counterclockwise polygon outward, or inward by a negative length. A sharp
+// corner is blunted, so that it moves at most twice as far.
+pub fn Polygon.grown(self, by: F64) -> Polygon {
+  outward = @edges().map(edge => (edge.start - edge.end).normalize_or_zero().perpendicular())
+  Polygon {
+    corners: List.filled_by(@corners.size, i => {
+      middle = outward[i].mix(outward[(i + @corners.size - 1) % @corners.size], 0.5)
+      @corners[i] + middle.normalize_or_zero() * (by / max(middle.length(), 0.5))
+    }),
+  }
+}
+
 pub fn Polygon.bounds(self) -> Bounds { Bounds.of(@corners) }
 
 // The area is negative if the corners run clockwise.

@@ -108,3 +108,13 @@ test "points are spread evenly, with no gap over the spacing" {
   expect ell().evenly_around(4) == [point(0, 0), point(4, 0), point(2, 2), point(0, 4)]
   expect ell().evenly_around(3.9).size == 5
 }
+
+test "a polygon grows and shrinks by the same length on every side" {
+  by = each(0.5, -0.25)
+  grown = samples.square(0, 0).grown(by)
+  expect distance(grown.corners[0], point(-by, -by)) < touching
+  expect samples.is_near(grown.area(), (2 + 2 * by).powi(2), touching)
+
+  spike = samples.polygon([(0, 0), (10, 0.1), (0, 0.2)])
+  expect samples.is_near(distance(spike.grown(by).corners[1], point(10, 0.1)), 2 * by.abs())
+}

@@ -8,6 +8,7 @@ import ./network { AccessError }
 import ./plan { BedArea, BedWidth, PathWidth, Plan, Spacing, Style, Swing }
 import ./plot { Plot, PlotError }
 import ./rules
+import ./view
 
 // Less cut-off ground than this isn't reported, in square meters.
 const least_reported_area = 5.0
@@ -17,6 +18,7 @@ const least_unreported_share = 0.75
 
 // Only a plan that keeps the rules is drawn, and nothing is saved until there is one.
 claim before drawing.svg(drawn) { rules.are_kept(drawn) }
+claim before view.svg(drawn, _) { rules.are_kept(drawn) }
 claim before io.save_or_print(_, _) { plan.design returned _ }
 
 // Designs a parterre for a courtyard, and draws its plan as SVG. Lengths are in meters.
@@ -30,6 +32,7 @@ data Options {
   bed_area: BedArea?,  // cut until each bed and its share of path has about this area
   spacing: Spacing = Style {}.spacing,  // the distance between hedge plants
   swing: Swing?,  // let the axis turn this far either way about the window (default 0)
+  view: Bool,  // draw the garden as it's seen from the window, in place of the plan
 }
 
 Options is cli.Cli {
@@ -56,6 +59,7 @@ fn run(options: Options) {
   if options.out is some(out) and holds(out.path(), survey) { fail WouldOverwritePlot {} }
 
   plot = Plot.parse(survey)
+  if plot.window is none and options.view { fail NeedsWindow { option: "--view" } }
   if plot.window is none and options.swing is not none { fail NeedsWindow { option: "--swing" } }
 
   designed = plan.design(plot, Style {
@@ -66,7 +70,13 @@ fn run(options: Options) {
     swing: options.swing else Style {}.swing,
   })
 
-  io.save_or_print(options.out?.path(), add => add(drawing.svg(designed)))
+  sheet = if options.view and plot.window is some(window) {
+    view.svg(designed, window)
+  } else {
+    drawing.svg(designed)
+  }
+
+  io.save_or_print(options.out?.path(), add => add(sheet))
   plants = hedges.schedule(designed.beds).plants
   io.print_error("{designed.beds.size} beds, {plants} hedge plants")
   if designed.cut_off_area >= least_reported_area - touching {

@@ -353,3 +353,28 @@ test "hidden beds are reported after the window's cost" with scenarios {
     expect notes[1] == "Hidden from the window: 14 of 16 beds."
   })
 }
+
+test "the view is printed or saved in place of the plan, with the same messages" with scenarios {
+  with_tool(() => {
+    plot = each(
+      `{"boundary":[[0,0],[12,0],[12,16],[0,16]],"entrances":[[6,0]],`
+        + `"trees":[{"at":[3,8],"radius":0.8}],"window":{"at":[6,-0.2],"height":5}}`,
+      with_window(yard_down_passage, "[10,-6]"),
+      with_window(courts_with_gap, "[22,-8]"),
+    )
+    printed = run_command("- --view", input: plot)
+    expect printed.stdout.starts_with("<svg ")
+      and printed.stdout.contains("from the window</title>")
+    expect run_command("- -o view.svg --view", input: plot)
+      == CommandResult { exit_code: 0, stderr: run_command("-", input: plot).stderr }
+    expect read_file("view.svg") == printed.stdout
+  })
+}
+
+test "the view needs a window, and is named before a swing" with scenarios {
+  with_tool(() => {
+    expect run_command("yard.json {each("--view", "-o plan.svg --view", "--swing 5 --view")}")
+      == refusal(2, "--view needs a window in the plot")
+    expect read_file("plan.svg") is none
+  })
+}

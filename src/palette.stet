@@ -10,3 +10,8 @@ pub const foliage = "#4f7a3f"
 pub const water = "#8fbfcc"
 pub const basin_rim = "#a79c88"
 pub const entrance_arrow = "#9c3d2e"
+pub const ring_stone = "#c4b28c"
+pub const pale_stone = "#f7f1e1"
+pub const star_stone = "#cdb88e"
+pub const ripple = "#c5e2e8"
+pub const spray = "#f2fafb"

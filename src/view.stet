@@ -1,0 +1,127 @@
+// Draws the garden as it's seen from the window, as SVG.
+import markup
+import math { pi, tau }
+import ./axis { Axis }
+import ./beds { hedge_width }
+import ./camera { Camera, Spot, all_raised, raised }
+import ./drawing
+import ./geometry { Capsule, Point, Polygon, point }
+import ./paint { number, on_ground }
+import ./palette
+import ./plan { Plan }
+import ./plot { Window }
+import ./sight
+
+const hedge_height = 0.4
+const wall_height = 2.5
+
+pub fn svg(plan: Plan, window: Window) -> Text {
+  eye = raised(window.at, window.height)
+  lens = Camera.framing(eye, plan.axis, subject(plan, eye))
+  sheet: Html = """
+    <svg xmlns="http://www.w3.org/2000/svg" viewBox="0 0 {number(camera.width)} {number(lens.height)}" stroke-linejoin="round">
+    <title>The parterre from the window</title>
+    {backdrop(lens)}
+    {ground(lens, plan)}
+    {plan.beds.map(bed => on_ground(lens, "bed", bed.flower.color, bed.outline.corners))}
+    </svg>
+    """
+  sheet.xml() + "\n"
+}
+
+// Returns what the view has to take in: the beds that can be seen, or else the ground that can, and
+// the top of a wall just beyond.
+fn subject(plan: Plan, eye: Spot) -> List<Spot> {
+  var spots = plan.beds.filter(bed => not bed.is_hidden).flat_map(bed => {
+    outside = bed.outline.grown(hedge_width / 2).corners
+    [0, hedge_height].flat_map(z => camera.ahead_of(eye, plan.axis, all_raised(outside, z)))
+  })
+
+  if spots.is_empty() { spots = ground_in_sight(plan, eye) }
+  far = spots.map(spot => plan.axis.to_frame(spot.xy()).y).max_by(y => y)
+    else panic("there are spots")
+  spots + [raised(plan.axis.to_plot(point(0, far + plan.style.path_width)), wall_height)]
+}
+
+// Returns spots near the house, and on the walls that are in sight within 45° of the axis.
+fn ground_in_sight(plan: Plan, eye: Spot) -> List<Spot> {
+  here = plan.axis.to_frame(eye.xy())
+  near = [-1.0, 1].map(side => plan.axis.to_plot(here + point(side, 1) * (eye.z / 4)))
+  far = plan.plot.boundary.evenly_around(0.5).filter(p => {
+    toward = plan.axis.to_frame(p) - here
+    toward.y > toward.x.abs() and not sight.is_out_of_sight(p, eye.xy(), plan.plot)
+  })
+
+  all_raised(near + far, 0)
+}
+
+// The sky, and the grass outside the walls.
+fn backdrop(lens: Camera) -> Html {
+  horizon = number(max(lens.horizon(), 0))
+  """
+    <linearGradient id="sky" x2="0" y2="1"><stop stop-color="#a9cdea"/><stop offset="1" stop-color="#eaf2f4"/></linearGradient>
+    <linearGradient id="grass" x2="0" y2="1"><stop stop-color="#bccba0"/><stop offset="0.4" stop-color="#93ae72"/></linearGradient>
+    <rect width="100%" height="100%" fill="url(#grass)"/>
+    <rect width="100%" height="{horizon}" fill="url(#sky)"/>
+    """
+}
+
+fn ground(lens: Camera, plan: Plan) -> Html {
+  plot = on_ground(lens, "gravel", palette.gravel, plan.plot.boundary.corners)
+  clearings = plan.paths.filter(path => path.kind == :clearing)
+  """
+    <clipPath id="plot">{plot}</clipPath>
+    {plot}
+    <g clip-path="url(#plot)">
+    {plan.paths.map(path => on_ground(lens, path.kind.name, palette.paving, rounded(path.shape)))}
+    {clearings.flat_map(path => rosette(lens, path.shape, plan.axis))}
+    {plan.basins().flat_map(spot => basin(lens, spot))}
+    </g>
+    """
+}
+
+// Returns a path's outline, with a half circle at each end.
+fn rounded(shape: Capsule) -> List<Point> {
+  along = (shape.line.end - shape.line.start).normalize() else return circle(shape, 1)
+  [(shape.line.end, along), (shape.line.start, -along)].flat_map(((end, outward)) => {
+    List.filled_by(9, i => end + outward.rotate(direction(pi * F64(i - 4) / 8)) * shape.radius)
+  })
+}
+
+// Returns a circle around the disc's center, with this share of its radius.
+fn circle(disc: Capsule, share: F64) -> List<Point> {
+  List.filled_by(48, i => disc.line.start + direction(tau * F64(i) / 48) * (disc.radius * share))
+}
+
+fn direction(angle: F64) -> Point { point(angle.cos(), angle.sin()) }
+
+// A ring of stones around a star, as on the plan.
+fn rosette(lens: Camera, clearing: Capsule, axis: Axis) -> List<Html> {
+  (center, turn) = (clearing.line.start, axis.right() * clearing.radius)
+  stones = List.filled_by(32, i => {
+    (from, to) = (direction(tau * F64(i) / 32), direction(tau * (F64(i) + 0.835) / 32))
+    corners = [from * 0.845, from * 0.955, to * 0.955, to * 0.845].map(p => center + p.rotate(turn))
+    on_ground(lens, "rosette", palette.ring_stone, corners)
+  })
+
+  [
+    on_ground(lens, "rosette", palette.pale_stone, circle(clearing, 0.9)),
+    on_ground(
+      lens,
+      "rosette",
+      palette.star_stone,
+      drawing.star().map(p => center + p.rotate(turn)),
+    ),
+    on_ground(lens, "rosette", palette.pale_stone, circle(clearing, 0.12)),
+  ] + stones
+}
+
+fn basin(lens: Camera, spot: Capsule) -> List<Html> {
+  [
+    on_ground(lens, "basin", palette.basin_rim, circle(spot, 1)),
+    on_ground(lens, "water", palette.water, circle(spot, 0.76)),
+    on_ground(lens, "water", palette.ripple, circle(spot, 0.455)),
+    on_ground(lens, "water", palette.water, circle(spot, 0.385)),
+    on_ground(lens, "water", palette.spray, circle(spot, 0.14)),
+  ]
+}
