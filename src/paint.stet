@@ -13,8 +13,34 @@ pub fn shape(camera: Camera, class: Str, color: Str, corners: [Spot]) -> Html {
     """
 }
 
+// A shape that is one of many in a surface. It has a thin edge, so that no seam shows between them.
+pub fn tile(camera: Camera, class: Str, color: Str, corners: [Spot]) -> Html {
+  outline = camera.outline(corners)
+  if outline.is_empty() { return "" }
+  """
+    <polygon class="{class}" points="{points(outline)}" fill="{color}" stroke="{color}"/>
+
+    """
+}
+
 pub fn on_ground(camera: Camera, class: Str, color: Str, corners: [Point]) -> Html {
   shape(camera, class, color, all_raised(corners, 0))
+}
+
+// Returns the color that is this share of the way from one to the other. Each is written
+// as #rrggbb.
+pub fn mixed(from: Str, to: Str, share: F64) -> Text {
+  var color = "#"
+  for at in [1, 3, 5] {
+    (a, b) = (channel(from, at), channel(to, at))
+    color.add((a + (b - a) * share).round().to_int_clamped(0, 255).hex(2))
+  }
+
+  color
+}
+
+fn channel(color: Str, at: Int) -> F64 {
+  F64(color[at..at + 2].parse_digits(16) else panic("a color is in hex"))
 }
 
 pub fn number(pixels: F64) -> Text { pixels.to_fixed(2).without_trailing_zeros() }

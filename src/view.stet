@@ -2,28 +2,27 @@
 import markup
 import math { pi, tau }
 import ./axis { Axis }
-import ./beds { hedge_width }
 import ./camera { Camera, Spot, all_raised, raised }
 import ./drawing
-import ./geometry { Capsule, Point, Polygon, point }
+import ./geometry { Capsule, Point, point }
 import ./paint { number, on_ground }
 import ./palette
 import ./plan { Plan }
 import ./plot { Window }
 import ./sight
+import ./uprights { hedge_height }
 
-const hedge_height = 0.4
 const wall_height = 2.5
 
 pub fn svg(plan: Plan, window: Window) -> Text {
   eye = raised(window.at, window.height)
   lens = Camera.framing(eye, plan.axis, subject(plan, eye))
   sheet: Html = """
-    <svg xmlns="http://www.w3.org/2000/svg" viewBox="0 0 {number(camera.width)} {number(lens.height)}" stroke-linejoin="round">
+    <svg xmlns="http://www.w3.org/2000/svg" viewBox="0 0 {number(camera.width)} {number(lens.height)}" stroke-width="0.7" stroke-linejoin="round">
     <title>The parterre from the window</title>
     {backdrop(lens)}
     {ground(lens, plan)}
-    {plan.beds.map(bed => on_ground(lens, "bed", bed.flower.color, bed.outline.corners))}
+    {uprights.draw(lens, plan)}
     </svg>
     """
   sheet.xml() + "\n"
@@ -33,7 +32,7 @@ pub fn svg(plan: Plan, window: Window) -> Text {
 // the top of a wall just beyond.
 fn subject(plan: Plan, eye: Spot) -> List<Spot> {
   var spots = plan.beds.filter(bed => not bed.is_hidden).flat_map(bed => {
-    outside = bed.outline.grown(hedge_width / 2).corners
+    outside = uprights.outside(bed).corners
     [0, hedge_height].flat_map(z => camera.ahead_of(eye, plan.axis, all_raised(outside, z)))
   })
 

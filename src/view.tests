@@ -1,5 +1,5 @@
 import ./gardens
-import ./geometry { distance }
+import ./geometry { Polygon, distance }
 import ./plan { Style }
 import ./samples { is_near, rectangle, tree, with_window }
 
@@ -50,7 +50,7 @@ fn Picture.at(self, p: Point, height: F64 = 0) -> Shape? {
 test "paths, clearings, basins and flowers are where the plan has them, in its colors" {
   designed = plan.design(with_window(samples.courtyard(), 10.5, 0.5, 30), Style {})
   picture = picture_of(designed)
-  expect designed.beds.all(bed => picture.at(bed.heart)?.color == bed.flower.color)
+  expect designed.beds.all(bed => picture.at(bed.heart, 0.3)?.color == bed.flower.color)
   expect not designed.basins().is_empty()
   for spot in designed.basins() {
     expect picture.at(spot.line.start + point(0.6 * spot.radius, 0))?.color == palette.water
@@ -82,5 +82,23 @@ test "in any garden, the view takes in every bed that isn't hidden or behind the
       pixels = picture.lens.outline(all_raised([p], 0)) + picture.lens.outline(all_raised([p], 0.4))
       expect pixels.count(at => 0 < at.x < camera.width and 0 < at.y < picture.lens.height) == 2
     }
+  }
+}
+
+// Returns the classes of what is painted where the eye would find these heights above a place.
+fn Picture.classes(self, p: Point, heights: [F64]) -> List<Text> {
+  heights.map(height => @at(p, height)?.class else "")
+}
+
+test "a hedge is 0.4 m high, and covers the ground behind it" {
+  designed = plan.design(with_window(rectangle(12, 16), 6, 0, 2), Style { bed_area: 1000 })
+  picture = picture_of(designed)
+
+  // The near beds' hedges are from 1.04 to 1.28 m from the house, and from 7.22 to 7.46 m.
+  for x in [3.0, 9] {
+    expect picture.classes(point(x, 1.04), [-0.01, 0.01, 0.39]) == ["gravel", "hedge", "hedge"]
+    expect picture.classes(point(x, 1.28), [0.39, 0.41]) == ["hedge", "bed"]
+    expect picture.classes(point(x, 7.22), [0.29, 0.31]) == ["bed", "hedge"]
+    expect picture.classes(point(x, 8.52), [0]) == ["hedge"]
   }
 }
