@@ -10,10 +10,10 @@ import ./network { Path }
 import ./palette { gravel, hedge, ink, paving }
 import ./plan { Plan }
 import ./plot { Plot, Tree, Window }
+import ./walls
 
 const margin = 70.0
 const garden_size = 1000.0  // pixels along the garden's longer side
-const wall_thickness = 0.3
 
 const paper = "#fbf8f0"
 
@@ -46,7 +46,7 @@ fn shown_bounds(plot: Plot) -> Bounds {
     extremes.extend([box.low, box.high])
   }
 
-  Bounds.of(extremes).grown(wall_thickness)
+  Bounds.of(extremes).grown(walls.thickness)
 }
 
 // `pixel` is a pixel's size in meters, for marks that shouldn't shrink with a large garden.
@@ -60,7 +60,7 @@ fn garden(plan: Plan, pixel: F64) -> Html {
     <path d="M.05 .1h0M.3 .04h0M.2 .24h0M.44 .2h0M.08 .38h0M.35 .42h0" stroke="{palette.grit}" stroke-width="0.035"/>
     </pattern>
     {Flower.all.map(flower => blossoms(flower))}
-    <polygon points="{boundary}" fill="none" stroke="#7d6b5a" stroke-width="{number(2 * wall_thickness)}" stroke-linejoin="miter" stroke-miterlimit="3"/>
+    <polygon points="{boundary}" fill="none" stroke="#7d6b5a" stroke-width="{number(2 * walls.thickness)}" stroke-linejoin="miter" stroke-miterlimit="3"/>
     {plan.plot.entrances.map(entrance => doorway(plan, entrance, pixel))}
     <polygon points="{boundary}" fill="url(#grit)"/>
     <g clip-path="url(#plot)" stroke="{paving}" fill="none">
@@ -87,7 +87,7 @@ fn garden(plan: Plan, pixel: F64) -> Html {
 fn doorway(plan: Plan, entrance: Point, pixel: F64) -> Html {
   wall = plan.plot.boundary.edges().min_by(wall => wall.distance_to(entrance))
     else panic("a plot has walls")
-  depth = wall_thickness + pixel
+  depth = walls.thickness + pixel
   """
     <g class="entrance" transform="translate({pair(entrance)}) rotate({heading(wall)})">
     <path d="M0 {number(depth)}V{number(-depth)}" stroke="{paving}" stroke-width="{number(plan.style.path_width)}" stroke-linecap="butt"/>

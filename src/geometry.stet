@@ -47,6 +47,15 @@ pub fn Segment.bounds(self) -> Bounds { Bounds.of([@start, @end]) }
 // Returns the point that is this fraction of the way along.
 pub fn Segment.at(self, fraction: F64) -> Point { @start + (@end - @start) * fraction }
 
+// Cuts the segment into equal pieces, each of which is at most this long, but for rounding.
+pub fn Segment.pieces(self, longest: F64) -> List<Segment> {
+  count = ((@length() - touching) / longest).ceil().to_int() else panic("a segment is finite")
+  List.filled_by(count, i => Segment {
+    start: @at(F64(i) / F64(count)),
+    end: @at(F64(i + 1) / F64(count)),
+  })
+}
+
 pub fn Segment.nearest(self, p: Point) -> Point {
   along = @end - @start
   squared = along.length_squared()

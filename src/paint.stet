@@ -43,6 +43,12 @@ fn channel(color: Str, at: Int) -> F64 {
   F64(color[at..at + 2].parse_digits(16) else panic("a color is in hex"))
 }
 
+// Returns a number from 0 to 1 that looks random, but is always the same for a spot.
+pub fn scatter(spot: Spot) -> F64 {
+  wave = 1000 * (12.99 * spot.x + 78.23 * spot.y + 37.72 * spot.z).sin()
+  wave - wave.floor()
+}
+
 pub fn number(pixels: F64) -> Text { pixels.to_fixed(2).without_trailing_zeros() }
 
 fn points(all: [Point]) -> Text { all.map(p => "{number(p.x)},{number(p.y)}").join(" ") }

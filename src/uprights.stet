@@ -5,10 +5,11 @@
 // rest. Within a layer, everything is cut into short faces, and the farthest comes first.
 import markup
 import ./beds { Bed, hedge_width }
-import ./camera { Camera, all_raised }
+import ./camera { Camera, all_raised, raised }
 import ./geometry { Polygon, Segment, Span, distance, point, touching }
 import ./paint
 import ./plan { Plan }
+import ./walls { Stretch }
 
 pub const hedge_height = 0.4
 const flower_height = 0.3
@@ -21,19 +22,34 @@ const sun = point(-0.6, 0.8)
 
 // The colors of a face that is turned away from the sun, and toward it.
 table Material | dark: Str | light: Str {
-  hedge        | "#203c21" | "#386234"
+  hedge        | "#244324" | "#3d6a37"
+  wall         | "#8a7562" | "#c2a98c"
+  door         | "#33484f" | "#54747d"
 }
 
+// The heights of a wall's rows of stones.
+const courses: List<Span> = List.filled_by(5, i => Span {
+  low: walls.height * F64(i) / 5,
+  high: walls.height * F64(i + 1) / 5,
+})
+
 // An upright face, which is seen from the right of its foot.
-data Face { foot: Segment, material: Material }
+data Face { foot: Segment, heights: Span, material: Material }
+
+// The distance is from the window, on the plan.
+data Placed { distance: F64, shapes: Html }
 
 pub fn draw(lens: Camera, plan: Plan) -> List<Html> {
-  outer = plan.beds.flat_map(bed => faces(lens, outside(bed).edges(), :hedge))
-  inner = plan.beds.flat_map(bed => faces(lens, inside(bed).edges(), :hedge))
-  layer(lens, outer, Span { low: 0, high: flower_height })
+  stretches = walls.stretches(plan.plot, plan.style.path_width, longest_face)
+  all = plan.beds.flat_map(bed => hedge_faces(lens, bed))
+    + stretches.flat_map(stretch => wall_faces(lens, stretch))
+  tall = layer(lens, all, hedge_height, F64.infinity())
+    + stretches.filter_map(stretch => coping(lens, stretch))
+  far_to_near(layer(lens, all, 0, flower_height))
     + plan.beds.map(bed => flowers(lens, bed))
-    + layer(lens, outer + inner, Span { low: flower_height, high: hedge_height })
+    + far_to_near(layer(lens, all, flower_height, hedge_height))
     + plan.beds.map(bed => hedge_top(lens, bed))
+    + far_to_near(tall)
 }
 
 // Returns the hedge's outer edge.
@@ -45,32 +61,64 @@ fn inside(bed: Bed) -> Polygon {
 }
 
 // Returns the faces along those of the edges that are turned toward the eye.
-fn faces(lens: Camera, edges: [Segment], material: Material) -> List<Face> {
+fn faces(lens: Camera, edges: [Segment], material: Material, heights: Span) -> List<Face> {
   edges
     .filter(edge => edge.length() > touching and edge.left_of(lens.eye().xy()) < -touching)
-    .flat_map(edge => short_pieces(edge))
-    .map(foot => Face { foot, material })
+    .flat_map(edge => edge.pieces(longest_face))
+    .map(foot => Face { foot, heights, material })
 }
 
-fn short_pieces(line: Segment) -> List<Segment> {
-  count = (line.length() / longest_face).ceil().to_int() else panic("a line is finite")
-  List.filled_by(count, i => Segment {
-    start: line.at(F64(i) / F64(count)),
-    end: line.at(F64(i + 1) / F64(count)),
+fn hedge_faces(lens: Camera, bed: Bed) -> List<Face> {
+  faces(lens, outside(bed).edges(), :hedge, Span { low: 0, high: hedge_height })
+    + faces(lens, inside(bed).edges(), :hedge, Span { low: flower_height, high: hedge_height })
+}
+
+// Returns a door, or a stack of stones, on each side that is turned toward the eye.
+fn wall_faces(lens: Camera, stretch: Stretch) -> List<Face> {
+  sides = [Segment { start: stretch.inner.end, end: stretch.inner.start }, stretch.outer]
+  courses.flat_map(course => {
+    faces(
+      lens,
+      sides,
+      if stretch.is_door and course.high <= walls.door_height { :door } else { :wall },
+      course,
+    )
   })
 }
 
-fn layer(lens: Camera, all: [Face], heights: Span) -> List<Html> {
-  all
-    .sorted_by(face => -distance(face.foot.at(0.5), lens.eye().xy()))
-    .map(face => face.drawn(lens, heights))
+// The top of a wall can only be seen from above it.
+fn coping(lens: Camera, stretch: Stretch) -> Placed? {
+  if lens.eye().z <= walls.height { return none }
+  Stretch { inner, outer, .. } = stretch
+  corners = all_raised([inner.start, inner.end, outer.end, outer.start], walls.height)
+  Placed {
+    distance: distance(inner.at(0.5).mix(outer.at(0.5), 0.5), lens.eye().xy()),
+    shapes: paint.tile(lens, "wall", "#cfc2ab", corners),
+  }
 }
 
-fn Face.drawn(self, lens: Camera, heights: Span) -> Html {
-  Segment { start, end } = @foot
-  sunniness = ((start - end).perpendicular().dot(sun) / @foot.length() + 1) / 2
-  corners = all_raised([start, end], heights.low) + all_raised([end, start], heights.high)
-  paint.tile(lens, @material.name, paint.mixed(@material.dark, @material.light, sunniness), corners)
+// Returns the parts of the faces that are between two heights.
+fn layer(lens: Camera, all: [Face], low: F64, high: F64) -> List<Placed> {
+  all.filter(face => face.heights.low < high and low < face.heights.high).map(face => {
+    Segment { start, end } = face.foot
+    corners = all_raised([start, end], max(low, face.heights.low))
+      + all_raised([end, start], min(high, face.heights.high))
+    Placed {
+      distance: distance(face.foot.at(0.5), lens.eye().xy()),
+      shapes: paint.tile(lens, face.material.name, face.color(), corners),
+    }
+  })
+}
+
+fn far_to_near(take all: List<Placed>) -> List<Html> {
+  all.sort_by(placed => -placed.distance)
+  all.map(placed => placed.shapes)
+}
+
+fn Face.color(self) -> Text {
+  facing = (@foot.start - @foot.end).perpendicular().dot(sun) / @foot.length()
+  light = 0.4 * (facing + 1) + 0.2 * paint.scatter(raised(@foot.start, @heights.low))
+  paint.mixed(@material.dark, @material.light, light)
 }
 
 fn flowers(lens: Camera, bed: Bed) -> Html {

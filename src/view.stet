@@ -11,8 +11,7 @@ import ./plan { Plan }
 import ./plot { Window }
 import ./sight
 import ./uprights { hedge_height }
-
-const wall_height = 2.5
+import ./walls
 
 pub fn svg(plan: Plan, window: Window) -> Text {
   eye = raised(window.at, window.height)
@@ -39,7 +38,7 @@ fn subject(plan: Plan, eye: Spot) -> List<Spot> {
   if spots.is_empty() { spots = ground_in_sight(plan, eye) }
   far = spots.map(spot => plan.axis.to_frame(spot.xy()).y).max_by(y => y)
     else panic("there are spots")
-  spots + [raised(plan.axis.to_plot(point(0, far + plan.style.path_width)), wall_height)]
+  spots + [raised(plan.axis.to_plot(point(0, far + plan.style.path_width)), walls.height)]
 }
 
 // Returns spots near the house, and on the walls that are in sight within 45° of the axis.

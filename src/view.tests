@@ -1,6 +1,8 @@
+import random
 import ./gardens
 import ./geometry { Polygon, distance }
 import ./plan { Style }
+import ./plot { Plot }
 import ./samples { is_near, rectangle, tree, with_window }
 
 // What follows reads the sheet back as numbers, with none of the code that wrote it.
@@ -100,5 +102,66 @@ test "a hedge is 0.4 m high, and covers the ground behind it" {
     expect picture.classes(point(x, 1.28), [0.39, 0.41]) == ["hedge", "bed"]
     expect picture.classes(point(x, 7.22), [0.29, 0.31]) == ["bed", "hedge"]
     expect picture.classes(point(x, 8.52), [0]) == ["hedge"]
+  }
+}
+
+test "a wall is 2.5 m high, from any height of eye, and has a door at an entrance" {
+  plot = Plot { ..rectangle(12, 16), entrances: [point(6, 16)] }
+  picture = picture_of(plan.design(with_window(plot, 6, 0, each(2.0, 2.5, 4.5)), Style {
+    narrowest_bed: 5,
+  }))
+
+  expect picture.classes(point(4.2, 16), [0.01, 0.35, 2.49, 2.56]) == ["wall", "wall", "wall", ""]
+  expect picture.classes(point(6.45, 16), [0.01, 1.99, 2.01]) == ["door", "door", "wall"]
+  expect picture.classes(point(6.55, 16), [1.1]) == ["wall"]
+}
+
+// The slow and obvious way to see: follow a line from the eye, 1 cm at a time, until it's in
+// something. Each thing is taken to be larger by the margin.
+fn first_met(designed: Plan, eye: Spot, target: Spot, margin: F64) -> Text {
+  steps = ((target - eye).length() / 0.01).ceil().to_int_clamped()
+  for step in 1..steps {
+    spot = eye.mix(target, F64(step) / F64(steps))
+    if spot.z > 2.5 + margin { continue }
+    is_by_window = distance(spot.xy(), eye.xy()) < 0.2
+    depth_in_plot = designed.plot.boundary.depth(spot.xy())
+    if is_by_window and depth_in_plot < 0 { return "house" }
+    if not is_by_window and -0.3 - margin < depth_in_plot < margin { return "wall" }
+    if spot.z > 0.4 + margin { continue }
+    for bed in designed.beds {
+      if not bed.outline.bounds().grown(0.2).overlaps(geometry.Bounds.of([spot.xy()])) { continue }
+      depth = bed.outline.depth(spot.xy())
+      if depth.abs() < 0.12 + margin { return "hedge" }
+      if depth > 0 and spot.z < 0.3 + margin { return "{bed.flower.color}" }
+    }
+  }
+
+  "ground"
+}
+
+fn Shape.kind(self) -> Text {
+  match @class {
+    "wall" | "door" => "wall"
+    "hedge" => "hedge"
+    "bed" => @color
+    else => "ground"
+  }
+}
+
+test "in any garden, the view shows what a line from the eye meets first" (seed: Int) {
+  set_time_limit(120s)
+  designed = drawn_with_window(seed) else return
+  picture = picture_of(designed)
+  eye = picture.lens.eye()
+  box = designed.plot.boundary.bounds()
+  var rng = random.new(seed)
+  for _ in 0..100 {
+    p = box.low + box.extent().times(point(rng.float(), rng.float()))
+    shape = picture.at(p) else continue
+
+    // A line that only grazes something may go either way, and the house isn't drawn.
+    met = first_met(designed, eye, raised(p, 0), 0)
+    is_sure = [-0.03, 0.03].all(margin => first_met(designed, eye, raised(p, 0), margin) == met)
+    if is_sure and met != "house" { expect shape.kind() == met }
   }
 }
