@@ -213,7 +213,7 @@ fn axis_line(plan: Plan, pixel: F64) -> Html {
 fn crown(tree: Tree) -> Html {
   """
     <g class="tree" transform="translate({pair(tree.center)}) scale({number(tree.radius)})">
-    <circle r="1" fill="#8a7352"/>
+    <circle r="1" fill="{palette.soil}"/>
     <circle r="0.78" fill="none" stroke="{palette.foliage}" stroke-width="0.44" stroke-dasharray="0 0.3501"/>
     <circle r="0.8" fill="{palette.foliage}"/>
     <circle r="0.47" fill="#6b9650" stroke="#6b9650" stroke-width="0.38" stroke-dasharray="0 0.3281"/>

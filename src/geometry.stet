@@ -9,6 +9,9 @@ pub type Point = vectors.Vec2<F64>
 
 pub fn point(x: F64, y: F64) -> Point { vectors.vec2(x, y) }
 
+// Returns the step of 1 m that is this many radians counterclockwise from the x axis.
+pub fn direction(angle: F64) -> Point { point(angle.cos(), angle.sin()) }
+
 pub fn distance(a: Point, b: Point) -> F64 { (a - b).length() }
 
 pub data Bounds { low: Point, high: Point }

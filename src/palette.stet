@@ -15,3 +15,4 @@ pub const pale_stone = "#f7f1e1"
 pub const star_stone = "#cdb88e"
 pub const ripple = "#c5e2e8"
 pub const spray = "#f2fafb"
+pub const soil = "#8a7352"

@@ -9,6 +9,8 @@ import ./camera { Camera, all_raised, raised }
 import ./geometry { Polygon, Segment, Span, distance, point, touching }
 import ./paint
 import ./plan { Plan }
+import ./plot { Tree }
+import ./trees
 import ./walls { Stretch }
 
 pub const hedge_height = 0.4
@@ -25,6 +27,7 @@ table Material | dark: Str | light: Str {
   hedge        | "#244324" | "#3d6a37"
   wall         | "#8a7562" | "#c2a98c"
   door         | "#33484f" | "#54747d"
+  trunk        | "#43321f" | "#6f563a"
 }
 
 // The heights of a wall's rows of stones.
@@ -43,8 +46,10 @@ pub fn draw(lens: Camera, plan: Plan) -> List<Html> {
   stretches = walls.stretches(plan.plot, plan.style.path_width, longest_face)
   all = plan.beds.flat_map(bed => hedge_faces(lens, bed))
     + stretches.flat_map(stretch => wall_faces(lens, stretch))
+    + plan.plot.trees.flat_map(tree => trunk_faces(lens, tree))
   tall = layer(lens, all, hedge_height, F64.infinity())
     + stretches.filter_map(stretch => coping(lens, stretch))
+    + plan.plot.trees.map(tree => crown(lens, tree))
   far_to_near(layer(lens, all, 0, flower_height))
     + plan.beds.map(bed => flowers(lens, bed))
     + far_to_near(layer(lens, all, flower_height, hedge_height))
@@ -94,6 +99,21 @@ fn coping(lens: Camera, stretch: Stretch) -> Placed? {
   Placed {
     distance: distance(inner.at(0.5).mix(outer.at(0.5), 0.5), lens.eye().xy()),
     shapes: paint.tile(lens, "wall", "#cfc2ab", corners),
+  }
+}
+
+fn trunk_faces(lens: Camera, tree: Tree) -> List<Face> {
+  faces(lens, trees.trunk(tree).edges(), :trunk, Span { low: 0, high: trees.trunk_height(tree) })
+}
+
+// Whatever is in front of a tree's circle is nearer than where a line from the window touches that
+// circle, and whatever is behind it is farther. The crown also has to cover its own trunk.
+fn crown(lens: Camera, tree: Tree) -> Placed {
+  to_center = distance(tree.center, lens.eye().xy())
+  to_side = max(to_center * to_center - tree.radius * tree.radius, 0).sqrt()
+  Placed {
+    distance: min(to_side, to_center - trees.trunk_radius(tree)),
+    shapes: trees.crown(lens, tree, raised(sun * 0.6, 0.8)),
   }
 }
 

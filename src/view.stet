@@ -4,7 +4,7 @@ import math { pi, tau }
 import ./axis { Axis }
 import ./camera { Camera, Spot, all_raised, raised }
 import ./drawing
-import ./geometry { Capsule, Point, point }
+import ./geometry { Capsule, Point, direction, disc, point }
 import ./paint { number, on_ground }
 import ./palette
 import ./plan { Plan }
@@ -75,6 +75,7 @@ fn ground(lens: Camera, plan: Plan) -> Html {
     {clearings.flat_map(path => rosette(lens, path.shape, plan.axis))}
     {plan.basins().flat_map(spot => basin(lens, spot))}
     </g>
+    {plan.plot.trees.map(tree => on_ground(lens, "soil", palette.soil, circle(disc(tree.center, tree.radius), 1)))}
     """
 }
 
@@ -87,11 +88,9 @@ fn rounded(shape: Capsule) -> List<Point> {
 }
 
 // Returns a circle around the disc's center, with this share of its radius.
-fn circle(disc: Capsule, share: F64) -> List<Point> {
-  List.filled_by(48, i => disc.line.start + direction(tau * F64(i) / 48) * (disc.radius * share))
+fn circle(round: Capsule, share: F64) -> List<Point> {
+  List.filled_by(48, i => round.line.start + direction(tau * F64(i) / 48) * (round.radius * share))
 }
-
-fn direction(angle: F64) -> Point { point(angle.cos(), angle.sin()) }
 
 // A ring of stones around a star, as on the plan.
 fn rosette(lens: Camera, clearing: Capsule, axis: Axis) -> List<Html> {

@@ -2,8 +2,9 @@ import random
 import ./gardens
 import ./geometry { Polygon, distance }
 import ./plan { Style }
-import ./plot { Plot }
-import ./samples { is_near, rectangle, tree, with_window }
+import ./plot { Plot, Tree }
+import ./samples { rectangle, tree, with_window }
+import ./trees
 
 // What follows reads the sheet back as numbers, with none of the code that wrote it.
 data Shape { class: Text, color: Text, outline: Polygon, box: geometry.Bounds }
@@ -116,12 +117,20 @@ test "a wall is 2.5 m high, from any height of eye, and has a door at an entranc
   expect picture.classes(point(6.55, 16), [1.1]) == ["wall"]
 }
 
+// A crown is ragged, so a margin takes in all of it, and otherwise only its solid middle counts.
+fn is_in_tree(spot: Spot, t: Tree, margin: F64) -> Bool {
+  middle = raised(t.center, trees.trunk_height(t))
+  (spot - middle).length() < t.radius * (if margin > 0 { 1.25 } else { 0.6 })
+    or spot.z < middle.z and distance(spot.xy(), t.center) < trees.trunk_radius(t) + margin
+}
+
 // The slow and obvious way to see: follow a line from the eye, 1 cm at a time, until it's in
 // something. Each thing is taken to be larger by the margin.
 fn first_met(designed: Plan, eye: Spot, target: Spot, margin: F64) -> Text {
   steps = ((target - eye).length() / 0.01).ceil().to_int_clamped()
   for step in 1..steps {
     spot = eye.mix(target, F64(step) / F64(steps))
+    if designed.plot.trees.any(t => is_in_tree(spot, t, margin)) { return "tree" }
     if spot.z > 2.5 + margin { continue }
     is_by_window = distance(spot.xy(), eye.xy()) < 0.2
     depth_in_plot = designed.plot.boundary.depth(spot.xy())
@@ -142,6 +151,7 @@ fn first_met(designed: Plan, eye: Spot, target: Spot, margin: F64) -> Text {
 fn Shape.kind(self) -> Text {
   match @class {
     "wall" | "door" => "wall"
+    "tree" | "trunk" => "tree"
     "hedge" => "hedge"
     "bed" => @color
     else => "ground"
@@ -164,4 +174,23 @@ test "in any garden, the view shows what a line from the eye meets first" (seed:
     is_sure = [-0.03, 0.03].all(margin => first_met(designed, eye, raised(p, 0), margin) == met)
     if is_sure and met != "house" { expect shape.kind() == met }
   }
+}
+
+test "a tree stands on its trunk, in front of the far wall, and its crown covers the trunk's top" {
+  plot = with_window(rectangle(12, 16, [tree(3, 8, 0.8)]), 6, 0, each(2.0, 5.0))
+  picture = picture_of(plan.design(plot, Style { narrowest_bed: 5 }))
+  expect picture.classes(point(3, 8), [0.2, 0.35, 1, 2.3]) == ["trunk", "trunk", "trunk", "tree"]
+  expect picture.at(point(3.6, 8))?.color == palette.soil
+}
+
+test "a wall covers the trunk of a tree that stands outside it" {
+  plot = with_window(rectangle(12, 16, [tree(6, 17, 1.5)]), 6, 0)
+  picture = picture_of(plan.design(plot, Style { narrowest_bed: 5 }))
+  expect picture.classes(point(6, 17), [0.35, 1, 2.7]) == ["wall", "wall", "tree"]
+}
+
+test "a window that is in a tree's crown, or its trunk, still has a view" {
+  plot = rectangle(12, 16, [tree(each(6.0, 6.05, 7.0), 16, each(0.01, 2.0))])
+  picture = picture_of(plan.design(with_window(plot, 6, 16, each(2.0, 4.4, 30.0)), Style {}))
+  expect picture.shapes.any(shape => shape.class == "gravel")
 }
