@@ -2,14 +2,20 @@
 // sheet is measured in pixels from the top left corner.
 import vectors
 import ./axis { Axis }
-import ./geometry { Point, point }
+import ./geometry { Bounds, Point, point }
 
 pub const width = 1500.0
-const least_height = 600.0
+const least_height = 450.0
 const most_height = 1100.0
 
 // The share of the sheet's width and height that the subject may fill.
 const filled = 0.94
+
+// The camera tilts farther down until the subject's height is this share of its width.
+const pleasing_shape = 0.45
+
+// The top of the subject is at most about this many radians above where the eye looks.
+const widest_look = 1.2
 
 // Nothing is drawn that is nearer than this to the eye, in meters along the line of sight.
 const nearest = 0.001
@@ -38,6 +44,11 @@ fn Gaze.on_pane(self, spot: Spot) -> Point {
   point((spot - @eye).dot(@right), (spot - @eye).dot(@down)) / @depth(spot)
 }
 
+// The box is on the pane, and is as wide on each side of the axis.
+fn Gaze.box_around(self, spots: [Spot]) -> Bounds {
+  Bounds.of(spots.map(spot => @on_pane(spot)).flat_map(p => [p, axis.flip(p)]))
+}
+
 // Returns the part of a flat shape that isn't behind the eye.
 pub fn ahead_of(eye: Spot, axis: Axis, corners: [Spot]) -> List<Spot> {
   ahead = Gaze(eye, axis, 0).ahead
@@ -52,10 +63,17 @@ pub type Camera { gaze: Gaze, center: Point, zoom: F64, pub readonly height: F64
 pub fn Camera.framing(eye: Spot, axis: Axis, subject: [Spot]) -> Camera {
   level = Gaze(eye, axis, 0)
   dips = subject.map(spot => (eye.z - spot.z).atan2(level.depth(spot))).sorted_by(dip => dip)
-  tilt = (dips[0] + dips[dips.size - 1]) / 2
+  var tilt = (dips[0] + dips[dips.size - 1]) / 2
+  var box = Gaze(eye, axis, tilt).box_around(subject)
+
+  // A wide garden would be a thin band across the sheet, and looking farther down opens it up.
+  while box.extent().y / box.extent().x < pleasing_shape and tilt - dips[0] < widest_look {
+    tilt += 0.02
+    box = Gaze(eye, axis, tilt).box_around(subject)
+  }
+
   gaze = Gaze(eye, axis, tilt)
-  box = geometry.Bounds.of(subject.map(spot => gaze.on_pane(spot)))
-  zoom = filled * min(width / 2 / max(-box.low.x, box.high.x), most_height / box.extent().y)
+  zoom = filled * min(width / box.extent().x, most_height / box.extent().y)
   height = max((zoom * box.extent().y / filled).round(), least_height)
 
   // The sheet ends before the ground that is straight below the eye, since the rest is behind it.

@@ -19,6 +19,8 @@ const golden_angle = 2.39996
 // The trunk ends in the middle of the crown.
 pub fn trunk_height(tree: Tree) -> F64 { 1.4 + (0.3 + half_height) * tree.radius }
 
+pub fn height(tree: Tree) -> F64 { trunk_height(tree) + half_height * tree.radius }
+
 pub fn trunk_radius(tree: Tree) -> F64 { min(0.05 + 0.09 * tree.radius, 0.5 * tree.radius) }
 
 pub fn trunk(tree: Tree) -> Polygon {

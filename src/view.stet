@@ -10,8 +10,15 @@ import ./palette
 import ./plan { Plan }
 import ./plot { Window }
 import ./sight
+import ./trees
 import ./uprights { hedge_height }
 import ./walls
+
+// The view is at least this wide at the far end of the beds.
+const least_breadth = 16.0
+
+// The frame is stretched for sky or a treetop by at most this slope.
+const steepest_glance = 0.35
 
 pub fn svg(plan: Plan, window: Window) -> Text {
   eye = raised(window.at, window.height)
@@ -27,8 +34,7 @@ pub fn svg(plan: Plan, window: Window) -> Text {
   sheet.xml() + "\n"
 }
 
-// Returns what the view has to take in: the beds that can be seen, or else the ground that can, and
-// the top of a wall just beyond.
+// Returns what the view has to take in: the beds that can be seen, or else the ground that can.
 fn subject(plan: Plan, eye: Spot) -> List<Spot> {
   var spots = plan.beds.filter(bed => not bed.is_hidden).flat_map(bed => {
     outside = uprights.outside(bed).corners
@@ -36,9 +42,31 @@ fn subject(plan: Plan, eye: Spot) -> List<Spot> {
   })
 
   if spots.is_empty() { spots = ground_in_sight(plan, eye) }
-  far = spots.map(spot => plan.axis.to_frame(spot.xy()).y).max_by(y => y)
-    else panic("there are spots")
-  spots + [raised(plan.axis.to_plot(point(0, far + plan.style.path_width)), walls.height)]
+  spots + setting(plan, eye, spots)
+}
+
+// Returns what makes the spots part of a garden: a stretch of wall just beyond them and the ground
+// before them. It adds some sky and the treetops, unless those would take the view far away.
+fn setting(plan: Plan, eye: Spot, spots: [Spot]) -> List<Spot> {
+  here = plan.axis.to_frame(eye.xy())
+  depths = spots.map(spot => plan.axis.to_frame(spot.xy()).y - here.y).sorted_by(y => y)
+  far = depths[depths.size - 1] + plan.style.path_width
+
+  // These are measured from the window, across the axis and along it.
+  var extra = [-1.0, 1].map(side => raised(point(side * least_breadth / 2, far), walls.height))
+  extra.push(raised(point(0, 0.4 * depths[0]), 0))
+  if eye.z - walls.height < steepest_glance * far {
+    extra.push(raised(point(0, far), eye.z + 0.08 * far))
+    for tree in plan.plot.trees {
+      toward = plan.axis.to_frame(tree.center) - here
+      if toward.x.abs() < toward.y
+          and (trees.height(tree) - eye.z).abs() < steepest_glance * toward.y {
+        extra.push(raised(point(0, toward.y), trees.height(tree)))
+      }
+    }
+  }
+
+  extra.map(spot => raised(plan.axis.to_plot(here + spot.xy()), spot.z))
 }
 
 // Returns spots near the house, and on the walls that are in sight within 45° of the axis.

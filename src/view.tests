@@ -194,3 +194,23 @@ test "a window that is in a tree's crown, or its trunk, still has a view" {
   picture = picture_of(plan.design(with_window(plot, 6, 16, each(2.0, 4.4, 30.0)), Style {}))
   expect picture.shapes.any(shape => shape.class == "gravel")
 }
+
+test "a few far beds are shown with the way to them" {
+  boundary =
+    samples.polygon([(0, 0), (9, 0), (9, -6), (11, -6), (11, 0), (20, 0), (20, 12), (0, 12)])
+  plot = with_window(Plot { boundary, entrances: [point(10, -6)], trees: [] }, 10, -6)
+  picture = picture_of(plan.design(plot, Style {}))
+  expect picture.at(point(10, 0))?.color == palette.paving
+  expect picture.classes(point(each(9.0, 11.0), -0.5), [2]) == ["wall"]
+  expect picture.lens.horizon() > 0
+}
+
+test "the beds fill much of the sheet, from any height" {
+  plot = each(rectangle(12, 16), rectangle(20, 30), rectangle(40, 20))
+  picture = picture_of(
+    plan.design(with_window(plot, plot.entrances[0].x, 0, each(2.0, 4.5, 30.0)), Style {})
+  )
+  flowers = picture.shapes.filter(shape => shape.class == "bed")
+  extent = geometry.Bounds.of(flowers.flat_map(shape => shape.outline.corners)).extent()
+  expect extent.x > 0.4 * camera.width and extent.y > 0.2 * picture.lens.height
+}
