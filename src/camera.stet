@@ -2,7 +2,7 @@
 // sheet is measured in pixels from the top left corner.
 import vectors
 import ./axis { Axis }
-import ./geometry { Bounds, Point, point }
+import ./geometry { Bounds, Capsule, Point, point }
 
 pub const width = 1500.0
 const least_height = 450.0
@@ -87,6 +87,12 @@ pub fn Camera.eye(self) -> Spot { @gaze.eye }
 // Returns the y of the horizon, which may be off the sheet.
 pub fn Camera.horizon(self) -> F64 {
   @center.y + @zoom * @gaze.ahead.dot(@gaze.down) / @gaze.ahead.dot(@gaze.forward)
+}
+
+// Returns a small ball as a disc on the sheet, or none if its center isn't in view.
+pub fn Camera.dot(self, center: Spot, radius: F64) -> Capsule? {
+  pixel = try @outline([center]).first()
+  geometry.disc(pixel, radius * @zoom / @gaze.depth(center))
 }
 
 // Returns the outline of the part of a flat shape that is in view, which is empty if none is.

@@ -60,7 +60,7 @@ fn garden(plan: Plan, pixel: F64) -> Html {
     <path d="M.05 .1h0M.3 .04h0M.2 .24h0M.44 .2h0M.08 .38h0M.35 .42h0" stroke="{palette.grit}" stroke-width="0.035"/>
     </pattern>
     {Flower.all.map(flower => blossoms(flower))}
-    <polygon points="{boundary}" fill="none" stroke="#7d6b5a" stroke-width="{number(2 * walls.thickness)}" stroke-linejoin="miter" stroke-miterlimit="3"/>
+    <polygon points="{boundary}" fill="none" stroke="{palette.wall}" stroke-width="{number(2 * walls.thickness)}" stroke-linejoin="miter" stroke-miterlimit="3"/>
     {plan.plot.entrances.map(entrance => doorway(plan, entrance, pixel))}
     <polygon points="{boundary}" fill="url(#grit)"/>
     <g clip-path="url(#plot)" stroke="{paving}" fill="none">

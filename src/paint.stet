@@ -1,7 +1,9 @@
 // Turns what the camera sees into SVG. Whatever is out of view becomes nothing.
 import markup
 import ./camera { Camera, Spot, all_raised }
-import ./geometry { Point }
+import ./geometry { Capsule, Point }
+
+const smallest_dot = 0.5  // a radius in pixels
 
 // A flat shape, at any slant.
 pub fn shape(camera: Camera, class: Str, color: Str, corners: [Spot]) -> Html {
@@ -25,6 +27,24 @@ pub fn tile(camera: Camera, class: Str, color: Str, corners: [Spot]) -> Html {
 
 pub fn on_ground(camera: Camera, class: Str, color: Str, corners: [Point]) -> Html {
   shape(camera, class, color, all_raised(corners, 0))
+}
+
+// Small balls of one size, without those that are too far away to make out.
+pub fn dots(camera: Camera, class: Str, color: Str, centers: [Spot], radius: F64) -> Html {
+  seen = centers
+    .filter_map(center => camera.dot(center, radius))
+    .filter(dot => dot.radius >= smallest_dot)
+  if seen.is_empty() { return "" }
+  """
+    <g class="{class}" fill="{color}">{seen.map(dot => circle(dot))}</g>
+
+    """
+}
+
+fn circle(dot: Capsule) -> Html {
+  """
+    <circle cx="{number(dot.line.start.x)}" cy="{number(dot.line.start.y)}" r="{number(dot.radius)}"/>
+    """
 }
 
 // Returns the color that is this share of the way from one to the other. Each is written

@@ -4,10 +4,12 @@
 // They're drawn in layers from the ground up: to the flowers' height, then to the hedges', then the
 // rest. Within a layer, everything is cut into short faces, and the farthest comes first.
 import markup
+import math { tau }
 import ./beds { Bed, hedge_width }
 import ./camera { Camera, all_raised, raised }
-import ./geometry { Polygon, Segment, Span, distance, point, touching }
+import ./geometry { Point, Polygon, Segment, Span, direction, distance, point, touching }
 import ./paint
+import ./palette
 import ./plan { Plan }
 import ./plot { Tree }
 import ./trees
@@ -15,17 +17,18 @@ import ./walls { Stretch }
 
 pub const hedge_height = 0.4
 const flower_height = 0.3
+const blossom_spacing = 0.2
 
 // A face is shorter than any path is wide, so its middle decides what's in front across a path.
 const longest_face = 0.5
 
 // The level direction toward the sun, which is to the upper left of the plan, as for its shadows.
-const sun = point(-0.6, 0.8)
+pub const sun = point(-0.6, 0.8)
 
 // The colors of a face that is turned away from the sun, and toward it.
 table Material | dark: Str | light: Str {
   hedge        | "#244324" | "#3d6a37"
-  wall         | "#8a7562" | "#c2a98c"
+  wall         | "#a48e76" | "#d4bd9e"
   door         | "#33484f" | "#54747d"
   trunk        | "#43321f" | "#6f563a"
 }
@@ -98,7 +101,7 @@ fn coping(lens: Camera, stretch: Stretch) -> Placed? {
   corners = all_raised([inner.start, inner.end, outer.end, outer.start], walls.height)
   Placed {
     distance: distance(inner.at(0.5).mix(outer.at(0.5), 0.5), lens.eye().xy()),
-    shapes: paint.tile(lens, "wall", "#cfc2ab", corners),
+    shapes: paint.tile(lens, "wall", palette.wall, corners),
   }
 }
 
@@ -142,12 +145,34 @@ fn Face.color(self) -> Text {
 }
 
 fn flowers(lens: Camera, bed: Bed) -> Html {
-  paint.shape(lens, "bed", bed.flower.color, all_raised(bed.outline.corners, flower_height))
+  bank = paint.shape(lens, "bed", bed.flower.color, all_raised(bed.outline.corners, flower_height))
+  heads = all_raised(scattered_in(bed.outline), flower_height)
+  "{bank}{paint.dots(lens, "blossoms", bed.flower.highlight, heads, 0.04)}"
+}
+
+// Returns places for blossoms, in uneven rows.
+fn scattered_in(outline: Polygon) -> List<Point> {
+  box = outline.bounds()
+  var places = List<Point>(), y = box.low.y
+  while y < box.high.y {
+    for ends in outline.crossings(y).chunks(2) {
+      for piece in Segment { start: point(ends[0], y), end: point(ends[1], y) }.pieces(
+        blossom_spacing
+      ) {
+        places.push(piece.at(0.5) + direction(tau * paint.scatter(raised(piece.start, 0))) * 0.05)
+      }
+    }
+
+    y += blossom_spacing
+  }
+
+  places
 }
 
 // The ring is one outline, which goes around the outside, across, around the inside and back.
 fn hedge_top(lens: Camera, bed: Bed) -> Html {
   (outer, inner) = (outside(bed).corners, inside(bed).corners)
   ring = outer + [outer[0], inner[inner.size - 1]] + inner
-  paint.shape(lens, "hedge", "#47783c", all_raised(ring, hedge_height))
+  top = paint.shape(lens, "hedge", "#3f6d37", all_raised(ring, hedge_height))
+  "{top}{paint.dots(lens, "plants", "#578a45", all_raised(bed.plants, hedge_height), 0.06)}"
 }

@@ -4,7 +4,7 @@ import math { pi, tau }
 import ./axis { Axis }
 import ./camera { Camera, Spot, all_raised, raised }
 import ./drawing
-import ./geometry { Capsule, Point, direction, disc, point }
+import ./geometry { Capsule, Point, Segment, direction, disc, point }
 import ./paint { number, on_ground }
 import ./palette
 import ./plan { Plan }
@@ -24,11 +24,14 @@ pub fn svg(plan: Plan, window: Window) -> Text {
   eye = raised(window.at, window.height)
   lens = Camera.framing(eye, plan.axis, subject(plan, eye))
   sheet: Html = """
-    <svg xmlns="http://www.w3.org/2000/svg" viewBox="0 0 {number(camera.width)} {number(lens.height)}" stroke-width="0.7" stroke-linejoin="round">
+    <svg xmlns="http://www.w3.org/2000/svg" viewBox="0 0 {number(camera.width)} {number(lens.height)}" stroke-width="1" stroke-linejoin="round">
     <title>The parterre from the window</title>
+    <clipPath id="sheet"><rect width="100%" height="100%"/></clipPath>
+    <g clip-path="url(#sheet)">
     {backdrop(lens)}
     {ground(lens, plan)}
     {uprights.draw(lens, plan)}
+    </g>
     </svg>
     """
   sheet.xml() + "\n"
@@ -54,7 +57,7 @@ fn setting(plan: Plan, eye: Spot, spots: [Spot]) -> List<Spot> {
 
   // These are measured from the window, across the axis and along it.
   var extra = [-1.0, 1].map(side => raised(point(side * least_breadth / 2, far), walls.height))
-  extra.push(raised(point(0, 0.4 * depths[0]), 0))
+  extra.push(raised(point(0, min(depths[0], 1 + 0.3 * depths[0])), 0))
   if eye.z - walls.height < steepest_glance * far {
     extra.push(raised(point(0, far), eye.z + 0.08 * far))
     for tree in plan.plot.trees {
@@ -102,9 +105,26 @@ fn ground(lens: Camera, plan: Plan) -> Html {
     {plan.paths.map(path => on_ground(lens, path.kind.name, palette.paving, rounded(path.shape)))}
     {clearings.flat_map(path => rosette(lens, path.shape, plan.axis))}
     {plan.basins().flat_map(spot => basin(lens, spot))}
+    <g opacity="0.17">
+    {shadows(plan).map(outline => on_ground(lens, "shadow", palette.ink, outline))}
+    </g>
     </g>
     {plan.plot.trees.map(tree => on_ground(lens, "soil", palette.soil, circle(disc(tree.center, tree.radius), 1)))}
     """
+}
+
+// Returns the outlines of what the hedges, the walls and the trees' crowns keep the sun from.
+fn shadows(plan: Plan) -> List<List<Point>> {
+  fall = uprights.sun * -0.4  // how far a shadow falls for each meter of height
+  plan.beds.map(bed => uprights.outside(bed).corners.map(p => p + fall * hedge_height))
+    + plan.plot.boundary.edges().map(wall => shadow_of(wall, fall * walls.height))
+    + plan.plot.trees.map(
+      tree => circle(disc(tree.center + fall * trees.trunk_height(tree), tree.radius), 1)
+    )
+}
+
+fn shadow_of(wall: Segment, fall: Point) -> List<Point> {
+  [wall.start, wall.end, wall.end + fall, wall.start + fall]
 }
 
 // Returns a path's outline, with a half circle at each end.

@@ -15,20 +15,29 @@ fn attribute(element: Str, name: Str) -> Str {
 
 fn read_number(text: Str) -> F64 { text.to_float() else panic("{text} isn't a number") }
 
+// Shadows are left out, since what they fall on shows through.
 fn read_shapes(sheet: Str) -> List<Shape> {
-  sheet.lines().filter(line => line.starts_with("<polygon")).map(line => {
-    corners = attribute(line, "points").words().map(word => {
-      (x, some(y)) = word.cut(',') else panic("{word} isn't a point")
-      point(read_number(x), read_number(y))
-    })
+  sheet.lines()
+    .filter(line => line.starts_with("<polygon") and not line.contains("shadow"))
+    .map(line => {
+      corners = attribute(line, "points").words().map(word => {
+        (x, some(y)) = word.cut(',') else panic("{word} isn't a point")
+        point(read_number(x), read_number(y))
+      })
 
-    outline = Polygon { corners }
-    Shape {
-      class: attribute(line, "class"),
-      color: attribute(line, "fill"),
-      outline,
-      box: outline.bounds(),
-    }
+      outline = Polygon { corners }
+      Shape {
+        class: attribute(line, "class"),
+        color: attribute(line, "fill"),
+        outline,
+        box: outline.bounds(),
+      }
+    })
+}
+
+fn dots_in(group: Str) -> List<Point> {
+  group.split_text("<circle").list()[1..].map(dot => {
+    point(read_number(attribute(dot, "cx")), read_number(attribute(dot, "cy")))
   })
 }
 
@@ -213,4 +222,23 @@ test "the beds fill much of the sheet, from any height" {
   flowers = picture.shapes.filter(shape => shape.class == "bed")
   extent = geometry.Bounds.of(flowers.flat_map(shape => shape.outline.corners)).extent()
   expect extent.x > 0.4 * camera.width and extent.y > 0.2 * picture.lens.height
+}
+
+test "each hedge plant is on top of its hedge, and each bed has its own blossoms" {
+  designed = plan.design(with_window(rectangle(12, 16), 6, 0, 12), Style {})
+  picture = picture_of(designed)
+  sheet = svg(designed, designed.plot.window else panic("the plot has a window"))
+  plants = dots_in(sheet.lines().filter(line => line.contains(`class="plants"`)).join(""))
+  planned =
+    designed.beds.flat_map(bed => bed.plants).flat_map(p => picture.lens.outline([raised(p, 0.4)]))
+  expect plants.size == designed.beds.sum(bed => bed.plants.size)
+  expect every i, plant in plants { distance(plant, planned[i]) < 0.01 }
+
+  beds = picture.shapes.filter(shape => shape.class == "bed")
+  groups = sheet.lines().filter(line => line.contains(`class="blossoms"`))
+  expect groups.size == designed.beds.size
+  for i, group in groups {
+    expect attribute(group, "fill") == designed.beds[i].flower.highlight
+    expect dots_in(group).all(dot => beds[i].outline.depth(dot) > -6)
+  }
 }
