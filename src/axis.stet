@@ -40,6 +40,12 @@ pub fn flip(p: Point) -> Point { point(-p.x, p.y) }
 // Mirrors a point that is in the plot's coordinates.
 pub fn Axis.mirror(self, p: Point) -> Point { @to_plot(flip(@to_frame(p))) }
 
+// Returns the same line, as it lies in another axis's frame.
+pub fn Axis.in_frame_of(self, other: Axis) -> Axis {
+  angle = @angle - other.angle
+  Axis { angle, offset: @offset - other.offset * angle.cos() }
+}
+
 // Returns how far the axis is turned, either way, from leading straight in from the wall.
 pub fn Axis.degrees_from_square(self, wall: Segment) -> F64 {
   along = @to_frame(wall.end) - @to_frame(wall.start)
@@ -53,6 +59,12 @@ pub fn Axis.frame(self, plot: Plot) -> Plot {
     trees: plot.trees.map(tree => Tree { ..tree, center: @to_frame(tree.center) }),
     window: plot.window.map(window => window.moved(p => @to_frame(p))),
   }
+}
+
+// Returns the stretch of the axis that is as long as the plot.
+pub fn Axis.across(self, plot: Plot) -> Segment {
+  bounds = @frame(plot).boundary.bounds()
+  Segment { start: @to_plot(point(0, bounds.low.y)), end: @to_plot(point(0, bounds.high.y)) }
 }
 
 // `area` is the usable ground whose mirror image is usable too, on both sides together.

@@ -303,3 +303,10 @@ test "no other axis through a window, within its swing, mirrors more of any L, T
     }
   }
 }
+
+test "an axis is the same line in another's frame" (degrees: (i16, i16), offsets: (i8, i8)) {
+  axis = Axis { angle: F64(degrees.0).to_radians(), offset: F64(offsets.0) }
+  other = Axis { angle: F64(degrees.1).to_radians(), offset: F64(offsets.1) }
+  on_axis = [point(0, -5), point(0, 9)].map(p => other.to_frame(axis.to_plot(p)))
+  expect passes_through(axis.in_frame_of(other), on_axis)
+}

@@ -201,11 +201,10 @@ fn blossoms(flower: Flower) -> Html {
 }
 
 fn axis_line(plan: Plan, pixel: F64) -> Html {
-  bounds = plan.axis.frame(plan.plot).boundary.bounds()
-  ends = [bounds.low.y, bounds.high.y].map(y => plan.axis.to_plot(point(0, y)))
+  Segment { start, end } = plan.axis.across(plan.plot)
   dashes = [12.0, 5, 1, 5].map(length => number(length * pixel)).join(" ")
   """
-    <polyline id="axis" points="{points(ends)}" stroke="#b09c74" stroke-width="{number(pixel)}" stroke-dasharray="{dashes}"/>
+    <polyline id="axis" points="{points([start, end])}" stroke="#b09c74" stroke-width="{number(pixel)}" stroke-dasharray="{dashes}"/>
     """
 }
 

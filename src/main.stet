@@ -92,11 +92,11 @@ fn run(options: Options) {
     )
   }
 
-  if plot.window is not none { report_on_window(designed) }
+  report_on_window(designed)
 }
 
 fn report_on_window(designed: Plan) {
-  if designed.area_without_window() is some(most)
+  if designed.area_without_window is some(most)
       and designed.mirrored_area < least_unreported_share * most - touching {
     io.print_error(
       "The window's axis mirrors {designed.mirrored_area.to_fixed(0)} m². "

@@ -378,3 +378,14 @@ test "the view needs a window, and is named before a swing" with scenarios {
     expect read_file("plan.svg") is none
   })
 }
+
+test "a gate that only the avenue fits cuts ground off, if the window's axis misses it"
+    with scenarios {
+  with_tool(() => {
+    // The gate's own 0.9 m² is cut off with the garden, since it has room for such a path.
+    for (at, is_reached) in [("[6,-9]", true), ("[5,-9]", false)] {
+      ran = run_command("- -o plan.svg --path-width 0.899", input: with_window(gated_garden, at))
+      expect ran.exit_code == 0 and ran.stderr.contains(warning(193)) != is_reached
+    }
+  })
+}

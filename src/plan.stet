@@ -45,6 +45,7 @@ pub data Plan {
   style: Style,
   axis: Axis,
   mirrored_area: F64,
+  area_without_window: F64? = none,  // what would be mirrored then, if there is a window
   cut_off_area: F64 = 0,
   paths: List<Path>,
   beds: List<Bed>,
@@ -57,10 +58,17 @@ pub fn design(plot: Plot, style: Style) -> Plan {
     identical(result.plot, plot) and identical(result.style, style)
   }
 
-  Site { choice, framed, access, cut_off_area } = site_in(plot, style)
+  whole = whole_site(plot, style.path_width)
+  Site { choice, framed, access, cut_off_area } = site_in(plot, whole, style)
   Layout { paths, beds: bare } = match style.bed_area {
     some(bed_area) => lay_out(framed, access, style, bed_area)
     none => fitting_layout(framed, access, style, choice.area)
+  }
+
+  area_without_window: F64? = if plot.window is none {
+    none
+  } else {
+    site_in(Plot { ..plot, window: none }, whole, style).choice.area
   }
 
   right = planted_beds(bare, style)
@@ -70,6 +78,7 @@ pub fn design(plot: Plot, style: Style) -> Plan {
     style,
     axis: choice.axis,
     mirrored_area: choice.area,
+    area_without_window,
     cut_off_area,
     paths: paths.map(path => path.moved(p => choice.axis.to_plot(p))),
     beds: placed.map(bed => Bed { ..bed, is_hidden: sight.is_hidden(bed, plot) }),
@@ -77,16 +86,6 @@ pub fn design(plot: Plot, style: Style) -> Plan {
 
   if inspection.first_fault(plan) is some(fault) { panic("the plan breaks a rule: {fault.name}") }
   plan
-}
-
-// Returns the area that the same plot and style would mirror without the window. That's none if
-// they'd get no plan, as they may not where a gap is within 1 cm of a path's width.
-pub fn Plan.area_without_window(self) -> F64? {
-  site = site_in(Plot { ..@plot, window: none }, @style) catch network.AccessError(_) {
-    return none
-  }
-
-  site.choice.area
 }
 
 // Returns the first bed of each pair of twins.
@@ -115,25 +114,33 @@ pub fn Plan.basins(self) -> List<Capsule> {
 // frame.
 type Site { choice: Choice, framed: Plot, access: List<Path>, cut_off_area: F64 }
 
-// The whole plot's axis is tried first, and is kept if the paths that are laid for it cut nothing
-// off.
-fn site_in(plot: Plot, style: Style) -> Site {
-  first = best_axis(plot, [], style.swing)
-  framed = first.axis.frame(plot)
-  access = network.from_entrances(framed, style.path_width)
-  found = reach.of(framed, access, style.path_width)
-    else return Site { choice: first, framed, access, cut_off_area: 0 }
+// Returns the whole plot, with the axis that it would have without a window. The paths from the
+// entrances are always laid for that axis, so that a window can't change where they lead.
+fn whole_site(plot: Plot, path_width: F64) -> Site {
+  choice = axis.choose(plot)
+  framed = choice.axis.frame(plot)
+  Site { choice, framed, access: network.from_entrances(framed, path_width), cut_off_area: 0 }
+}
 
-  reached = Plot { ..plot, boundary: found.outline.moved(p => first.axis.to_plot(p)) }
-  glades = found.glades.map(glade => glade.moved(p => first.axis.to_plot(p)))
-  choice = best_axis(reached, glades, style.swing)
+// The whole plot's axis is tried first, and is kept if nothing is then cut off.
+fn site_in(plot: Plot, whole: Site, style: Style) -> Site {
+  frame = whole.choice.axis
+  first = if plot.window is none { whole.choice } else { best_axis(plot, [], style.swing) }
+  found = reach.of(whole.framed, whole.access, style.path_width, first.axis.in_frame_of(frame))
+    else return if plot.window is none { whole } else { whole.turned_to(first, plot, 0) }
 
-  // The paths are moved and not laid again, since in another frame they could reach other ground.
+  reached = Plot { ..plot, boundary: found.outline.moved(p => frame.to_plot(p)) }
+  glades = found.glades.map(glade => glade.moved(p => frame.to_plot(p)))
+  whole.turned_to(best_axis(reached, glades, style.swing), reached, found.cut_off_area)
+}
+
+// The paths are moved and not laid again, since in another frame they could reach other ground.
+fn Site.turned_to(self, choice: Choice, reached: Plot, cut_off_area: F64) -> Site {
   Site {
     choice,
     framed: choice.axis.frame(reached),
-    access: access.map(path => path.moved(p => choice.axis.to_frame(first.axis.to_plot(p)))),
-    cut_off_area: found.cut_off_area,
+    access: @access.map(path => path.moved(p => choice.axis.to_frame(@choice.axis.to_plot(p)))),
+    cut_off_area,
   }
 }
 

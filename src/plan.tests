@@ -409,3 +409,33 @@ test "in any garden that gets a plan, any window gets one too" (seed: Int, swing
     expect plan.mirrored_area <= 1.01 * without.mirrored_area + 0.3
   }
 }
+
+// Which court such a door leads to is decided by rounding, which once depended on the window's
+// axis.
+test "a window doesn't change where a door leads, if that's midway between two courts" {
+  boundary = samples.polygon([
+    (0, 0),
+    (16, 0),
+    (16, 14),
+    (8.4, 14),
+    (8.4, 14.4),
+    (12, 14.4),
+    (12, 24),
+    (-6, 24),
+    (-6, 14.4),
+    (7.6, 14.4),
+    (7.6, 14),
+    (0, 14),
+  ])
+  plot = Axis { angle: each(0.0, 1.0), offset: 0 }.frame(Plot {
+    boundary,
+    entrances: [point(8.4, 14.2)],
+    trees: [],
+  })
+
+  without = design(plot, Style { bed_area: 1000 })
+  middle = plot.boundary.edge(each(0, 1, 6, 7)).at(0.3)
+  plan = design(samples.with_window(plot, middle.x, middle.y), Style { bed_area: 1000 })
+  expect samples.is_near(plan.cut_off_area, without.cut_off_area)
+  expect distance(plan.paths[0].shape.line.end, without.paths[0].shape.line.end) < 0.000001
+}

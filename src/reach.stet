@@ -1,5 +1,6 @@
 // Finds the ground that is cut off: it has room for a path, but none from an entrance gets there.
-import ./geometry { Polygon, Segment, point }
+import ./axis { Axis }
+import ./geometry { Polygon, Segment }
 import ./ground { Ground }
 import ./nearby { Index }
 import ./network { Path }
@@ -18,16 +19,20 @@ const measuring_step = 0.05
 // The area is without the trees.
 pub data Reach { outline: Polygon, glades: List<Polygon>, cut_off_area: F64 }
 
-// Returns none if nothing is cut off. `access` has the paths from the entrances, and both it and
-// the plot are in the frame of an axis.
-pub fn of(plot: Plot, access: [Path], width: F64) -> Reach? {
+// Returns none if nothing is cut off. `access` has the paths from the entrances, and the avenue
+// is to run along `axis`.
+pub fn of(
+  plot: Plot,
+  access: [Path],
+  width: F64,
+  axis: Axis = Axis { angle: 0, offset: 0 },
+) -> Reach? {
   ground = Ground.whole(plot, width)
   gaps = ground.gaps(width + doubtful)
   if gaps.is_empty() { return none }
 
   // An approach gets through gaps that a walk doesn't, and so may the avenue, if it just fits.
-  bounds = plot.boundary.bounds()
-  avenue = ground.clip(Segment { start: point(0, bounds.low.y), end: point(0, bounds.high.y) })
+  avenue = ground.clip(axis.across(plot))
   walks = ground.walks()
   ways = access.map(path => path.shape.line)
   pieces = Pieces(plot.boundary, uncrossed(gaps, ways + avenue + walks))

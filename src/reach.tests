@@ -1,7 +1,7 @@
 import math { pi, tau }
 import random
 import ./gardens
-import ./geometry { Point }
+import ./geometry { Point, point }
 import ./grid
 import ./network
 import ./plot { Tree }
