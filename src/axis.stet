@@ -139,11 +139,11 @@ fn turned(window: Window, turn: F64, plot: Plot, holes: [Polygon]) -> Turned {
   upright = Axis { angle: along.y.atan2(along.x) + turn, offset: 0 }
   framed = upright.frame(plot)
 
-  // After a slight turn, the window's own wall would lie within one strip, and be measured so
-  // roughly that the turn could seem to help.
+  // These strips are finer than usual. The axis may mirror just a corner of a large plot, and after
+  // a slight turn, the window's own wall would lie within one strip.
   longest_run = framed.boundary.bounds().extent().x / 50
-  strips =
-    usable_strips(framed, holes.map(hole => hole.moved(p => upright.to_frame(p))), longest_run)
+  framed_holes = holes.map(hole => hole.moved(p => upright.to_frame(p)))
+  strips = usable_strips(framed, framed_holes, thickest: 0.2, longest_run: longest_run)
   offset = upright.to_frame(window.at).x
   Turned { turn, axis: Axis { ..upright, offset }, area: mirrored_area(strips, offset) }
 }
@@ -181,10 +181,12 @@ fn best_at_angle(plot: Plot, holes: [Polygon], angle: F64) -> Choice {
 fn usable_strips(
   plot: Plot,
   holes: [Polygon] = [],
+  thickest: F64 = F64.infinity(),
   longest_run: F64 = F64.infinity(),
 ) -> List<Strip> {
   unusable = plot.trees + plot.entrances.map(center => Tree { center, radius: landing_radius })
-  slice([plot.boundary] + holes, unusable, plot.boundary.bounds().extent().y / 300, longest_run)
+  thickness = min(plot.boundary.bounds().extent().y / 300, thickest)
+  slice([plot.boundary] + holes, unusable, thickness, longest_run)
 }
 
 // Merges each strip's spans with their mirror images, which come in the opposite order.

@@ -310,3 +310,10 @@ test "an axis is the same line in another's frame" (degrees: (i16, i16), offsets
   on_axis = [point(0, -5), point(0, 9)].map(p => other.to_frame(axis.to_plot(p)))
   expect passes_through(axis.in_frame_of(other), on_axis)
 }
+
+test "a corner of a large plot is measured closely, if that's all that a window's axis mirrors" {
+  plot = samples.with_any_window(samples.lettered(20, :you, 280), 20)
+  window = plot.window else panic("the plot has a window")
+  choice = through(window, F64(18).to_radians(), plot)
+  expect choice.area < 1 and is_near(choice.area, measured_area(plot, choice.axis), 0.3)
+}

@@ -135,3 +135,11 @@ test "any bed that is lost from a plan is missed" {
   garden.beds.remove_range(lost, lost + 2)
   expect wasted_places(garden) != []
 }
+
+test "about any window's axis, a bed that is wide enough is kept" (seed: Int, swings: Bool) {
+  set_time_limit(120s)
+  (plot, drawn) = gardens.drawn_garden(seed)
+  style = plan.Style { ..drawn, swing: if swings { 60 } else { 0 } }
+  garden = gardens.design_if_open(samples.with_any_window(plot, seed), style) else return
+  expect wasted_places(garden) == []
+}
