@@ -14,8 +14,10 @@ const filled = 0.94
 // The camera tilts farther down until the subject's height is this share of its width.
 const pleasing_shape = 0.45
 
-// The top of the subject is at most about this many radians above where the eye looks.
+// In radians. The camera stops tilting for a wide subject once it looks this far below the horizon
+// or the subject's top, whichever is higher, so it never tips over backward.
 const widest_look = 1.2
+const least_tilt = 0.1
 
 // Nothing is drawn that is nearer than this to the eye, in meters along the line of sight.
 const nearest = 0.001
@@ -63,11 +65,11 @@ pub type Camera { gaze: Gaze, center: Point, zoom: F64, pub readonly height: F64
 pub fn Camera.framing(eye: Spot, axis: Axis, subject: [Spot]) -> Camera {
   level = Gaze(eye, axis, 0)
   dips = subject.map(spot => (eye.z - spot.z).atan2(level.depth(spot))).sorted_by(dip => dip)
-  var tilt = (dips[0] + dips[dips.size - 1]) / 2
+  var tilt = max((dips[0] + dips[dips.size - 1]) / 2, least_tilt)
   var box = Gaze(eye, axis, tilt).box_around(subject)
 
   // A wide garden would be a thin band across the sheet, and looking farther down opens it up.
-  while box.extent().y / box.extent().x < pleasing_shape and tilt - dips[0] < widest_look {
+  while box.extent().y / box.extent().x < pleasing_shape and tilt - min(dips[0], 0) < widest_look {
     tilt += 0.02
     box = Gaze(eye, axis, tilt).box_around(subject)
   }

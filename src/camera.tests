@@ -61,3 +61,12 @@ test "any subject is on the sheet, and any two of its spots are as far apart as 
     expect is_near(rays[0].dot(rays[i]), a.dot(b), 1e-9)
   }
 }
+
+test "the camera is tilted down, but not over, however wide or tall its subject" {
+  eye = raised(point(0, 0), each(2.0, 30.0))
+  far = each(1.0, 100.0)
+  subject = [raised(point(each(1.0, 200.0), far), 0), raised(point(0, far), each(2.5, 0.3 * far))]
+  camera = Camera.framing(eye, Axis { angle: 0, offset: 0 }, subject)
+  expect camera.gaze.forward.z < 0 < camera.gaze.forward.y
+  expect subject.all(spot => 0 < camera.pixel(spot.x, spot.y, spot.z).y < camera.height)
+}

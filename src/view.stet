@@ -14,7 +14,7 @@ import ./trees
 import ./uprights { hedge_height }
 import ./walls
 
-// The view is at least this wide at the far end of the beds.
+// The view is at least this wide at the far end of the beds, unless that's very near.
 const least_breadth = 16.0
 
 // The frame is stretched for sky or a treetop by at most this slope.
@@ -56,7 +56,8 @@ fn setting(plan: Plan, eye: Spot, spots: [Spot]) -> List<Spot> {
   far = depths[depths.size - 1] + plan.style.path_width
 
   // These are measured from the window, across the axis and along it.
-  var extra = [-1.0, 1].map(side => raised(point(side * least_breadth / 2, far), walls.height))
+  breadth = min(least_breadth, 2 * max(far, eye.z - walls.height))
+  var extra = [-1.0, 1].map(side => raised(point(side * breadth / 2, far), walls.height))
   extra.push(raised(point(0, min(depths[0], 1 + 0.3 * depths[0])), 0))
   if eye.z - walls.height < steepest_glance * far {
     extra.push(raised(point(0, far), eye.z + 0.08 * far))

@@ -87,6 +87,7 @@ test "in any garden, the view takes in every bed that isn't hidden or behind the
   designed = drawn_with_window(seed) else return
   picture = picture_of(designed)
   expect picture.shapes.all(shape => shape.box.low.x > -3 and shape.box.high.x < camera.width + 3)
+  expect picture.lens.horizon() < picture.lens.height
 
   eye = designed.axis.to_frame(picture.lens.eye().xy())
   for bed in designed.beds.filter(bed => not bed.is_hidden) {
