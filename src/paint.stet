@@ -1,24 +1,32 @@
 // Turns what the camera sees into SVG. Whatever is out of view becomes nothing.
 import markup
 import ./camera { Camera, Spot, all_raised }
-import ./geometry { Capsule, Point }
+import ./geometry { Bounds, Capsule, Point }
 
-const smallest_dot = 0.5  // a radius in pixels
+// These are in pixels.
+const smallest_dot = 0.5
+const smallest_edged_tile = 2.0
 
 // A flat shape, at any slant.
 pub fn shape(camera: Camera, class: Str, color: Str, corners: [Spot]) -> Html {
   outline = camera.outline(corners)
-  if outline.is_empty() { return "" }
+  if outline.is_empty() { "" } else { filled(class, color, outline) }
+}
+
+fn filled(class: Str, color: Str, outline: [Point]) -> Html {
   """
     <polygon class="{class}" points="{points(outline)}" fill="{color}"/>
 
     """
 }
 
-// A shape that is one of many in a surface. It has a thin edge, so that no seam shows between them.
+// A shape that is one of many in a surface. It has a thin edge, so that no seam shows between them,
+// unless it's so small that the edge would swell it over what's beside it.
 pub fn tile(camera: Camera, class: Str, color: Str, corners: [Spot]) -> Html {
   outline = camera.outline(corners)
   if outline.is_empty() { return "" }
+  extent = Bounds.of(outline).extent()
+  if max(extent.x, extent.y) < smallest_edged_tile { return filled(class, color, outline) }
   """
     <polygon class="{class}" points="{points(outline)}" fill="{color}" stroke="{color}"/>
 
