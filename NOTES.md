@@ -3,7 +3,8 @@
 ## Open questions
 1. Should the view give up the beds at my far left and right, when they'd make it very wide? Today it
    takes in every bed that I can see. From a low window on a wide garden that takes a very wide
-   angle, so the nearest beds look stretched and the far ones small.
+   angle, so the nearest beds look stretched and the far ones small. On the largest plot, from 4.5 m,
+   the garden is a thin band under the sky.
 
 ## Rules that must always hold
 1. I can walk from every entrance to every path, without squeezing between walls less than 0.6 m
@@ -30,10 +31,13 @@
 - Without a window, the axis may have any angle. If two tie, the one nearer to the first entrance wins.
 - Two axes tie if the areas that they mirror are within 0.02% of each other.
 - A window's axis that mirrors nothing still gets a plan, with its walks and no beds.
+- A window doesn't change the ways in, or whether the plot is refused. It changes what's cut off only
+  at a gap within 1 cm of `--path-width`, which just an avenue on the axis can get through.
 - The 75% below which a window's cost is reported is judged before the two areas are rounded.
 - A line of sight that only touches a wall, a corner or a tree's circle isn't blocked. From a window
   that is inside a tree's circle, every bed is hidden.
 - The view draws hidden beds too, since heights do count there, and I may see one over a wall.
+- If I can see no bed, the view takes in the ground that I can see within 45° of the axis.
 - Behind my eye means behind the upright plane through the window, square to the axis. A bed there
   isn't in the view, even if it isn't hidden.
 - In the view, flowers stand 0.3 m high, an entrance is a door in its wall, and a tree's crown is as

@@ -3,11 +3,12 @@
 Designs a parterre for an uneven courtyard. It finds the axis that mirrors the most usable ground that
 paths can reach, cuts that ground with avenues, alleys and round clearings, and insets what's left as
 hedged beds. The result is an SVG plan with alternating flower colors, a dot for each hedge plant and
-the totals to order.
+the totals to order. Given an upstairs window, it lays the pattern out for that, and can draw the view.
 
     stet build
     tmp/main examples/courtyard.json -o plan.svg
     tmp/main examples/ell.json --path-width 0.8 --bed-area 7 > plan.svg
+    tmp/main examples/upstairs.json --view -o view.svg
 
 ## The plot
 A plot is a JSON file, or `-` for standard input. Lengths are in meters, and y points up the plan.
@@ -24,11 +25,13 @@ wall. A tree's radius is the ground that it needs to itself, and `trees` may be 
 
 | Option | Meaning | Range | Default |
 |-|-|-|-|
-| `-o FILE` | where to save the plan | | print it |
+| `-o FILE` | where to save the plan or the view | | print it |
 | `--path-width M` | the width of avenues and walks; alleys are 60% of it | 0.6 to 5 | 1 |
 | `--narrowest-bed M` | a bed that is nowhere this wide, hedges included, becomes gravel | 0.5 to 5 | 0.9 |
 | `--bed-area M2` | roughly the area of a bed with its share of path | 4 to 10000 | suits the plot |
 | `--spacing M` | the distance between hedge plants | 0.15 to 0.6 | 0.25 |
+| `--swing DEG` | how far the axis may turn about the window, either way | 0 to 60 | 0 |
+| `--view` | draw the garden from the window, in place of the plan | | |
 
 Without `--bed-area`, the beds cover at least 40% of what they would in the plainest pattern, which
 is that of `--bed-area 10000`. If the size that suits the plot falls short of that, it's raised by a
@@ -38,7 +41,31 @@ The numbers of beds and plants also go to standard error. Ground that has room f
 path reaches, is cut off. If there's 5 m² or more of it, the next line says how much.
 
 It exits with 1 if the plot is invalid, its entrances can't be joined or a way in is narrower than
-0.6 m, and with 2 for a bad option or a file that it can't read or write.
+0.6 m, and with 2 for a bad option or a file that it can't read or write. `--view` and `--swing` are
+bad options if the plot has no window.
+
+## The window
+The plot may have `"window": { "at": [6, 0], "height": 4.5 }`. The height is your eye's above the
+ground, from 2 to 30 m, and 4.5 if it's left out. The window is within 0.3 m of a wall, and is moved
+onto it. Of equally near walls, the first in the file is its wall.
+
+The axis runs through the window, square to its wall. With `--swing` it turns to mirror the most usable
+ground, and a tie goes to the smaller turn. If it mirrors nothing that paths reach, the plan has no beds.
+
+A point is out of sight if, on the plan, the straight line to it from the window leaves the boundary or
+passes through a tree's circle. **Heights play no part in this,** so a high window is taken to see no
+more than a low one. A bed is hidden if more than half of its hedge plants are out of sight. Each twin
+is judged alone. Hidden beds are still planted and counted, and the plan hatches them.
+
+Up to two more lines go to standard error, after the others. The first comes if the axis mirrors under
+75% of what could be mirrored without the window, and the second if any bed is hidden.
+
+    The window's axis mirrors 240 m². Without the window, 597 m² could be mirrored.
+    Hidden from the window: 14 of 16 beds.
+
+The view is in true perspective from your eye, looking along the axis and tilted down, and takes in
+the beds that aren't hidden. Hedges are 0.4 m high, and walls 2.5 m. Heights do count there, so it may
+show a hidden bed over a wall.
 
 ## How sure it is
 **Checked on every run,** before anything is written. A plan that broke one of these rules would stop
@@ -52,11 +79,12 @@ the program.
 - No bed is outside the walls, or touches a path, a tree or a basin.
 - Each bed has a different flower from the bed nearest to it, not counting its twin. If several are
   equally near, to within 5 cm, one that differs is enough.
+- With a window, the axis passes through it, and is within the swing of square to its wall.
 
-It's proved that only a plan which keeps these rules is drawn (src/rules.stet states them). The proof
-takes the measuring on trust: distances, the gaps between walls, what lies inside an outline,
-mirroring, and which beds are nearest are only tested. So is that a plot gets a plan at all, and that
-the plan has any beds.
+It's proved that only a plan which keeps these rules is drawn, as a plan or as a view (src/rules.stet
+states them). The proof takes the measuring on trust: distances, angles, the gaps between walls, what
+lies inside an outline, mirroring, and which beds are nearest are only tested. So is that a plot gets
+a plan at all, and that the plan has any beds.
 
 **Proved,** about the plan as it's worked out. Reading the plot from its file, and writing the plan
 and its totals into the SVG, are only tested.
@@ -70,6 +98,12 @@ and its totals into the SVG, are only tested.
 **Only tested,** mostly on random plots, including Ls, Ts and Us.
 - No other axis mirrors over 1% more, give or take 0.3 m², on Ls, Ts and Us of up to 280 m. On six
   uneven plots of about 15 m, none mirrors 1.5 m² more.
+- Nor does any other axis through the window, within the swing, on the same Ls, Ts and Us.
+- The window gets the right wall, the right beds are hidden and hatched, and the two lines about the
+  window are right. The key lists only what the plan has.
+- The view is in true perspective, takes in the beds that aren't hidden, and draws nothing behind the
+  eye. Where a line from the eye first meets a hedge, flowers, a wall or a tree, the view shows that.
+- "No path fits between" suggests a smaller `--path-width` only if 0.6 would join the two entrances.
 - The cut-off ground is that which no path can reach, in woods and behind slits, and its figure is
   right. A plain court gets the same axis as it would alone, whatever is cut off behind it.
 - Wherever paths reach and leave room for a bed and its twin, there is one, if it would be 8 cm wider

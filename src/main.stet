@@ -25,7 +25,7 @@ claim before io.save_or_print(_, _) { plan.design returned _ }
 data Options {
   // a JSON file with the boundary, entrances, trees and window, or - for standard input
   plot: cli.FileOrDash,
-  out: cli.File?,                               // save the plan here instead of printing it
+  out: cli.File?,                               // save the SVG here instead of printing it
   path_width: PathWidth = Style {}.path_width,  // the width of the avenues and walks
   // a bed that is nowhere this wide becomes gravel
   narrowest_bed: BedWidth = Style {}.narrowest_bed,

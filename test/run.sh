@@ -27,4 +27,12 @@ sed 's/\[50,50\], "radius": 3/[190,190], "radius": 10/' park.json > corner.json
 draw corner.json
 grep -q 'No path reaches about 21 m²' summary
 
+# The same, from a window in a corner, with the widest swing. Its view has the same messages.
+sed 's/"trees"/"window": {"at": [200,200], "height": 30}, "trees"/' park.json > window.json
+draw window.json --swing 60
+grep -q 'Hidden from the window' summary
+"$PROGRAM" window.json --swing 60 --view -o view.svg 2> view_summary
+cmp summary view_summary
+grep -q "^$(grep -c 'class="bed"' view.svg) beds" summary
+
 "$PROGRAM" --help | grep -q usage
