@@ -30,7 +30,6 @@
   figure for cut-off ground leaves out its trees.
 - Without a window, the axis may have any angle. If two tie, the one nearer to the first entrance wins.
 - Two axes tie if the areas that they mirror are within 0.02% of each other.
-- A window's axis that mirrors nothing still gets a plan, with its walks and no beds.
 - A window doesn't change the ways in, or whether the plot is refused. It changes what's cut off only
   at a gap within 1 cm of `--path-width`, which just an avenue on the axis can get through.
 - The 75% below which a window's cost is reported is judged before the two areas are rounded.
