@@ -1,25 +1,29 @@
 # Notes
 
 ## Open questions
-1. Should the view give up the beds at my far left and right, when they'd make it very wide? Today it
-   takes in every bed that I can see. From a low window on a wide garden that takes a very wide
-   angle, so the nearest beds look stretched and the far ones small. On the largest plot, from 4.5 m,
-   the garden is a thin band under the sky.
+1. Should drain covers ever change my pattern? They almost never do. But if they take so many beds
+   that I'd have under 40% of what the plainest pattern leaves me with the same covers, rule 8 wins,
+   and the beds are made larger. The line about covers then counts just the larger pattern's lost
+   beds, and there may be none. `--bed-area` holds a pattern still.
 
 ## Rules that must always hold
 1. I can walk from every entrance to every path, without squeezing between walls less than 0.6 m
    apart. The first 0.6 m is the doorway, which may be narrower.
 2. No path runs through a tree or a wall.
-3. Every bed has a mirror twin. If one is too narrow to plant, both are gravel.
+3. Every bed has a mirror twin. If one is too narrow to plant, or would overlap a drain cover, both
+   are gravel.
 4. The hedge totals equal the plants marked on the plan.
 5. No bed lies on a path, on a tree or outside my walls.
 6. No other axis would mirror noticeably more of the ground that my paths reach. Noticeably means 1%
    plus 0.3 m². With a window, the axis passes through it, within the swing, and only such axes count.
 7. No bed has the same flower as its nearest neighbor, its twin apart.
 8. Unless I choose the size of the beds myself, the pattern leaves me at least 40% of the bed area
-   that the plainest pattern would.
+   that the plainest pattern would. Beds that drain covers take count in neither.
 9. The view shows the same garden as the plan, with each bed where my eye would find it.
-10. Without a window, I get the same axis, paths, beds and plants as before there were windows.
+10. Without a window or drain covers, I get the same axis, paths, beds and plants as before there
+    were windows.
+11. No bed or basin lies on a drain cover. A bed includes its hedge, and may touch a cover.
+12. Without drain covers, I get the same plan, view and messages as before there were covers.
 
 ## Other rules
 - Usable ground is the plot without its trees, its cut-off ground and the 1 m around each entrance.
@@ -65,7 +69,13 @@
 - Beds are traced on a 5 cm grid, so one that is less than 8 cm wider than `--narrowest-bed` may be
   gravel too.
 - A bed's area is what lies within the middle of its hedge, both in the legend and for rule 8.
-- A plot where no bed fits still gets a plan, with a hint on standard error.
+- A plot where no bed fits still gets a plan, with a hint on standard error. The hint comes too if
+  drain covers take every bed.
+- Flowers are chosen among the beds that drain covers leave, so a cover may change other beds' colors.
+- A basin that is left out for a drain cover doesn't make room for another.
+- The plan shows the whole of each drain cover, over any tree or wall, but under an entrance's arrow
+  and the window's mark. In the view, whatever stands on a cover or before it hides it, and the
+  picture isn't widened to take one in.
 - The nearest bed is measured from hedge to hedge, whatever lies between. If several are equally
   near, to within 5 cm, one that differs is enough.
 - Beds that face each other across a path get different flowers, from a list of five, unless they
