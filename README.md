@@ -64,8 +64,8 @@ Up to two more lines go to standard error, after the others. The first comes if 
     Hidden from the window: 14 of 16 beds.
 
 The view is in true perspective from your eye, looking along the axis and tilted down, and takes in
-the beds that aren't hidden. Hedges are 0.4 m high, and walls 2.5 m. Heights do count there, so it may
-show a hidden bed over a wall.
+every bed that isn't hidden. So a low window on a wide garden gives a stretched picture. Hedges are
+0.4 m high, and walls 2.5 m. Heights do count there, so it may show a hidden bed over a wall.
 
 ## How sure it is
 **Checked on every run,** before anything is written. A plan that broke one of these rules would stop
