@@ -1,4 +1,6 @@
 // These tests run the real main on a simulated machine.
+import codec
+import sha256
 import server/scenarios { CommandResult, read_file, run_command }
 import ./flowers { Flower }
 import ./gardens
@@ -387,5 +389,20 @@ test "a gate that only the avenue fits cuts ground off, if the window's axis mis
       ran = run_command("- -o plan.svg --path-width 0.899", input: with_window(gated_garden, at))
       expect ran.exit_code == 0 and ran.stderr.contains(warning(193)) != is_reached
     }
+  })
+}
+
+// Returns the start of the sheet's SHA-256.
+fn fingerprint(sheet: Str) -> Text { codec.hex(sha256.sha256(sheet)[..8]) }
+
+// The fingerprints come from the last version that knew nothing of drain covers.
+test "without drain covers, the plan and the view are byte for byte what they were" with scenarios {
+  with_tool(() => {
+    (plot, options, expected) = each(
+      (samples.courtyard_json, "", "ac963b03e2f5d507"),
+      (samples.upstairs_json, "", "f90eb31748861e7d"),
+      (samples.upstairs_json, "--view", "650fd6575f872d89"),
+    )
+    expect fingerprint(run_command("- {options}", input: plot).stdout) == expected
   })
 }

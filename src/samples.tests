@@ -7,6 +7,7 @@ import ./plot { Plot, Tree, Window }
 
 pub const courtyard_json: [u8] = embed "../examples/courtyard.json"
 const ell_json: [u8] = embed "../examples/ell.json"
+pub const upstairs_json: [u8] = embed "../examples/upstairs.json"
 
 pub fn courtyard() -> Plot { Plot.parse(courtyard_json) }
 
