@@ -1,7 +1,7 @@
 // Finds the line about which the most usable ground can be mirrored.
 import math { pi }
 import ./geometry { Point, Polygon, Segment, Span, distance, point, touching }
-import ./plot { Plot, Tree, Window }
+import ./plot { Drain, Plot, Tree, Window }
 import ./strips { Strip, slice }
 
 // The ground this near an entrance is needed for coming and going, so it isn't usable.
@@ -57,6 +57,7 @@ pub fn Axis.frame(self, plot: Plot) -> Plot {
     boundary: plot.boundary.moved(p => @to_frame(p)),
     entrances: plot.entrances.map(p => @to_frame(p)),
     trees: plot.trees.map(tree => Tree { ..tree, center: @to_frame(tree.center) }),
+    drains: plot.drains.map(drain => Drain { ..drain, center: @to_frame(drain.center) }),
     window: plot.window.map(window => window.moved(p => @to_frame(p))),
   }
 }

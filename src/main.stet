@@ -23,7 +23,7 @@ claim before io.save_or_print(_, _) { plan.design returned _ }
 
 // Designs a parterre for a courtyard, and draws its plan as SVG. Lengths are in meters.
 data Options {
-  // a JSON file with the boundary, entrances, trees and window, or - for standard input
+  // a JSON file with the boundary, entrances, trees, drains and window, or - for standard input
   plot: cli.FileOrDash,
   out: cli.File?,                               // save the SVG here instead of printing it
   path_width: PathWidth = Style {}.path_width,  // the width of the avenues and walks

@@ -406,3 +406,21 @@ test "without drain covers, the plan and the view are byte for byte what they we
     expect fingerprint(run_command("- {options}", input: plot).stdout) == expected
   })
 }
+
+// A yard of 20 by 30 m, which has 20 beds if there are no drains.
+fn yard_with_drains(drains: Str) -> Text {
+  `{"boundary":[[0,0],[20,0],[20,30],[0,30]],"entrances":[[10,0]],"drains":[D]}`.replace(
+    "D",
+    drains,
+  )
+}
+
+test "a drain that is outside or too large is refused" with scenarios {
+  with_tool(() => {
+    expect run_command("- -o plan.svg", input: yard_with_drains(`{"at":[20,15]},{"at":[20.1,10]}`))
+      == refusal(1, "drain 2 is outside the boundary")
+    expect run_command("- -o plan.svg", input: yard_with_drains(`{"at":[10,15],"radius":2.1}`))
+      == refusal(1, `"drains[0].radius": must be above 0, and at most 2 meters`)
+    expect read_file("plan.svg") is none
+  })
+}

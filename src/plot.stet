@@ -10,21 +10,27 @@ const shortest_wall = 0.01
 
 type Coordinate = F64 where -200 <= it <= 200, "must be from -200 to 200 meters"
 type Radius = F64 where 0 < it <= 200, "must be above 0, and at most 200 meters"
+type DrainRadius = F64 where 0 < it <= 2, "must be above 0, and at most 2 meters"
 type EyeHeight = F64 where 2 <= it <= 30, "must be from 2 to 30 meters"
 type Position = (Coordinate, Coordinate)
 
 data SurveyedTree { at: Position, radius: Radius }
+data SurveyedDrain { at: Position, radius: DrainRadius = 0.3 }
 data SurveyedWindow { at: Position, height: EyeHeight = 4.5 }
 
 data Survey is Json {
   boundary: List<Position>,
   entrances: List<Position>,
   trees: List<SurveyedTree> = [],
+  drains: List<SurveyedDrain> = [],
   window: SurveyedWindow? = none,
 }
 
 // The radius covers the trunk and the roots that no path or bed may disturb.
 pub data Tree { center: Point, radius: F64 }
+
+// A round drain cover. It can be walked on, but not planted.
+pub data Drain { center: Point, radius: F64 }
 
 // The window is on its wall, which has the plot to its left. The height is the eye's.
 pub data Window { at: Point, wall: Segment, height: F64 }
@@ -38,10 +44,11 @@ pub data Plot {
   boundary: Polygon,
   entrances: List<Point>,
   trees: List<Tree>,
+  drains: List<Drain> = [],
   window: Window? = none,
 }
 
-// Walls, entrances and trees are numbered from 1, in the order of the file.
+// Walls, entrances, trees and drains are numbered from 1, in the order of the file.
 pub type PlotError =
   | too_few_corners
   | empty_wall(Int)
@@ -49,6 +56,7 @@ pub type PlotError =
   | no_entrance
   | entrance_off_wall(Int)
   | tree_outside(Int)
+  | drain_outside(Int)
   | window_off_wall
 
 pub PlotError is Shown {
@@ -60,6 +68,7 @@ pub PlotError is Shown {
       :no_entrance => "the plot needs at least one entrance"
       :entrance_off_wall(entrance) => "entrance {entrance} isn't on the boundary"
       :tree_outside(tree) => "tree {tree} is outside the boundary"
+      :drain_outside(drain) => "drain {drain} is outside the boundary"
       :window_off_wall => "the window isn't on the boundary"
     }
   }
@@ -76,7 +85,7 @@ pub fn Plot.parse(text: [u8]) -> Plot {
 
   if survey.entrances.is_empty() { fail PlotError.no_entrance }
 
-  var entrances = List<Point>(), trees = List<Tree>()
+  var entrances = List<Point>(), trees = List<Tree>(), drains = List<Drain>()
   for i, (x, y) in survey.entrances {
     on_wall = boundary.nearest(point(x, y))
     if distance(on_wall, point(x, y)) > wall_tolerance + touching {
@@ -92,10 +101,17 @@ pub fn Plot.parse(text: [u8]) -> Plot {
     trees.push(Tree { center, radius: tree.radius })
   }
 
+  for i, drain in survey.drains {
+    center = point(drain.at.0, drain.at.1)
+    if boundary.depth(center) < -touching { fail PlotError.drain_outside(i + 1) }
+    drains.push(Drain { center, radius: drain.radius })
+  }
+
   Plot {
     boundary,
     entrances,
     trees,
+    drains,
     window: survey.window.map(window => window_in(as_listed, window)),
   }
 }

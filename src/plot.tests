@@ -111,3 +111,26 @@ test "of equally near walls, the first in the file is the window's" (
   )
   expect plot.window is some(window) and facing(window) == expected
 }
+
+fn drains_of(boundary: Str, drains: Str) -> List<Drain> {
+  Plot.parse("\{\"boundary\":{boundary},\"entrances\":[[0,0]],\"drains\":{drains}}").drains
+}
+
+test "a drain's radius is above 0 and at most 2 m, and 0.3 m if it's left out" {
+  expect drains_of(square, `[{"at":[4,5]},{"at":[4,5],"radius":2}]`)
+    == [Drain { center: point(4, 5), radius: 0.3 }, Drain { center: point(4, 5), radius: 2 }]
+  expect drains_of(
+    square,
+    "[\{\"at\":[4,5],\"radius\":{each(-1.0, 0.0, 2.01)}}]",
+  ) fails json.Error { .. }
+  expect survey(square).drains.is_empty()
+}
+
+test "a drain's center may be on any wall or corner, but not outside" {
+  wedge = each("[[0,0],[9,0],[0,3]]", "[[0,0],[0,3],[9,0]]")
+  on_wall = "\{\"at\":{each("[0,0]", "[9,0]", "[4,0]", "[0,1]", "[3.3,1.9]", "[8.7,0.1]")}}"
+  expect drains_of(wedge, "[{on_wall}]").size == 1
+
+  outside = "\{\"at\":{each("[-0.001,1]", "[3.3,1.901]", "[8,2]")},\"radius\":2}"
+  expect drains_of(wedge, "[{on_wall},{outside},{outside}]") fails PlotError.drain_outside(2)
+}
