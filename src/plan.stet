@@ -2,6 +2,7 @@
 import ./axis { Axis, Choice, flip }
 import ./beds { Bed }
 import ./carving
+import ./drains
 import ./flowers
 import ./geometry { Capsule, Polygon, disc, distance }
 import ./ground { Ground }
@@ -49,6 +50,7 @@ pub data Plan {
   cut_off_area: F64 = 0,
   paths: List<Path>,
   beds: List<Bed>,
+  beds_lost_to_drains: Int = 0,  // with their twins
 }
 
 pub fn design(plot: Plot, style: Style) -> Plan {
@@ -60,7 +62,7 @@ pub fn design(plot: Plot, style: Style) -> Plan {
 
   whole = whole_site(plot, style.path_width)
   Site { choice, framed, access, cut_off_area } = site_in(plot, whole, style)
-  Layout { paths, beds: bare } = match style.bed_area {
+  Layout { paths, beds: bare, graveled } = match style.bed_area {
     some(bed_area) => lay_out(framed, access, style, bed_area)
     none => fitting_layout(framed, access, style, choice.area)
   }
@@ -82,6 +84,7 @@ pub fn design(plot: Plot, style: Style) -> Plan {
     cut_off_area,
     paths: paths.map(path => path.moved(p => choice.axis.to_plot(p))),
     beds: placed.map(bed => Bed { ..bed, is_hidden: sight.is_hidden(bed, plot) }),
+    beds_lost_to_drains: 2 * graveled.size,
   }
 
   if inspection.first_fault(plan) is some(fault) { panic("the plan breaks a rule: {fault.name}") }
@@ -151,11 +154,16 @@ fn best_axis(plot: Plot, glades: [Polygon], swing: Swing) -> Choice {
   }
 }
 
-// All the paths, and the beds that they leave to the right of the axis, in the axis's frame.
-type Layout { paths: List<Path>, beds: List<Bed> }
+// All the paths, and the beds that they leave to the right of the axis, in the axis's frame. Those
+// that drain covers take are kept apart, in `graveled`.
+type Layout { paths: List<Path>, beds: List<Bed>, graveled: List<Bed> = [] }
 
 // Returns the area of the beds and their twins.
 fn Layout.covered(self) -> F64 { 2 * @beds.sum(bed => bed.outline.area()) }
+
+fn Layout.covered_without_drains(self) -> F64 {
+  @covered() + 2 * @graveled.sum(bed => bed.outline.area())
+}
 
 fn lay_out(framed: Plot, access: [Path], style: Style, bed_area: F64) -> Layout {
   // A window's axis may run along the edge of the site, or miss it altogether.
@@ -168,7 +176,9 @@ fn lay_out(framed: Plot, access: [Path], style: Style, bed_area: F64) -> Layout 
   left = right.filter(path => not is_on_axis(path)).map(path => path.moved(p => flip(p)))
   paths = network.joined_to_first(access + right + left)
   ground = Ground.mirrored(framed, style.path_width)
-  Layout { paths, beds: beds.right_of_axis(ground, paths, style.narrowest_bed) }
+  traced = beds.right_of_axis(ground, paths, style.narrowest_bed)
+  (clear, graveled) = drains.sort_out(traced, framed.drains)
+  Layout { paths, beds: clear, graveled }
 }
 
 // Starts with beds that suit the plot, and makes them larger until enough of it is planted.
@@ -187,13 +197,20 @@ fn fitting_layout(framed: Plot, access: [Path], style: Style, mirrored_area: F64
   if layout.covered() >= least_share * framed.boundary.area() { return layout }
 
   plainest = lay_out(framed, access, style, largest_bed_area)
-  while layout.covered() < least_share * plainest.covered() {
+  while falls_short(layout, plainest) {
     bed_area *= bed_growth
     if bed_area >= largest_bed_area { return plainest }
     layout = lay_out(framed, access, style, bed_area)
   }
 
   layout
+}
+
+// One drain cover can take half of the plainest pattern. That mustn't let a pattern pass which
+// would otherwise be too fine, so they're compared without the covers too.
+fn falls_short(layout: Layout, plainest: Layout) -> Bool {
+  layout.covered() < least_share * plainest.covered()
+    or layout.covered_without_drains() < least_share * plainest.covered_without_drains()
 }
 
 // Only the right half is planted, so that twins get the same planting.

@@ -3,7 +3,7 @@ import math { tau }
 import random
 import ./axis { Axis }
 import ./geometry { Point, Polygon, point }
-import ./plot { Plot, Tree, Window }
+import ./plot { Drain, Plot, Tree, Window }
 
 pub const courtyard_json: [u8] = embed "../examples/courtyard.json"
 const ell_json: [u8] = embed "../examples/ell.json"
@@ -14,6 +14,8 @@ pub fn courtyard() -> Plot { Plot.parse(courtyard_json) }
 pub fn ell() -> Plot { Plot.parse(ell_json) }
 
 pub fn tree(x: F64, y: F64, radius: F64) -> Tree { Tree { center: point(x, y), radius } }
+
+pub fn drain(x: F64, y: F64, radius: F64 = 0.3) -> Drain { Drain { center: point(x, y), radius } }
 
 pub fn polygon(corners: [(F64, F64)]) -> Polygon {
   Polygon { corners: corners.map(((x, y)) => point(x, y)) }
@@ -39,6 +41,21 @@ pub fn with_any_window(plot: Plot, seed: Int) -> Plot {
   at = wall.at([0, 0.5, 0.5, rng.float(), rng.float()][rng.below(5)])
   height = [2, 2.5, 4.5, 30, 2 + 10 * rng.float()][rng.below(5)]
   Plot { ..plot, window: Window { at, wall, height } }
+}
+
+// Returns the plot with up to 12 drain covers of any size. Some have their centers on a wall.
+pub fn with_any_drains(plot: Plot, seed: Int) -> Plot {
+  var rng = random.new(seed +% 3)
+  box = plot.boundary.bounds()
+  drains = List.filled_by(1 + rng.below([2, 12][rng.below(2)]), _ => {
+    p = box.low + box.extent().times(point(rng.float(), rng.float()))
+    Drain {
+      center: if plot.boundary.contains(p) { p } else { plot.boundary.nearest(p) },
+      radius: [0.001, 0.3, 0.3, 2, 0.01 + 1.99 * rng.float()][rng.below(5)],
+    }
+  })
+
+  Plot { ..plot, drains }
 }
 
 // The outline of a bed that is 2 m square.
