@@ -93,6 +93,9 @@ fn run(options: Options) {
   }
 
   report_on_window(designed)
+  if designed.beds_lost_to_drains > 0 {
+    io.print_error("Beds left as gravel for drain covers: {designed.beds_lost_to_drains}.")
+  }
 }
 
 fn report_on_window(designed: Plan) {

@@ -424,3 +424,55 @@ test "a drain that is outside or too large is refused" with scenarios {
     expect read_file("plan.svg") is none
   })
 }
+
+fn graveled(beds: Int) -> Text { "Beds left as gravel for drain covers: {beds}." }
+
+test "beds that drain covers take are reported, with their twins, and each only once"
+    with scenarios {
+  with_tool(() => {
+    (drains, stderr) = each(
+      (`{"at":[17,3]},{"at":[3,3],"radius":0.4}`, "18 beds, 1236 hedge plants\n{graveled(2)}\n"),
+      (`{"at":[17,3]}`, "18 beds, 1236 hedge plants\n{graveled(2)}\n"),
+      (`{"at":[10,10],"radius":0.5},{"at":[0,12]}`, "20 beds, 1380 hedge plants\n"),
+      (`{"at":[10,10],"radius":0.6}`, "18 beds, 1244 hedge plants\n{graveled(2)}\n"),
+      (
+        `{"at":[10,4],"radius":0.6},{"at":[10,4.5],"radius":0.6},{"at":[17,3]},{"at":[3,3]}`,
+        "16 beds, 1092 hedge plants\n{graveled(4)}\n",
+      ),
+    )
+    expect run_command("- -o plan.svg", input: yard_with_drains(drains))
+      == CommandResult { exit_code: 0, stderr }
+  })
+}
+
+fn with_drains(plot: Str, drains: Str) -> Text {
+  plot.replace(`"entrances"`, "\"drains\":[{drains}],\"entrances\"")
+}
+
+test "beds that drain covers take are reported last, and aren't counted as hidden" with scenarios {
+  with_tool(() => {
+    wider = with_window(yard_down_passage.replace("[20,", "[40,"), "[10,-6]")
+    notes = notes_for(with_drains(wider, `{"at":[2,2]}`))
+    expect notes.size == 3 and notes[0].starts_with("The window's axis mirrors 250 m².")
+    expect notes[1] == "Hidden from the window: 12 of 14 beds." and notes[2] == graveled(2)
+  })
+}
+
+test "if drain covers take every bed, there is still a plan and a view" with scenarios {
+  with_tool(() => {
+    plot =
+      with_drains(with_window(yard, "[6,0]"), `{"at":[6,8],"radius":2},{"at":[3,3]},{"at":[3,13]}`)
+    ran = run_command("- --bed-area 10000 {each("", "--view")}", input: plot)
+    expect ran.exit_code == 0 and ran.stdout.starts_with("<svg ")
+    expect ran.stderr.starts_with("0 beds, 0 hedge plants\nNo bed fits")
+      and ran.stderr.ends_with("\n{graveled(4)}\n")
+  })
+}
+
+test "an empty list of drains changes nothing" with scenarios {
+  with_tool(() => {
+    (plot, options) = (with_window(yard, "[6,0]"), each("", "--view"))
+    expect run_command("- {options}", input: with_drains(plot, ""))
+      == run_command("- {options}", input: plot)
+  })
+}
