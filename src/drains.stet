@@ -1,7 +1,7 @@
 // Keeps the planting off the drain covers. What only touches a cover doesn't overlap it.
 import ./axis { flip }
 import ./beds { Bed, hedge_width }
-import ./geometry { disc, touching }
+import ./geometry { Capsule, disc, touching }
 import ./nearby { Index }
 import ./plot { Drain }
 
@@ -22,4 +22,8 @@ pub fn sort_out(right: [Bed], drains: [Drain]) -> (List<Bed>, List<Bed>) {
 // The outline is the middle of the hedge.
 fn overlaps_bed(drain: Drain, bed: Bed) -> Bool {
   bed.outline.depth(drain.center) + hedge_width / 2 + drain.radius > touching
+}
+
+pub fn overlaps_basin(drain: Drain, basin: Capsule) -> Bool {
+  drain.radius - basin.distance_to(drain.center) > touching
 }

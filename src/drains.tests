@@ -53,7 +53,7 @@ test "a cover takes a bed that it lies wholly in, or that lies wholly on it" {
   expect clear.is_empty() and graveled == [bed]
 }
 
-test "in any garden, covers take just the beds on them and their twins, and move nothing" (
+test "in any garden, covers take just the basins and pairs of beds on them, and move nothing" (
   seed: Int,
   bed_area: SmallBedArea,
   has_window: Bool,
@@ -68,6 +68,12 @@ test "in any garden, covers take just the beds on them and their twins, and move
   expect designed.beds.map(bed => (bed.outline, bed.is_hidden))
     == left.map(bed => (bed.outline, bed.is_hidden))
   expect designed.beds_lost_to_drains == without.beds.size - left.size
+  expect designed.basins() == without.basins().filter(basin => {
+    designed.plot.drains.all(cover => {
+      geometry.distance(basin.line.start, cover.center) >= basin.radius + cover.radius - 1e-6
+    })
+  })
+
   expect designed.axis == without.axis and designed.paths == without.paths
   expect designed.mirrored_area == without.mirrored_area
     and designed.area_without_window == without.area_without_window
@@ -104,4 +110,20 @@ test "in any garden, covers leave 40% of the plainest pattern, and change mine o
     expect designed.paths == without.paths
     expect designed.beds.map(bed => bed.outline) == left.map(bed => bed.outline)
   }
+}
+
+test "a basin may touch a cover, but is left out if it would overlap one" {
+  // The basins are at (16, 6) and (16, 22).
+  plot = samples.with_window(rectangle(20, 30, [tree(4, 6, 0.4), tree(4, 22, 0.5)]), 10, 0)
+  basins = design(plot, Style {}).basins()
+  expect basins.size == 2
+  expect plan_with(plot, [each(drain(16.7, 6), drain(4, 6))]).basins() == basins
+  expect plan_with(plot, [each(drain(16.699, 6), drain(16, 6, 0.01), drain(16, 6, 2))]).basins()
+    == basins[1..]
+}
+
+test "a basin that is left out doesn't make room for another" {
+  plot = samples.with_window(rectangle(20, 30, [tree(4, 6, 0.5), tree(4, 6.8, 0.5)]), 10, 0)
+  expect design(plot, Style {}).basins().size == 1
+  expect plan_with(plot, [drain(16, 5.5)]).basins().is_empty()
 }

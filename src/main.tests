@@ -476,3 +476,14 @@ test "an empty list of drains changes nothing" with scenarios {
       == run_command("- {options}", input: plot)
   })
 }
+
+test "drain covers on a basin and on the avenue cost no beds, and hide none" with scenarios {
+  with_tool(() => {
+    plot = `{"boundary":[[0,0],[12,0],[12,16],[0,16]],"entrances":[[6,0]],`
+      + `"trees":[{"at":[3,8],"radius":0.8}],"window":{"at":[6,0],"height":5},`
+      + `"drains":[{"at":[9,8]},{"at":[6,3]}]}`
+    ran = run_command("- {each("", "--view")}", input: plot)
+    expect ran.exit_code == 0 and not ran.stdout.contains(`class="basin"`)
+    expect ran.stderr == "12 beds, 396 hedge plants\nHidden from the window: 1 of 12 beds.\n"
+  })
+}

@@ -95,7 +95,7 @@ pub fn design(plot: Plot, style: Style) -> Plan {
 pub fn Plan.one_side(self) -> List<Bed> { List.filled_by(@beds.size / 2, pair => @beds[2 * pair]) }
 
 // Returns the places for a water basin that balances a tree: the trees' mirror images, where those
-// are free and have a walk around them.
+// are free and have a walk around them. Any that would be on a drain cover is left out.
 pub fn Plan.basins(self) -> List<Capsule> {
   var basins = List<Capsule>()
   for tree in @plot.trees {
@@ -110,7 +110,7 @@ pub fn Plan.basins(self) -> List<Capsule> {
     if is_free and to_path < tree.radius + 0.02 { basins.push(disc(center, radius)) }
   }
 
-  basins
+  basins.filter(basin => not @plot.drains.any(drain => drains.overlaps_basin(drain, basin)))
 }
 
 // The plot without its cut-off ground, and the paths from its entrances, in the chosen axis's
