@@ -12,6 +12,9 @@ import ./squeeze
 // Turning a plan into the axis's frame and back moves it by much less than this.
 const rounding = 0.000001
 
+// The design lets a hedge touch a drain cover to within 1 µm, and rounding comes on top of that.
+const drain_leeway = 0.000002
+
 // A traced outline can be this far off.
 const tracing = 0.02
 
@@ -32,6 +35,7 @@ pub type Fault =
   | bed_too_narrow
   | bed_outside
   | bed_obstructed
+  | bed_on_drain
   | bed_like_its_nearest
   | axis_misses_window
 
@@ -47,6 +51,7 @@ pub fn first_fault(plan: Plan) -> Fault? {
   if not plan.beds.all(bed => is_wide(bed, plan.style.narrowest_bed)) { return :bed_too_narrow }
   if not plan.beds.all(bed => plan.plot.boundary.contains(bed.heart)) { return :bed_outside }
   if not beds_are_clear(plan) { return :bed_obstructed }
+  if not beds_miss_drains(plan) { return :bed_on_drain }
   if not flowers_alternate(plan) { return :bed_like_its_nearest }
   if not axis_suits_window(plan) { return :axis_misses_window }
   none
@@ -144,6 +149,13 @@ fn beds_are_clear(plan: Plan) -> Bool {
     and all_clear(plan.beds, plan.plot.trees.map(tree => disc(tree.center, tree.radius)))
     and all_clear(plan.beds, plan.plot.boundary.edges().map(line => Capsule { line, radius: 0 }))
     and all_clear(plan.beds, plan.basins())
+}
+
+fn beds_miss_drains(plan: Plan) -> Bool {
+  claim if result { rules.no_bed_lies_on_a_drain(plan) }
+
+  covers = plan.plot.drains.map(drain => disc(drain.center, drain.radius - drain_leeway))
+  all_clear(plan.beds, covers)
 }
 
 fn all_clear(beds: [Bed], shapes: [Capsule]) -> Bool {

@@ -3,7 +3,7 @@ import ./flowers { Flower }
 import ./geometry { Segment, point }
 import ./network { Path }
 import ./plan { Style }
-import ./samples { rectangle, square, tree }
+import ./samples { drain, rectangle, square, tree }
 
 fn alley(x1: F64, y1: F64, x2: F64, y2: F64) -> Path {
   Path.along(Segment { start: point(x1, y1), end: point(x2, y2) }, :alley, 0.6)
@@ -38,6 +38,7 @@ test "each way of spoiling a plan is caught" {
       0 => spoiled.paths.push(alley(6, 3, 5, 3))
       else => spoiled.plot.trees.push(tree(3, 3, 0.2))
     }
+    :bed_on_drain => spoiled.plot.drains.push(drain(3, 3))
     :bed_like_its_nearest => for edit bed in spoiled.beds { bed.flower = :rose }
     :axis_misses_window => spoiled.plot = samples.with_window(sound.plot, 5, 0)
   }
@@ -204,6 +205,15 @@ test "a hedge may not touch a path or a tree, or go around a tree" {
   expect first_fault(plan) is none
   plan.plot.trees = [each(tree(x, 8.11, 1), tree(x, 6, 0.1), tree(x, 6, 2))]
   expect first_fault(plan) == :bed_obstructed
+}
+
+test "a hedge may touch a drain cover, but not overlap one or go around it" {
+  var plan = yard_with([bed_at(12, 5)])
+  x = each(7.0, 13.0)
+  plan.plot.drains = [drain(10, 10), drain(x, 8.12, 1)]
+  expect first_fault(plan) is none
+  plan.plot.drains[1] = each(drain(x, 8.11999, 1), drain(x, 6, 1e-9), drain(x, 6, 2))
+  expect first_fault(plan) == :bed_on_drain
 }
 
 test "one bed with the flower of its nearest is enough to fail" {

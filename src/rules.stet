@@ -20,6 +20,7 @@ pub spec fn are_kept(plan: Plan) -> Bool {
     and every_bed_has_a_twin(plan)
     and no_bed_is_too_narrow(plan)
     and beds_have_their_ground_to_themselves(plan)
+    and no_bed_lies_on_a_drain(plan)
     and no_bed_is_like_its_nearest(plan)
     and axis_runs_through_the_window(plan)
 }
@@ -124,6 +125,13 @@ pub spec fn is_clear(bed: Bed, shape: Capsule) -> Bool {
   if shape.bounds().overlaps(bed.outline.bounds().grown(2 * half_hedge)) {
     not bed.outline.contains(shape.line.start)
       and every edge in bed.outline.edges() { edge.gap(shape.line) >= shape.radius + half_hedge }
+  }
+}
+
+// A hedge may touch a cover, to within 2 µm.
+pub spec fn no_bed_lies_on_a_drain(plan: Plan) -> Bool {
+  every bed in plan.beds {
+    every drain in plan.plot.drains { is_clear(bed, disc(drain.center, drain.radius - 0.000002)) }
   }
 }
 
