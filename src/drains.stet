@@ -24,6 +24,6 @@ fn overlaps_bed(drain: Drain, bed: Bed) -> Bool {
   bed.outline.depth(drain.center) + hedge_width / 2 + drain.radius > touching
 }
 
-pub fn overlaps_basin(drain: Drain, basin: Capsule) -> Bool {
-  drain.radius - basin.distance_to(drain.center) > touching
+pub fn all_miss(drains: [Drain], basin: Capsule) -> Bool {
+  drains.all(drain => basin.distance_to(drain.center) >= drain.radius - touching)
 }

@@ -97,6 +97,12 @@ pub fn Plan.one_side(self) -> List<Bed> { List.filled_by(@beds.size / 2, pair =>
 // Returns the places for a water basin that balances a tree: the trees' mirror images, where those
 // are free and have a walk around them. Any that would be on a drain cover is left out.
 pub fn Plan.basins(self) -> List<Capsule> {
+  claim every basin in result {
+    every drain in @plot.drains {
+      basin.line.distance_to(drain.center) - basin.radius >= drain.radius - 0.000001
+    }
+  }
+
   var basins = List<Capsule>()
   for tree in @plot.trees {
     center = @axis.mirror(tree.center)
@@ -110,7 +116,7 @@ pub fn Plan.basins(self) -> List<Capsule> {
     if is_free and to_path < tree.radius + 0.02 { basins.push(disc(center, radius)) }
   }
 
-  basins.filter(basin => not @plot.drains.any(drain => drains.overlaps_basin(drain, basin)))
+  basins.filter(basin => drains.all_miss(@plot.drains, basin))
 }
 
 // The plot without its cut-off ground, and the paths from its entrances, in the chosen axis's
