@@ -3,13 +3,13 @@ import markup
 import ./axis { Axis }
 import ./beds { Bed, hedge_width }
 import ./flowers { Flower }
-import ./geometry { Bounds, Capsule, Point, Segment, point }
+import ./geometry { Bounds, Capsule, Point, Segment, disc, point }
 import ./hedges
 import ./legend
 import ./network { Path }
 import ./palette { gravel, hedge, ink, paving }
 import ./plan { Plan }
-import ./plot { Plot, Tree, Window }
+import ./plot { Drain, Plot, Tree, Window }
 import ./walls
 
 const margin = 70.0
@@ -41,8 +41,10 @@ pub fn svg(plan: Plan) -> Text {
 
 fn shown_bounds(plot: Plot) -> Bounds {
   var extremes = copy plot.boundary.corners
-  for tree in plot.trees {
-    box = geometry.disc(tree.center, tree.radius).bounds()
+  rounds = plot.trees.map(tree => disc(tree.center, tree.radius))
+    + plot.drains.map(drain => disc(drain.center, drain.radius))
+  for round in rounds {
+    box = round.bounds()
     extremes.extend([box.low, box.high])
   }
 
@@ -78,23 +80,53 @@ fn garden(plan: Plan, pixel: F64) -> Html {
     <g fill="{palette.hedge_plant}">
     {plant_marks(plan.beds)}
     </g>
-    {plan.plot.trees.map(tree => crown(tree))}
+    {plan.plot.trees.map(tree => crown(tree))}{drain_covers(plan.plot, pixel)}
     {plan.plot.window.map(window => window_marks(window, plan.beds, pixel)) else nothing}
     """
 }
 
 // A gap in the wall, and an arrow that points in at it.
 fn doorway(plan: Plan, entrance: Point, pixel: F64) -> Html {
-  wall = plan.plot.boundary.edges().min_by(wall => wall.distance_to(entrance))
-    else panic("a plot has walls")
   depth = walls.thickness + pixel
   """
-    <g class="entrance" transform="translate({pair(entrance)}) rotate({heading(wall)})">
+    <g class="entrance" transform="{in_wall(plan.plot, entrance)}">
     <path d="M0 {number(depth)}V{number(-depth)}" stroke="{paving}" stroke-width="{number(plan.style.path_width)}" stroke-linecap="butt"/>
-    <path d="M0 -4l8 -14h-16z" fill="{palette.entrance_arrow}" transform="translate(0 {number(-depth)}) scale({pixel.to_fixed(6)})"/>
+    {arrow(pixel)}
     </g>
 
     """
+}
+
+// Returns the transform that puts the origin at the entrance, and the x axis along its wall.
+fn in_wall(plot: Plot, entrance: Point) -> Text {
+  wall =
+    plot.boundary.edges().min_by(wall => wall.distance_to(entrance)) else panic("a plot has walls")
+  "translate({pair(entrance)}) rotate({heading(wall)})"
+}
+
+fn arrow(pixel: F64) -> Html {
+  """
+    <path d="M0 -4l8 -14h-16z" fill="{palette.entrance_arrow}" transform="translate(0 {number(-walls.thickness - pixel)}) scale({pixel.to_fixed(6)})"/>
+    """
+}
+
+// Covers go over the trees and the walls, so that each can be found. One in a doorway could hide
+// the entrance, so the arrows are drawn again.
+fn drain_covers(plot: Plot, pixel: F64) -> List<Html> {
+  if plot.drains.is_empty() { return [] }
+  plot.drains.map(drain => cover(drain))
+    + plot.entrances.map(entrance => arrow_at(plot, entrance, pixel))
+}
+
+fn cover(drain: Drain) -> Html {
+  """
+    <circle class="drain" cx="{number(drain.center.x)}" cy="{number(drain.center.y)}" r="{number(drain.radius)}" fill="{palette.iron}"/>
+
+    """
+}
+
+fn arrow_at(plot: Plot, entrance: Point, pixel: F64) -> Html {
+  "<g transform='{in_wall(plot, entrance)}'>{arrow(pixel)}</g>\n"
 }
 
 // Returns the wall's direction, in degrees.

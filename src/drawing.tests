@@ -223,3 +223,46 @@ test "in any garden, the window is marked, and just the hidden beds are hatched"
     designed.beds.filter(bed => bed.is_hidden).flat_map(bed => bed.outline.corners),
   )
 }
+
+test "the key lists a drain cover, and no basin that one has displaced" {
+  plot = samples.with_window(samples.rectangle(12, 16, [samples.tree(3, 14, 0.5)]), 6, 0)
+  expect key_of(Plot { ..plot, drains: [samples.drain(6, 3)] })[4..]
+    == ["Existing", "Water", "Drain", "Window,"]
+  expect key_of(Plot { ..plot, drains: [samples.drain(9, 14)] })[4..]
+    == ["Existing", "Drain", "Window,"]
+}
+
+test "in any garden, each drain cover is on the sheet at its true size, over the ground" (
+  seed: Int,
+) {
+  set_time_limit(120s)
+  (drawn, style) = gardens.drawn_garden(seed)
+  plot = samples.with_any_drains(drawn, seed)
+  designed = gardens.design_if_open(plot, style) else return
+  sheet = svg(designed)
+  expect_drawn_as_planned(designed, sheet)
+  expect_true_legend(designed, sheet)
+
+  covers = elements(sheet, "drain")
+  expect covers.size == plot.drains.size
+  placing = between(sheet, `<g transform="translate(`, `"`)
+  (shift, scale) =
+    (read_points(placing.cut(')').0)[0], read_number(between(placing, "scale(", " ")))
+  legend_left = read_number(attribute(sheet, "viewBox").words().list()[2]) - legend.width - margin
+  for i, drain in plot.drains {
+    [x, y, radius] = ["cx", "cy", "r"].map(name => read_number(attribute(covers[i], name)))
+      else panic("there are three")
+    expect distance(point(x, y), drain.center) < 0.001 and is_near(radius, drain.radius, 0.001)
+    expect attribute(covers[i], "fill") == palette.iron
+
+    box = disc(shift + point(x, -y) * scale, radius * scale).bounds()
+    expect box.low.x > 0 and box.low.y > 0 and box.high.x < legend_left
+    expect box.high.y < read_number(attribute(sheet, "viewBox").words().list()[3])
+  }
+
+  // Nothing but the entrances' arrows is drawn between the first cover and the legend.
+  later = between(sheet, `class="drain"`, "PARTERRE")
+  expect later.count("<circle") == covers.size - 1 and not later.contains("<polygon")
+  expect later.count("<path") == plot.entrances.size
+    and later.count(palette.entrance_arrow) == plot.entrances.size
+}

@@ -102,6 +102,10 @@ fn key_for(plan: Plan) -> List<KeyEntry> {
     })
   }
 
+  if not plan.plot.drains.is_empty() {
+    key.push(KeyEntry { symbol: "<circle r='9' fill='{palette.iron}'/>", label: "Drain cover" })
+  }
+
   if plan.plot.window is some(window) {
     key.push(KeyEntry {
       symbol: "<g transform='translate(0 6) scale(0.8)'>{window_symbol()}</g>",

@@ -17,3 +17,4 @@ pub const ripple = "#c5e2e8"
 pub const spray = "#f2fafb"
 pub const soil = "#8a7352"
 pub const wall = "#7d6b5a"
+pub const iron = "#5b6066"
