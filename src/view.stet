@@ -8,7 +8,7 @@ import ./geometry { Capsule, Point, Segment, direction, disc, point }
 import ./paint { number, on_ground }
 import ./palette
 import ./plan { Plan }
-import ./plot { Window }
+import ./plot { Drain, Window }
 import ./sight
 import ./trees
 import ./uprights { hedge_height }
@@ -110,7 +110,7 @@ fn ground(lens: Camera, plan: Plan) -> Html {
     {shadows(plan).map(outline => on_ground(lens, "shadow", palette.ink, outline))}
     </g>
     </g>
-    {plan.plot.trees.map(tree => on_ground(lens, "soil", palette.soil, circle(disc(tree.center, tree.radius), 1)))}
+    {plan.plot.trees.map(tree => on_ground(lens, "soil", palette.soil, circle(disc(tree.center, tree.radius), 1)))}{plan.plot.drains.map(drain => cover(lens, drain))}
     """
 }
 
@@ -170,4 +170,8 @@ fn basin(lens: Camera, spot: Capsule) -> List<Html> {
     on_ground(lens, "water", palette.water, circle(spot, 0.385)),
     on_ground(lens, "water", palette.spray, circle(spot, 0.14)),
   ]
+}
+
+fn cover(lens: Camera, drain: Drain) -> Html {
+  on_ground(lens, "drain", palette.iron, circle(disc(drain.center, drain.radius), 1))
 }

@@ -3,7 +3,7 @@ import ./gardens
 import ./geometry { Polygon, distance }
 import ./plan { Style }
 import ./plot { Plot, Tree }
-import ./samples { rectangle, tree, with_window }
+import ./samples { drain, rectangle, tree, with_window }
 import ./trees
 
 // What follows reads the sheet back as numbers, with none of the code that wrote it.
@@ -242,4 +242,27 @@ test "each hedge plant is on top of its hedge, and each bed has its own blossoms
     expect attribute(group, "fill") == designed.beds[i].flower.highlight
     expect dots_in(group).all(dot => beds[i].outline.depth(dot) > -6)
   }
+}
+
+test "a drain cover lies flat at its true size, on paving, a clearing, gravel or a tree's soil" {
+  drains = [drain(6, 3, 0.4), drain(6, 8, 0.5), drain(9, 12, 1.5), drain(3, 7.6, 0.2)]
+  plot = with_window(Plot { ..rectangle(12, 16, [tree(3, 8, 0.8)]), drains }, 6, 0)
+  picture = picture_of(plan.design(plot, Style { narrowest_bed: 5 }))
+  for cover in drains {
+    for i in 0..8 {
+      outward = direction(tau * F64(i) / 8) * cover.radius
+      expect picture.at(cover.center + outward * 0.97)?.color == palette.iron
+      expect picture.at(cover.center + outward * 1.03)?.color != palette.iron
+    }
+  }
+}
+
+test "a wall stands on a drain cover, and a hedge hides the part of one that is just behind it" {
+  drains = [drain(3, 16, 1), drain(3, 7.8, 0.2)]
+  plot = with_window(Plot { ..rectangle(12, 16), drains }, 6, 0, 12)
+  picture = picture_of(plan.design(plot, Style { bed_area: 1000 }))
+  expect picture.classes(point(3, 15.9), [0]) == ["drain"]
+  expect picture.classes(point(3, 16.1), [0]) == ["wall"]
+  expect picture.classes(point(3, 7.65), [0]) == ["hedge"]
+  expect picture.classes(point(3, 7.8), [0]) == ["drain"]
 }
