@@ -35,4 +35,14 @@ grep -q 'Hidden from the window' summary
 cmp summary view_summary
 grep -q "^$(grep -c 'class="bed"' view.svg) beds" summary
 
+# The same, with 3,000 drain covers all over it, in the finest pattern and in the view.
+drains=$(awk 'BEGIN {
+  for (i = 0; i < 3000; i++) printf "%s{\"at\":[%d,%d]}", (i ? "," : ""), i % 401 - 200, i * 37 % 397 - 198
+}')
+sed "s/\"trees\"/\"drains\": [$drains], \"trees\"/" window.json > drains.json
+draw drains.json --swing 60 --bed-area 4 --path-width 0.6 --narrowest-bed 0.5 --spacing 0.15
+grep -q 'Beds left as gravel for drain covers' summary
+[ "$(grep -c 'class="drain"' plan.svg)" -eq 3000 ]
+"$PROGRAM" drains.json --swing 60 --view | grep -c 'class="drain"' > /dev/null
+
 "$PROGRAM" --help | grep -q usage
