@@ -35,7 +35,8 @@ wall. A tree's radius is the ground that it needs to itself, and `trees` may be 
 
 Without `--bed-area`, the beds cover at least 40% of what they would in the plainest pattern, which
 is that of `--bed-area 10000`. If the size that suits the plot falls short of that, it's raised by a
-quarter at a time until it doesn't. A `--bed-area` that you give is used however little it plants.
+quarter at a time until it doesn't. That holds both before and after drain covers take their beds from
+each pattern. A `--bed-area` that you give is used however little it plants.
 
 The numbers of beds and plants also go to standard error. Ground that has room for a path, but that no
 path reaches, is cut off. If there's 5 m² or more of it, the next line says how much.
@@ -67,6 +68,21 @@ The view is in true perspective from your eye, looking along the axis and tilted
 every bed that isn't hidden. So a low window on a wide garden gives a stretched picture. Hedges are
 0.4 m high, and walls 2.5 m. Heights do count there, so it may show a hidden bed over a wall.
 
+## Drain covers
+The plot may have `"drains": [{ "at": [17, 3], "radius": 0.3 }]`. The radius is above 0 and at most
+2 m, and 0.3 if it's left out. A cover's center is inside the boundary or on it. Covers may overlap
+each other, a tree or a wall.
+
+A bed that would overlap a cover, hedge included, is left as gravel, and so is its twin. A basin that
+would overlap one is left out. Only touching isn't overlapping. Paths and clearings may run over a
+cover, and it doesn't move the axis, change the mirrored area or block your sight. The pattern stays
+as it is too, unless the covers would leave it short of the 40% above.
+
+The plan and the view show each cover as an iron-gray disc, at its true size. If covers cost any beds,
+the last line on standard error says how many, twins included.
+
+    Beds left as gravel for drain covers: 2.
+
 ## How sure it is
 **Checked on every run,** before anything is written. A plan that broke one of these rules would stop
 the program.
@@ -77,6 +93,7 @@ the program.
 - Every bed has a twin that is its mirror image, with the same flower and plants.
 - Every bed is as wide as `--narrowest-bed` somewhere, to within 4 cm.
 - No bed is outside the walls, or touches a path, a tree or a basin.
+- No bed or its hedge overlaps a drain cover by more than 2 µm.
 - Each bed has a different flower from the bed nearest to it, not counting its twin. If several are
   equally near, to within 5 cm, one that differs is enough.
 - With a window, the axis passes through it, and is within the swing of square to its wall.
@@ -89,11 +106,13 @@ a plan at all, and that the plan has any beds.
 **Proved,** about the plan as it's worked out. Reading the plot from its file, and writing the plan
 and its totals into the SVG, are only tested.
 - The hedge total equals the number of plant marks.
+- No basin overlaps a drain cover by more than 1 µm. Measuring the distance between them is only tested.
 - Each flower's row in the legend counts just that flower's beds and plants, and the rows add up to
   the totals. The rows' areas are only tested.
 - Without `--bed-area`, the pattern that is chosen covers at least 40% of what the plainest does, or
-  40% of the ground that it's laid out on. That this is all the ground that paths reach, and that the
-  finished plan keeps all of the pattern's beds, are only tested.
+  40% of the ground that it's laid out on. Beds that drain covers take count in neither pattern. That
+  this is all the ground that paths reach, and that the finished plan keeps all of the pattern's
+  other beds, are only tested.
 
 **Only tested,** mostly on random plots, including Ls, Ts and Us.
 - No other axis mirrors over 1% more, give or take 0.3 m², on Ls, Ts and Us of up to 280 m. On six
@@ -103,15 +122,20 @@ and its totals into the SVG, are only tested.
   window are right. The key lists only what the plan has.
 - The view is in true perspective, takes in the beds that aren't hidden, and draws nothing behind the
   eye. Where a line from the eye first meets a hedge, flowers, a wall or a tree, the view shows that.
+- Drain covers take just the basins and the pairs of beds that overlap them, and the line about them
+  is right. They change neither the axis, the mirrored area nor which beds are hidden, and change the
+  pattern only to keep its 40%. Each is drawn where it lies, at its true size.
+- Without drain covers, two of the examples get the same plan as before there were covers, byte for
+  byte, and one the same view.
 - "No path fits between" suggests a smaller `--path-width` only if 0.6 would join the two entrances.
 - The cut-off ground is that which no path can reach, in woods and behind slits, and its figure is
   right. A plain court gets the same axis as it would alone, whatever is cut off behind it.
 - Wherever paths reach and leave room for a bed and its twin, there is one, if it would be 8 cm wider
-  than `--narrowest-bed`.
+  than `--narrowest-bed` and no drain cover takes it.
 - Plants stand evenly on their own bed's hedge, which has no hole, and no two share a place.
 - Beds that face each other across a path have different flowers.
-- A tree in the open has a walk around it, and a basin at its mirror image. No basin lies on a path,
-  a tree, a wall or another basin.
+- A tree in the open has a walk around it, and a basin at its mirror image unless a drain cover is
+  there. No basin lies on a path, a tree, a wall or another basin.
 - The SVG shows the plan's paths, outlines, colors and plants, and each cell of the legend is right.
 - The way in from an entrance is the shortest straight one, even past a tree. It leads on through a
   porch or an alcove to the yard behind.
