@@ -39,3 +39,49 @@
 
 The other named gaps did no harm when tried: 2 cm between joined paths, 4 and 8 cm on a bed's width,
 and 5 cm between beds that are equally near.
+
+## 2027-01-09, independent review
+
+### What I tried
+- 48,000 generated plots through the built program, most with a window, drain covers or both, as a
+  plan, as a view, and again without the covers or the window. None panicked. A separate reader of the
+  SVG found no bed on a cover, and no wrong total.
+- On 17,000 plans, that reader also worked out the hidden beds, the mirrored area, the cut-off ground
+  and any ground left unplanted. On 9,000 it checked the 40% rule, and compared swings. 12,000 plots
+  were run again flipped and moved. I looked at about 20 views and 70 plans.
+- The edges of the limits on covers, windows and swings, odd JSON, and an output that can't be written.
+  The slowest plot was a round wall of 3,000 corners, as a view with `--swing 60` (13 s).
+
+### Bugs
+1. **A cut-off alley goes unreported, depending on how the plot lies, and may count as mirrored.**
+   `{"boundary":[[0,0],[0,28],[18,28],[18,0.9],[18.9,0.9],[18.9,28],[19.8,28],[19.8,0]],"entrances":[[9,0]]}`
+   A gap of 0.9 m leads to an alley that is as wide. Its corner has room for a path, so by README.md
+   and NOTES.md the alley is cut off. With x and y swapped the program agrees: "No path reaches about
+   25 m²", and 502 m² are mirrored. As given, there was no such line, and the legend had 524 m², more
+   than the whole court's 504.
+   `{"boundary":[[0,0],[13,0],[13,18],[0.9,18],[0.9,18.9],[13,18.9],[13,19.8],[0,19.8]],"entrances":[[0,9]]}`
+   Here the legend rightly left the alley out, but the line for its 12 m² was missing. It was missing
+   for 146 of 9,000 plots of this shape. In those that I looked at, the beds were unharmed.
+
+### For the owner to decide
+- **Should the axis swing toward beds that are behind the eye?** You asked that the view take in every
+  bed that isn't hidden, but NOTES.md leaves out those behind the eye, and nothing warns of it. With
+  `{"boundary":[[0,0],[12,0],[12,8],[10,8],[10,33],[0,33]],"entrances":[[5,0]],"window":{"at":[10,8]}}`
+  and `--swing 15`, there are 12 beds, none is hidden, and the view shows none. 74 of the 48,000 views
+  lacked a bed. Those that I looked at had a swing, or a window on a corner that juts into the plot.
+- **Should you be told when a cover changes the pattern?** This is NOTES.md's open question, and it
+  happened in 61 of the 48,000.
+  `{"boundary":[[0,0],[13,0],[13,22],[0,22]],"entrances":[[0,10.75]],"trees":[{"at":[8,14],"radius":1},{"at":[6,11],"radius":2.5},{"at":[10,19],"radius":0.3}],"window":{"at":[0,11]}}`
+  has 18 beds. One cover at `[12,8]` leaves 12, in a new pattern of about the same area, and the only
+  word of it is "Beds left as gravel for drain covers: 2."
+- **Should a door in the side of a passage lead to the larger court?** NOTES.md's 0.3 m from the walls
+  can rule that out, so the nearer end wins. With
+  `{"boundary":[[0,0],[12,0],[12,16],[0.9,16],[0.9,22],[3,22],[3,25],[0,25]],"entrances":[[0,20]]}`
+  the door serves a yard of 9 m², and the 192 m² garden is reported as cut off and gets no bed. With
+  the door at `[0,18]` it gets 16.
+- **Should "No bed fits" come when covers took every bed?** It does, as NOTES.md says, and advises
+  narrower paths or beds, though the beds did fit. Covers at `[2,3]` and `[2,8]` do it in a yard of
+  6 by 11 m with its door at `[3,0]`.
+
+The other named gaps did no harm when tried. Where a gap is exactly as wide as a path, or a door is
+exactly midway between two courts, flipping or moving the plot can change what's reached or refused.
