@@ -65,8 +65,10 @@ Up to two more lines go to standard error, after the others. The first comes if 
     Hidden from the window: 14 of 16 beds.
 
 The view is in true perspective from your eye, looking along the axis and tilted down, and takes in
-every bed that isn't hidden. So a low window on a wide garden gives a stretched picture. Hedges are
-0.4 m high, and walls 2.5 m. Heights do count there, so it may show a hidden bed over a wall.
+every bed that isn't hidden or behind you. So a low window on a wide garden gives a stretched picture.
+With `--swing`, or a window on a corner that juts into the plot, some or all of the beds may be behind
+you, and no message says so. Hedges are 0.4 m high, and walls 2.5 m. Heights do count in the view, so
+it may show a hidden bed over a wall.
 
 ## Drain covers
 The plot may have `"drains": [{ "at": [17, 3], "radius": 0.3 }]`. The radius is above 0 and at most
@@ -84,10 +86,18 @@ the last line on standard error says how many, twins included.
     Beds left as gravel for drain covers: 2.
 
 ## How sure it is
+The checks and proofs below are about the plan as it's worked out. These parts, which they rely on, are
+only tested:
+- reading your plot and your options, and drawing the plan, its totals and the view
+- measuring: distances, areas, angles, the gaps between walls, what lies inside an outline, mirroring,
+  and which beds are nearest
+
 **Checked on every run,** before anything is written. A plan that broke one of these rules would stop
-the program.
+the program, and it's proved that no such plan is drawn (src/rules.stet states the rules). That a plot
+gets a plan at all, and that the plan has any beds, are only tested.
 - Every entrance connects to every path. Paths connect if their center lines come within 2 cm.
-- No path runs through a tree or a wall.
+- No path runs through a tree or a wall. Walls may narrow the way in from an entrance, so there only
+  the center line has to stay inside them.
 - After its first 0.6 m, the way in from an entrance passes between no walls that are less than 0.6 m
   apart, to within 2 mm.
 - Every bed has a twin that is its mirror image, with the same flower and plants.
@@ -98,21 +108,15 @@ the program.
   equally near, to within 5 cm, one that differs is enough.
 - With a window, the axis passes through it, and is within the swing of square to its wall.
 
-It's proved that only a plan which keeps these rules is drawn, as a plan or as a view (src/rules.stet
-states them). The proof takes the measuring on trust: distances, angles, the gaps between walls, what
-lies inside an outline, mirroring, and which beds are nearest are only tested. So is that a plot gets
-a plan at all, and that the plan has any beds.
-
-**Proved,** about the plan as it's worked out. Reading the plot from its file, and writing the plan
-and its totals into the SVG, are only tested.
+**Proved.**
 - The hedge total equals the number of plant marks.
-- No basin overlaps a drain cover by more than 1 µm. Measuring the distance between them is only tested.
+- No basin overlaps a drain cover by more than 1 µm.
 - Each flower's row in the legend counts just that flower's beds and plants, and the rows add up to
   the totals. The rows' areas are only tested.
-- Without `--bed-area`, the pattern that is chosen covers at least 40% of what the plainest does, or
-  40% of the ground that it's laid out on. Beds that drain covers take count in neither pattern. That
-  this is all the ground that paths reach, and that the finished plan keeps all of the pattern's
-  other beds, are only tested.
+- Without `--bed-area`, the chosen pattern's beds cover at least 40% as much as the plainest pattern's,
+  or else 40% of the ground that it's laid out on. Both patterns are measured after drain covers have
+  taken their beds. It's only tested that the pattern is laid out on all the ground that paths reach,
+  and that every bed which was measured ends up in the plan.
 
 **Only tested,** mostly on random plots, including Ls, Ts and Us.
 - No other axis mirrors over 1% more, give or take 0.3 m², on Ls, Ts and Us of up to 280 m. On six
@@ -120,8 +124,9 @@ and its totals into the SVG, are only tested.
 - Nor does any other axis through the window, within the swing, on the same Ls, Ts and Us.
 - The window gets the right wall, the right beds are hidden and hatched, and the two lines about the
   window are right. The key lists only what the plan has.
-- The view is in true perspective, takes in the beds that aren't hidden, and draws nothing behind the
-  eye. Where a line from the eye first meets a hedge, flowers, a wall or a tree, the view shows that.
+- The view is in true perspective. It draws nothing behind the eye, and takes in every other bed that
+  isn't hidden. Where a line from the eye first meets a hedge, flowers, a wall or a tree, the view
+  shows that.
 - Drain covers take just the basins and the pairs of beds that overlap them, and the line about them
   is right. They change neither the axis, the mirrored area nor which beds are hidden, and change the
   pattern only to keep its 40%. Each is drawn where it lies, at its true size.
@@ -138,7 +143,8 @@ and its totals into the SVG, are only tested.
   there. No basin lies on a path, a tree, a wall or another basin.
 - The SVG shows the plan's paths, outlines, colors and plants, and each cell of the legend is right.
 - The way in from an entrance is the shortest straight one, even past a tree. It leads on through a
-  porch or an alcove to the yard behind.
+  porch or an alcove to the yard behind. A door in the side of a narrow passage may lead only to the
+  passage's nearer end.
 - A gap of 0.6 m is enough for a way in, wherever the plot lies, and a narrower one is named as the
   reason for a refusal.
 - Bad plots are refused, and those with room for their paths get a plan.
