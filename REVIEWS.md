@@ -85,3 +85,54 @@ and 5 cm between beds that are equally near.
 
 The other named gaps did no harm when tried. Where a gap is exactly as wide as a path, or a door is
 exactly midway between two courts, flipping or moving the plot can change what's reached or refused.
+
+## 2027-01-09, second independent review
+
+### What I tried
+- 32,000 generated plots of other kinds than before: mazes of courts and gaps from 2 cm wide, spiky
+  stars, doors on corners, up to six doors, trees from 0.1 mm to 40 m, some outside the walls, and
+  options at their limits. None panicked.
+- 20,000 of them were run again, turned by any angle, listed backward, with extra corners along their
+  walls, or with a window. The refusal, the cut-off ground and, but for a window, the mirrored area
+  held, except twice, where a tree left exactly a path's room.
+- The other 12,000 got the same paths, beds, plants and messages as from the build before windows
+  (rule 10). About 4,000 were given a window, and got the same bytes as from the build before drain
+  covers (rule 12). On their 8,000 plans, spot checks found no hole in a hedge and no bare ground.
+- By hand: porches, bent passages and chains of courts, and about 20 views, most from 2 to 2.6 m up.
+- A plot from a pipe, with a byte order mark, in UTF-16 or given twice, a plan saved through a link,
+  and several runs saving to one file at once. The slowest input was the view of 3,000 trees (10 s).
+
+### Bugs
+1. **A long, bent passage is taken for the largest court, and the garden gets no beds.**
+   `{"boundary":[[0,0],[5.55,0],[5.55,-1],[-3,-1],[-3,20],[-4.5,20],[-4.5,-2.5],[14,-2.5],[14,-1],[6.45,-1],[6.45,0],[12,0],[12,16],[0,16]],"entrances":[[6,-2.5]]}`
+   The door opens on an L-shaped passage of 59 m², 1.5 m wide, and faces a 0.9 m gate into a garden of
+   192 m². By NOTES.md a second approach leads straight to the largest court, which is the garden. With
+   the passage's arm ending at y = 10 in place of 20, it does, and there are 16 beds. As given, there
+   were 0 beds, and "No path reaches about 192 m²". With a second door at `[0,8]`, the shorter passage
+   got 14 beds, and the longer was refused: "no path fits between entrance 1 and entrance 2".
+2. **A porch no longer leads to its yard if another door faces a larger court, so the plot is refused.**
+   `{"boundary":[[0,0],[5.55,0],[5.55,-1],[4,-1],[4,-3],[8,-3],[8,-1],[6.45,-1],[6.45,0],[12,0],[12,7.6],[13,7.6],[13,0],[30,0],[30,16],[13,16],[13,8.4],[12,8.4],[12,16],[0,16]],"entrances":[[6,-3],[0,8]]}`
+   Door 1 is in the yard's porch. Door 2 is in the yard itself, across from a 0.8 m gate to a larger
+   court. README.md says that a way in "leads on through a porch or an alcove to the yard behind", so
+   the doors can be joined, and there should be a plan. There is one with the gate walled up (18 beds),
+   or with door 2 at `[0,15]` (16 beds). As given, it exited with 1: "no path fits between entrance 1
+   and entrance 2". NOTES.md promises a second approach only to the largest court, so its wording
+   allows this, and README.md's doesn't.
+3. **In the view, a door in a finely surveyed wall shrinks to a slit.**
+   `{"boundary":[[0,0],[12,0],[12,10],[6.1,10],[5.9,10],[0,10]],"entrances":[[6,10]],"window":{"at":[6,0]}}`
+   The view has to show the same garden as the plan, where the doorway is 1 m wide. Without the two
+   corners in the middle of the far wall, it's 1 m wide in the view too. As given, `--view` drew it
+   0.2 m wide. A round wall of 360 corners, 14 m across, also got a slit. Only the picture is wrong.
+
+### For the owner to decide
+- **May a way in squeeze between a wall and a tree?** Rule 1 measures only from wall to wall, and only
+  the center line has to stay inside the walls, so half a path's width can be enough. With
+  `{"boundary":[[0,0],[12,0],[12,16],[0,16]],"entrances":[[0,0]],"trees":[{"at":[0.85,0.6],"radius":0.5}]}`
+  and `--path-width 0.6`, the only way in passes through 0.35 m, and there's a plan with no warning.
+- **Should a blocked entrance suggest a smaller `--path-width` when that can't help?** You had this
+  advice dropped from two other refusals. With a tree of radius 1 at `[6,0.5]`, over a door at `[6,0]`,
+  it comes even with `--path-width 0.6`, which is the least. Of 3,754 generated plots that got the
+  advice, 2,490 were refused in the same words at 0.6.
+- **How near to a slanted wall is "on the boundary" for a cover?** It's 1 µm, where a door gets 0.3 m.
+  On the wall from `[0,0]` to `[21,1]` of README.md's plot, a cover at `[7,0.333]` is a third of a
+  millimeter out, and is refused as outside.
