@@ -487,3 +487,18 @@ test "drain covers on a basin and on the avenue cost no beds, and hide none" wit
     expect ran.stderr == "12 beds, 396 hedge plants\nHidden from the window: 1 of 12 beds.\n"
   })
 }
+
+// An L-shaped passage of 59 m², with a gate of 0.9 m to a garden of 192 m².
+const garden_behind_ell = `{"boundary":[[0,0],[5.55,0],[5.55,-1],[-3,-1],[-3,20],[-4.5,20],`
+  + `[-4.5,-2.5],[14,-2.5],[14,-1],[6.45,-1],[6.45,0],[12,0],[12,16],[0,16]],"entrances":[E]}`
+
+test "a door in a long, bent passage leads on to the garden that it faces" with scenarios {
+  with_tool(() => {
+    (doors, stderr) = each(
+      ("[6,-2.5]", "8 beds, 326 hedge plants\n"),
+      ("[6,-2.5],[0,8]", "14 beds, 512 hedge plants\n"),
+    )
+    expect run_command("- -o plan.svg", input: garden_behind_ell.replace("E", doors))
+      == CommandResult { exit_code: 0, stderr }
+  })
+}
