@@ -1,4 +1,5 @@
 // Whole gardens, drawn at random, for the tests of every module.
+import math { pi }
 import random
 import ./geometry { Point, Polygon, point }
 import ./network
@@ -130,5 +131,48 @@ pub fn court_with_annex(seed: Int) -> Annexed {
     cut_off: annex.area(),
     gap_area: gap * (low - far.y) + if has_tree { 0.5 } else { 0.0 },
     style: Style { path_width: 0.6 + 0.6 * rng.float() },
+  }
+}
+
+// Returns a passage that is an L or a U, and a garden with this many times as much ground, which
+// may have a tree and a narrow wing. Each has a door across from the gate between them, and the
+// passage's is the first.
+pub fn passage_and_garden(edit rng: random.Rng, share: F64) -> Plot {
+  width = 1.2 + 1.8 * rng.float()
+  (side, bottom) = (5 + width, -1 - width)
+  left_arm = 10 + 25 * rng.float()
+  right_arm = if rng.chance(0.5) { 0.1 } else { 25 * rng.float() + 0.1 }
+  ground = share * width * (2 * side + left_arm + right_arm)
+  wing = if rng.chance(0.5) { 0.1 } else { 8 * rng.float() + 0.1 }
+  tree_area = if ground > 45 and rng.chance(0.5) { pi * 0.8 * 0.8 } else { 0.0 }
+  depth = (ground + tree_area - 0.5 * wing) / 8
+  passage: List<(F64, F64)> = [
+    (-0.45, -1),
+    (-5, -1),
+    (-5, left_arm - 1),
+    (-side, left_arm - 1),
+    (-side, bottom),
+    (side, bottom),
+    (side, right_arm - 1),
+    (5, right_arm - 1),
+    (5, -1),
+    (0.45, -1),
+  ]
+  garden: List<(F64, F64)> = [
+    (0.45, 0),
+    (4, 0),
+    (4, depth),
+    (2.5, depth),
+    (2.5, depth + wing),
+    (2, depth + wing),
+    (2, depth),
+    (-4, depth),
+    (-4, 0),
+    (-0.45, 0),
+  ]
+  Plot {
+    boundary: samples.polygon(passage + garden),
+    entrances: [point(0, bottom), point(0, depth)],
+    trees: if tree_area > 0 { [tree(2, depth / 2, 0.8)] } else { [] },
   }
 }

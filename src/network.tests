@@ -261,3 +261,21 @@ test "a porch's gate of just 0.6 m leads on to the yard, wherever the plot lies"
   var rng = random.new(seed)
   expect refusal(samples.placed_anywhere(porch(0.6), edit rng), 1) is none
 }
+
+// Whether the paths from one door, with no others, take in the walk that passes another.
+fn leads_past(plot: Plot, door: Point, other: Point) -> Bool {
+  paths = from_entrances(Plot { ..plot, entrances: [door] }, 1)
+  paths.any(path => path.kind == :walk and path.shape.distance_to(other) < 0.01)
+}
+
+test "a door leads through a gate just if there's as much ground behind it, in any shape" (
+  seed: Int,
+) {
+  var rng = random.new(seed)
+  for share in [0.7, 0.995, 1, 1.005, 1.1 + 3 * rng.float()] {
+    plot = samples.placed_anywhere(gardens.passage_and_garden(edit rng, share), edit rng)
+    (in_passage, in_garden) = (plot.entrances[0], plot.entrances[1])
+    expect leads_past(plot, in_passage, in_garden) == (share >= 1)
+    expect leads_past(plot, in_garden, in_passage) == (share <= 1)
+  }
+}
