@@ -4,6 +4,8 @@ import graph
 import math { pi }
 import ./axis { Axis }
 import ./geometry { Point, Polygon, Segment, Span, distance, point, touching }
+import ./plot { Tree }
+import ./strips
 
 // The ground between two lines in one row. The lines are named by their positions.
 data Tile { left: Int, right: Int, id: Size }
@@ -11,7 +13,13 @@ data Tile { left: Int, right: Int, id: Size }
 data Row { low: F64, high: F64, tiles: List<Tile> }
 
 // The lines and the rows are in the frame of `turn`, in which no line is level.
-pub type Pieces { turn: Axis, lines: List<Segment>, rows: List<Row>, piece_of_tile: List<Size> }
+pub type Pieces {
+  turn: Axis,
+  lines: List<Segment>,
+  rows: List<Row>,
+  piece_of_tile: List<Size>,
+  neighbors: Map<Size, Set<Size>>,  // the pieces that are across a cut from each
+}
 
 pub fn Pieces.new(outline: Polygon, cuts: [Segment]) -> Pieces {
   turn = turn_off_level(outline.edges() + cuts)
@@ -36,7 +44,8 @@ pub fn Pieces.new(outline: Polygon, cuts: [Segment]) -> Pieces {
     rows.push(row)
   }
 
-  Pieces { turn, lines, rows, piece_of_tile: sets.labels(count) }
+  piece_of_tile = sets.labels(count)
+  Pieces { turn, lines, rows, piece_of_tile, neighbors: neighbors_in(rows, piece_of_tile) }
 }
 
 // Returns the turn that leaves the lines as far from level as they can all be.
@@ -99,6 +108,20 @@ fn join_rows(edit sets: graph.UnionFind, lines: [Segment], below: Row, above: Ro
   }
 }
 
+fn neighbors_in(rows: [Row], piece_of_tile: [Size]) -> Map<Size, Set<Size>> {
+  var neighbors = Map<Size, Set<Size>>()
+  for row in rows {
+    for i in 1..row.tiles.size {
+      if row.tiles[i - 1].right != row.tiles[i].left { continue }
+      (a, b) = (piece_of_tile[row.tiles[i - 1].id], piece_of_tile[row.tiles[i].id])
+      neighbors.get_or_insert(a, Set()).add(b)
+      neighbors.get_or_insert(b, Set()).add(a)
+    }
+  }
+
+  neighbors
+}
+
 // Returns the number of the piece that holds the point, or none if that's outside.
 pub fn Pieces.at(self, place: Point) -> Size? {
   p = @turn.to_frame(place)
@@ -111,20 +134,39 @@ pub fn Pieces.at(self, place: Point) -> Size? {
   @piece_of_tile[tile.id]
 }
 
-// Returns the pieces that the first ones lead to across the cuts, without entering an avoided one.
-pub fn Pieces.flooded(self, first: Set<Size>, avoided: Set<Size>) -> Set<Size> {
-  var sets = graph.UnionFind.new()
+// Returns the area of each piece by its number, without the trees. Those are measured in strips
+// that are at most this thick.
+pub fn Pieces.areas(self, trees: [Tree], thickest: F64) -> List<F64> {
+  turned = trees.map(tree => Tree { ..tree, center: @turn.to_frame(tree.center) })
+  var areas = List.filled(@piece_of_tile.size, 0.0)
   for row in @rows {
-    for i in 1..row.tiles.size {
-      (a, b) = (@piece_of_tile[row.tiles[i - 1].id], @piece_of_tile[row.tiles[i].id])
-      is_open = not avoided.has(a) and not avoided.has(b)
-      if is_open and row.tiles[i - 1].right == row.tiles[i].left { _ = sets.union(a, b) }
+    count = ((row.high - row.low) / thickest).ceil().to_int() else panic("a row has a height")
+    for k in 0..count {
+      thickness = (row.high - row.low) / F64(count)
+      y = row.low + thickness * (F64(k) + 0.5)
+      near = turned.filter(tree => (tree.center.y - y).abs() < tree.radius)
+      for tile in row.tiles {
+        free = strips.without_circles([tile.span_at(@lines, y)], near, y)
+        areas[@piece_of_tile[tile.id]] += thickness * free.sum(span => span.high - span.low)
+      }
     }
   }
 
-  groups = sets.labels(@piece_of_tile.size)
-  reached = Set.of(first.map(piece => groups[piece]))
-  Set.of(@piece_of_tile.filter(piece => reached.has(groups[piece])))
+  areas
+}
+
+// Returns the first pieces, and those that they lead to across the cuts without entering an avoided
+// one.
+pub fn Pieces.flooded(self, first: Set<Size>, avoided: Set<Size>) -> Set<Size> {
+  var reached = Set<Size>(), waiting = first.keys()
+  while waiting.pop() is some(piece) {
+    if reached.has(piece) { continue }
+    reached.add(piece)
+    across = @neighbors.get(piece) else continue
+    waiting.extend(across.difference(avoided).keys())
+  }
+
+  reached
 }
 
 // Returns the outlines of these pieces together. That of a hole runs clockwise.

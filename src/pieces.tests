@@ -1,5 +1,5 @@
 import random
-import ./samples { is_near, rectangle }
+import ./samples { is_near, rectangle, tree }
 
 fn cut(x1: F64, y1: F64, x2: F64, y2: F64) -> Segment {
   Segment { start: point(x1, y1), end: point(x2, y2) }
@@ -28,6 +28,13 @@ test "a ring of cuts leaves a hole" {
   pieces = Pieces(rectangle(10, 6).boundary, samples.square(3, 3).edges())
   expect areas_at(pieces, 1, 1) == ["-4.000", "60.000"]
   expect areas_at(pieces, 4, 4) == ["4.000"]
+}
+
+test "a piece's area leaves out the trees, once where they overlap" {
+  pieces = Pieces(rectangle(10, 6).boundary, [cut(4, 0, 4, 6)])
+  areas = pieces.areas([tree(4, 3, 1), tree(4, 3, 0.5), tree(10, 6, 2)], 0.01)
+  expect is_near(areas[piece_at(pieces, 1, 1)], 24 - pi / 2, 0.002)
+  expect is_near(areas[piece_at(pieces, 6, 1)], 36 - pi / 2 - pi, 0.002)
 }
 
 test "a flood crosses cuts, but stops at a piece that is avoided" {

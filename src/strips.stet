@@ -44,8 +44,13 @@ fn spans_at(outlines: [Polygon], unusable: [Tree], y: F64) -> List<Span> {
   var xs = outlines[0].crossings(y)
   for outline in outlines[1..] { xs.append(outline.crossings(y)) }
   xs.sort_by(x => x)
-  var spans = List.filled_by(xs.size / 2, i => Span { low: xs[2 * i], high: xs[2 * i + 1] })
-  for circle in unusable {
+  spans = List.filled_by(xs.size / 2, i => Span { low: xs[2 * i], high: xs[2 * i + 1] })
+  without_circles(spans, unusable, y)
+}
+
+// Returns what the circles leave of spans that lie along the level line at y.
+pub fn without_circles(take spans: List<Span>, circles: [Tree], y: F64) -> List<Span> {
+  for circle in circles {
     rise = y - circle.center.y
     if rise.abs() >= circle.radius { continue }
     half = (circle.radius * circle.radius - rise * rise).sqrt()
