@@ -21,9 +21,10 @@
    that the plainest pattern would. Beds that drain covers take count in neither.
 9. The view shows the same garden as the plan, with each bed where my eye would find it.
 10. Without a window or drain covers, I get the same axis, paths, beds and plants as before there
-    were windows.
+    were windows, unless a fault in them has been fixed.
 11. No bed or basin lies on a drain cover. A bed includes its hedge, and may touch a cover.
-12. Without drain covers, I get the same plan, view and messages as before there were covers.
+12. Without drain covers, I get the same plan, view and messages as before there were covers, unless
+    a fault in them has been fixed.
 
 ## Other rules
 - Usable ground is the plot without its trees, its cut-off ground and the 1 m around each entrance.
@@ -60,6 +61,9 @@
   entrance to that court, if its center line can stay 0.3 m from the walls. It may cut through beds,
   and its mirror image is then a strip of gravel. A court that no entrance can reach doesn't count as
   the largest.
+- The largest court is the one with the most ground, whatever its shape. Its trees don't count, and its
+  narrow wings and passages do. Courts within 0.02% of each other tie. A door then leads on from its
+  own court to the other, or to the nearest of several.
 - Ground that has no mirror image, such as one wing of an uneven L, is gravel, with a walk along its
   walls.
 - Cut-off ground is gravel, and so is its mirror image. The pattern is laid out as if a wall closed

@@ -1,6 +1,6 @@
 // The paths, and how they join each other and the entrances.
 import graph
-import ./cell { Cell }
+import ./courts { Court }
 import ./geometry { Capsule, Point, Segment, touching }
 import ./ground { Ground }
 import ./nearby { Index }
@@ -84,14 +84,16 @@ fn approaches_and_walks(plot: Plot, width: F64) -> List<Path> {
   walks = Ground.whole(plot, width).walks()
   if walks.is_empty() { fail AccessError.no_room }
 
-  var paths = List<Path>()
-  for i, entrance in plot.entrances {
-    paths.push(Path.along(way_in(plot, walks, entrance, i + 1, width), :approach, width))
-  }
+  firsts =
+    List.filled_by(plot.entrances.size, i => way_in(plot, walks, plot.entrances[i], i + 1, width))
+  paths = all_along(firsts, :approach, width) + all_along(walks, :walk, width)
+  largest_first = courts.largest_first(plot, walks, width)
+  leads = firsts.map(first => lead_of(plot, largest_first, first, width))
+  paths + all_along(ways_to_largest_court(leads, paths), :approach, width)
+}
 
-  paths.append(walks.map(line => Path.along(line, :walk, width)))
-  paths.append(approaches_to_largest_court(plot, paths, width))
-  paths
+fn all_along(lines: [Segment], kind: Kind, width: F64) -> List<Path> {
+  lines.map(line => Path.along(line, kind, width))
 }
 
 // Returns the shortest straight way from an entrance to a walk.
@@ -120,35 +122,47 @@ fn sees_through_slit(plot: Plot, walks: [Segment], entrance: Point, width: F64) 
   })
 }
 
-// The nearest walk may only go around a porch, or a corner behind a tree. This returns a longer
-// approach from such an entrance, if there is a straight one. The paths begin with the approaches.
-fn approaches_to_largest_court(plot: Plot, paths: [Path], width: F64) -> List<Path> {
-  groups = joined_groups(paths)
-  var courts = Map<Int, List<Segment>>()
-  for i, path in paths {
-    if path.kind == :walk { courts.get_or_insert(groups[i], []).push(path.shape.line) }
+// Where an entrance would lead if it were the only one: to a court of this area, by a longer
+// approach unless its first one ends there.
+data Lead { area: F64, longer: Segment? }
+
+// The nearest walk may only go around a porch, or a corner behind a tree. So an entrance leads on
+// to the largest court that a straight way gets to, and of several that tie, to the nearest. It
+// leaves its own court for one that ties, since either could measure larger.
+fn lead_of(plot: Plot, largest_first: [Court], first: Segment, width: F64) -> Lead {
+  own = largest_first.find_where(court => court.walks.any(walk => ends_on(first, walk)))
+    else panic("an approach ends on some court's walk")
+  var lead = Lead { area: largest_first[own].area, longer: none }
+  for i, court in largest_first {
+    if courts.is_smaller(court.area, lead.area) { break }
+    if i == own { continue }
+    way = lines_to(court.walks, first.start)
+        .first_where(way => is_open(plot, way, width) and clears_gates(plot, way))
+      else continue
+    if lead.longer is some(other) and other.length() <= way.length() { continue }
+    lead = Lead { area: court.area, longer: way }
   }
 
-  for court in courts.entry_list().sorted_by(court => -spanned_area(court.value)) {
-    var joined = Set.of([court.key]), approaches = List<Path>()
-    for i, entrance in plot.entrances {
-      if joined.has(groups[i]) { continue }
-      line = lines_to(court.value, entrance)
-          .first_where(way => is_open(plot, way, width) and clears_gates(plot, way))
-        else continue
-      approaches.push(Path.along(line, :approach, width))
-      joined.add(groups[i])
-    }
-
-    // A court that no entrance leads to is cut off, so it doesn't count as the largest.
-    if groups[..plot.entrances.size].any(group => joined.has(group)) { return approaches }
-  }
-
-  panic("an approach ends on some court's walk")
+  lead
 }
 
-fn spanned_area(walks: [Segment]) -> F64 {
-  Cell.around(walks.flat_map(walk => [walk.start, walk.end]))?.area() else 0
+fn ends_on(way: Segment, line: Segment) -> Bool { line.distance_to(way.end) <= touching }
+
+// Returns the longer approaches to the largest court that any entrance leads to, without any from
+// an entrance that is joined to it already. The paths begin with the first approaches.
+fn ways_to_largest_court(leads: [Lead], paths: [Path]) -> List<Segment> {
+  largest = leads.max_by(lead => lead.area)?.area else panic("a plot has an entrance")
+  groups = joined_groups(paths)
+  var sets = graph.UnionFind.new(), ways = List<Segment>()
+  for i, lead in leads {
+    way = lead.longer else continue
+    if courts.is_smaller(lead.area, largest) { continue }
+    walk = paths.find_where(path => ends_on(way, path.shape.line))
+      else panic("an approach ends on a walk")
+    if sets.union(groups[i], groups[walk]) { ways.push(way) }
+  }
+
+  ways
 }
 
 // Walls may narrow an approach, as in a passage, but trees may not.

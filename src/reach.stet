@@ -1,16 +1,12 @@
 // Finds the ground that is cut off: it has room for a path, but none from an entrance gets there.
 import ./axis { Axis }
-import ./geometry { Polygon, Segment }
+import ./courts { doubtful, uncrossed }
+import ./geometry { Polygon }
 import ./ground { Ground }
-import ./nearby { Index }
 import ./network { Path }
 import ./pieces { Pieces }
 import ./plot { Plot }
 import ./strips
-
-// A walk keeps a little more than it needs from each side, so it may miss a gap that is this much
-// wider than a path.
-const doubtful = 0.01
 
 // Cut-off ground is measured in strips that are at most this thick.
 const measuring_step = 0.05
@@ -50,18 +46,4 @@ pub fn of(
     cut_off_area: strips.slice([plot.boundary] + outlines, plot.trees, measuring_step)
       .sum(strip => strip.thickness * strip.spans.sum(span => span.high - span.low)),
   }
-}
-
-fn uncrossed(gaps: [Segment], lines: [Segment]) -> List<Segment> {
-  index = Index.of(gaps.map(gap => gap.bounds()))
-  var closed = List<Segment>(), crossed = Set<Int>()
-  for line in lines {
-    crossed.extend(index.overlapping(line.bounds()).filter(id => gaps[id].crosses(line)))
-  }
-
-  for id, gap in gaps {
-    if not crossed.has(id) { closed.push(gap) }
-  }
-
-  closed
 }
