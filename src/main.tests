@@ -502,3 +502,17 @@ test "a door in a long, bent passage leads on to the garden that it faces" with 
       == CommandResult { exit_code: 0, stderr }
   })
 }
+
+// A yard with a porch, and a gate of 0.8 m to a larger court.
+const yard_between_porch_and_court = `{"boundary":[[0,0],[5.55,0],[5.55,-1],[4,-1],[4,-3],[8,-3],`
+  + `[8,-1],[6.45,-1],[6.45,0],[12,0],[12,7.6],[13,7.6],[13,0],[30,0],[30,16],[13,16],[13,8.4],`
+  + `[12,8.4],[12,16],[0,16]],"entrances":[E]}`
+
+test "a porch leads on to its yard, though a door in the yard leads to a larger court"
+    with scenarios {
+  with_tool(() => {
+    plot = yard_between_porch_and_court.replace("E", each("[6,-3],[0,8]", "[0,8],[6,-3]"))
+    expect run_command("- -o plan.svg", input: plot)
+      == CommandResult { exit_code: 0, stderr: "30 beds, 1218 hedge plants\n" }
+  })
+}
