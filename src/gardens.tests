@@ -1,7 +1,8 @@
 // Whole gardens, drawn at random, for the tests of every module.
 import math { pi }
 import random
-import ./geometry { Point, Polygon, point }
+import ./axis { Axis }
+import ./geometry { Point, Polygon, Segment, point }
 import ./network
 import ./plan { Plan, Style, design }
 import ./plot { Plot, Tree }
@@ -175,4 +176,30 @@ pub fn passage_and_garden(edit rng: random.Rng, share: F64) -> Plot {
     entrances: [point(0, bottom), point(0, depth)],
     trees: if tree_area > 0 { [tree(2, depth / 2, 0.8)] } else { [] },
   }
+}
+
+// Returns a square yard, most of whose walls have a gate to a porch or to a larger court. Its doors
+// are in any of these, and often face a gate.
+pub fn courts_around_yard(edit rng: random.Rng, doors: Int) -> Plot {
+  var corners = List<Point>(), far_walls = List<Segment>()
+  for quarter in 0..4 {
+    (gate, half) = (0.35 + 0.1 * rng.float(), 1 + 2.5 * rng.float())
+    far = -5 - if rng.chance(0.5) { 2 + 2 * rng.float() } else { 8 + 12 * rng.float() }
+    left: List<Point> = if rng.chance(0.3) {
+      [point(-4, -4)]
+    } else {
+      [point(-4, -4), point(-gate, -4), point(-gate, -5), point(-half, -5), point(-half, far)]
+    }
+
+    turn = Axis { angle: F64(quarter) * pi / 2, offset: 0 }
+    side = (left + left.reversed().map(p => axis.flip(p))).map(p => turn.to_plot(p))
+    corners.extend(side[..side.size - 1])
+    far_walls.push(Segment { start: side[left.size - 1], end: side[left.size] })
+  }
+
+  entrances = List.filled_by(doors, _ => {
+    far_walls[rng.below(4)].at(if rng.chance(0.6) { 0.5 } else { 0.2 + 0.6 * rng.float() })
+  })
+
+  Plot { boundary: Polygon { corners }, entrances, trees: [] }
 }

@@ -279,3 +279,23 @@ test "a door leads through a gate just if there's as much ground behind it, in a
     expect leads_past(plot, in_garden, in_passage) == (share <= 1)
   }
 }
+
+test "doors that each lead to the same court when alone are never refused together" (seed: Int) {
+  set_time_limit(120s)
+  var rng = random.new(seed)
+  for count in [2, 3, 4, 6] {
+    plot = samples.placed_anywhere(gardens.courts_around_yard(edit rng, count), edit rng)
+    alone =
+      plot.entrances.map(door => (door, from_entrances(Plot { ..plot, entrances: [door] }, 1)))
+
+    // For each walk, the doors that lead to it.
+    var groups = List<List<Point>>()
+    for walk in alone.flat_map(((_, paths)) => paths.filter(path => path.kind == :walk)) {
+      groups.push_unique(alone.filter(((_, paths)) => paths.has(walk)).map(((door, _)) => door))
+    }
+
+    for entrances in groups {
+      expect from_entrances(Plot { ..plot, entrances }, 1) succeeds
+    }
+  }
+}
