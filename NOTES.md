@@ -25,6 +25,7 @@
 11. No bed or basin lies on a drain cover. A bed includes its hedge, and may touch a cover.
 12. Without drain covers, I get the same plan, view and messages as before there were covers, unless
     a fault in them has been fixed.
+13. Doors that each lead to the same court, when alone, are never refused together.
 
 ## Other rules
 - Usable ground is the plot without its trees, its cut-off ground and the 1 m around each entrance.
@@ -64,6 +65,8 @@
 - The largest court is the one with the most ground, whatever its shape. Its trees don't count, and its
   narrow wings and passages do. Courts within 0.02% of each other tie. A door then leads on from its
   own court to the other, or to the nearest of several.
+- With several doors, only the largest court that any of them leads to gets second approaches, one
+  from each court. If that leaves a door unjoined, every door gets the one that it would have alone.
 - Ground that has no mirror image, such as one wing of an uneven L, is gravel, with a walk along its
   walls.
 - Cut-off ground is gravel, and so is its mirror image. The pattern is laid out as if a wall closed

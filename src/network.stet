@@ -63,13 +63,19 @@ pub AccessError is Shown {
 // longer approaches come last.
 pub fn from_entrances(plot: Plot, width: F64) -> List<Path> {
   paths = approaches_and_walks(plot, width)
-  groups = joined_groups(paths)
-  if groups[..plot.entrances.size].find_where(group => group != groups[0]) is some(i) {
+  if first_apart(plot, paths) is some(i) {
     if narrowest_path_joins(plot, i) { fail AccessError.path_too_wide(i + 1) }
     fail AccessError.cut_off(i + 1)
   }
 
   joined_to_first(paths)
+}
+
+// Returns the position of the first entrance that isn't joined to entrance 1. The paths begin with
+// an approach for each.
+fn first_apart(plot: Plot, paths: [Path]) -> Int? {
+  groups = joined_groups(paths)
+  groups[..plot.entrances.size].find_where(group => group != groups[0])
 }
 
 // Whether the narrowest path would join the entrance at this position to the first.
@@ -89,7 +95,11 @@ fn approaches_and_walks(plot: Plot, width: F64) -> List<Path> {
   paths = all_along(firsts, :approach, width) + all_along(walks, :walk, width)
   largest_first = courts.largest_first(plot, walks, width)
   leads = firsts.map(first => lead_of(plot, largest_first, first, width))
-  paths + all_along(ways_to_largest_court(leads, paths), :approach, width)
+
+  // A longer approach may cut through beds, so the others are only laid if they're needed.
+  fewest = paths + all_along(ways_to_largest_court(leads, paths), :approach, width)
+  if first_apart(plot, fewest) is none { return fewest }
+  paths + all_along(leads.filter_map(lead => lead.longer), :approach, width)
 }
 
 fn all_along(lines: [Segment], kind: Kind, width: F64) -> List<Path> {
