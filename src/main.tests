@@ -516,3 +516,27 @@ test "a porch leads on to its yard, though a door in the yard leads to a larger 
       == CommandResult { exit_code: 0, stderr: "30 beds, 1218 hedge plants\n" }
   })
 }
+
+test "an alley with room for a path in its corner is cut off, whichever way the plot lies"
+    with scenarios {
+  with_tool(() => {
+    (survey, area, mirrored) = each(
+      (
+        `{"boundary":[[0,0],[0,28],[18,28],[18,0.9],[18.9,0.9],[18.9,28],[19.8,28],[19.8,0]],`
+          + `"entrances":[[9,0]]}`,
+        25,
+        502,
+      ),
+      (
+        `{"boundary":[[0,0],[13,0],[13,18],[0.9,18],[0.9,18.9],[13,18.9],[13,19.8],[0,19.8]],`
+          + `"entrances":[[0,9]]}`,
+        12,
+        232,
+      ),
+    )
+    plot = Plot.parse(survey)
+    ran = run_command("-", input: survey_of(each(plot, samples.swapped(plot))))
+    expect ran.stderr.lines().get(1) == warning(area)
+    expect ran.stdout.contains(">{mirrored} of ")
+  })
+}

@@ -90,6 +90,15 @@ pub fn placed_anywhere(plot: Plot, edit rng: random.Rng) -> Plot {
   Axis { angle, offset: F64(rng.between(-1000, 1000)) / 10 }.frame(plot)
 }
 
+// Flips a plot that has no drains or window, by swapping x and y.
+pub fn swapped(plot: Plot) -> Plot {
+  Plot {
+    boundary: Polygon { corners: plot.boundary.corners.reversed().map(p => point(p.y, p.x)) },
+    entrances: plot.entrances.map(p => point(p.y, p.x)),
+    trees: plot.trees.map(t => tree(t.center.y, t.center.x, t.radius)),
+  }
+}
+
 pub type Letter = ell | tee | you
 
 // A plot in the shape of a letter, whose sides are from half of `size` to all of it. Half of these
