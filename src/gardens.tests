@@ -203,3 +203,26 @@ pub fn courts_around_yard(edit rng: random.Rng, doors: Int) -> Plot {
 
   Plot { boundary: Polygon { corners }, entrances, trees: [] }
 }
+
+// Returns a row of upright strips of ground, each of which opens onto the next. They make courts,
+// gates and alleys, whose bends may have room for a path of 1 m. The door is anywhere.
+pub fn courts_and_alleys(edit rng: random.Rng) -> Plot {
+  sizes = [0.5, 0.9, 0.9, 0.9, 4, 7]
+  var levels: List<F64> = [0], bottom = List<Point>(), top = List<Point>()
+  for i in 0..5 { levels.push(levels[i] + sizes[rng.below(6)]) }
+  var x = 0.0, low = 0, high = 5
+  for _ in 0..rng.between(3, 6) {
+    shared = rng.between(low, high - 1)
+    low = if rng.chance(0.5) { shared } else { rng.between(0, shared) }
+    high = if rng.chance(0.5) { shared + 1 } else { rng.between(shared + 1, 5) }
+    next = x + sizes[rng.below(6)]
+    bottom.extend([point(x, levels[low]), point(next, levels[low])])
+    top.extend([point(x, levels[high]), point(next, levels[high])])
+    x = next
+  }
+
+  var corners = bottom + top.reversed()
+  corners.dedup()
+  boundary = Polygon { corners }
+  Plot { boundary, entrances: [boundary.edge(rng.below(corners.size)).at(rng.float())], trees: [] }
+}

@@ -72,3 +72,40 @@ test "however it's cut, a piece's outlines hold just its own points" (seed: Int)
   whole = pieces.outlines(Set.of(pieces.piece_of_tile))
   expect whole.size == 1 and is_near(whole[0].area(), 27, 0.0001)
 }
+
+// The slow and obvious way to find which pieces are side by side: look to each side of each cut,
+// all along it. The places that it looks at are never where two cuts meet.
+fn are_side_by_side(pieces: Pieces, cuts: [Segment], a: Size, b: Size) -> Bool {
+  cuts.any(line => {
+    aside = (line.end - line.start).perpendicular() * 0.0001
+    List.filled_by(40, i => line.at((F64(i) + 0.371) / 40)).any(p => {
+      [(a, b), (b, a)].any(((left, right)) => {
+        pieces.at(p + aside) == left and pieces.at(p - aside) == right
+      })
+    })
+  })
+}
+
+test "however it's cut and turned, a flood crosses only a cut, and never a mere corner" (
+  seed: Int,
+) {
+  var rng = random.new(seed)
+  turn = Axis { angle: 7 * rng.float(), offset: rng.float() }
+  cuts = List.filled_by(12, _ => {
+    (at, from) = (F64(rng.between(1, 3)), F64(rng.below(3)))
+    to = from + F64(rng.between(1, 4))
+    line = if rng.chance(0.5) { cut(at, from, at, to) } else { cut(from, at, to, at) }
+    Segment { start: turn.to_plot(line.start), end: turn.to_plot(line.end) }
+  })
+
+  pieces = Pieces(rectangle(4, 4).boundary.moved(p => turn.to_plot(p)), cuts)
+  middles = List.filled_by(16, i => turn.to_plot(point(F64(i % 4) + 0.5, F64(i / 4) + 0.5)))
+  all = Set.of(middles.map(p => piece_at(pieces, p.x, p.y)))
+  for a in all {
+    others = all.difference(Set.of([a]))
+    for b in others {
+      flooded = pieces.flooded(Set.of([a]), others.difference(Set.of([b])))
+      expect flooded.has(b) == are_side_by_side(pieces, cuts, a, b)
+    }
+  }
+}

@@ -99,3 +99,21 @@ test "in any wood, the cut-off ground is that which a flood of a grid can't reac
   area = reach?.cut_off_area else 0
   expect is_near(F64(count) * grid.step * grid.step, area, 0.5 + 0.05 * area)
 }
+
+// Returns none if the plot is refused.
+fn cut_off_area(plot: Plot) -> F64? {
+  reach = reach_in(plot, 1) catch network.AccessError(_) { return none }
+  reach?.cut_off_area else 0
+}
+
+// The seeds are fixed, since now and then a way in would fit or miss by under 1 cm.
+test "turning or flipping a plot doesn't change what's cut off" {
+  set_time_limit(120s)
+  var rng = random.new(each(0..400))
+  plot = gardens.courts_and_alleys(edit rng)
+  area = cut_off_area(plot)
+  for lying in [plot, plot, samples.swapped(plot), samples.swapped(plot)] {
+    other = cut_off_area(samples.placed_anywhere(lying, edit rng))
+    expect (other is none) == (area is none) and is_near(other else 0, area else 0)
+  }
+}
