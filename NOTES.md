@@ -26,6 +26,8 @@
 12. Without drain covers, I get the same plan, view and messages as before there were covers, unless
     a fault in them has been fixed.
 13. Doors that each lead to the same court, when alone, are never refused together.
+14. Turning or flipping my plot doesn't change what's cut off, unless a path fits or misses by under
+    1 cm, or two ways in tie.
 
 ## Other rules
 - Usable ground is the plot without its trees, its cut-off ground and the 1 m around each entrance.

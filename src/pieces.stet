@@ -111,6 +111,8 @@ fn join_rows(edit sets: graph.UnionFind, lines: [Segment], below: Row, above: Ro
 fn neighbors_in(rows: [Row], piece_of_tile: [Size]) -> Map<Size, Set<Size>> {
   var neighbors = Map<Size, Set<Size>>()
   for row in rows {
+    // Lines that end at one corner may differ by rounding. Pieces that meet there share no cut.
+    if row.high - row.low <= touching { continue }
     for i in 1..row.tiles.size {
       if row.tiles[i - 1].right != row.tiles[i].left { continue }
       (a, b) = (piece_of_tile[row.tiles[i - 1].id], piece_of_tile[row.tiles[i].id])
