@@ -4,6 +4,7 @@ import sha256
 import server/scenarios { CommandResult, read_file, run_command }
 import ./flowers { Flower }
 import ./gardens
+import ./geometry { point }
 import ./samples
 
 const yard = `{"boundary":[[0,0],[12,0],[12,16],[0,16]],"entrances":[[6,0]]}`
@@ -538,5 +539,44 @@ test "an alley with room for a path in its corner is cut off, whichever way the 
     ran = run_command("-", input: survey_of(each(plot, samples.swapped(plot))))
     expect ran.stderr.lines().get(1) == warning(area)
     expect ran.stdout.contains(">{mirrored} of ")
+  })
+}
+
+const no_bed = "No bed fits where the paths reach."
+const smaller_widths = " Try a smaller --path-width or --narrowest-bed."
+const smaller_path = "; try a smaller --path-width"
+
+fn plain_yard(width: F64, height: F64) -> Text { survey_of(samples.rectangle(width, height)) }
+
+test "smaller widths are suggested only if the smallest would give a bed" with scenarios {
+  with_tool(() => {
+    expect notes_for(with_window(yard, "[0,0]"))[0] == no_bed
+    expect notes_for(with_drains(plain_yard(7, 6), `{"at":[1.8,2]},{"at":[1.8,4]}`))
+      == [no_bed, graveled(4)]
+    expect notes_for(plain_yard(4, 12)) == [no_bed + smaller_widths]
+  })
+}
+
+test "a smaller path isn't suggested if the smallest has no way in, or no room" with scenarios {
+  with_tool(() => {
+    blocked = survey_of(samples.rectangle(12, 16, [samples.tree(6, 0.5, 1)]))
+    expect run_command("-", input: blocked)
+      == refusal(1, "entrance 1 is blocked by a tree or a wall")
+    expect run_command("-", input: plain_yard(0.5, 5))
+      == refusal(1, "the plot has no room for a path")
+  })
+}
+
+test "a smaller path is suggested if it would unblock a door, whatever becomes of the others"
+    with scenarios {
+  with_tool(() => {
+    // The first tree leaves 0.4 m beside one door, and the second stands on the other.
+    plot = samples.rectangle(12, 16, [samples.tree(6.9, 0, 0.5), samples.tree(6, 16, 1)])
+    (beside, under) = (point(6, 0), point(6, 16))
+    blocked = "entrance 1 is blocked by a tree or a wall"
+    expect run_command("-", input: survey_of(Plot { ..plot, entrances: [beside, under] }))
+      == refusal(1, blocked + smaller_path)
+    expect run_command("-", input: survey_of(Plot { ..plot, entrances: [under, beside] }))
+      == refusal(1, blocked)
   })
 }
