@@ -1,5 +1,6 @@
 // These tests run the real main on a simulated machine.
 import codec
+import random
 import sha256
 import server/scenarios { CommandResult, read_file, run_command }
 import ./flowers { Flower }
@@ -578,5 +579,48 @@ test "a smaller path is suggested if it would unblock a door, whatever becomes o
       == refusal(1, blocked + smaller_path)
     expect run_command("-", input: survey_of(Plot { ..plot, entrances: [under, beside] }))
       == refusal(1, blocked)
+  })
+}
+
+// Returns a yard that is often too small for a bed or a path. It may have a tree by its door, a
+// window and a drain cover.
+fn cramped_yard(edit rng: random.Rng) -> Text {
+  (width, height) = (0.4 + 8 * rng.float().powi(2), 0.4 + 10 * rng.float())
+  by_door = samples.tree(min(width / 2 + 1.2 * rng.float(), width), 0.3 * rng.float(), 0.3)
+  var survey = survey_of(samples.rectangle(width, height, [by_door][..rng.below(2)]))
+  if rng.chance(0.3) {
+    survey = with_window(survey, "[{width * rng.float()},{height}]")
+  }
+
+  if rng.chance(0.3) {
+    survey = with_drains(survey, "\{\"at\":[{width / 4},{height / 3}]}")
+  }
+
+  survey
+}
+
+test "in any yard, smaller widths are suggested just if the smallest would help" (seed: Int)
+    with scenarios {
+  set_time_limit(120s)
+  var rng = random.new(seed)
+  with_tool(() => {
+    for _ in 0..8 {
+      survey = cramped_yard(edit rng)
+      command = "- -o plan.svg {["", "--bed-area 4"][rng.below(2)]}"
+      widths = ["", "--path-width 0.6", "--path-width 2 --narrowest-bed 2"][rng.below(3)]
+      told = run_command("{command} {widths}", input: survey).stderr
+      smallest = run_command("{command} --path-width 0.6 --narrowest-bed 0.5", input: survey)
+      would_help = if told.contains("no room") {
+        not smallest.stderr.contains("no room")
+      } else if told.contains("blocked") {
+        smallest.exit_code == 0
+      } else {
+        told.starts_with("0 beds")
+          and smallest.exit_code == 0
+          and not smallest.stderr.starts_with("0 beds")
+      }
+
+      expect told.contains("a smaller") == would_help
+    }
   })
 }
