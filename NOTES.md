@@ -28,6 +28,7 @@
 13. Doors that each lead to the same court, when alone, are never refused together.
 14. Turning or flipping my plot doesn't change what's cut off, unless a path fits or misses by under
     1 cm, or two ways in tie.
+15. I'm told to try smaller widths only when the smallest would help.
 
 ## Other rules
 - Usable ground is the plot without its trees, its cut-off ground and the 1 m around each entrance.

@@ -119,9 +119,7 @@ fn main() -> u8 {
     return match e {
       json.Error(reason) => io.report(1, "parterre: {reason}")
       PlotError(reason) => io.report(1, "parterre: {reason}")
-      AccessError(reason) if reason is :narrow(_) | :cut_off(_) =>
-        io.report(1, "parterre: {reason}")
-      AccessError(reason) => io.report(1, "parterre: {reason}; try a smaller --path-width")
+      AccessError(reason) => io.report(1, "parterre: {reason}")
       WouldOverwritePlot(_) => io.report(2, "parterre: --out names the plot's own file")
       NeedsWindow(lack) => io.report(2, "parterre: {lack.option} needs a window in the plot")
       io.Error(reason) => io.report(2, "parterre: {reason}")

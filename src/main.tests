@@ -57,6 +57,8 @@ test "a plot that comes from standard input isn't saved over either" with scenar
 test "a plot with no room for its paths gets no plan" with scenarios {
   with_tool(() => {
     expect run_command("- -o plan.svg", input: yard.replace("16", "0.5"))
+      == refusal(1, "the plot has no room for a path")
+    expect run_command("- -o plan.svg", input: yard.replace("16", "0.7"))
       == refusal(1, "the plot has no room for a path; try a smaller --path-width")
     expect read_file("plan.svg") is none
     expect run_command("yard.json --path-width {each("0", "6", "nan")}").exit_code == 2

@@ -38,23 +38,26 @@ pub fn Path.moved(self, move: fn(Point) -> Point) -> Path {
   Path { ..self, shape: Capsule { ..@shape, line } }
 }
 
-// Entrances are numbered from 1.
-pub type AccessError =
-  | no_room
-  | blocked(Int)
-  | narrow(Int)
-  | cut_off(Int)        // even the narrowest path wouldn't join it to the first
-  | path_too_wide(Int)  // the narrowest would
+// Entrances are numbered from 1. One that is cut off can't be joined to the first.
+pub type Hindrance = no_room | blocked(Int) | narrow(Int) | cut_off(Int)
 
-pub AccessError is Shown {
+pub Hindrance is Shown {
   fn text(self) -> LogLine {
     match self {
       :no_room => "the plot has no room for a path"
       :blocked(entrance) => "entrance {entrance} is blocked by a tree or a wall"
       :narrow(entrance) => "the way in from entrance {entrance} is narrower than 0.6 m"
-      :cut_off(entrance) | :path_too_wide(entrance) =>
-        "no path fits between entrance 1 and entrance {entrance}"
+      :cut_off(entrance) => "no path fits between entrance 1 and entrance {entrance}"
     }
+  }
+}
+
+// The path is too wide if the narrowest would get past this hindrance, whatever others there are.
+pub data AccessError { hindrance: Hindrance, is_path_too_wide: Bool }
+
+pub AccessError is Shown {
+  fn text(self) -> LogLine {
+    if @is_path_too_wide { "{@hindrance}; try a smaller --path-width" } else { "{@hindrance}" }
   }
 }
 
@@ -62,13 +65,34 @@ pub AccessError is Shown {
 // them. That walk goes right around the room, so it reaches whatever any other route could. Any
 // longer approaches come last.
 pub fn from_entrances(plot: Plot, width: F64) -> List<Path> {
-  paths = approaches_and_walks(plot, width)
-  if first_apart(plot, paths) is some(i) {
-    if narrowest_path_joins(plot, i) { fail AccessError.path_too_wide(i + 1) }
-    fail AccessError.cut_off(i + 1)
+  paths = approaches_and_walks(plot, width) catch hindrance { fail explained(plot, hindrance) }
+  if first_apart(plot, paths) is some(i) { fail explained(plot, :cut_off(i + 1)) }
+  joined_to_first(paths)
+}
+
+fn explained(plot: Plot, hindrance: Hindrance) -> AccessError {
+  is_path_too_wide = match hindrance {
+    :no_room => not Ground.whole(plot, narrowest_path).walks().is_empty()
+    :blocked(entrance) => narrowest_path_gets_in(plot, entrance - 1)
+    :narrow(_) => false
+    :cut_off(entrance) => narrowest_path_joins(plot, entrance - 1)
   }
 
-  joined_to_first(paths)
+  AccessError { hindrance, is_path_too_wide }
+}
+
+// Whether the narrowest path would give the entrance at this position a way in.
+fn narrowest_path_gets_in(plot: Plot, entrance: Int) -> Bool {
+  walks = Ground.whole(plot, narrowest_path).walks()
+  _ = way_in(plot, walks, entrance, narrowest_path) catch Hindrance(_) { return false }
+  true
+}
+
+// Whether the narrowest path would join the entrance at this position to the first.
+fn narrowest_path_joins(plot: Plot, entrance: Int) -> Bool {
+  paths = approaches_and_walks(plot, narrowest_path) catch Hindrance(_) { return false }
+  groups = joined_groups(paths)
+  groups[entrance] == groups[0]
 }
 
 // Returns the position of the first entrance that isn't joined to entrance 1. The paths begin with
@@ -78,20 +102,12 @@ fn first_apart(plot: Plot, paths: [Path]) -> Int? {
   groups[..plot.entrances.size].find_where(group => group != groups[0])
 }
 
-// Whether the narrowest path would join the entrance at this position to the first.
-fn narrowest_path_joins(plot: Plot, entrance: Int) -> Bool {
-  paths = approaches_and_walks(plot, narrowest_path) catch AccessError(_) { return false }
-  groups = joined_groups(paths)
-  groups[entrance] == groups[0]
-}
-
 // The paths begin with an approach for each entrance, and may not all be joined.
 fn approaches_and_walks(plot: Plot, width: F64) -> List<Path> {
   walks = Ground.whole(plot, width).walks()
-  if walks.is_empty() { fail AccessError.no_room }
+  if walks.is_empty() { fail Hindrance.no_room }
 
-  firsts =
-    List.filled_by(plot.entrances.size, i => way_in(plot, walks, plot.entrances[i], i + 1, width))
+  firsts = List.filled_by(plot.entrances.size, i => way_in(plot, walks, i, width))
   paths = all_along(firsts, :approach, width) + all_along(walks, :walk, width)
   largest_first = courts.largest_first(plot, walks, width)
   leads = firsts.map(first => lead_of(plot, largest_first, first, width))
@@ -106,8 +122,9 @@ fn all_along(lines: [Segment], kind: Kind, width: F64) -> List<Path> {
   lines.map(line => Path.along(line, kind, width))
 }
 
-// Returns the shortest straight way from an entrance to a walk.
-fn way_in(plot: Plot, walks: [Segment], entrance: Point, number: Int, width: F64) -> Segment {
+// Returns the shortest straight way to a walk from the entrance at this position.
+fn way_in(plot: Plot, walks: [Segment], position: Int, width: F64) -> Segment {
+  entrance = plot.entrances[position]
   var is_narrow = false
   for way in lines_to(walks, entrance) {
     if not is_open(plot, way, width) { continue }
@@ -116,10 +133,10 @@ fn way_in(plot: Plot, walks: [Segment], entrance: Point, number: Int, width: F64
   }
 
   if is_narrow or sees_through_slit(plot, walks, entrance, width) {
-    fail AccessError.narrow(number)
+    fail Hindrance.narrow(position + 1)
   }
 
-  fail AccessError.blocked(number)
+  fail Hindrance.blocked(position + 1)
 }
 
 // The view through a slit can fall between the points that are aimed at, but a corner bounds it.

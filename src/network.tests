@@ -48,7 +48,10 @@ fn porch(gate: F64) -> Plot {
 test "an approach leads on through a porch's gate, but not through a crack" {
   expect from_entrances(porch(each(0.62, 0.9, 1.0)), 1).count(path => path.kind == :approach) == 3
   expect from_entrances(porch(1.1), 1).count(path => path.kind == :approach) == 2
-  expect from_entrances(porch(each(0.02, 0.58)), 1) fails AccessError.cut_off(2)
+  expect from_entrances(porch(each(0.02, 0.58)), 1) fails AccessError {
+    hindrance: :cut_off(2),
+    is_path_too_wide: false,
+  }
 }
 
 test "a door by a tree leads to the garden, though the corner behind the tree is nearer" {
@@ -78,11 +81,22 @@ test "an approach doesn't slip through a wall where that has a corner" {
 }
 
 test "a plot that can't be walked is refused, with the reason" {
-  expect from_entrances(rectangle(20, 0.9), 1) fails AccessError.no_room
-  expect from_entrances(rectangle(20, 10, [tree(10, 0.5, 0.4)]), 1) fails AccessError.blocked(1)
+  expect from_entrances(rectangle(20, 0.9), 1) fails AccessError {
+    hindrance: :no_room,
+    is_path_too_wide: true,
+  }
+
+  expect from_entrances(rectangle(20, 10, [tree(10, 0.5, 0.4)]), 1) fails AccessError {
+    hindrance: :blocked(1),
+    is_path_too_wide: false,
+  }
 
   divided = Plot { ..rectangle(4, 20, [tree(2, 10, 1.2)]), entrances: [point(2, 0), point(2, 20)] }
-  expect from_entrances(divided, 1) fails AccessError.path_too_wide(2)
+  expect from_entrances(divided, 1) fails AccessError {
+    hindrance: :cut_off(2),
+    is_path_too_wide: true,
+  }
+
   expect from_entrances(divided, 0.7).count(path => path.kind == :approach) == 2
 }
 
@@ -173,10 +187,13 @@ test "a slit is named as the reason, however little can be seen through it" {
 
 test "a slit isn't named if a tree or a bend is in the way too" {
   straight = yard_behind([(0, 0), (0, -3), (0.1, -3), (0.1, 0)], point(0.05, -3))
-  expect from_entrances(Plot { ..straight, trees: [tree(0, 0.3, 0.5)] }, 1) fails :blocked(1)
+  expect from_entrances(Plot { ..straight, trees: [tree(0, 0.3, 0.5)] }, 1) fails AccessError {
+    hindrance: :blocked(1),
+    ..,
+  }
 
   bent = yard_behind([(0, 0), (0, -3), (3, -3), (3, -2.7), (0.3, -2.7), (0.3, 0)], point(3, -2.85))
-  expect from_entrances(bent, 1) fails :blocked(1)
+  expect from_entrances(bent, 1) fails AccessError { hindrance: :blocked(1), .. }
 }
 
 test "a door in any wall of a plain or a round yard is a way in, even in a corner" (seed: Int) {
