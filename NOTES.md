@@ -79,8 +79,8 @@
 - Beds are traced on a 5 cm grid, so one that is less than 8 cm wider than `--narrowest-bed` may be
   gravel too.
 - A bed's area is what lies within the middle of its hedge, both in the legend and for rule 8.
-- A plot where no bed fits still gets a plan, with a hint on standard error. The hint comes too if
-  drain covers take every bed.
+- A plot where no bed fits still gets a plan, and "No bed fits" on standard error. That line comes too
+  if drain covers take every bed.
 - Flowers are chosen among the beds that drain covers leave, so a cover may change other beds' colors.
 - A basin that is left out for a drain cover doesn't make room for another.
 - The plan shows the whole of each drain cover, over any tree or wall, but under an entrance's arrow

@@ -87,9 +87,13 @@ fn run(options: Options) {
   }
 
   if designed.beds.is_empty() {
-    io.print_error(
-      "No bed fits where the paths reach. Try a smaller --path-width or --narrowest-bed."
-    )
+    advice = if plan.has_bed_at_smallest_widths(plot, designed.style) {
+      " Try a smaller --path-width or --narrowest-bed."
+    } else {
+      ""
+    }
+
+    io.print_error("No bed fits where the paths reach.{advice}")
   }
 
   report_on_window(designed)

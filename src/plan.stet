@@ -24,9 +24,11 @@ const least_share = 0.4
 // is passed over.
 const bed_growth = 1.25
 
+const least_bed_width = 0.5
+
 pub type PathWidth = F64 where network.narrowest_path <= it <= 5, "must be from 0.6 to 5 meters"
 pub type BedArea = F64 where 4 <= it <= largest_bed_area, "must be from 4 to 10000 square meters"
-pub type BedWidth = F64 where 0.5 <= it <= 5, "must be from 0.5 to 5 meters"
+pub type BedWidth = F64 where least_bed_width <= it <= 5, "must be from 0.5 to 5 meters"
 pub type Spacing = F64 where 0.15 <= it <= 0.6, "must be from 0.15 to 0.6 meters"
 pub type Swing = F64 where 0 <= it <= 60, "must be from 0 to 60 degrees"
 
@@ -61,12 +63,9 @@ pub fn design(plot: Plot, style: Style) -> Plan {
   }
 
   whole = whole_site(plot, style.path_width)
-  Site { choice, framed, access, cut_off_area } = site_in(plot, whole, style)
-  Layout { paths, beds: bare, graveled } = match style.bed_area {
-    some(bed_area) => lay_out(framed, access, style, bed_area)
-    none => fitting_layout(framed, access, style, choice.area)
-  }
-
+  site = site_in(plot, whole, style)
+  Site { choice, cut_off_area, .. } = site
+  Layout { paths, beds: bare, graveled } = site.layout(style)
   area_without_window: F64? = if plot.window is none {
     none
   } else {
@@ -89,6 +88,13 @@ pub fn design(plot: Plot, style: Style) -> Plan {
 
   if inspection.first_fault(plan) is some(fault) { panic("the plan breaks a rule: {fault.name}") }
   plan
+}
+
+// Whether there would be a bed with the narrowest paths and beds, and the rest of this style.
+pub fn has_bed_at_smallest_widths(plot: Plot, style: Style) -> Bool {
+  smallest = Style { ..style, path_width: network.narrowest_path, narrowest_bed: least_bed_width }
+  whole = whole_site(plot, smallest.path_width) catch network.AccessError(_) { return false }
+  not site_in(plot, whole, smallest).layout(smallest).beds.is_empty()
 }
 
 // Returns the first bed of each pair of twins.
@@ -169,6 +175,13 @@ fn Layout.covered(self) -> F64 { 2 * @beds.sum(bed => bed.outline.area()) }
 
 fn Layout.covered_without_drains(self) -> F64 {
   @covered() + 2 * @graveled.sum(bed => bed.outline.area())
+}
+
+fn Site.layout(self, style: Style) -> Layout {
+  match style.bed_area {
+    some(bed_area) => lay_out(@framed, @access, style, bed_area)
+    none => fitting_layout(@framed, @access, style, @choice.area)
+  }
 }
 
 fn lay_out(framed: Plot, access: [Path], style: Style, bed_area: F64) -> Layout {
