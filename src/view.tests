@@ -127,6 +127,14 @@ test "a wall is 2.5 m high, from any height of eye, and has a door at an entranc
   expect picture.classes(point(6.55, 16), [1.1]) == ["wall"]
 }
 
+test "a door keeps its width in a wall that has corners close beside it" {
+  boundary = samples.polygon([(0, 0), (12, 0), (12, 10), (6.1, 10), (5.9, 10), (0, 10)])
+  plot = Plot { boundary, entrances: [point(6, 10)], trees: [] }
+  picture = picture_of(plan.design(with_window(plot, 6, 0), Style {}))
+  expect [5.45, 5.55, 6, 6.45, 6.55].flat_map(x => picture.classes(point(x, 10), [1.1]))
+    == ["wall", "door", "door", "door", "wall"]
+}
+
 // A crown is ragged, so a margin takes in all of it, and otherwise only its solid middle counts.
 fn is_in_tree(spot: Spot, t: Tree, margin: F64) -> Bool {
   middle = raised(t.center, trees.trunk_height(t))
