@@ -50,6 +50,8 @@
   isn't in the view, even if it isn't hidden.
 - In the view, flowers stand 0.3 m high, an entrance is a door in its wall, and a tree's crown is as
   wide as its circle. A tree's height is made up from its radius. The house isn't drawn.
+- In the view, a door is as wide as a path. It follows its wall around bends of up to 45° and past a
+  small step, but ends at a sharper corner.
 - The key lists only what the plan has, with or without a window. Every plan has paving and gravel.
 - `--swing 0` needs a window too.
 - Cuts line up with a tree or an entrance that is near their middle. Each tree on the mirrored ground
