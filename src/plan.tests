@@ -439,3 +439,26 @@ test "a window doesn't change where a door leads, if that's midway between two c
   expect samples.is_near(plan.cut_off_area, without.cut_off_area)
   expect distance(plan.paths[0].shape.line.end, without.paths[0].shape.line.end) < 0.000001
 }
+
+// A round yard with a tree, behind a crooked passage. Its doors are at this x in the passage's end,
+// and at this corner of the yard. From x = -0.15 on, the first has a thin view of the yard.
+fn yard_behind_crook(x: F64, corner: Int) -> Plot {
+  passage: List<(F64, F64)> = [
+    (-0.45, 0),
+    (0.15, -3),
+    (-0.45, -6),
+    (0.45, -6),
+    (1.05, -3),
+    (0.45, 0),
+  ]
+  right: List<(F64, F64)> = [(3, 0.8), (5.2, 3), (6, 6), (5.2, 9), (3, 11.2)]
+  boundary = samples.polygon(
+    passage + right + [(0, 12)] + right.reversed().map(((across, y)) => (-across, y))
+  )
+  Plot { boundary, entrances: [point(x, -6), boundary.corners[6 + corner]], trees: [tree(2, 9, 1)] }
+}
+
+test "a door with a thin view of the yard isn't blocked once there is a second door" {
+  plot = yard_behind_crook(-0.14, 4)
+  expect design(Plot { ..plot, entrances: plot.entrances[..each(1, 2)] }, Style {}).beds.size > 0
+}
