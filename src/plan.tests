@@ -462,3 +462,16 @@ test "a door with a thin view of the yard isn't blocked once there is a second d
   plot = yard_behind_crook(-0.14, 4)
   expect design(Plot { ..plot, entrances: plot.entrances[..each(1, 2)] }, Style {}).beds.size > 0
 }
+
+fn is_accepted(plot: Plot) -> Bool {
+  _ = whole_site(plot, 1) catch network.AccessError(_) { return false }
+  true
+}
+
+test "however thin a door's view, if it gets a plan alone then it does with any other" {
+  set_time_limit(120s)
+  plot = yard_behind_crook(-0.15 + 0.002 * F64(each(0..12)), each(0..11))
+  if plot.entrances.all(door => is_accepted(Plot { ..plot, entrances: [door] })) {
+    expect is_accepted(plot) and is_accepted(Plot { ..plot, entrances: plot.entrances.reversed() })
+  }
+}
