@@ -2,6 +2,7 @@
 import ./axis { Axis, Choice, flip }
 import ./beds { Bed }
 import ./carving
+import ./doors
 import ./drains
 import ./flowers
 import ./geometry { Capsule, Polygon, disc, distance }
@@ -133,8 +134,8 @@ type Site { choice: Choice, framed: Plot, access: List<Path>, cut_off_area: F64 
 // entrances are always laid for that axis, so that a window can't change where they lead.
 fn whole_site(plot: Plot, path_width: F64) -> Site {
   choice = axis.choose(plot)
-  framed = choice.axis.frame(plot)
-  Site { choice, framed, access: network.from_entrances(framed, path_width), cut_off_area: 0 }
+  access = doors.paths_from(plot, choice.axis, path_width)
+  Site { choice, framed: choice.axis.frame(plot), access, cut_off_area: 0 }
 }
 
 // The whole plot's axis is tried first, and is kept if nothing is then cut off.
