@@ -108,21 +108,29 @@ fn join_rows(edit sets: graph.UnionFind, lines: [Segment], below: Row, above: Ro
   }
 }
 
+// Lines that end at one corner may differ by rounding, which leaves a row with no height. Pieces
+// that meet only there share no cut. A speck that lies wholly in such rows is still flooded, or it
+// would leave a nick in the outline, but it leads to nothing larger.
 fn neighbors_in(rows: [Row], piece_of_tile: [Size]) -> Map<Size, Set<Size>> {
-  var neighbors = Map<Size, Set<Size>>()
+  var larger = Set<Size>(), neighbors = Map<Size, Set<Size>>()
   for row in rows {
-    // Lines that end at one corner may differ by rounding. Pieces that meet there share no cut.
-    if row.high - row.low <= touching { continue }
+    if row.has_height() { larger.extend(row.tiles.map(tile => piece_of_tile[tile.id])) }
+  }
+
+  for row in rows {
     for i in 1..row.tiles.size {
       if row.tiles[i - 1].right != row.tiles[i].left { continue }
       (a, b) = (piece_of_tile[row.tiles[i - 1].id], piece_of_tile[row.tiles[i].id])
-      neighbors.get_or_insert(a, Set()).add(b)
-      neighbors.get_or_insert(b, Set()).add(a)
+      for (from, to) in [(a, b), (b, a)] {
+        if row.has_height() or not larger.has(to) { neighbors.get_or_insert(from, Set()).add(to) }
+      }
     }
   }
 
   neighbors
 }
+
+fn Row.has_height(self) -> Bool { @high - @low > touching }
 
 // Returns the number of the piece that holds the point, or none if that's outside.
 pub fn Pieces.at(self, place: Point) -> Size? {
