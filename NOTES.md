@@ -1,10 +1,12 @@
 # Notes
 
 ## Open questions
-1. Should drain covers ever change my pattern? They almost never do. But if they take so many beds
-   that I'd have under 40% of what the plainest pattern leaves me with the same covers, rule 8 wins,
-   and the beds are made larger. The line about covers then counts just the larger pattern's lost
-   beds, and there may be none. `--bed-area` holds a pattern still.
+1. Should every door always lead on as it would alone? Say two doors share a porch, and face gates to
+   two courts. They were never refused, so the plot keeps its plan: the larger court is reached, and
+   the smaller is reported as cut off, though one door alone would lead to it.
+2. Does rule 13 cover a gate that only the avenue fits, being under 1 cm wider than `--path-width`?
+   I took it that it doesn't, since the avenue moves with the doors and the window, and isn't a way
+   in. A door on each side of such a gate may be refused, with the advice to try a smaller path.
 
 ## Rules that must always hold
 1. I can walk from every entrance to every path, without squeezing between walls less than 0.6 m
@@ -51,7 +53,7 @@
 - In the view, flowers stand 0.3 m high, an entrance is a door in its wall, and a tree's crown is as
   wide as its circle. A tree's height is made up from its radius. The house isn't drawn.
 - In the view, a door is as wide as a path. It follows its wall around bends of up to 45° and past a
-  small step, but ends at a sharper corner.
+  small step, but ends at a sharper corner, so one that is near such a corner is narrower.
 - The key lists only what the plan has, with or without a window. Every plan has paving and gravel.
 - `--swing 0` needs a window too.
 - Cuts line up with a tree or an entrance that is near their middle. Each tree on the mirrored ground
@@ -61,8 +63,9 @@
   path needs a gap of more than `--path-width` between walls and trees, sometimes by up to 1 cm.
 - A way in is refused as too narrow if a straight one would be open but for such a gap. If a tree or
   a bend is in the way too, the entrance is refused as blocked.
-- A gap between two courts isn't a way in. "No path fits between" suggests a smaller `--path-width`
-  only if 0.6 would join the two entrances that it names, whatever becomes of any others.
+- A gap between two courts isn't a way in.
+- A refusal's advice is about just the entrances that it names, whatever becomes of any others. So at
+  0.6 the plot may still be refused, for another reason.
 - If an approach's walk isn't the largest court's, as in a porch, a second one leads straight from the
   entrance to that court, if its center line can stay 0.3 m from the walls. It may cut through beds,
   and its mirror image is then a strip of gravel. A court that no entrance can reach doesn't count as

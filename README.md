@@ -45,6 +45,18 @@ It exits with 1 if the plot is invalid, its entrances can't be joined or a way i
 0.6 m, and with 2 for a bad option or a file that it can't read or write. `--view` and `--swing` are
 bad options if the plot has no window.
 
+If no bed fits, a line says so. It suggests smaller widths only if `--path-width 0.6` and
+`--narrowest-bed 0.5` together would give a bed. A refusal suggests a smaller `--path-width` only if
+0.6 would give the plot room for a path, give the blocked entrance a way in, or join the two entrances.
+
+## The ways in
+A way in runs straight from its entrance to the nearest walk. If that's in a porch or a passage, a
+second leads on to the largest court that the entrance faces. The largest is the one with the most
+ground, whatever its shape. Doors that each lead to the same court, when alone, are never refused
+together. There are two limits:
+- A door in the side of a narrow passage may lead only to the passage's nearer end.
+- A way in may pass between a wall and a tree's circle with only half a path's width.
+
 ## The window
 The plot may have `"window": { "at": [6, 0], "height": 4.5 }`. The height is your eye's above the
 ground, from 2 to 30 m, and 4.5 if it's left out. The window is within 0.3 m of a wall, and is moved
@@ -66,19 +78,21 @@ Up to two more lines go to standard error, after the others. The first comes if 
 
 The view is in true perspective from your eye, looking along the axis and tilted down, and takes in
 every bed that isn't hidden or behind you. So a low window on a wide garden gives a stretched picture.
-With `--swing`, or a window on a corner that juts into the plot, some or all of the beds may be behind
-you, and no message says so. Hedges are 0.4 m high, and walls 2.5 m. Heights do count in the view, so
-it may show a hidden bed over a wall.
+Beds behind your eye aren't in the view, and no message says so. Some or all of them may be, since the
+axis may swing toward them, or the window may be on a corner that juts into the plot. Hedges are 0.4 m
+high, and walls 2.5 m. Heights do count in the view, so it may show a hidden bed over a wall.
 
 ## Drain covers
 The plot may have `"drains": [{ "at": [17, 3], "radius": 0.3 }]`. The radius is above 0 and at most
-2 m, and 0.3 if it's left out. A cover's center is inside the boundary or on it. Covers may overlap
-each other, a tree or a wall.
+2 m, and 0.3 if it's left out. A cover's center is inside the boundary or on it. It may not be outside
+even by a millimeter, so on a slanted wall, round it inward. Covers may overlap each other, a tree or a
+wall.
 
 A bed that would overlap a cover, hedge included, is left as gravel, and so is its twin. A basin that
 would overlap one is left out. Only touching isn't overlapping. Paths and clearings may run over a
 cover, and it doesn't move the axis, change the mirrored area or block your sight. The pattern stays
-as it is too, unless the covers would leave it short of the 40% above.
+as it is too, unless the covers would leave it short of the 40% above. Then it changes to keep the 40%,
+with no further message, and only the new pattern's lost beds are counted.
 
 The plan and the view show each cover as an iron-gray disc, at its true size. If covers cost any beds,
 the last line on standard error says how many, twins included.
@@ -126,15 +140,17 @@ gets a plan at all, and that the plan has any beds, are only tested.
   window are right. The key lists only what the plan has.
 - The view is in true perspective. It draws nothing behind the eye, and takes in every other bed that
   isn't hidden. Where a line from the eye first meets a hedge, flowers, a wall or a tree, the view
-  shows that.
+  shows that. A door keeps its width, however many corners its wall is surveyed with.
 - Drain covers take just the basins and the pairs of beds that overlap them, and the line about them
   is right. They change neither the axis, the mirrored area nor which beds are hidden, and change the
   pattern only to keep its 40%. Each is drawn where it lies, at its true size.
 - Without drain covers, two of the examples get the same plan as before there were covers, byte for
   byte, and one the same view.
-- "No path fits between" suggests a smaller `--path-width` only if 0.6 would join the two entrances.
+- Smaller widths are suggested only when the smallest would help.
 - The cut-off ground is that which no path can reach, in woods and behind slits, and its figure is
   right. A plain court gets the same axis as it would alone, whatever is cut off behind it.
+- Turning or flipping the plot doesn't change what's cut off, unless a path fits or misses by under
+  1 cm, or two ways in tie.
 - Wherever paths reach and leave room for a bed and its twin, there is one, if it would be 8 cm wider
   than `--narrowest-bed` and no drain cover takes it.
 - Plants stand evenly on their own bed's hedge, which has no hole, and no two share a place.
@@ -143,8 +159,8 @@ gets a plan at all, and that the plan has any beds, are only tested.
   there. No basin lies on a path, a tree, a wall or another basin.
 - The SVG shows the plan's paths, outlines, colors and plants, and each cell of the legend is right.
 - The way in from an entrance is the shortest straight one, even past a tree. It leads on through a
-  porch or an alcove to the yard behind. A door in the side of a narrow passage may lead only to the
-  passage's nearer end.
+  porch, an alcove or a bent passage to a yard with more ground.
+- Doors that each lead to the same court, when alone, are never refused together.
 - A gap of 0.6 m is enough for a way in, wherever the plot lies, and a narrower one is named as the
   reason for a refusal.
 - Bad plots are refused, and those with room for their paths get a plan.

@@ -52,7 +52,7 @@ and 5 cm between beds that are equally near.
 - The edges of the limits on covers, windows and swings, odd JSON, and an output that can't be written.
   The slowest plot was a round wall of 3,000 corners, as a view with `--swing 60` (13 s).
 
-### Bugs
+### Bugs, all fixed since
 1. **A cut-off alley goes unreported, depending on how the plot lies, and may count as mirrored.**
    `{"boundary":[[0,0],[0,28],[18,28],[18,0.9],[18.9,0.9],[18.9,28],[19.8,28],[19.8,0]],"entrances":[[9,0]]}`
    A gap of 0.9 m leads to an alley that is as wide. Its corner has room for a path, so by README.md
@@ -102,7 +102,7 @@ exactly midway between two courts, flipping or moving the plot can change what's
 - A plot from a pipe, with a byte order mark, in UTF-16 or given twice, a plan saved through a link,
   and several runs saving to one file at once. The slowest input was the view of 3,000 trees (10 s).
 
-### Bugs
+### Bugs, all fixed since
 1. **A long, bent passage is taken for the largest court, and the garden gets no beds.**
    `{"boundary":[[0,0],[5.55,0],[5.55,-1],[-3,-1],[-3,20],[-4.5,20],[-4.5,-2.5],[14,-2.5],[14,-1],[6.45,-1],[6.45,0],[12,0],[12,16],[0,16]],"entrances":[[6,-2.5]]}`
    The door opens on an L-shaped passage of 59 m², 1.5 m wide, and faces a 0.9 m gate into a garden of
