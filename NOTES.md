@@ -1,13 +1,5 @@
 # Notes
 
-## Open questions
-1. Should every door always lead on as it would alone? Say two doors share a porch, and face gates to
-   two courts. They were never refused, so the plot keeps its plan: the larger court is reached, and
-   the smaller is reported as cut off, though one door alone would lead to it.
-2. Does rule 13 cover a gate that only the avenue fits, being under 1 cm wider than `--path-width`?
-   I took it that it doesn't, since the avenue moves with the doors and the window, and isn't a way
-   in. A door on each side of such a gate may be refused, with the advice to try a smaller path.
-
 ## Rules that must always hold
 1. I can walk from every entrance to every path, without squeezing between walls less than 0.6 m
    apart. The first 0.6 m is the doorway, which may be narrower.
@@ -22,15 +14,11 @@
 8. Unless I choose the size of the beds myself, the pattern leaves me at least 40% of the bed area
    that the plainest pattern would. Beds that drain covers take count in neither.
 9. The view shows the same garden as the plan, with each bed where my eye would find it.
-10. Without a window or drain covers, I get the same axis, paths, beds and plants as before there
-    were windows, unless a fault in them has been fixed.
-11. No bed or basin lies on a drain cover. A bed includes its hedge, and may touch a cover.
-12. Without drain covers, I get the same plan, view and messages as before there were covers, unless
-    a fault in them has been fixed.
-13. Doors that each lead to the same court, when alone, are never refused together.
-14. Turning or flipping my plot doesn't change what's cut off, unless a path fits or misses by under
+10. No bed or basin lies on a drain cover. A bed includes its hedge, and may touch a cover.
+11. Doors that each lead to the same court, when alone, are never refused together.
+12. Turning or flipping my plot doesn't change what's cut off, unless a path fits or misses by under
     1 cm, or two ways in tie.
-15. I'm told to try smaller widths only when the smallest would help.
+13. I'm told to try smaller widths only when the smallest would help.
 
 ## Other rules
 - Usable ground is the plot without its trees, its cut-off ground and the 1 m around each entrance.

@@ -53,9 +53,12 @@ If no bed fits, a line says so. It suggests smaller widths only if `--path-width
 A way in runs straight from its entrance to the nearest walk. If that's in a porch or a passage, a
 second leads on to the largest court that the entrance faces. The largest is the one with the most
 ground, whatever its shape. Doors that each lead to the same court, when alone, are never refused
-together. There are two limits:
+together. There are four limits:
 - A door in the side of a narrow passage may lead only to the passage's nearer end.
 - A way in may pass between a wall and a tree's circle with only half a path's width.
+- If two doors in one porch face different courts, the larger is reached, and the smaller is reported
+  as cut off.
+- A gate that only the avenue fits isn't a way in, so a door on each side of it may be refused.
 
 ## The window
 The plot may have `"window": { "at": [6, 0], "height": 4.5 }`. The height is your eye's above the

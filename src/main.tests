@@ -521,6 +521,23 @@ test "a porch leads on to its yard, though a door in the yard leads to a larger 
   })
 }
 
+test "of two courts that doors in one porch face, the smaller is cut off" with scenarios {
+  with_tool(() => {
+    plot = `{"boundary":[[0,0],[4.05,0],[4.05,-1],[0,-1],[0,-9],[10,-9],[10,-1],[4.95,-1],[4.95,0],`
+      + `[6,0],[6,3],[1.95,3],[1.95,4],[8,4],[8,20],[-4,20],[-4,4],[1.05,4],[1.05,3],[0,3]],`
+      + `"entrances":[[1.5,0],[4.5,3]]}`
+    expect notes_for(plot) == [warning(80)]
+  })
+}
+
+test "a gate that only the avenue fits doesn't join the doors on each side of it" with scenarios {
+  with_tool(() => {
+    plot = gated_garden.replace("[[2,-5]]", "[[2,-5],[0,8]]")
+    expect run_command("- -o plan.svg --path-width 0.899", input: plot)
+      == refusal(1, "no path fits between entrance 1 and entrance 2" + smaller_path)
+  })
+}
+
 test "an alley with room for a path in its corner is cut off, whichever way the plot lies"
     with scenarios {
   with_tool(() => {
