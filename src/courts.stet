@@ -1,7 +1,10 @@
-// Divides a plot into courts, at the gaps that its walks don't get through.
-import ./geometry { Segment }
+// Divides a plot into courts, and chooses the one that each entrance leads to.
+import graph
+import ./approaches
+import ./geometry { Segment, touching }
 import ./ground { Ground }
 import ./nearby { Index }
+import ./network { Path }
 import ./pieces { Pieces }
 import ./plot { Plot }
 
@@ -33,8 +36,49 @@ pub fn largest_first(plot: Plot, walks: [Segment], width: F64) -> List<Court> {
     .sorted_by(court => -court.area)
 }
 
+// Where an entrance would lead if it were the only one: to a court of this area, by a longer
+// approach unless its first one ends there.
+pub data Lead { area: F64, longer: Segment? }
+
+// The nearest walk may only go around a porch, or a corner behind a tree. So an entrance leads on
+// to the largest court that a straight way gets to, and of several that tie, to the nearest. It
+// leaves its own court for one that ties, since either could measure larger.
+pub fn lead_of(plot: Plot, largest_first: [Court], first: Segment, width: F64) -> Lead {
+  own = largest_first.find_where(court => court.walks.any(walk => ends_on(first, walk)))
+    else panic("an approach ends on some court's walk")
+  var lead = Lead { area: largest_first[own].area, longer: none }
+  for i, court in largest_first {
+    if is_smaller(court.area, lead.area) { break }
+    if i == own { continue }
+    way = approaches.longer(plot, court.walks, first.start, width) else continue
+    if lead.longer is some(other) and other.length() <= way.length() { continue }
+    lead = Lead { area: court.area, longer: way }
+  }
+
+  lead
+}
+
+fn ends_on(way: Segment, line: Segment) -> Bool { line.distance_to(way.end) <= touching }
+
+// Returns the longer approaches to the largest court that any entrance leads to, without any from
+// an entrance that is joined to it already. The paths begin with the first approaches.
+pub fn ways_to_largest_court(leads: [Lead], paths: [Path]) -> List<Segment> {
+  largest = leads.max_by(lead => lead.area)?.area else panic("a plot has an entrance")
+  groups = network.joined_groups(paths)
+  var sets = graph.UnionFind.new(), ways = List<Segment>()
+  for i, lead in leads {
+    way = lead.longer else continue
+    if is_smaller(lead.area, largest) { continue }
+    walk = paths.find_where(path => ends_on(way, path.shape.line))
+      else panic("an approach ends on a walk")
+    if sets.union(groups[i], groups[walk]) { ways.push(way) }
+  }
+
+  ways
+}
+
 // Whether the first area is smaller by more than a tie.
-pub fn is_smaller(area: F64, other: F64) -> Bool { area < other * (1 - tie) }
+fn is_smaller(area: F64, other: F64) -> Bool { area < other * (1 - tie) }
 
 // Returns the gaps that none of the lines goes through.
 pub fn uncrossed(gaps: [Segment], lines: [Segment]) -> List<Segment> {

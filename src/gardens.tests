@@ -3,10 +3,10 @@ import math { pi }
 import random
 import ./axis { Axis }
 import ./geometry { Point, Polygon, Segment, point }
-import ./network
 import ./plan { Plan, Style, design }
 import ./plot { Plot, Tree }
 import ./samples { Letter, rectangle, tree }
+import ./refusals
 
 // Returns a plain or an uneven plot, or an L, a T or a U, and options with which it usually has
 // room for beds.
@@ -81,7 +81,7 @@ pub fn garden_behind_passage(seed: Int) -> (Plot, Style) {
 
 // Returns none if an entrance can't be reached, which is decided before there are any beds.
 pub fn design_if_open(plot: Plot, style: Style) -> Plan? {
-  design(plot, style) catch network.AccessError(_) { none }
+  design(plot, style) catch refusals.AccessError(_) { none }
 }
 
 pub type SmallBedArea = Int where 4 <= it <= 24

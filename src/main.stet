@@ -4,7 +4,7 @@ import json
 import ./drawing
 import ./geometry { touching }
 import ./hedges
-import ./network { AccessError }
+import ./refusals { AccessError }
 import ./plan { BedArea, BedWidth, PathWidth, Plan, Spacing, Style, Swing }
 import ./plot { Plot, PlotError }
 import ./rules

@@ -14,6 +14,7 @@ import ./plot { Plot }
 import ./reach
 import ./rules
 import ./sight
+import ./refusals
 
 // The bed area that gives the plainest pattern.
 const largest_bed_area = 10_000.0
@@ -94,7 +95,7 @@ pub fn design(plot: Plot, style: Style) -> Plan {
 // Whether there would be a bed with the narrowest paths and beds, and the rest of this style.
 pub fn has_bed_at_smallest_widths(plot: Plot, style: Style) -> Bool {
   smallest = Style { ..style, path_width: network.narrowest_path, narrowest_bed: least_bed_width }
-  whole = whole_site(plot, smallest.path_width) catch network.AccessError(_) { return false }
+  whole = whole_site(plot, smallest.path_width) catch refusals.AccessError(_) { return false }
   not site_in(plot, whole, smallest).layout(smallest).beds.is_empty()
 }
 

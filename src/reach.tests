@@ -3,13 +3,12 @@ import random
 import ./gardens
 import ./geometry { Point, point }
 import ./grid
-import ./network
 import ./plot { Tree }
 import ./samples { is_near, rectangle, tree }
+import ./doors
+import ./refusals
 
-fn reach_in(plot: Plot, width: F64) -> Reach? {
-  of(plot, network.from_entrances(plot, width), width)
-}
+fn reach_in(plot: Plot, width: F64) -> Reach? { of(plot, doors.from_entrances(plot, width), width) }
 
 fn ring(center: Point, radius: F64, count: Int, tree_radius: F64) -> List<Tree> {
   List.filled_by(count, i => {
@@ -74,7 +73,7 @@ test "in any wood, the cut-off ground is that which a flood of a grid can't reac
   set_time_limit(120s)
   plot = wooded(seed)
   width = 1.3
-  access = network.from_entrances(plot, width) catch network.AccessError(_) { return }
+  access = doors.from_entrances(plot, width) catch refusals.AccessError(_) { return }
   reach = of(plot, access, width)
   ends = access.flat_map(path => [0.25, 0.5, 0.75, 1].map(at => path.shape.line.at(at)))
   starts = ends.map(p => grid.square_of(p))
@@ -102,7 +101,7 @@ test "in any wood, the cut-off ground is that which a flood of a grid can't reac
 
 // Returns none if the plot is refused.
 fn cut_off_area(plot: Plot) -> F64? {
-  reach = reach_in(plot, 1) catch network.AccessError(_) { return none }
+  reach = reach_in(plot, 1) catch refusals.AccessError(_) { return none }
   reach?.cut_off_area else 0
 }
 
