@@ -25,10 +25,10 @@ pub fn shortest(plot: Plot, walks: [Segment], position: Int, width: F64) -> Segm
   }
 
   if is_narrow or sees_through_slit(plot, walks, entrance, width) {
-    fail Hindrance.narrow(position + 1)
+    fail Hindrance.narrow(position)
   }
 
-  fail Hindrance.blocked(position + 1)
+  fail Hindrance.blocked(position)
 }
 
 // Returns the shortest straight way on to one of another court's walks, if there is any.

@@ -4,9 +4,9 @@ import ./approaches
 import ./geometry { Segment, touching }
 import ./ground { Ground }
 import ./nearby { Index }
-import ./network { Path }
 import ./pieces { Pieces }
 import ./plot { Plot }
+import ./ways { Ways }
 
 // A walk keeps a little more than it needs from each side, so it may miss a gap that is this much
 // wider than a path.
@@ -19,10 +19,10 @@ const tie = 0.0002
 const measuring_step = 0.01
 
 // The area is without the trees, and with any ground that it leads to which has no room for a path.
-pub data Court { walks: List<Segment>, area: F64 }
+data Court { walks: List<Segment>, area: F64 }
 
-// `walks` are all of the plot's, for a path of this width.
-pub fn largest_first(plot: Plot, walks: [Segment], width: F64) -> List<Court> {
+// Returns the courts, the largest first. `walks` are all of the plot's, for a path of this width.
+fn ranked(plot: Plot, walks: [Segment], width: F64) -> List<Court> {
   gaps = Ground.whole(plot, width).gaps(width + doubtful)
   pieces = Pieces(plot.boundary, uncrossed(gaps, walks))
   areas = pieces.areas(plot.trees, measuring_step)
@@ -37,20 +37,26 @@ pub fn largest_first(plot: Plot, walks: [Segment], width: F64) -> List<Court> {
 }
 
 // Where an entrance would lead if it were the only one: to a court of this area, by a longer
-// approach unless its first one ends there.
+// approach unless its shortest ends there.
 pub data Lead { area: F64, longer: Segment? }
+
+// Returns the lead of each entrance, by its position.
+pub fn leads(plot: Plot, nearest: Ways) -> List<Lead> {
+  largest_first = ranked(plot, nearest.walks, nearest.width)
+  nearest.shortest.map(shortest => lead_of(plot, largest_first, shortest, nearest.width))
+}
 
 // The nearest walk may only go around a porch, or a corner behind a tree. So an entrance leads on
 // to the largest court that a straight way gets to, and of several that tie, to the nearest. It
 // leaves its own court for one that ties, since either could measure larger.
-pub fn lead_of(plot: Plot, largest_first: [Court], first: Segment, width: F64) -> Lead {
-  own = largest_first.find_where(court => court.walks.any(walk => ends_on(first, walk)))
+fn lead_of(plot: Plot, largest_first: [Court], shortest: Segment, width: F64) -> Lead {
+  own = largest_first.find_where(court => court.walks.any(walk => ends_on(shortest, walk)))
     else panic("an approach ends on some court's walk")
   var lead = Lead { area: largest_first[own].area, longer: none }
   for i, court in largest_first {
     if is_smaller(court.area, lead.area) { break }
     if i == own { continue }
-    way = approaches.longer(plot, court.walks, first.start, width) else continue
+    way = approaches.longer(plot, court.walks, shortest.start, width) else continue
     if lead.longer is some(other) and other.length() <= way.length() { continue }
     lead = Lead { area: court.area, longer: way }
   }
@@ -61,21 +67,24 @@ pub fn lead_of(plot: Plot, largest_first: [Court], first: Segment, width: F64) -
 fn ends_on(way: Segment, line: Segment) -> Bool { line.distance_to(way.end) <= touching }
 
 // Returns the longer approaches to the largest court that any entrance leads to, without any from
-// an entrance that is joined to it already. The paths begin with the first approaches.
-pub fn ways_to_largest_court(leads: [Lead], paths: [Path]) -> List<Segment> {
-  largest = leads.max_by(lead => lead.area)?.area else panic("a plot has an entrance")
-  groups = network.joined_groups(paths)
-  var sets = graph.UnionFind.new(), ways = List<Segment>()
-  for i, lead in leads {
+// an entrance that is joined to it already.
+pub fn ways_to_largest(all: [Lead], nearest: Ways) -> List<Segment> {
+  largest = all.max_by(lead => lead.area)?.area else panic("a plot has an entrance")
+  groups = nearest.groups()
+  var sets = graph.UnionFind.new(), needed = List<Segment>()
+  for position, lead in all {
     way = lead.longer else continue
     if is_smaller(lead.area, largest) { continue }
-    walk = paths.find_where(path => ends_on(way, path.shape.line))
+    met = nearest.walks.find_where(walk => ends_on(way, walk))
       else panic("an approach ends on a walk")
-    if sets.union(groups[i], groups[walk]) { ways.push(way) }
+    if sets.union(groups.of_entrances[position], groups.of_walks[met]) { needed.push(way) }
   }
 
-  ways
+  needed
 }
+
+// Returns every longer approach, whichever court it leads to.
+pub fn ways_to_each(all: [Lead]) -> List<Segment> { all.filter_map(lead => lead.longer) }
 
 // Whether the first area is smaller by more than a tie.
 fn is_smaller(area: F64, other: F64) -> Bool { area < other * (1 - tie) }

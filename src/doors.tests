@@ -1,9 +1,15 @@
 import math { tau }
 import random
 import ./gardens { drawn_garden, garden_with_tree_by_door }
-import ./geometry { Polygon, point }
+import ./geometry { Polygon, Segment, point }
 import ./grid
+import ./refusals { AccessError }
 import ./samples { is_near, rectangle, tree }
+
+// Leaves out the last try, which could hide a fault in the first two.
+fn from_entrances(plot: Plot, width: F64) -> List<Path> {
+  all_together(plot, width) catch hindrance { fail refusals.explained(plot, hindrance) }
+}
 
 test "an approach leads straight in to the walk, and a lone tree gets no ring" {
   paths = from_entrances(rectangle(20, 10, [tree(15, 5, 1)]), 1)
@@ -49,7 +55,7 @@ test "an approach leads on through a porch's gate, but not through a crack" {
   expect from_entrances(porch(each(0.62, 0.9, 1.0)), 1).count(path => path.kind == :approach) == 3
   expect from_entrances(porch(1.1), 1).count(path => path.kind == :approach) == 2
   expect from_entrances(porch(each(0.02, 0.58)), 1) fails AccessError {
-    hindrance: :cut_off(2),
+    hindrance: :apart(1),
     is_path_too_wide: false,
   }
 }
@@ -87,13 +93,13 @@ test "a plot that can't be walked is refused, with the reason" {
   }
 
   expect from_entrances(rectangle(20, 10, [tree(10, 0.5, 0.4)]), 1) fails AccessError {
-    hindrance: :blocked(1),
+    hindrance: :blocked(0),
     is_path_too_wide: false,
   }
 
   divided = Plot { ..rectangle(4, 20, [tree(2, 10, 1.2)]), entrances: [point(2, 0), point(2, 20)] }
   expect from_entrances(divided, 1) fails AccessError {
-    hindrance: :cut_off(2),
+    hindrance: :apart(1),
     is_path_too_wide: true,
   }
 
@@ -188,12 +194,12 @@ test "a slit is named as the reason, however little can be seen through it" {
 test "a slit isn't named if a tree or a bend is in the way too" {
   straight = yard_behind([(0, 0), (0, -3), (0.1, -3), (0.1, 0)], point(0.05, -3))
   expect from_entrances(Plot { ..straight, trees: [tree(0, 0.3, 0.5)] }, 1) fails AccessError {
-    hindrance: :blocked(1),
+    hindrance: :blocked(0),
     ..,
   }
 
   bent = yard_behind([(0, 0), (0, -3), (3, -3), (3, -2.7), (0.3, -2.7), (0.3, 0)], point(3, -2.85))
-  expect from_entrances(bent, 1) fails AccessError { hindrance: :blocked(1), .. }
+  expect from_entrances(bent, 1) fails AccessError { hindrance: :blocked(0), .. }
 }
 
 test "a door in any wall of a plain or a round yard is a way in, even in a corner" (seed: Int) {

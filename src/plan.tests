@@ -211,7 +211,7 @@ test "any yard gets a plan that passes its inspection, or a reason why not" (
   }
 
   plan = design(rectangle(F64(width), F64(height), trees), style) catch e {
-    expect e.hindrance is :no_room | :blocked(1)
+    expect e.hindrance is :no_room | :blocked(0)
     expect min(width, height) == 1 or not trees.is_empty()
     return
   }

@@ -8,7 +8,12 @@ import ./samples { is_near, rectangle, tree }
 import ./doors
 import ./refusals
 
-fn reach_in(plot: Plot, width: F64) -> Reach? { of(plot, doors.from_entrances(plot, width), width) }
+// The plot's y axis, whose frame is the plot's own coordinates.
+const upright = Axis { angle: 0, offset: 0 }
+
+fn reach_in(plot: Plot, width: F64) -> Reach? {
+  of(plot, doors.paths_from(plot, upright, width), width)
+}
 
 fn ring(center: Point, radius: F64, count: Int, tree_radius: F64) -> List<Tree> {
   List.filled_by(count, i => {
@@ -73,7 +78,7 @@ test "in any wood, the cut-off ground is that which a flood of a grid can't reac
   set_time_limit(120s)
   plot = wooded(seed)
   width = 1.3
-  access = doors.from_entrances(plot, width) catch refusals.AccessError(_) { return }
+  access = doors.paths_from(plot, upright, width) catch refusals.AccessError(_) { return }
   reach = of(plot, access, width)
   ends = access.flat_map(path => [0.25, 0.5, 0.75, 1].map(at => path.shape.line.at(at)))
   starts = ends.map(p => grid.square_of(p))

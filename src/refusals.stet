@@ -1,20 +1,32 @@
 // Says why a plot gets no paths, and whether a narrower path would help.
 import ./approaches
-import ./doors
+import ./courts
 import ./ground { Ground }
 import ./network { narrowest_path }
 import ./plot { Plot }
+import ./ways { Ways }
 
-// Entrances are numbered from 1. One that is cut off can't be joined to the first.
-pub type Hindrance = no_room | blocked(Int) | narrow(Int) | cut_off(Int)
+// A position is in the plot's list of entrances, from 0. Only the text numbers them from 1.
+pub type Hindrance =
+  | no_room
+  | blocked(position: Int)
+  | narrow(position: Int)
+  | apart(position: Int)  // It can't be joined to the first.
+
+pub fn Hindrance.position(self) -> Int? {
+  match self {
+    :no_room => none
+    :blocked(position) | :narrow(position) | :apart(position) => position
+  }
+}
 
 pub Hindrance is Shown {
   fn text(self) -> LogLine {
     match self {
       :no_room => "the plot has no room for a path"
-      :blocked(entrance) => "entrance {entrance} is blocked by a tree or a wall"
-      :narrow(entrance) => "the way in from entrance {entrance} is narrower than 0.6 m"
-      :cut_off(entrance) => "no path fits between entrance 1 and entrance {entrance}"
+      :blocked(position) => "entrance {position + 1} is blocked by a tree or a wall"
+      :narrow(position) => "the way in from entrance {position + 1} is narrower than 0.6 m"
+      :apart(position) => "no path fits between entrance 1 and entrance {position + 1}"
     }
   }
 }
@@ -31,24 +43,23 @@ pub AccessError is Shown {
 pub fn explained(plot: Plot, hindrance: Hindrance) -> AccessError {
   is_path_too_wide = match hindrance {
     :no_room => not Ground.whole(plot, narrowest_path).walks().is_empty()
-    :blocked(entrance) => narrowest_path_gets_in(plot, entrance - 1)
+    :blocked(position) => narrowest_path_gets_in(plot, position)
     :narrow(_) => false
-    :cut_off(entrance) => narrowest_path_joins(plot, entrance - 1)
+    :apart(position) => narrowest_path_joins(plot, position)
   }
 
   AccessError { hindrance, is_path_too_wide }
 }
 
-// Whether the narrowest path would give the entrance at this position a way in.
-fn narrowest_path_gets_in(plot: Plot, entrance: Int) -> Bool {
+fn narrowest_path_gets_in(plot: Plot, position: Int) -> Bool {
   walks = Ground.whole(plot, narrowest_path).walks()
-  _ = approaches.shortest(plot, walks, entrance, narrowest_path) catch Hindrance(_) { return false }
+  _ = approaches.shortest(plot, walks, position, narrowest_path) catch Hindrance(_) { return false }
   true
 }
 
-// Whether the narrowest path would join the entrance at this position to the first.
-fn narrowest_path_joins(plot: Plot, entrance: Int) -> Bool {
-  paths = doors.approaches_and_walks(plot, narrowest_path) catch Hindrance(_) { return false }
-  groups = network.joined_groups(paths)
-  groups[entrance] == groups[0]
+// Every longer approach is laid, since those join whatever fewer of them would.
+fn narrowest_path_joins(plot: Plot, position: Int) -> Bool {
+  nearest = Ways.to_nearest_walks(plot, narrowest_path) catch Hindrance(_) { return false }
+  groups = nearest.with_longer(courts.ways_to_each(courts.leads(plot, nearest))).groups()
+  groups.of_entrances[position] == groups.of_entrances[0]
 }
