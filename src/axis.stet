@@ -1,7 +1,7 @@
 // Finds the line about which the most usable ground can be mirrored.
 import math { pi }
-import ./geometry { Point, Polygon, Segment, Span, distance, point, touching }
-import ./plot { Drain, Plot, Tree, Window }
+import ./geometry { Circle, Point, Polygon, Segment, Span, distance, point, touching }
+import ./plot { Plot, Window }
 import ./strips { Strip, slice }
 
 // The ground this near an entrance is needed for coming and going, so it isn't usable.
@@ -56,8 +56,8 @@ pub fn Axis.frame(self, plot: Plot) -> Plot {
   Plot {
     boundary: plot.boundary.moved(p => @to_frame(p)),
     entrances: plot.entrances.map(p => @to_frame(p)),
-    trees: plot.trees.map(tree => Tree { ..tree, center: @to_frame(tree.center) }),
-    drains: plot.drains.map(drain => Drain { ..drain, center: @to_frame(drain.center) }),
+    trees: plot.trees.map(tree => tree.moved(p => @to_frame(p))),
+    drains: plot.drains.map(drain => drain.moved(p => @to_frame(p))),
     window: plot.window.map(window => window.moved(p => @to_frame(p))),
   }
 }
@@ -185,9 +185,9 @@ fn usable_strips(
   thickest: F64 = F64.infinity(),
   longest_run: F64 = F64.infinity(),
 ) -> List<Strip> {
-  unusable = plot.trees + plot.entrances.map(center => Tree { center, radius: landing_radius })
+  landings = plot.entrances.map(center => Circle { center, radius: landing_radius })
   thickness = min(plot.boundary.bounds().extent().y / 300, thickest)
-  slice([plot.boundary] + holes, unusable, thickness, longest_run)
+  slice([plot.boundary] + holes, plot.trees + landings, thickness, longest_run)
 }
 
 // Merges each strip's spans with their mirror images, which come in the opposite order.

@@ -102,7 +102,7 @@ fn shared_area(boundary: Polygon, axis: Axis) -> F64 {
 // What the trees and entrances take from that, by a count of points 10 cm apart.
 fn lost_area(plot: Plot, axis: Axis) -> F64 {
   var near = Set<(Int, Int)>()
-  for circle in plot.trees + plot.entrances.map(center => Tree { center, radius: 1 }) {
+  for circle in plot.trees + plot.entrances.map(center => Circle { center, radius: 1 }) {
     box = disc(circle.center * 10, circle.radius * 10 + 2).bounds()
     for column in box.low.x.to_int_clamped()..box.high.x.to_int_clamped() {
       for row in box.low.y.to_int_clamped()..box.high.y.to_int_clamped() { near.add((column, row)) }

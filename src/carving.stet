@@ -56,7 +56,7 @@ pub fn carve(plot: Plot, width: F64, bed_area: F64) -> List<Path> {
     ground: Ground.mirrored(plot, width),
     bare_ground,
     rim: bare_ground.walks(),
-    trees: plot.trees.map(tree => Tree { ..tree, center: on_right(tree.center) }),
+    trees: plot.trees.map(tree => tree.moved(p => on_right(p))),
     entrances: plot.entrances.map(entrance => on_right(entrance)),
     width,
     bed_area,

@@ -8,8 +8,8 @@ import ./plot { Drain }
 // Returns the beds that can be planted, and those that are left as gravel. Everything is in an
 // axis's frame, and each bed stands for its twin too, so a cover on either side takes both.
 pub fn sort_out(right: [Bed], drains: [Drain]) -> (List<Bed>, List<Bed>) {
-  covers = drains.flat_map(drain => [drain, Drain { ..drain, center: flip(drain.center) }])
-  index = Index.of(covers.map(cover => disc(cover.center, cover.radius).bounds()))
+  covers = drains.flat_map(drain => [drain, drain.moved(p => flip(p))])
+  index = Index.of(covers.map(cover => cover.disc().bounds()))
   var clear = List<Bed>(), graveled = List<Bed>()
   for bed in right {
     near = index.overlapping(bed.outline.bounds().grown(hedge_width))

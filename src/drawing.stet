@@ -41,10 +41,8 @@ pub fn svg(plan: Plan) -> Text {
 
 fn shown_bounds(plot: Plot) -> Bounds {
   var extremes = copy plot.boundary.corners
-  rounds = plot.trees.map(tree => disc(tree.center, tree.radius))
-    + plot.drains.map(drain => disc(drain.center, drain.radius))
-  for round in rounds {
-    box = round.bounds()
+  for circle in plot.trees + plot.drains {
+    box = circle.disc().bounds()
     extremes.extend([box.low, box.high])
   }
 

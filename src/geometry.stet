@@ -167,6 +167,15 @@ pub fn Capsule.covers(self, segment: Segment) -> Span? {
   Span { low: try fractions.min_by(f => f), high: try fractions.max_by(f => f) }
 }
 
+pub data Circle { center: Point, radius: F64 }
+
+// Returns the ground within the circle, as a capsule.
+pub fn Circle.disc(self) -> Capsule { disc(@center, @radius) }
+
+pub fn Circle.moved(self, move: fn(Point) -> Point) -> Circle {
+  Circle { ..self, center: move(@center) }
+}
+
 pub data Polygon { corners: List<Point> }
 
 // Returns a polygon that encloses the circle, and is never more than 4 mm outside it. It's its own

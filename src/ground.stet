@@ -27,14 +27,14 @@ fn Ground.new(take boundaries: List<Polygon>, trees: [Capsule], clearance: F64) 
 }
 
 pub fn Ground.whole(plot: Plot, path_width: F64) -> Ground {
-  Ground([plot.boundary], plot.trees.map(tree => disc(tree.center, tree.radius)), path_width / 2)
+  Ground([plot.boundary], plot.trees.map(tree => tree.disc()), path_width / 2)
 }
 
 // The ground whose mirror image has room too. The plot has to be in its axis's frame.
 pub fn Ground.mirrored(plot: Plot, path_width: F64) -> Ground {
   image = Polygon { corners: plot.boundary.corners.reversed().map(p => flip(p)) }
-  trees = plot.trees.map(tree => disc(tree.center, tree.radius))
-  tree_images = plot.trees.map(tree => disc(flip(tree.center), tree.radius))
+  trees = plot.trees.map(tree => tree.disc())
+  tree_images = plot.trees.map(tree => tree.moved(p => flip(p)).disc())
   Ground([plot.boundary, image], trees + tree_images, path_width / 2)
 }
 

@@ -146,7 +146,7 @@ fn beds_are_clear(plan: Plan) -> Bool {
   }
 
   all_clear(plan.beds, plan.paths.map(path => path.shape))
-    and all_clear(plan.beds, plan.plot.trees.map(tree => disc(tree.center, tree.radius)))
+    and all_clear(plan.beds, plan.plot.trees.map(tree => tree.disc()))
     and all_clear(plan.beds, plan.plot.boundary.edges().map(line => Capsule { line, radius: 0 }))
     and all_clear(plan.beds, plan.basins())
 }

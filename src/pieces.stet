@@ -147,7 +147,7 @@ pub fn Pieces.at(self, place: Point) -> Size? {
 // Returns the area of each piece by its number, without the trees. Those are measured in strips
 // that are at most this thick.
 pub fn Pieces.areas(self, trees: [Tree], thickest: F64) -> List<F64> {
-  turned = trees.map(tree => Tree { ..tree, center: @turn.to_frame(tree.center) })
+  turned = trees.map(tree => tree.moved(p => @turn.to_frame(p)))
   var areas = List.filled(@piece_of_tile.size, 0.0)
   for row in @rows {
     count = ((row.high - row.low) / thickest).ceil().to_int() else panic("a row has a height")

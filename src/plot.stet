@@ -1,6 +1,6 @@
 // The courtyard as the owner surveyed it, read from JSON and checked.
 import json { Json }
-import ./geometry { Point, Polygon, Segment, distance, point, touching }
+import ./geometry { Circle, Point, Polygon, Segment, distance, point, touching }
 
 // An entrance or a window may be measured this far from its wall, and is moved onto it.
 const wall_tolerance = 0.3
@@ -27,10 +27,10 @@ data Survey is Json {
 }
 
 // The radius covers the trunk and the roots that no path or bed may disturb.
-pub data Tree { center: Point, radius: F64 }
+pub type Tree = Circle
 
 // A round drain cover. It can be walked on, but not planted.
-pub data Drain { center: Point, radius: F64 }
+pub type Drain = Circle
 
 // The window is on its wall, which has the plot to its left. The height is the eye's.
 pub data Window { at: Point, wall: Segment, height: F64 }

@@ -1,6 +1,5 @@
 // Slices ground into thin, level strips, by which it can be measured and mirrored.
-import ./geometry { Polygon, Segment, Span, spans_without }
-import ./plot { Tree }
+import ./geometry { Circle, Polygon, Segment, Span, spans_without }
 
 // Its spans are in order.
 pub data Strip { thickness: F64, spans: List<Span> }
@@ -10,7 +9,7 @@ pub data Strip { thickness: F64, spans: List<Span> }
 // than `longest_run` along one strip.
 pub fn slice(
   outlines: [Polygon],
-  unusable: [Tree],
+  unusable: [Circle],
   thickest: F64,
   longest_run: F64 = F64.infinity(),
 ) -> List<Strip> {
@@ -40,7 +39,7 @@ fn levels_along(wall: Segment, longest_run: F64) -> List<F64> {
   List.filled_by(runs, i => wall.at(F64(i) / F64(runs)).y)
 }
 
-fn spans_at(outlines: [Polygon], unusable: [Tree], y: F64) -> List<Span> {
+fn spans_at(outlines: [Polygon], unusable: [Circle], y: F64) -> List<Span> {
   var xs = outlines[0].crossings(y)
   for outline in outlines[1..] { xs.append(outline.crossings(y)) }
   xs.sort_by(x => x)
@@ -49,7 +48,7 @@ fn spans_at(outlines: [Polygon], unusable: [Tree], y: F64) -> List<Span> {
 }
 
 // Returns what the circles leave of spans that lie along the level line at y.
-pub fn without_circles(take spans: List<Span>, circles: [Tree], y: F64) -> List<Span> {
+pub fn without_circles(take spans: List<Span>, circles: [Circle], y: F64) -> List<Span> {
   for circle in circles {
     rise = y - circle.center.y
     if rise.abs() >= circle.radius { continue }

@@ -110,7 +110,7 @@ fn ground(lens: Camera, plan: Plan) -> Html {
     {shadows(plan).map(outline => on_ground(lens, "shadow", palette.ink, outline))}
     </g>
     </g>
-    {plan.plot.trees.map(tree => on_ground(lens, "soil", palette.soil, circle(disc(tree.center, tree.radius), 1)))}{plan.plot.drains.map(drain => cover(lens, drain))}
+    {plan.plot.trees.map(tree => on_ground(lens, "soil", palette.soil, circle(tree.disc(), 1)))}{plan.plot.drains.map(drain => cover(lens, drain))}
     """
 }
 
@@ -120,7 +120,7 @@ fn shadows(plan: Plan) -> List<List<Point>> {
   plan.beds.map(bed => uprights.outside(bed).corners.map(p => p + fall * hedge_height))
     + plan.plot.boundary.edges().map(wall => shadow_of(wall, fall * walls.height))
     + plan.plot.trees.map(
-      tree => circle(disc(tree.center + fall * trees.trunk_height(tree), tree.radius), 1)
+      tree => circle(tree.moved(p => p + fall * trees.trunk_height(tree)).disc(), 1)
     )
 }
 
@@ -173,5 +173,5 @@ fn basin(lens: Camera, spot: Capsule) -> List<Html> {
 }
 
 fn cover(lens: Camera, drain: Drain) -> Html {
-  on_ground(lens, "drain", palette.iron, circle(disc(drain.center, drain.radius), 1))
+  on_ground(lens, "drain", palette.iron, circle(drain.disc(), 1))
 }
