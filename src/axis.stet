@@ -7,6 +7,11 @@ import ./strips { Strip, slice }
 // The ground this near an entrance is needed for coming and going, so it isn't usable.
 const landing_radius = 1.0
 
+const degree = pi / 180
+
+// A search looks closely around at most this many of the angles that it tries.
+const most_finalists = 8
+
 // Areas that differ by less than this fraction are a tie.
 const tie = 0.0002
 
@@ -71,71 +76,87 @@ pub fn Axis.across(self, plot: Plot) -> Segment {
 // `area` is the usable ground whose mirror image is usable too, on both sides together.
 pub data Choice { axis: Axis, area: F64 }
 
-// Tries every degree, and then looks closely around the most promising. A tie goes to the axis that
-// is nearest to the first entrance. The holes are within the boundary, and aren't usable.
+// Returns the best axis at any angle. A tie goes to the one that is nearest to the first entrance.
+// The holes are within the boundary, and aren't usable.
 pub fn choose(plot: Plot, holes: [Polygon] = []) -> Choice {
-  degree = pi / 180
-  coarse = List.filled_by(180, i => best_at_angle(plot, holes, F64(i) * degree))
-  var peaks = List<Choice>()
-  for i, choice in coarse {
-    if choice.area >= max(coarse[(i + 179) % 180].area, coarse[(i + 1) % 180].area) {
-      peaks.push(choice)
-    }
-  }
-
-  finalists = peaks.sorted_by(peak => -peak.area).first_items(8).map(peak => {
-    angle = climb(peak.axis.angle, degree, angle => best_at_angle(plot, holes, angle).area)
-    best_at_angle(plot, holes, angle)
-  })
-
-  best = finalists.max_by(choice => choice.area) else panic("some angle is the best")
-  finalists
-      .filter(choice => choice.area >= best.area * (1 - tie))
-      .min_by(choice => choice.axis.to_frame(plot.entrances[0]).x.abs())
-    else panic("the best ties with itself")
+  search(
+    Sweep.all_around(),
+    angle => best_at_angle(plot, holes, angle),
+    trial => trial.choice.axis.to_frame(plot.entrances[0]).x.abs(),
+  )
 }
 
 // Returns the best axis through the window, of those that turn at most `swing` radians from square
 // to its wall. A tie goes to the smaller turn.
 pub fn through(window: Window, swing: F64, plot: Plot, holes: [Polygon] = []) -> Choice {
-  if swing == 0 { return turned(window, 0, plot, holes).choice() }
+  if swing == 0 { return turned_about(window, 0, plot, holes) }
 
   reach = plot.boundary.corners.map(corner => distance(corner, window.at)).max_by(far => far)
     else panic("a plot has corners")
-  steps =
-    (swing / min(pi / 180, widest_sweep / reach)).ceil().to_int() else panic("a plot is finite")
-  step = swing / F64(steps)
-  coarse = List.filled_by(2 * steps + 1, i => turned(window, step * F64(i - steps), plot, holes))
-  var peaks = List<Turned>()
-  for i, tried in coarse {
-    if tried.area >= max(coarse[max(i - 1, 0)].area, coarse[min(i + 1, 2 * steps)].area) {
-      peaks.push(tried)
-    }
-  }
-
-  finalists = peaks.sorted_by(peak => -peak.area).first_items(8).map(peak => {
-    top = climb(peak.turn, step, turn => {
-      if turn.abs() > swing { 0 } else { turned(window, turn, plot, holes).area }
-    })
-
-    turned(window, top, plot, holes)
-  })
-
-  best = finalists.max_by(tried => tried.area) else panic("some turn is the best")
-  (coarse + finalists)
-      .filter(tried => tried.area >= best.area * (1 - tie) - touching)
-      .min_by(tried => tried.turn.abs())
-      ?.choice()
-    else panic("the best ties with itself")
+  search(
+    Sweep.within(swing, min(degree, widest_sweep / reach)),
+    turn => turned_about(window, turn, plot, holes),
+    trial => trial.angle.abs(),
+  )
 }
 
-// The turn is to the left of square to the window's wall.
-data Turned { turn: F64, axis: Axis, area: F64 }
+// The angles that a search tries first, a step apart. With a swing, they go that far each way from
+// 0. Without one, they turn the axis until it's the same line again, so the first follows the last.
+data Sweep { angles: List<F64>, step: F64, swing: F64? }
 
-fn Turned.choice(self) -> Choice { Choice { axis: @axis, area: @area } }
+fn Sweep.all_around() -> Sweep {
+  Sweep { angles: List.filled_by(180, i => F64(i) * degree), step: degree, swing: none }
+}
 
-// In the axis's frame, the window looks up y.
-fn turned(window: Window, turn: F64, plot: Plot, holes: [Polygon]) -> Turned {
+fn Sweep.within(swing: F64, longest_step: F64) -> Sweep {
+  steps = (swing / longest_step).ceil().to_int() else panic("a plot is finite")
+  step = swing / F64(steps)
+  Sweep { angles: List.filled_by(2 * steps + 1, i => step * F64(i - steps)), step, swing }
+}
+
+// An angle of a sweep, or one between those, and the best axis there.
+data Trial { angle: F64, choice: Choice }
+
+// Tries each angle of the sweep, and then looks closely around the most promising. Of the trials
+// that tie, the one with the least `tie_breaker` wins.
+fn search(sweep: Sweep, best_at: fn(F64) -> Choice, tie_breaker: fn(Trial) -> F64) -> Choice {
+  coarse = sweep.angles.map(angle => Trial { angle, choice: best_at(angle) })
+  finalists = highest_peaks(coarse, wraps: sweep.swing is none).map(peak => {
+    top = climb(peak.angle, sweep.step, angle => {
+      if sweep.swing is some(swing) and angle.abs() > swing { 0 } else { best_at(angle).area }
+    })
+
+    Trial { angle: top, choice: best_at(top) }
+  })
+
+  best = finalists.max_by(trial => trial.choice.area) else panic("some angle is the best")
+  least = best.choice.area * (1 - tie)
+
+  // About a window, a smaller turn wins a tie even if it's no peak, or if nothing is mirrored.
+  tied = if sweep.swing is none {
+    finalists.filter(trial => trial.choice.area >= least)
+  } else {
+    (coarse + finalists).filter(trial => trial.choice.area >= least - touching)
+  }
+
+  tied.min_by(trial => tie_breaker(trial))?.choice else panic("the best ties with itself")
+}
+
+// Returns the best few of the trials that mirror as much as those on each side of them.
+fn highest_peaks(trials: [Trial], wraps: Bool) -> List<Trial> {
+  var peaks = List<Trial>()
+  for i, trial in trials {
+    beside =
+      [i - 1, i + 1].filter_map(j => trials.get(if wraps { j.floor_mod(trials.size) } else { j }))
+    if beside.all(other => trial.choice.area >= other.choice.area) { peaks.push(trial) }
+  }
+
+  peaks.sorted_by(peak => -peak.choice.area).first_items(most_finalists)
+}
+
+// The turn is to the left of square to the window's wall. In the axis's frame, the window looks up
+// y.
+fn turned_about(window: Window, turn: F64, plot: Plot, holes: [Polygon]) -> Choice {
   along = window.wall.end - window.wall.start
   upright = Axis { angle: along.y.atan2(along.x) + turn, offset: 0 }
   framed = upright.frame(plot)
@@ -146,7 +167,7 @@ fn turned(window: Window, turn: F64, plot: Plot, holes: [Polygon]) -> Turned {
   framed_holes = holes.map(hole => hole.moved(p => upright.to_frame(p)))
   strips = usable_strips(framed, framed_holes, thickest: 0.2, longest_run: longest_run)
   offset = upright.to_frame(window.at).x
-  Turned { turn, axis: Axis { ..upright, offset }, area: mirrored_area(strips, offset) }
+  Choice { axis: Axis { ..upright, offset }, area: mirrored_area(strips, offset) }
 }
 
 // Returns the place near `start` where the score peaks, to a thousandth of the first step.
@@ -167,10 +188,10 @@ fn climb(start: F64, first_step: F64, score: fn(F64) -> F64) -> F64 {
 }
 
 fn best_at_angle(plot: Plot, holes: [Polygon], angle: F64) -> Choice {
-  turn = Axis { angle, offset: 0 }
-  turned = turn.frame(plot)
-  strips = usable_strips(turned, holes.map(hole => hole.moved(p => turn.to_frame(p))))
-  bounds = turned.boundary.bounds()
+  upright = Axis { angle, offset: 0 }
+  framed = upright.frame(plot)
+  strips = usable_strips(framed, holes.map(hole => hole.moved(p => upright.to_frame(p))))
+  bounds = framed.boundary.bounds()
   step = bounds.extent().x / F64(offset_steps)
   rough = mirrored_areas(strips, bounds.low.x, step).find_max_by(area => area)
     else panic("there are offsets")

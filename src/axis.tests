@@ -20,9 +20,9 @@ test "an image is straight across the axis, and as far from it" (
 }
 
 test "a rectangle is mirrored through its door, however it's turned" {
-  turn = Axis { angle: each(0.0, 0.3, 1.234, 3.13), offset: 2 }
-  choice = choose(turn.frame(rectangle(10, 16)))
-  expect passes_through(choice.axis, [turn.to_frame(point(5, 0)), turn.to_frame(point(5, 16))])
+  tilted = Axis { angle: each(0.0, 0.3, 1.234, 3.13), offset: 2 }
+  choice = choose(tilted.frame(rectangle(10, 16)))
+  expect passes_through(choice.axis, [tilted.to_frame(point(5, 0)), tilted.to_frame(point(5, 16))])
   expect is_near(choice.area, 160 - pi / 2, 0.1)
 }
 
@@ -222,11 +222,11 @@ test "a long, thin T is mirrored along its stem, however it's turned" {
     (0, 1.5),
     (-120, 1.5),
   ])
-  turn = Axis { angle: each(0.0, 0.22, 0.385, 1.514, 2.5), offset: 0 }
-  plot = turn.frame(Plot { boundary, entrances: [point(0.75, 200)], trees: [] })
+  tilted = Axis { angle: each(0.0, 0.22, 0.385, 1.514, 2.5), offset: 0 }
+  plot = tilted.frame(Plot { boundary, entrances: [point(0.75, 200)], trees: [] })
   expect passes_through(
     choose(plot).axis,
-    [point(0.75, 0), point(0.75, 200)].map(p => turn.to_frame(p)),
+    [point(0.75, 0), point(0.75, 200)].map(p => tilted.to_frame(p)),
   )
   expect_best_axis(plot)
 }

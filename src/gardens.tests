@@ -191,8 +191,8 @@ pub fn courts_around_yard(edit rng: random.Rng, doors: Int) -> Plot {
       [point(-4, -4), point(-gate, -4), point(-gate, -5), point(-half, -5), point(-half, far)]
     }
 
-    turn = Axis { angle: F64(quarter) * pi / 2, offset: 0 }
-    side = (left + left.reversed().map(p => axis.flip(p))).map(p => turn.to_plot(p))
+    tilted = Axis { angle: F64(quarter) * pi / 2, offset: 0 }
+    side = (left + left.reversed().map(p => axis.flip(p))).map(p => tilted.to_plot(p))
     corners.extend(side[..side.size - 1])
     far_walls.push(Segment { start: side[left.size - 1], end: side[left.size] })
   }

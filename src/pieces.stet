@@ -12,9 +12,9 @@ data Tile { left: Int, right: Int, id: Size }
 
 data Row { low: F64, high: F64, tiles: List<Tile> }
 
-// The lines and the rows are in the frame of `turn`, in which no line is level.
+// The lines and the rows are in the frame of `axis`, in which no line is level.
 pub type Pieces {
-  turn: Axis,
+  axis: Axis,
   lines: List<Segment>,
   rows: List<Row>,
   piece_of_tile: List<Size>,
@@ -22,9 +22,9 @@ pub type Pieces {
 }
 
 pub fn Pieces.new(outline: Polygon, cuts: [Segment]) -> Pieces {
-  turn = turn_off_level(outline.edges() + cuts)
+  axis = axis_off_level(outline.edges() + cuts)
   lines = (outline.edges() + cuts).map(line => {
-    (start, end) = (turn.to_frame(line.start), turn.to_frame(line.end))
+    (start, end) = (axis.to_frame(line.start), axis.to_frame(line.end))
     if start.y < end.y { Segment { start, end } } else { Segment { start: end, end: start } }
   })
 
@@ -45,11 +45,11 @@ pub fn Pieces.new(outline: Polygon, cuts: [Segment]) -> Pieces {
   }
 
   piece_of_tile = sets.labels(count)
-  Pieces { turn, lines, rows, piece_of_tile, neighbors: neighbors_in(rows, piece_of_tile) }
+  Pieces { axis, lines, rows, piece_of_tile, neighbors: neighbors_in(rows, piece_of_tile) }
 }
 
-// Returns the turn that leaves the lines as far from level as they can all be.
-fn turn_off_level(lines: [Segment]) -> Axis {
+// Returns the axis whose frame leaves the lines as far from level as they can all be.
+fn axis_off_level(lines: [Segment]) -> Axis {
   var angles = lines
     .map(line => (line.end - line.start).y.atan2((line.end - line.start).x))
     .map(angle => angle - (angle / pi).floor() * pi)
@@ -134,7 +134,7 @@ fn Row.has_height(self) -> Bool { @high - @low > touching }
 
 // Returns the number of the piece that holds the point, or none if that's outside.
 pub fn Pieces.at(self, place: Point) -> Size? {
-  p = @turn.to_frame(place)
+  p = @axis.to_frame(place)
   row = try @rows.get(@rows.partition_point(row => row.high < p.y))
   tile = try row.tiles.first_where(tile => {
     span = tile.span_at(@lines, p.y)
@@ -147,14 +147,14 @@ pub fn Pieces.at(self, place: Point) -> Size? {
 // Returns the area of each piece by its number, without the trees. Those are measured in strips
 // that are at most this thick.
 pub fn Pieces.areas(self, trees: [Tree], thickest: F64) -> List<F64> {
-  turned = trees.map(tree => tree.moved(p => @turn.to_frame(p)))
+  framed = trees.map(tree => tree.moved(p => @axis.to_frame(p)))
   var areas = List.filled(@piece_of_tile.size, 0.0)
   for row in @rows {
     count = ((row.high - row.low) / thickest).ceil().to_int() else panic("a row has a height")
     for k in 0..count {
       thickness = (row.high - row.low) / F64(count)
       y = row.low + thickness * (F64(k) + 0.5)
-      near = turned.filter(tree => (tree.center.y - y).abs() < tree.radius)
+      near = framed.filter(tree => (tree.center.y - y).abs() < tree.radius)
       for tile in row.tiles {
         free = strips.without_circles([tile.span_at(@lines, y)], near, y)
         areas[@piece_of_tile[tile.id]] += thickness * free.sum(span => span.high - span.low)
@@ -207,7 +207,7 @@ pub fn Pieces.outlines(self, kept: Set<Size>) -> List<Polygon> {
   for (line, runs_up), spans in stretches {
     for span in spans {
       heights = if runs_up { [span.low, span.high] } else { [span.high, span.low] }
-      ends = heights.map(y => @turn.to_plot(point(x_at(@lines[line], y), y)))
+      ends = heights.map(y => @axis.to_plot(point(x_at(@lines[line], y), y)))
       edges.push(Segment { start: ends[0], end: ends[1] })
     }
   }

@@ -89,22 +89,22 @@ fn are_side_by_side(pieces: Pieces, cuts: [Segment], a: Size, b: Size) -> Bool {
 // Cuts a square of 4 m along whole meters, so that the cuts meet and overlap, and then turns it.
 fn cut_square(seed: Int) -> (Pieces, List<Segment>, Axis) {
   var rng = random.new(seed)
-  turn = Axis { angle: 7 * rng.float(), offset: rng.float() }
+  tilted = Axis { angle: 7 * rng.float(), offset: rng.float() }
   cuts = List.filled_by(12, _ => {
     (at, from) = (F64(rng.between(1, 3)), F64(rng.below(3)))
     to = from + F64(rng.between(1, 4))
     line = if rng.chance(0.5) { cut(at, from, at, to) } else { cut(from, at, to, at) }
-    Segment { start: turn.to_plot(line.start), end: turn.to_plot(line.end) }
+    Segment { start: tilted.to_plot(line.start), end: tilted.to_plot(line.end) }
   })
 
-  (Pieces(rectangle(4, 4).boundary.moved(p => turn.to_plot(p)), cuts), cuts, turn)
+  (Pieces(rectangle(4, 4).boundary.moved(p => tilted.to_plot(p)), cuts), cuts, tilted)
 }
 
 test "however it's cut and turned, a flood crosses only a cut, and never a mere corner" (
   seed: Int,
 ) {
-  (pieces, cuts, turn) = cut_square(seed)
-  middles = List.filled_by(16, i => turn.to_plot(point(F64(i % 4) + 0.5, F64(i / 4) + 0.5)))
+  (pieces, cuts, tilted) = cut_square(seed)
+  middles = List.filled_by(16, i => tilted.to_plot(point(F64(i % 4) + 0.5, F64(i / 4) + 0.5)))
   all = Set.of(middles.map(p => piece_at(pieces, p.x, p.y)))
   for a in all {
     others = all.difference(Set.of([a]))
@@ -117,8 +117,8 @@ test "however it's cut and turned, a flood crosses only a cut, and never a mere 
 
 // A nick would add a corner to a wall, and a corner changes the walk along it.
 test "however it's cut and turned, a flood of all of it leaves no nick in the outline" (seed: Int) {
-  (pieces, _, turn) = cut_square(seed)
-  start = turn.to_plot(point(0.5, 0.5))
+  (pieces, _, tilted) = cut_square(seed)
+  start = tilted.to_plot(point(0.5, 0.5))
   flooded = pieces.flooded(Set.of([piece_at(pieces, start.x, start.y)]), Set())
   expect pieces.outlines(flooded).map(outline => outline.corners.size) == [4]
 }

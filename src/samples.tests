@@ -140,9 +140,9 @@ pub fn lettered(seed: Int, letter: Letter, size: F64, thinnest: F64 = 1.5) -> Pl
     ]
   })
 
-  turn = Axis { angle: if is_square { 0 } else { tau * rng.float() }, offset: 0 }
+  tilted = Axis { angle: if is_square { 0 } else { tau * rng.float() }, offset: 0 }
   boundary = Polygon {
-    corners: upright.corners.map(p => turn.to_plot(p - point(width, height) / 2)),
+    corners: upright.corners.map(p => tilted.to_plot(p - point(width, height) / 2)),
   }
 
   walls = boundary.edges()
