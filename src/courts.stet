@@ -3,14 +3,9 @@ import graph
 import ./approaches
 import ./geometry { Segment, touching }
 import ./ground { Ground }
-import ./nearby { Index }
-import ./pieces { Pieces }
+import ./parting { Parting }
 import ./plot { Plot }
 import ./ways { Ways }
-
-// A walk keeps a little more than it needs from each side, so it may miss a gap that is this much
-// wider than a path.
-pub const doubtful = 0.01
 
 // Areas that differ by less than this fraction are a tie.
 const tie = 0.0002
@@ -23,15 +18,15 @@ data Court { walks: List<Segment>, area: F64 }
 
 // Returns the courts, the largest first. `walks` are all of the plot's, for a path of this width.
 fn ranked(plot: Plot, walks: [Segment], width: F64) -> List<Court> {
-  gaps = Ground.whole(plot, width).gaps(width + doubtful)
-  pieces = Pieces(plot.boundary, uncrossed(gaps, walks))
-  areas = pieces.areas(plot.trees, measuring_step)
-  walks_by_piece = walks.group_by(walk => pieces.at(walk.end) else panic("a walk is in the plot"))
-  roomy = Set.of(walks_by_piece.keys())
-  walks_by_piece
+  // Only the walks count here, since the approaches are what leads from one court to another.
+  gaps = parting.narrow_gaps(Ground.whole(plot, width))
+  parted = Parting(plot.boundary, gaps, walks, other_paths: [])
+  areas = parted.pieces.areas(plot.trees, measuring_step)
+  roomy = parted.roomy()
+  parted.walks_by_piece
     .map((piece, own) => Court {
       walks: own,
-      area: pieces.flooded(Set.of([piece]), roomy).keys().sum(reached => areas[reached]),
+      area: parted.pieces.flooded(Set.of([piece]), roomy).keys().sum(reached => areas[reached]),
     })
     .sorted_by(court => -court.area)
 }
@@ -88,18 +83,3 @@ pub fn ways_to_each(all: [Lead]) -> List<Segment> { all.filter_map(lead => lead.
 
 // Whether the first area is smaller by more than a tie.
 fn is_smaller(area: F64, other: F64) -> Bool { area < other * (1 - tie) }
-
-// Returns the gaps that none of the lines goes through.
-pub fn uncrossed(gaps: [Segment], lines: [Segment]) -> List<Segment> {
-  index = Index.of(gaps.map(gap => gap.bounds()))
-  var closed = List<Segment>(), crossed = Set<Int>()
-  for line in lines {
-    crossed.extend(index.overlapping(line.bounds()).filter(id => gaps[id].crosses(line)))
-  }
-
-  for id, gap in gaps {
-    if not crossed.has(id) { closed.push(gap) }
-  }
-
-  closed
-}

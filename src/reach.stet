@@ -1,10 +1,9 @@
 // Finds the ground that is cut off: it has room for a path, but none from an entrance gets there.
 import ./axis { Axis }
-import ./courts { doubtful, uncrossed }
 import ./geometry { Polygon }
 import ./ground { Ground }
 import ./network { Path }
-import ./pieces { Pieces }
+import ./parting { Parting }
 import ./plot { Plot }
 import ./strips
 
@@ -17,29 +16,21 @@ pub data Reach { outline: Polygon, glades: List<Polygon>, cut_off_area: F64 }
 
 // Returns none if nothing is cut off. `access` has the paths from the entrances, and the avenue
 // is to run along `axis`.
-pub fn of(
-  plot: Plot,
-  access: [Path],
-  width: F64,
-  axis: Axis = Axis { angle: 0, offset: 0 },
-) -> Reach? {
+pub fn of(plot: Plot, access: [Path], width: F64, axis: Axis) -> Reach? {
   ground = Ground.whole(plot, width)
-  gaps = ground.gaps(width + doubtful)
-  if gaps.is_empty() { return none }
+  gaps = parting.narrow_gaps(ground)
+  if gaps.is_empty() { return none }  // This only saves time.
 
   // An approach gets through gaps that a walk doesn't, and so may the avenue, if it just fits.
   avenue = ground.clip(axis.across(plot))
-  walks = ground.walks()
   ways = access.map(path => path.shape.line)
-  pieces = Pieces(plot.boundary, uncrossed(gaps, ways + avenue + walks))
-
-  // Wherever there's room for a path, there's a walk around that room.
-  entered = Set.of(ways.filter_map(way => pieces.at(way.end)))
-  cut_off = Set.of(walks.filter_map(walk => pieces.at(walk.end))).difference(entered)
+  parted = Parting(plot.boundary, gaps, ground.walks(), other_paths: ways + avenue)
+  entered = Set.of(ways.filter_map(way => parted.pieces.at(way.end)))
+  cut_off = parted.roomy().difference(entered)
   if cut_off.is_empty() { return none }
 
   // A piece with no room, such as a narrow wing, goes with the ground that it's entered from.
-  outlines = pieces.outlines(pieces.flooded(entered, cut_off))
+  outlines = parted.pieces.outlines(parted.pieces.flooded(entered, cut_off))
   Reach {
     outline: outlines.max_by(outline => outline.area()) else panic("some ground is reached"),
     glades: outlines.filter(outline => outline.area() < 0),

@@ -12,7 +12,7 @@ import ./refusals
 const upright = Axis { angle: 0, offset: 0 }
 
 fn reach_in(plot: Plot, width: F64) -> Reach? {
-  of(plot, doors.paths_from(plot, upright, width), width)
+  of(plot, doors.paths_from(plot, upright, width), width, upright)
 }
 
 fn ring(center: Point, radius: F64, count: Int, tree_radius: F64) -> List<Tree> {
@@ -79,7 +79,7 @@ test "in any wood, the cut-off ground is that which a flood of a grid can't reac
   plot = wooded(seed)
   width = 1.3
   access = doors.paths_from(plot, upright, width) catch refusals.AccessError(_) { return }
-  reach = of(plot, access, width)
+  reach = of(plot, access, width, upright)
   ends = access.flat_map(path => [0.25, 0.5, 0.75, 1].map(at => path.shape.line.at(at)))
   starts = ends.map(p => grid.square_of(p))
   surely = grid.flooded(plot, width, starts)
