@@ -5,7 +5,7 @@ import math { pi }
 import ./axis { Axis }
 import ./geometry { Point, Polygon, Segment, Span, distance, point, touching }
 import ./plot { Tree }
-import ./strips
+import ./strips { Strip }
 
 // The ground between two lines in one row. The lines are named by their positions.
 data Tile { left: Int, right: Int, id: Size }
@@ -150,16 +150,13 @@ pub fn Pieces.areas(self, trees: [Tree], thickest: F64) -> List<F64> {
   framed = trees.map(tree => tree.moved(p => @axis.to_frame(p)))
   var areas = List.filled(@piece_of_tile.size, 0.0)
   for row in @rows {
-    count = ((row.high - row.low) / thickest).ceil().to_int() else panic("a row has a height")
-    for k in 0..count {
-      thickness = (row.high - row.low) / F64(count)
-      y = row.low + thickness * (F64(k) + 0.5)
+    strips.each_strip(row.low, row.high, thickest, (y, thickness) => {
       near = framed.filter(tree => (tree.center.y - y).abs() < tree.radius)
       for tile in row.tiles {
-        free = strips.without_circles([tile.span_at(@lines, y)], near, y)
-        areas[@piece_of_tile[tile.id]] += thickness * free.sum(span => span.high - span.low)
+        spans = strips.without_circles([tile.span_at(@lines, y)], near, y)
+        areas[@piece_of_tile[tile.id]] += Strip { thickness, spans }.area()
       }
-    }
+    })
   }
 
   areas

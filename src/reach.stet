@@ -35,6 +35,6 @@ pub fn of(plot: Plot, access: [Path], width: F64, axis: Axis) -> Reach? {
     outline: outlines.max_by(outline => outline.area()) else panic("some ground is reached"),
     glades: outlines.filter(outline => outline.area() < 0),
     cut_off_area: strips.slice([plot.boundary] + outlines, plot.trees, measuring_step)
-      .sum(strip => strip.thickness * strip.spans.sum(span => span.high - span.low)),
+      .sum(strip => strip.area()),
   }
 }

@@ -4,6 +4,8 @@ import ./geometry { Circle, Polygon, Segment, Span, spans_without }
 // Its spans are in order.
 pub data Strip { thickness: F64, spans: List<Span> }
 
+pub fn Strip.area(self) -> F64 { @thickness * @spans.sum(span => span.high - span.low) }
+
 // Slices what's inside an odd number of the outlines, without the unusable circles. No strip
 // straddles a corner, so a wall that runs along the strips adds no error. No wall runs more
 // than `longest_run` along one strip.
@@ -19,16 +21,22 @@ pub fn slice(
     .sorted_by(y => y)
   var strips = List<Strip>()
   for i in 1..levels.size {
-    height = levels[i] - levels[i - 1]
-    count = (height / thickest).ceil().to_int() else panic("a plot has a height")
-    for k in 0..count {
-      thickness = height / F64(count)
-      y = levels[i - 1] + thickness * (F64(k) + 0.5)
+    each_strip(levels[i - 1], levels[i], thickest, (y, thickness) => {
       strips.push(Strip { thickness, spans: spans_at(outlines, unusable, y) })
-    }
+    })
   }
 
   strips
+}
+
+// Divides the heights from `low` to `high` into equal strips, and gives `visit` each one's middle
+// and thickness.
+pub fn each_strip(low: F64, high: F64, thickest: F64, visit: fn(F64, F64)) {
+  count = ((high - low) / thickest).ceil().to_int() else panic("a plot has a height")
+  for i in 0..count {
+    thickness = (high - low) / F64(count)
+    visit(low + thickness * (F64(i) + 0.5), thickness)
+  }
 }
 
 // Returns the y at which the wall starts, and one more after each run.
