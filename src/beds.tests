@@ -4,6 +4,7 @@ import ./grid { Square }
 import ./plan { Plan }
 import ./plot
 import ./samples { is_near, rectangle }
+import ./style { Style }
 
 fn path(kind: network.Kind, x1: F64, y1: F64, x2: F64, y2: F64) -> Path {
   Path.along(Segment { start: point(x1, y1), end: point(x2, y2) }, kind, 1)
@@ -108,7 +109,7 @@ test "an approach that crosses a forecourt on one side leaves its beds on both" 
     (0, -0.4),
   ])
   courts = plot.Plot { boundary, entrances: [point(5.45, -12), point(10, -12)], trees: [] }
-  garden = plan.design(courts, plan.Style {})
+  garden = plan.design(courts, Style {})
   expect garden.beds.any(bed => bed.heart.y > 0) and garden.beds.any(bed => bed.heart.y < 0)
   expect wasted_places(garden) == []
 }
@@ -117,19 +118,19 @@ test "an approach that crosses a forecourt on one side leaves its beds on both" 
 test "in any garden, the plainest pattern keeps every bed that is wide enough" (seed: Int) {
   set_time_limit(120s)
   (plot, style) = gardens.drawn_garden(seed)
-  garden = gardens.design_if_open(plot, plan.Style { ..style, bed_area: 10_000 }) else return
+  garden = gardens.design_if_open(plot, Style { ..style, bed_area: 10_000 }) else return
   expect wasted_places(garden) == []
 }
 
 test "even the smallest beds are kept if they're wide enough" {
-  style = plan.Style { bed_area: 4, narrowest_bed: 0.5 }
+  style = Style { bed_area: 4, narrowest_bed: 0.5 }
   garden = plan.design(each(samples.courtyard(), samples.ell()), style)
   expect wasted_places(garden) == []
   expect garden.beds.any(bed => bed.outline.area() < 0.5)
 }
 
 test "any bed that is lost from a plan is missed" {
-  var garden = plan.design(samples.courtyard(), plan.Style {})
+  var garden = plan.design(samples.courtyard(), Style {})
   expect wasted_places(garden) == []
   lost = each(0..5) * 6
   garden.beds.remove_range(lost, lost + 2)
@@ -139,7 +140,7 @@ test "any bed that is lost from a plan is missed" {
 test "about any window's axis, a bed that is wide enough is kept" (seed: Int, swings: Bool) {
   set_time_limit(120s)
   (plot, drawn) = gardens.drawn_garden(seed)
-  style = plan.Style { ..drawn, swing: if swings { 60 } else { 0 } }
+  style = Style { ..drawn, swing: if swings { 60 } else { 0 } }
   garden = gardens.design_if_open(samples.with_any_window(plot, seed), style) else return
   expect wasted_places(garden) == []
 }

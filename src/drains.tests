@@ -1,9 +1,11 @@
 import random
 import ./gardens { SmallBedArea, design_if_open, drawn_garden }
 import ./geometry { point }
-import ./plan { Plan, Style, design }
+import ./plan { Plan, design }
 import ./plot { Plot }
 import ./samples { drain, rectangle, tree }
+import ./style { Style }
+import ./basins
 
 fn plan_with(plot: Plot, take drains: List<Drain>, style: Style = Style {}) -> Plan {
   design(Plot { ..plot, drains }, style)
@@ -68,7 +70,7 @@ test "in any garden, covers take just the basins and pairs of beds on them, and 
   expect designed.beds.map(bed => (bed.outline, bed.is_hidden))
     == left.map(bed => (bed.outline, bed.is_hidden))
   expect designed.beds_lost_to_drains == without.beds.size - left.size
-  expect designed.basins() == without.basins().filter(basin => {
+  expect basins.of(designed) == basins.of(without).filter(basin => {
     designed.plot.drains.all(cover => {
       geometry.distance(basin.line.start, cover.center) >= basin.radius + cover.radius - 1e-6
     })
@@ -115,15 +117,15 @@ test "in any garden, covers leave 40% of the plainest pattern, and change mine o
 test "a basin may touch a cover, but is left out if it would overlap one" {
   // The basins are at (16, 6) and (16, 22).
   plot = samples.with_window(rectangle(20, 30, [tree(4, 6, 0.4), tree(4, 22, 0.5)]), 10, 0)
-  basins = design(plot, Style {}).basins()
-  expect basins.size == 2
-  expect plan_with(plot, [each(drain(16.7, 6), drain(4, 6))]).basins() == basins
-  expect plan_with(plot, [each(drain(16.699, 6), drain(16, 6, 0.01), drain(16, 6, 2))]).basins()
-    == basins[1..]
+  both = basins.of(design(plot, Style {}))
+  expect both.size == 2
+  expect basins.of(plan_with(plot, [each(drain(16.7, 6), drain(4, 6))])) == both
+  expect basins.of(plan_with(plot, [each(drain(16.699, 6), drain(16, 6, 0.01), drain(16, 6, 2))]))
+    == both[1..]
 }
 
 test "a basin that is left out doesn't make room for another" {
   plot = samples.with_window(rectangle(20, 30, [tree(4, 6, 0.5), tree(4, 6.8, 0.5)]), 10, 0)
-  expect design(plot, Style {}).basins().size == 1
-  expect plan_with(plot, [drain(16, 5.5)]).basins().is_empty()
+  expect basins.of(design(plot, Style {})).size == 1
+  expect basins.of(plan_with(plot, [drain(16, 5.5)])).is_empty()
 }

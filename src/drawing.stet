@@ -11,6 +11,7 @@ import ./palette { gravel, hedge, ink, paving }
 import ./plan { Plan }
 import ./plot { Drain, Plot, Tree, Window }
 import ./walls
+import ./basins
 
 const margin = 70.0
 const garden_size = 1000.0  // pixels along the garden's longer side
@@ -68,7 +69,7 @@ fn garden(plan: Plan, pixel: F64) -> Html {
     {plan.paths.filter(path => path.kind == :clearing).map(path => rosette(path.shape, plan.axis))}
     {axis_line(plan, pixel)}
     </g>
-    {plan.basins().map(spot => basin(spot))}
+    {basins.of(plan).map(spot => basin(spot))}
     <g transform="translate(0.05 -0.07)" opacity="0.25" stroke="{ink}" stroke-width="{number(hedge_width)}">
     {plan.beds.map(bed => shadow(bed))}
     </g>

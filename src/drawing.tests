@@ -1,7 +1,9 @@
 import ./gardens { SmallBedArea, drawn_plan }
 import ./geometry { Polygon, distance }
-import ./plan { Style }
+import ./plan
 import ./samples { is_near }
+import ./style { Style }
+import ./basins
 
 fn attribute(element: Str, name: Str) -> Str {
   (element.cut_text(" {name}=\"").1 else panic("{name} is missing")).cut('"').0
@@ -107,10 +109,14 @@ fn expect_drawn_as_planned(designed: Plan, sheet: Str) {
   expect are_within_a_millimeter(places(sheet, "entrance"), designed.plot.entrances)
   expect are_within_a_millimeter(
     places(sheet, "basin"),
-    designed.basins().map(spot => spot.line.start),
+    basins.of(designed).map(spot => spot.line.start),
   )
   for i, element in elements(sheet, "basin") {
-    expect is_near(read_number(between(element, "scale(", ")")), designed.basins()[i].radius, 0.001)
+    expect is_near(
+      read_number(between(element, "scale(", ")")),
+      basins.of(designed)[i].radius,
+      0.001,
+    )
   }
 
   ends = read_points(attribute(between(sheet, `id="axis"`, ">"), "points"))

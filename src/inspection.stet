@@ -8,6 +8,7 @@ import ./network
 import ./plan { Plan }
 import ./rules
 import ./squeeze
+import ./basins
 
 // Turning a plan into the axis's frame and back moves it by much less than this.
 const rounding = 0.000001
@@ -148,7 +149,7 @@ fn beds_are_clear(plan: Plan) -> Bool {
   all_clear(plan.beds, plan.paths.map(path => path.shape))
     and all_clear(plan.beds, plan.plot.trees.map(tree => tree.disc()))
     and all_clear(plan.beds, plan.plot.boundary.edges().map(line => Capsule { line, radius: 0 }))
-    and all_clear(plan.beds, plan.basins())
+    and all_clear(plan.beds, basins.of(plan))
 }
 
 fn beds_miss_drains(plan: Plan) -> Bool {

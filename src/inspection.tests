@@ -2,8 +2,9 @@ import ./axis { Axis }
 import ./flowers { Flower }
 import ./geometry { Segment, point }
 import ./network { Path }
-import ./plan { Style }
+import ./plan
 import ./samples { drain, rectangle, square, tree }
+import ./style { Style }
 
 fn alley(x1: F64, y1: F64, x2: F64, y2: F64) -> Path {
   Path.along(Segment { start: point(x1, y1), end: point(x2, y2) }, :alley, 0.6)

@@ -3,6 +3,7 @@ import markup
 import ./hedges { Row }
 import ./palette
 import ./plan { Plan }
+import ./basins
 
 pub const width = 400.0
 pub const height = 680.0
@@ -95,7 +96,7 @@ fn key_for(plan: Plan) -> List<KeyEntry> {
     })
   }
 
-  if not plan.basins().is_empty() {
+  if not basins.of(plan).is_empty() {
     key.push(KeyEntry {
       symbol: "<circle r='9' fill='{palette.water}' stroke='{palette.basin_rim}' stroke-width='3'/>",
       label: "Water basin, to balance a tree",

@@ -5,9 +5,10 @@ import ./drawing
 import ./geometry { touching }
 import ./hedges
 import ./refusals { AccessError }
-import ./plan { BedArea, BedWidth, PathWidth, Plan, Spacing, Style, Swing }
+import ./plan { Plan }
 import ./plot { Plot, PlotError }
 import ./rules
+import ./style { BedArea, BedWidth, PathWidth, Spacing, Style, Swing }
 import ./view
 
 // Less cut-off ground than this isn't reported, in square meters.

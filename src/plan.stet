@@ -14,10 +14,8 @@ import ./plot { Plot }
 import ./reach
 import ./rules
 import ./sight
+import ./style { Style, Swing, largest_bed_area }
 import ./refusals
-
-// The bed area that gives the plainest pattern.
-const largest_bed_area = 10_000.0
 
 // Without a bed area, the beds cover at least this share of what the plainest pattern's do.
 const least_share = 0.4
@@ -25,23 +23,6 @@ const least_share = 0.4
 // A bed area that leaves too little planted is raised by this factor. It's small, so that no motif
 // is passed over.
 const bed_growth = 1.25
-
-const least_bed_width = 0.5
-
-pub type PathWidth = F64 where network.narrowest_path <= it <= 5, "must be from 0.6 to 5 meters"
-pub type BedArea = F64 where 4 <= it <= largest_bed_area, "must be from 4 to 10000 square meters"
-pub type BedWidth = F64 where least_bed_width <= it <= 5, "must be from 0.5 to 5 meters"
-pub type Spacing = F64 where 0.15 <= it <= 0.6, "must be from 0.15 to 0.6 meters"
-pub type Swing = F64 where 0 <= it <= 60, "must be from 0 to 60 degrees"
-
-// Without a bed area, one is chosen to suit the plot.
-pub data Style {
-  path_width: PathWidth = 1,
-  bed_area: BedArea? = none,
-  narrowest_bed: BedWidth = 0.9,
-  spacing: Spacing = 0.25,
-  swing: Swing = 0,
-}
 
 // Everything here is in the plot's own coordinates. Each bed at an even position is followed by its
 // twin.
@@ -94,38 +75,13 @@ pub fn design(plot: Plot, style: Style) -> Plan {
 
 // Whether there would be a bed with the narrowest paths and beds, and the rest of this style.
 pub fn has_bed_at_smallest_widths(plot: Plot, style: Style) -> Bool {
-  smallest = Style { ..style, path_width: network.narrowest_path, narrowest_bed: least_bed_width }
+  smallest = style.at_smallest_widths()
   whole = whole_site(plot, smallest.path_width) catch refusals.AccessError(_) { return false }
   not site_in(plot, whole, smallest).layout(smallest).beds.is_empty()
 }
 
 // Returns the first bed of each pair of twins.
 pub fn Plan.one_side(self) -> List<Bed> { List.filled_by(@beds.size / 2, pair => @beds[2 * pair]) }
-
-// Returns the places for a water basin that balances a tree: the trees' mirror images, where those
-// are free and have a walk around them. Any that would be on a drain cover is left out.
-pub fn Plan.basins(self) -> List<Capsule> {
-  claim every basin in result {
-    every drain in @plot.drains {
-      basin.line.distance_to(drain.center) - basin.radius >= drain.radius - 0.000001
-    }
-  }
-
-  var basins = List<Capsule>()
-  for tree in @plot.trees {
-    center = @axis.mirror(tree.center)
-    to_path = @paths.map(path => path.shape.distance_to(center)).min_by(gap => gap)
-      else panic("a plan has paths")
-    radius = min(tree.radius, to_path)  // The walk along a wall may take some of its ground.
-    is_free = radius > tree.radius / 2
-      and @plot.boundary.depth(center) >= radius
-      and @plot.trees.all(other => distance(other.center, center) >= other.radius + radius)
-      and basins.all(other => other.distance_to(center) >= radius)
-    if is_free and to_path < tree.radius + 0.02 { basins.push(disc(center, radius)) }
-  }
-
-  basins.filter(basin => drains.all_miss(@plot.drains, basin))
-}
 
 // The plot without its cut-off ground, and the paths from its entrances, in the chosen axis's
 // frame.

@@ -7,6 +7,7 @@ import ./neighbors
 import ./network { Path }
 import ./plan { Plan }
 import ./squeeze
+import ./basins
 
 const micrometer = 0.000001
 const half_hedge = 0.12
@@ -116,7 +117,7 @@ pub spec fn is_unobstructed(bed: Bed, plan: Plan) -> Bool {
   every path in plan.paths { is_clear(bed, path.shape) }
     and every tree in plan.plot.trees { is_clear(bed, disc(tree.center, tree.radius)) }
     and every line in plan.plot.boundary.edges() { is_clear(bed, Capsule { line, radius: 0 }) }
-    and every basin in plan.basins() { is_clear(bed, basin) }
+    and every basin in basins.of(plan) { is_clear(bed, basin) }
 }
 
 // The shape is well outside the box around the bed, or else neither touches its hedge nor lies

@@ -1,7 +1,7 @@
 import ./gardens
 import ./geometry { distance, point }
-import ./plan { Style }
 import ./samples { rectangle, tree, with_window }
+import ./style { Style }
 
 test "a tree's circle hides what's behind it, but not what it only touches" {
   plot = rectangle(20, 20, [tree(11, 10, 1)])

@@ -13,6 +13,7 @@ import ./sight
 import ./trees
 import ./uprights { hedge_height }
 import ./walls
+import ./basins
 
 // The view is at least this wide at the far end of the beds, unless that's very near.
 const least_breadth = 16.0
@@ -105,7 +106,7 @@ fn ground(lens: Camera, plan: Plan) -> Html {
     <g clip-path="url(#plot)">
     {plan.paths.map(path => on_ground(lens, path.kind.name, palette.paving, rounded(path.shape)))}
     {clearings.flat_map(path => rosette(lens, path.shape, plan.axis))}
-    {plan.basins().flat_map(spot => basin(lens, spot))}
+    {basins.of(plan).flat_map(spot => basin(lens, spot))}
     <g opacity="0.17">
     {shadows(plan).map(outline => on_ground(lens, "shadow", palette.ink, outline))}
     </g>

@@ -1,10 +1,12 @@
 import random
 import ./gardens
 import ./geometry { Polygon, distance }
-import ./plan { Style }
+import ./plan
 import ./plot { Plot, Tree }
 import ./samples { drain, rectangle, tree, with_window }
+import ./style { Style }
 import ./trees
+import ./basins
 
 // What follows reads the sheet back as numbers, with none of the code that wrote it.
 data Shape { class: Text, color: Text, outline: Polygon, box: geometry.Bounds }
@@ -63,8 +65,8 @@ test "paths, clearings, basins and flowers are where the plan has them, in its c
   designed = plan.design(with_window(samples.courtyard(), 10.5, 0.5, 30), Style {})
   picture = picture_of(designed)
   expect designed.beds.all(bed => picture.at(bed.heart, 0.3)?.color == bed.flower.color)
-  expect not designed.basins().is_empty()
-  for spot in designed.basins() {
+  expect not basins.of(designed).is_empty()
+  for spot in basins.of(designed) {
     expect picture.at(spot.line.start + point(0.6 * spot.radius, 0))?.color == palette.water
   }
 
