@@ -201,7 +201,7 @@ test "in any garden, beds of the size that suits it are kept if they cover enoug
   set_time_limit(120s)
   (plot, style) = drawn_garden(seed)
   plan = design_if_open(plot, style) else return
-  bed_area = fitting_bed_area(plan.mirrored_area, style.path_width)
+  bed_area = layout.fitting_bed_area(plan.mirrored_area, style.path_width)
   suited = design(plot, Style { ..style, bed_area })
   if planted(suited) >= 0.4 * planted(design(plot, Style { ..style, bed_area: 10_000 })) {
     expect plan.paths == suited.paths and plan.beds == suited.beds
