@@ -1,10 +1,10 @@
+import ./beds
 import ./gardens { SmallBedArea, drawn_plan }
 import ./geometry { Point, Polygon, point }
 import ./plan { design }
 import ./plot { Tree }
 import ./samples { rectangle, tree }
 import ./style { Style }
-import ./beds
 
 test "a basin balances a tree, unless the tree is on the axis or has a twin already" {
   trees = [tree(4, 6, 0.4), tree(10, 22, 0.5), tree(4, 16, 0.6), tree(16, 16, 0.6)]

@@ -1,5 +1,5 @@
 import random
-import ./geometry { Polygon, distance }
+import ./geometry { Polygon }
 import ./samples { is_near }
 
 // From 5 m up, at the middle of the near wall of a yard of 12 by 16 m.

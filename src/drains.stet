@@ -1,7 +1,7 @@
 // Keeps the planting off the drain covers. What only touches a cover doesn't overlap it.
 import ./axis { flip }
 import ./beds { Bed, hedge_width }
-import ./geometry { Capsule, disc, touching }
+import ./geometry { Capsule, touching }
 import ./nearby { Index }
 import ./plot { Drain }
 

@@ -1,11 +1,11 @@
 import random
+import ./basins
 import ./gardens { SmallBedArea, design_if_open, drawn_garden }
 import ./geometry { point }
 import ./plan { Plan, design }
 import ./plot { Plot }
 import ./samples { drain, rectangle, tree }
 import ./style { Style }
-import ./basins
 
 fn plan_with(plot: Plot, take drains: List<Drain>, style: Style = Style {}) -> Plan {
   design(Plot { ..plot, drains }, style)

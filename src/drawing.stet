@@ -1,9 +1,10 @@
 // Draws a plan as SVG. The sheet is measured in pixels, and the garden on it in meters.
 import markup
 import ./axis { Axis }
+import ./basins
 import ./beds { Bed, hedge_width }
 import ./flowers { Flower }
-import ./geometry { Bounds, Capsule, Point, Segment, disc, point }
+import ./geometry { Bounds, Capsule, Point, Segment, point }
 import ./hedges
 import ./legend
 import ./network { Path }
@@ -11,7 +12,6 @@ import ./palette { gravel, hedge, ink, paving }
 import ./plan { Plan }
 import ./plot { Drain, Plot, Tree, Window }
 import ./walls
-import ./basins
 
 const margin = 70.0
 const garden_size = 1000.0  // pixels along the garden's longer side

@@ -1,9 +1,9 @@
+import ./basins
 import ./gardens { SmallBedArea, drawn_plan }
-import ./geometry { Polygon, distance }
+import ./geometry { Polygon, disc, distance }
 import ./plan
 import ./samples { is_near }
 import ./style { Style }
-import ./basins
 
 fn attribute(element: Str, name: Str) -> Str {
   (element.cut_text(" {name}=\"").1 else panic("{name} is missing")).cut('"').0

@@ -5,8 +5,8 @@ import ./axis { Axis }
 import ./geometry { Point, Polygon, Segment, point }
 import ./plan { Plan, design }
 import ./plot { Plot, Tree }
-import ./samples { Letter, rectangle, tree }
 import ./refusals
+import ./samples { Letter, rectangle, tree }
 import ./style { Style }
 
 // Returns a plain or an uneven plot, or an L, a T or a U, and options with which it usually has

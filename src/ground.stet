@@ -1,7 +1,7 @@
 // Where a path has room to run. A line that is clipped to that room always ends on one of its
 // walks, which is what joins the paths up.
 import ./axis { flip }
-import ./geometry { Capsule, Point, Polygon, Segment, Span, disc, spans_without, touching }
+import ./geometry { Capsule, Point, Polygon, Segment, Span, spans_without, touching }
 import ./nearby { Index }
 import ./plot { Plot }
 

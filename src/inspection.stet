@@ -1,5 +1,6 @@
 // Checks a finished plan against the rules in NOTES.md, in the plot's own coordinates.
 import ./axis { Axis }
+import ./basins
 import ./beds { Bed, hedge_width }
 import ./geometry { Capsule, Point, disc, distance }
 import ./nearby { Index }
@@ -8,7 +9,6 @@ import ./network
 import ./plan { Plan }
 import ./rules
 import ./squeeze
-import ./basins
 
 // Turning a plan into the axis's frame and back moves it by much less than this.
 const rounding = 0.000001

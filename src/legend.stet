@@ -1,9 +1,9 @@
 // The title, the table of plants to order, the key and the scale bar. Lengths here are in pixels.
 import markup
+import ./basins
 import ./hedges { Row }
 import ./palette
 import ./plan { Plan }
-import ./basins
 
 pub const width = 400.0
 pub const height = 680.0

@@ -4,9 +4,9 @@ import json
 import ./drawing
 import ./geometry { touching }
 import ./hedges
-import ./refusals { AccessError }
 import ./plan { Plan }
 import ./plot { Plot, PlotError }
+import ./refusals { AccessError }
 import ./rules
 import ./style { BedArea, BedWidth, PathWidth, Spacing, Style, Swing }
 import ./view

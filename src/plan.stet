@@ -1,18 +1,17 @@
 // Puts the whole design together.
-import ./axis { Axis, Choice, flip }
+import ./axis { Axis }
 import ./beds { Bed }
 import ./flowers
-import ./geometry { Capsule, Polygon, disc, distance }
 import ./hedges
 import ./inspection
 import ./layout { Layout }
 import ./network { Path }
 import ./plot { Plot }
+import ./refusals
 import ./rules
 import ./sight
-import ./site { Site, site_in, whole_site }
-import ./style { Style, Swing, largest_bed_area }
-import ./refusals
+import ./site { Access, Site }
+import ./style { Style }
 
 // Everything here is in the plot's own coordinates. Each bed at an even position is followed by its
 // twin.
@@ -35,14 +34,14 @@ pub fn design(plot: Plot, style: Style) -> Plan {
     identical(result.plot, plot) and identical(result.style, style)
   }
 
-  whole = whole_site(plot, style.path_width)
-  chosen = site_in(plot, whole, style)
+  access = Access(plot, style.path_width)
+  chosen = access.site(plot, style)
   Site { choice, cut_off_area, .. } = chosen
   Layout { paths, beds: bare, graveled } = layout.of(chosen, style)
   area_without_window: F64? = if plot.window is none {
     none
   } else {
-    site_in(Plot { ..plot, window: none }, whole, style).choice.area
+    access.site(Plot { ..plot, window: none }, style).choice.area
   }
 
   right = planted_beds(bare, style)
@@ -66,8 +65,8 @@ pub fn design(plot: Plot, style: Style) -> Plan {
 // Whether there would be a bed with the narrowest paths and beds, and the rest of this style.
 pub fn has_bed_at_smallest_widths(plot: Plot, style: Style) -> Bool {
   smallest = style.at_smallest_widths()
-  whole = whole_site(plot, smallest.path_width) catch refusals.AccessError(_) { return false }
-  not layout.of(site_in(plot, whole, smallest), smallest).beds.is_empty()
+  access = Access(plot, smallest.path_width) catch refusals.AccessError(_) { return false }
+  not layout.of(access.site(plot, smallest), smallest).beds.is_empty()
 }
 
 // Returns the first bed of each pair of twins.

@@ -1,8 +1,8 @@
 import ./gardens { SmallBedArea, design_if_open, drawn_garden, drawn_plan }
 import ./geometry { Point, Polygon, distance, point }
 import ./plot { Tree }
-import ./samples { rectangle, tree }
 import ./refusals
+import ./samples { rectangle, tree }
 
 // The area of the beds, as the legend has it.
 fn planted(plan: Plan) -> F64 { hedges.schedule(plan.beds).rows.sum(row => row.area) }
@@ -408,7 +408,7 @@ test "a door with a thin view of the yard isn't blocked once there is a second d
 }
 
 fn is_accepted(plot: Plot) -> Bool {
-  _ = whole_site(plot, 1) catch refusals.AccessError(_) { return false }
+  _ = Access(plot, 1) catch refusals.AccessError(_) { return false }
   true
 }
 

@@ -1,12 +1,12 @@
 import math { pi, tau }
 import random
+import ./doors
 import ./gardens
 import ./geometry { Point, point }
 import ./grid
 import ./plot { Tree }
-import ./samples { is_near, rectangle, tree }
-import ./doors
 import ./refusals
+import ./samples { is_near, rectangle, tree }
 
 // The plot's y axis, whose frame is the plot's own coordinates.
 const upright = Axis { angle: 0, offset: 0 }

@@ -1,13 +1,13 @@
 // What the rules in NOTES.md mean for a plan. Only claims use these. They have their own limits, so
 // that loosening one in the inspection breaks its proof.
 import ./axis { Axis }
+import ./basins
 import ./beds { Bed }
 import ./geometry { Capsule, Point, disc, distance }
 import ./neighbors
 import ./network { Path }
 import ./plan { Plan }
 import ./squeeze
-import ./basins
 
 const micrometer = 0.000001
 const half_hedge = 0.12

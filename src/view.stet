@@ -2,9 +2,10 @@
 import markup
 import math { pi, tau }
 import ./axis { Axis }
+import ./basins
 import ./camera { Camera, Spot, all_raised, raised }
 import ./drawing
-import ./geometry { Capsule, Point, Segment, direction, disc, point }
+import ./geometry { Capsule, Point, Segment, direction, point }
 import ./paint { number, on_ground }
 import ./palette
 import ./plan { Plan }
@@ -13,7 +14,6 @@ import ./sight
 import ./trees
 import ./uprights { hedge_height }
 import ./walls
-import ./basins
 
 // The view is at least this wide at the far end of the beds, unless that's very near.
 const least_breadth = 16.0

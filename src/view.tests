@@ -1,4 +1,5 @@
 import random
+import ./basins
 import ./gardens
 import ./geometry { Polygon, distance }
 import ./plan
@@ -6,7 +7,6 @@ import ./plot { Plot, Tree }
 import ./samples { drain, rectangle, tree, with_window }
 import ./style { Style }
 import ./trees
-import ./basins
 
 // What follows reads the sheet back as numbers, with none of the code that wrote it.
 data Shape { class: Text, color: Text, outline: Polygon, box: geometry.Bounds }
