@@ -2,20 +2,13 @@ import cli
 import io
 import json
 import ./drawing
-import ./geometry { touching }
-import ./hedges
-import ./plan { Plan }
+import ./plan
 import ./plot { Plot, PlotError }
 import ./refusals { AccessError }
 import ./rules
 import ./style { BedArea, BedWidth, PathWidth, Spacing, Style, Swing }
+import ./summary
 import ./view
-
-// Less cut-off ground than this isn't reported, in square meters.
-const least_reported_area = 5.0
-
-// A window is reported if its axis mirrors less than this share of what could be without it.
-const least_unreported_share = 0.75
 
 // Only a plan that keeps the rules is drawn, and nothing is saved until there is one.
 claim before drawing.svg(drawn) { rules.are_kept(drawn) }
@@ -46,6 +39,16 @@ Options is cli.Cli {
   swing as "--swing DEG"
 }
 
+fn Options.style(self) -> Style {
+  Style {
+    path_width: @path_width,
+    bed_area: @bed_area,
+    narrowest_bed: @narrowest_bed,
+    spacing: @spacing,
+    swing: @swing else Style {}.swing,
+  }
+}
+
 type WouldOverwritePlot {}
 type NeedsWindow { option: LogLine }
 
@@ -55,22 +58,20 @@ fn holds(file: Path, survey: [u8]) -> Bool {
   stat.kind == :file and stat.size == survey.size and io.read(file) == survey
 }
 
-fn run(options: Options) {
+// Refuses a plot that the options don't suit.
+fn read_plot(options: Options) -> Plot {
   survey = io.reader_or_stdin(options.plot.path()).read_all()
   if options.out is some(out) and holds(out.path(), survey) { fail WouldOverwritePlot {} }
 
   plot = Plot.parse(survey)
   if plot.window is none and options.view { fail NeedsWindow { option: "--view" } }
   if plot.window is none and options.swing is not none { fail NeedsWindow { option: "--swing" } }
+  plot
+}
 
-  designed = plan.design(plot, Style {
-    path_width: options.path_width,
-    bed_area: options.bed_area,
-    narrowest_bed: options.narrowest_bed,
-    spacing: options.spacing,
-    swing: options.swing else Style {}.swing,
-  })
-
+fn run(options: Options) {
+  plot = read_plot(options)
+  designed = plan.design(plot, options.style())
   sheet = if options.view and plot.window is some(window) {
     view.svg(designed, window)
   } else {
@@ -78,44 +79,7 @@ fn run(options: Options) {
   }
 
   io.save_or_print(options.out?.path(), add => add(sheet))
-  plants = hedges.schedule(designed.beds).plants
-  io.print_error("{designed.beds.size} beds, {plants} hedge plants")
-  if designed.cut_off_area >= least_reported_area - touching {
-    io.print_error(
-      "No path reaches about {designed.cut_off_area.to_fixed(0)} m² of the plot. "
-        + "A path needs a gap wider than --path-width."
-    )
-  }
-
-  if designed.beds.is_empty() {
-    advice = if plan.has_bed_at_smallest_widths(plot, designed.style) {
-      " Try a smaller --path-width or --narrowest-bed."
-    } else {
-      ""
-    }
-
-    io.print_error("No bed fits where the paths reach.{advice}")
-  }
-
-  report_on_window(designed)
-  if designed.beds_lost_to_drains > 0 {
-    io.print_error("Beds left as gravel for drain covers: {designed.beds_lost_to_drains}.")
-  }
-}
-
-fn report_on_window(designed: Plan) {
-  if designed.area_without_window is some(most)
-      and designed.mirrored_area < least_unreported_share * most - touching {
-    io.print_error(
-      "The window's axis mirrors {designed.mirrored_area.to_fixed(0)} m². "
-        + "Without the window, {most.to_fixed(0)} m² could be mirrored."
-    )
-  }
-
-  hidden = designed.beds.count(bed => bed.is_hidden)
-  if hidden > 0 {
-    io.print_error("Hidden from the window: {hidden} of {designed.beds.size} beds.")
-  }
+  for line in summary.lines(designed) { io.print_error(line) }
 }
 
 fn main() -> u8 {

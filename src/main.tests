@@ -101,7 +101,7 @@ test "if every bed is too narrow, the plan is all gravel" with scenarios {
 }
 
 // Returns what goes to standard error for a plain yard with a door in the middle of its first wall.
-fn summary(width: Int, height: Int, options: Str = "") -> Text {
+fn counts_for(width: Int, height: Int, options: Str = "") -> Text {
   plot = `{"boundary":[[0,0],[W,0],[W,H],[0,H]],"entrances":[[D,0]]}`
     .replace("W", "{width}")
     .replace("H", "{height}")
@@ -113,17 +113,17 @@ fn summary(width: Int, height: Int, options: Str = "") -> Text {
 
 test "beds are made larger if too little would be planted" with scenarios {
   with_tool(() => {
-    expect summary(12, 10) == "8 beds, 300 hedge plants\n"
-    expect summary(10, 12) == "8 beds, 300 hedge plants\n"
-    expect summary(12, 16, "--narrowest-bed 2") == "8 beds, 460 hedge plants\n"
+    expect counts_for(12, 10) == "8 beds, 300 hedge plants\n"
+    expect counts_for(10, 12) == "8 beds, 300 hedge plants\n"
+    expect counts_for(12, 16, "--narrowest-bed 2") == "8 beds, 460 hedge plants\n"
   })
 }
 
 test "beds stay as they are if they cover enough, or if their size is given" with scenarios {
   with_tool(() => {
-    expect summary(6, 11) == "4 beds, 148 hedge plants\n"
-    expect summary(12, 9) == "8 beds, 272 hedge plants\n"
-    expect summary(12, 10, "--bed-area 8") == "8 beds, 156 hedge plants\n"
+    expect counts_for(6, 11) == "4 beds, 148 hedge plants\n"
+    expect counts_for(12, 9) == "8 beds, 272 hedge plants\n"
+    expect counts_for(12, 10, "--bed-area 8") == "8 beds, 156 hedge plants\n"
     expect run_command("-", input: samples.courtyard_json).stderr == "30 beds, 1328 hedge plants\n"
   })
 }
