@@ -1,5 +1,6 @@
 // Draws a plan as SVG. The sheet is measured in pixels, and the garden on it in meters.
 import markup
+import math { tau }
 import ./axis { Axis }
 import ./basins
 import ./beds { Bed, hedge_width }
@@ -8,6 +9,7 @@ import ./geometry { Bounds, Capsule, Point, Segment, point }
 import ./hedges
 import ./legend
 import ./network { Path }
+import ./ornaments { rim, ripple, stone_ring }
 import ./palette { gravel, hedge, ink, paving }
 import ./plan { Plan }
 import ./plot { Drain, Plot, Tree, Window }
@@ -161,32 +163,34 @@ fn paved(path: Path) -> Html {
     """
 }
 
-// Returns the star for a clearing whose radius is 1.
-pub fn star() -> List<Point> {
-  List.filled_by(16, i => {
-    angle = (F64(i) * 22.5).to_radians()
-    point(angle.cos(), angle.sin()) * [0.74, 0.24, 0.52, 0.24][i % 4]
-  })
-}
-
 // A clearing is paved with a star, which points along the axis.
 fn rosette(clearing: Capsule, axis: Axis) -> Html {
   """
     <g transform="translate({pair(clearing.line.start)}) rotate({number(axis.angle.to_degrees())}) scale({number(clearing.radius)})" stroke="{palette.ring_stone}">
-    <circle r="0.9" fill="{palette.pale_stone}" stroke-width="0.11" stroke-dasharray="0.1476 0.0291" stroke-linecap="butt"/>
-    <polygon points="{points(star())}" fill="{palette.star_stone}" stroke="none"/>
-    <circle r="0.12" fill="{palette.pale_stone}" stroke="none"/>
+    <circle r="{number(stone_ring.middle())}" fill="{palette.pale_stone}" stroke-width="{number(stone_ring.width())}" stroke-dasharray="{stone_dashes}" stroke-linecap="butt"/>
+    <polygon points="{points(ornaments.star())}" fill="{palette.star_stone}" stroke="none"/>
+    <circle r="{number(ornaments.star_center)}" fill="{palette.pale_stone}" stroke="none"/>
     </g>
 
     """
 }
 
+const stone_dashes = stone_and_joint()
+
+// The joint is what the rounded stone leaves, so that their two errors don't add up around the
+// ring.
+fn stone_and_joint() -> Text {
+  pitch = tau * stone_ring.middle() / F64(ornaments.stones)
+  stone = (pitch * ornaments.stone_share).round_to(4)
+  "{stone.to_fixed(4)} {(pitch - stone).to_fixed(4)}"
+}
+
 fn basin(spot: Capsule) -> Html {
   """
     <g class="basin" transform="translate({pair(spot.line.start)}) scale({number(spot.radius)})">
-    <circle r="0.88" fill="{palette.water}" stroke="{palette.basin_rim}" stroke-width="0.24"/>
-    <circle r="0.42" fill="none" stroke="{palette.ripple}" stroke-width="0.07"/>
-    <circle r="0.14" fill="{palette.spray}"/>
+    <circle r="{number(rim.middle())}" fill="{palette.water}" stroke="{palette.basin_rim}" stroke-width="{number(rim.width())}"/>
+    <circle r="{number(ripple.middle())}" fill="none" stroke="{palette.ripple}" stroke-width="{number(ripple.width())}"/>
+    <circle r="{number(ornaments.spray)}" fill="{palette.spray}"/>
     </g>
 
     """

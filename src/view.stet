@@ -4,8 +4,8 @@ import math { pi, tau }
 import ./axis { Axis }
 import ./basins
 import ./camera { Camera, Spot, all_raised, raised }
-import ./drawing
 import ./geometry { Capsule, Point, Segment, direction, point }
+import ./ornaments { Ring }
 import ./paint { number, on_ground }
 import ./palette
 import ./plan { Plan }
@@ -144,32 +144,32 @@ fn circle(round: Capsule, share: F64) -> List<Point> {
 
 // A ring of stones around a star, as on the plan.
 fn rosette(lens: Camera, clearing: Capsule, axis: Axis) -> List<Html> {
-  (center, turn) = (clearing.line.start, axis.right() * clearing.radius)
-  stones = List.filled_by(32, i => {
-    (from, to) = (direction(tau * F64(i) / 32), direction(tau * (F64(i) + 0.835) / 32))
-    corners = [from * 0.845, from * 0.955, to * 0.955, to * 0.845].map(p => center + p.rotate(turn))
+  (center, right) = (clearing.line.start, axis.right() * clearing.radius)
+  Ring { inner, outer } = ornaments.stone_ring
+  count = F64(ornaments.stones)
+  stones = List.filled_by(ornaments.stones, i => {
+    from = direction(tau * F64(i) / count)
+    to = direction(tau * (F64(i) + ornaments.stone_share) / count)
+    corners =
+      [from * inner, from * outer, to * outer, to * inner].map(p => center + p.rotate(right))
     on_ground(lens, "rosette", palette.ring_stone, corners)
   })
 
+  star = ornaments.star().map(p => center + p.rotate(right))
   [
-    on_ground(lens, "rosette", palette.pale_stone, circle(clearing, 0.9)),
-    on_ground(
-      lens,
-      "rosette",
-      palette.star_stone,
-      drawing.star().map(p => center + p.rotate(turn)),
-    ),
-    on_ground(lens, "rosette", palette.pale_stone, circle(clearing, 0.12)),
+    on_ground(lens, "rosette", palette.pale_stone, circle(clearing, ornaments.stone_ring.middle())),
+    on_ground(lens, "rosette", palette.star_stone, star),
+    on_ground(lens, "rosette", palette.pale_stone, circle(clearing, ornaments.star_center)),
   ] + stones
 }
 
 fn basin(lens: Camera, spot: Capsule) -> List<Html> {
   [
-    on_ground(lens, "basin", palette.basin_rim, circle(spot, 1)),
-    on_ground(lens, "water", palette.water, circle(spot, 0.76)),
-    on_ground(lens, "water", palette.ripple, circle(spot, 0.455)),
-    on_ground(lens, "water", palette.water, circle(spot, 0.385)),
-    on_ground(lens, "water", palette.spray, circle(spot, 0.14)),
+    on_ground(lens, "basin", palette.basin_rim, circle(spot, ornaments.rim.outer)),
+    on_ground(lens, "water", palette.water, circle(spot, ornaments.rim.inner)),
+    on_ground(lens, "water", palette.ripple, circle(spot, ornaments.ripple.outer)),
+    on_ground(lens, "water", palette.water, circle(spot, ornaments.ripple.inner)),
+    on_ground(lens, "water", palette.spray, circle(spot, ornaments.spray)),
   ]
 }
 
