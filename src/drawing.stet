@@ -81,7 +81,7 @@ fn garden(plan: Plan, pixel: F64) -> Html {
     <g fill="{palette.hedge_plant}">
     {plant_marks(plan.beds)}
     </g>
-    {plan.plot.trees.map(tree => crown(tree))}{drain_covers(plan.plot, pixel)}
+    {trees_and_covers(plan.plot, pixel)}
     {plan.plot.window.map(window => window_marks(window, plan.beds, pixel)) else nothing}
     """
 }
@@ -112,10 +112,13 @@ fn arrow(pixel: F64) -> Html {
 }
 
 // Covers go over the trees and the walls, so that each can be found. One in a doorway could hide
-// the entrance, so the arrows are drawn again.
-fn drain_covers(plot: Plot, pixel: F64) -> List<Html> {
-  if plot.drains.is_empty() { return [] }
-  plot.drains.map(drain => cover(drain))
+// the entrance, so the arrows are drawn again. It's all one list, so that a plot without covers
+// gets no blank line for them.
+fn trees_and_covers(plot: Plot, pixel: F64) -> List<Html> {
+  crowns = plot.trees.map(tree => crown(tree))
+  if plot.drains.is_empty() { return crowns }
+  crowns
+    + plot.drains.map(drain => cover(drain))
     + plot.entrances.map(entrance => arrow_at(plot, entrance, pixel))
 }
 

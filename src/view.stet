@@ -9,7 +9,7 @@ import ./ornaments { Ring }
 import ./paint { number, on_ground }
 import ./palette
 import ./plan { Plan }
-import ./plot { Drain, Window }
+import ./plot { Plot, Window }
 import ./sight
 import ./trees
 import ./uprights { hedge_height }
@@ -111,7 +111,7 @@ fn ground(lens: Camera, plan: Plan) -> Html {
     {shadows(plan).map(outline => on_ground(lens, "shadow", palette.ink, outline))}
     </g>
     </g>
-    {plan.plot.trees.map(tree => on_ground(lens, "soil", palette.soil, circle(tree.disc(), 1)))}{plan.plot.drains.map(drain => cover(lens, drain))}
+    {soil_and_covers(lens, plan.plot)}
     """
 }
 
@@ -173,6 +173,9 @@ fn basin(lens: Camera, spot: Capsule) -> List<Html> {
   ]
 }
 
-fn cover(lens: Camera, drain: Drain) -> Html {
-  on_ground(lens, "drain", palette.iron, circle(drain.disc(), 1))
+// Covers go over the trees' soil. It's all one list, so that a plot without covers gets no blank
+// line for them.
+fn soil_and_covers(lens: Camera, plot: Plot) -> List<Html> {
+  plot.trees.map(tree => on_ground(lens, "soil", palette.soil, circle(tree.disc(), 1)))
+    + plot.drains.map(drain => on_ground(lens, "drain", palette.iron, circle(drain.disc(), 1)))
 }
