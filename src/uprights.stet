@@ -12,7 +12,7 @@ import ./paint
 import ./palette
 import ./plan { Plan }
 import ./plot { Tree }
-import ./trees
+import ./view_trees
 import ./walls { Stretch }
 
 pub const hedge_height = 0.4
@@ -106,7 +106,10 @@ fn coping(lens: Camera, stretch: Stretch) -> Placed? {
 }
 
 fn trunk_faces(lens: Camera, tree: Tree) -> List<Face> {
-  faces(lens, trees.trunk(tree).edges(), :trunk, Span { low: 0, high: trees.trunk_height(tree) })
+  faces(lens, view_trees.trunk(tree).edges(), :trunk, Span {
+    low: 0,
+    high: view_trees.trunk_height(tree),
+  })
 }
 
 // Whatever is in front of a tree's circle is nearer than where a line from the window touches that
@@ -115,8 +118,8 @@ fn crown(lens: Camera, tree: Tree) -> Placed {
   to_center = distance(tree.center, lens.eye().xy())
   to_side = max(to_center * to_center - tree.radius * tree.radius, 0).sqrt()
   Placed {
-    distance: min(to_side, to_center - trees.trunk_radius(tree)),
-    shapes: trees.crown(lens, tree, raised(sun * 0.6, 0.8)),
+    distance: min(to_side, to_center - view_trees.trunk_radius(tree)),
+    shapes: view_trees.crown(lens, tree, raised(sun * 0.6, 0.8)),
   }
 }
 

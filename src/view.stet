@@ -11,8 +11,8 @@ import ./palette
 import ./plan { Plan }
 import ./plot { Plot, Window }
 import ./sight
-import ./trees
 import ./uprights { hedge_height }
+import ./view_trees
 import ./walls
 
 // The view is at least this wide at the far end of the beds, unless that's very near.
@@ -65,8 +65,8 @@ fn setting(plan: Plan, eye: Spot, spots: [Spot]) -> List<Spot> {
     for tree in plan.plot.trees {
       toward = plan.axis.to_frame(tree.center) - here
       if toward.x.abs() < toward.y
-          and (trees.height(tree) - eye.z).abs() < steepest_glance * toward.y {
-        extra.push(raised(point(0, toward.y), trees.height(tree)))
+          and (view_trees.height(tree) - eye.z).abs() < steepest_glance * toward.y {
+        extra.push(raised(point(0, toward.y), view_trees.height(tree)))
       }
     }
   }
@@ -121,7 +121,7 @@ fn shadows(plan: Plan) -> List<List<Point>> {
   plan.beds.map(bed => uprights.outside(bed).corners.map(p => p + fall * hedge_height))
     + plan.plot.boundary.edges().map(wall => shadow_of(wall, fall * walls.height))
     + plan.plot.trees.map(
-      tree => circle(tree.moved(p => p + fall * trees.trunk_height(tree)).disc(), 1)
+      tree => circle(tree.moved(p => p + fall * view_trees.trunk_height(tree)).disc(), 1)
     )
 }
 

@@ -6,7 +6,7 @@ import ./plan
 import ./plot { Plot, Tree }
 import ./samples { drain, rectangle, tree, with_window }
 import ./style { Style }
-import ./trees
+import ./view_trees
 
 // What follows reads the sheet back as numbers, with none of the code that wrote it.
 data Shape { class: Text, color: Text, outline: Polygon, box: geometry.Bounds }
@@ -139,9 +139,9 @@ test "a door keeps its width in a wall that has corners close beside it" {
 
 // A crown is ragged, so a margin takes in all of it, and otherwise only its solid middle counts.
 fn is_in_tree(spot: Spot, t: Tree, margin: F64) -> Bool {
-  middle = raised(t.center, trees.trunk_height(t))
+  middle = raised(t.center, view_trees.trunk_height(t))
   (spot - middle).length() < t.radius * (if margin > 0 { 1.25 } else { 0.6 })
-    or spot.z < middle.z and distance(spot.xy(), t.center) < trees.trunk_radius(t) + margin
+    or spot.z < middle.z and distance(spot.xy(), t.center) < view_trees.trunk_radius(t) + margin
 }
 
 // The slow and obvious way to see: follow a line from the eye, 1 cm at a time, until it's in
