@@ -1,5 +1,5 @@
 import ./gardens { SmallBedArea, drawn_plan }
-import ./geometry { Segment }
+import ./geometry
 import ./grid { Square }
 import ./plan { Plan }
 import ./plot
@@ -7,7 +7,7 @@ import ./samples { is_near, rectangle }
 import ./style { Style }
 
 fn path(kind: network.Kind, x1: F64, y1: F64, x2: F64, y2: F64) -> Path {
-  Path.along(Segment { start: point(x1, y1), end: point(x2, y2) }, kind, 1)
+  Path.along(samples.segment(x1, y1, x2, y2), kind, 1)
 }
 
 // The beds of a 12 by 8 m yard that has a walk, an avenue and these other paths.

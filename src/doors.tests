@@ -32,29 +32,16 @@ test "an entrance may be at the end of a narrow passage" {
 }
 
 // A yard whose first door is in a porch, which has a gate of this width.
-fn porch(gate: F64) -> Plot {
-  (left, right) = (6 - gate / 2, 6 + gate / 2)
-  boundary = samples.polygon([
-    (0, 0),
-    (left, 0),
-    (left, -0.4),
-    (5, -0.4),
-    (5, -2),
-    (7, -2),
-    (7, -0.4),
-    (right, -0.4),
-    (right, 0),
-    (12, 0),
-    (12, 16),
-    (0, 16),
-  ])
-  Plot { boundary, entrances: [point(6, -2), point(6, 16)], trees: [] }
+fn yard_with_porch(gate: F64) -> Plot {
+  samples.yard_between(samples.porch(gate), [], [point(6, -2), point(6, 16)])
 }
 
 test "an approach leads on through a porch's gate, but not through a crack" {
-  expect from_entrances(porch(each(0.62, 0.9, 1.0)), 1).count(path => path.kind == :approach) == 3
-  expect from_entrances(porch(1.1), 1).count(path => path.kind == :approach) == 2
-  expect from_entrances(porch(each(0.02, 0.58)), 1) fails AccessError {
+  expect from_entrances(yard_with_porch(each(0.62, 0.9, 1.0)), 1)
+      .count(path => path.kind == :approach)
+    == 3
+  expect from_entrances(yard_with_porch(1.1), 1).count(path => path.kind == :approach) == 2
+  expect from_entrances(yard_with_porch(each(0.02, 0.58)), 1) fails AccessError {
     hindrance: :apart(1),
     is_path_too_wide: false,
   }
@@ -282,7 +269,7 @@ test "a ragged passage is a way in just if no walls in it are under 0.6 m apart"
 
 test "a porch's gate of just 0.6 m leads on to the yard, wherever the plot lies" (seed: Int) {
   var rng = random.new(seed)
-  expect refusal(samples.placed_anywhere(porch(0.6), edit rng), 1) is none
+  expect refusal(samples.placed_anywhere(yard_with_porch(0.6), edit rng), 1) is none
 }
 
 // Whether the paths from one door, with no others, take in the walk that passes another.

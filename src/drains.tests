@@ -1,6 +1,6 @@
 import random
 import ./basins
-import ./gardens { SmallBedArea, design_if_open, drawn_garden }
+import ./gardens { SmallBedArea, design_if_open, drawn_garden, planted }
 import ./geometry { point }
 import ./plan { Plan, design }
 import ./plot { Plot }
@@ -11,15 +11,13 @@ fn plan_with(plot: Plot, take drains: List<Drain>, style: Style = Style {}) -> P
   design(Plot { ..plot, drains }, style)
 }
 
-fn planted(designed: Plan) -> F64 { designed.beds.sum(bed => bed.outline.area()) }
-
 // The slow and obvious way: the cover's center is in the bed, or too near some edge of its hedge.
 fn lies_on(bed: Bed, cover: Drain) -> Bool {
   bed.outline.contains(cover.center)
     or bed.outline.edges().any(edge => edge.distance_to(cover.center) < 0.12 + cover.radius - 1e-6)
 }
 
-// Returns what the ticket leaves of a plan that was made without the covers.
+// Takes a plan that was made without the covers, and returns its pairs of beds that lie on none.
 fn beds_left(without: Plan, covers: [Drain]) -> List<Bed> {
   without.beds.chunks(2)
     .filter(twins => not twins.any(bed => covers.any(cover => lies_on(bed, cover))))

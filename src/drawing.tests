@@ -3,11 +3,8 @@ import ./gardens { SmallBedArea, drawn_plan }
 import ./geometry { Polygon, disc, distance }
 import ./plan
 import ./samples { is_near }
+import ./sheets { attribute, read_number, read_points }
 import ./style { Style }
-
-fn attribute(element: Str, name: Str) -> Str {
-  (element.cut_text(" {name}=\"").1 else panic("{name} is missing")).cut('"').0
-}
 
 fn elements(sheet: Str, class: Str) -> List<Str> {
   sheet.lines().filter(line => line.contains("class=\"{class}\""))
@@ -32,15 +29,6 @@ test "every plant, path, tree and basin is drawn where the plan has it" {
 }
 
 // What follows reads the sheet back as numbers, with none of the code that wrote it.
-fn read_number(text: Str) -> F64 { text.to_float() else panic("{text} isn't a number") }
-
-fn read_points(text: Str) -> List<Point> {
-  text.words().map(word => {
-    (x, some(y)) = word.cut(',') else panic("{word} isn't a point")
-    point(read_number(x), read_number(y))
-  })
-}
-
 fn between(text: Str, before: Str, after: Str) -> Str {
   (text.cut_text(before).1 else panic("{before} is missing")).cut_text(after).0
 }

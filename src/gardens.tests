@@ -3,6 +3,7 @@ import math { pi }
 import random
 import ./axis { Axis }
 import ./geometry { Point, Polygon, Segment, point }
+import ./hedges
 import ./plan { Plan, design }
 import ./plot { Plot, Tree }
 import ./refusals
@@ -84,6 +85,9 @@ pub fn garden_behind_passage(seed: Int) -> (Plot, Style) {
 pub fn design_if_open(plot: Plot, style: Style) -> Plan? {
   design(plot, style) catch refusals.AccessError(_) { none }
 }
+
+// The area of the beds, as the legend has it.
+pub fn planted(plan: Plan) -> F64 { hedges.schedule(plan.beds).rows.sum(row => row.area) }
 
 pub type SmallBedArea = Int where 4 <= it <= 24
 

@@ -1,8 +1,4 @@
-import ./samples
-
-fn segment(x1: F64, y1: F64, x2: F64, y2: F64) -> Segment {
-  Segment { start: point(x1, y1), end: point(x2, y2) }
-}
+import ./samples { segment }
 
 fn ell() -> Polygon {
   Polygon {

@@ -1,13 +1,13 @@
 import ./axis { Axis }
 import ./flowers { Flower }
-import ./geometry { Segment, point }
+import ./geometry { point }
 import ./network { Path }
 import ./plan
 import ./samples { drain, rectangle, square, tree }
 import ./style { Style }
 
 fn alley(x1: F64, y1: F64, x2: F64, y2: F64) -> Path {
-  Path.along(Segment { start: point(x1, y1), end: point(x2, y2) }, :alley, 0.6)
+  Path.along(samples.segment(x1, y1, x2, y2), :alley, 0.6)
 }
 
 // Adds a passage to the first wall, and an approach that runs all along it at this x.

@@ -1,9 +1,5 @@
 import random
-import ./samples { is_near, rectangle, tree }
-
-fn cut(x1: F64, y1: F64, x2: F64, y2: F64) -> Segment {
-  Segment { start: point(x1, y1), end: point(x2, y2) }
-}
+import ./samples { is_near, rectangle, segment, tree }
 
 fn piece_at(pieces: Pieces, x: F64, y: F64) -> Size {
   pieces.at(point(x, y)) else panic("the point is inside")
@@ -17,10 +13,10 @@ fn areas_at(pieces: Pieces, x: F64, y: F64) -> List<Text> {
 
 test "a cut only parts the ground if it goes all the way across" {
   yard = rectangle(10, 6).boundary
-  expect areas_at(Pieces(yard, [cut(4, 0, 4, 6)]), 1, 1) == ["24.000"]
-  expect areas_at(Pieces(yard, [cut(4, -2, 4, 9), cut(4, 6, 4, 0)]), 9, 1) == ["36.000"]
-  expect areas_at(Pieces(yard, [cut(4, 0, 4, 5.999)]), 1, 1) == ["60.000"]
-  expect Pieces(yard, [cut(4, -2, 4, 9)]).at(each(point(5, -1), point(5, 90), point(5, -90)))
+  expect areas_at(Pieces(yard, [segment(4, 0, 4, 6)]), 1, 1) == ["24.000"]
+  expect areas_at(Pieces(yard, [segment(4, -2, 4, 9), segment(4, 6, 4, 0)]), 9, 1) == ["36.000"]
+  expect areas_at(Pieces(yard, [segment(4, 0, 4, 5.999)]), 1, 1) == ["60.000"]
+  expect Pieces(yard, [segment(4, -2, 4, 9)]).at(each(point(5, -1), point(5, 90), point(5, -90)))
     is none
 }
 
@@ -31,14 +27,14 @@ test "a ring of cuts leaves a hole" {
 }
 
 test "a piece's area leaves out the trees, once where they overlap" {
-  pieces = Pieces(rectangle(10, 6).boundary, [cut(4, 0, 4, 6)])
+  pieces = Pieces(rectangle(10, 6).boundary, [segment(4, 0, 4, 6)])
   areas = pieces.areas([tree(4, 3, 1), tree(4, 3, 0.5), tree(10, 6, 2)], 0.01)
   expect is_near(areas[piece_at(pieces, 1, 1)], 24 - pi / 2, 0.002)
   expect is_near(areas[piece_at(pieces, 6, 1)], 36 - pi / 2 - pi, 0.002)
 }
 
 test "a flood crosses cuts, but stops at a piece that is avoided" {
-  pieces = Pieces(rectangle(10, 6).boundary, [2.0, 4, 6].map(x => cut(x, 0, x, 6)))
+  pieces = Pieces(rectangle(10, 6).boundary, [2.0, 4, 6].map(x => segment(x, 0, x, 6)))
   row = [1.0, 3, 5, 7].map(x => piece_at(pieces, x, 3))
   flooded = pieces.flooded(Set.of([row[0]]), Set.of([row[2]]))
   expect row.map(piece => flooded.has(piece)) == [true, true, false, false]
@@ -50,7 +46,7 @@ test "however it's cut, a piece's outlines hold just its own points" (seed: Int)
   outline = samples.polygon([(0, 0), (6, 0), (6, 3), (3, 3), (3, 6), (0, 6)])
   cuts = List.filled_by(rng.below(12), _ => {
     ends = List.filled_by(4, _ => F64(rng.between(-1, 7)))
-    cut(ends[0], ends[1], ends[2], ends[3])
+    segment(ends[0], ends[1], ends[2], ends[3])
   })
 
   pieces = Pieces(outline, cuts.filter(line => line.length() > 0))
@@ -93,7 +89,7 @@ fn cut_square(seed: Int) -> (Pieces, List<Segment>, Axis) {
   cuts = List.filled_by(12, _ => {
     (at, from) = (F64(rng.between(1, 3)), F64(rng.below(3)))
     to = from + F64(rng.between(1, 4))
-    line = if rng.chance(0.5) { cut(at, from, at, to) } else { cut(from, at, to, at) }
+    line = if rng.chance(0.5) { segment(at, from, at, to) } else { segment(from, at, to, at) }
     Segment { start: tilted.to_plot(line.start), end: tilted.to_plot(line.end) }
   })
 

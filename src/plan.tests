@@ -1,11 +1,8 @@
-import ./gardens { SmallBedArea, design_if_open, drawn_garden, drawn_plan }
+import ./gardens { SmallBedArea, design_if_open, drawn_garden, drawn_plan, planted }
 import ./geometry { Point, Polygon, distance, point }
 import ./plot { Tree }
 import ./refusals
-import ./samples { rectangle, tree }
-
-// The area of the beds, as the legend has it.
-fn planted(plan: Plan) -> F64 { hedges.schedule(plan.beds).rows.sum(row => row.area) }
+import ./samples { rectangle, tree, yard_between }
 
 // `design` inspects each plan, so these tests mostly ask whether it's a garden worth having.
 fn planted_fraction(plan: Plan) -> F64 { planted(plan) / plan.mirrored_area }
@@ -250,12 +247,6 @@ test "whatever is cut off behind it, a court is mirrored and planted as if it we
   expect plan.beds.all(bed => drawn.court.boundary.contains(bed.heart))
 }
 
-// A yard of 12 by 16 m. These corners come before its first wall, and these in its far one.
-fn yard_between(near: [(F64, F64)], far: [(F64, F64)], door: Point) -> Plot {
-  boundary = samples.polygon(near + [(12, 0), (12, 16)] + far + [(0, 16), (0, 0)])
-  Plot { boundary, entrances: [door], trees: [] }
-}
-
 // A court of 30 by 30 m, behind a gap of 0.4 m that is on the yard's axis.
 const annex: List<(F64, F64)> = [
   (6.2, 16),
@@ -270,24 +261,15 @@ const annex: List<(F64, F64)> = [
 
 test "a pattern is centered on the ground that is reached, even if the rest is on its axis" {
   alone = design(rectangle(12, 16), Style {})
-  plan = design(yard_between([], annex, point(6, 0)), Style {})
+  plan = design(yard_between([], annex, [point(6, 0)]), Style {})
   expect plan.beds.size == alone.beds.size
   expect samples.is_near(planted(plan), planted(alone), 1)
 }
 
 test "a porch leads on to its yard, even if a larger court is cut off" {
-  porch: List<(F64, F64)> = [
-    (5.55, 0),
-    (5.55, -0.4),
-    (5, -0.4),
-    (5, -2),
-    (7, -2),
-    (7, -0.4),
-    (6.45, -0.4),
-    (6.45, 0),
-  ]
-  alone = design(yard_between(porch, [], point(6, -2)), Style {})
-  plan = design(yard_between(porch, annex, point(6, -2)), Style {})
+  porch = samples.porch(0.9)
+  alone = design(yard_between(porch, [], [point(6, -2)]), Style {})
+  plan = design(yard_between(porch, annex, [point(6, -2)]), Style {})
   expect alone.beds.size > 0 and plan.beds.size == alone.beds.size
 }
 
@@ -334,7 +316,7 @@ test "a window needs no path and takes no ground" {
 }
 
 test "a window over cut-off ground gets a plan, with beds only if its axis mirrors some that's reached" {
-  plot = yard_between([], annex, point(6, 0))
+  plot = yard_between([], annex, [point(6, 0)])
   aside = design(samples.with_window(plot, each(-5.0, 0.0, 12.0, 12.01, 15.0), 47), Style {})
   expect aside.beds.is_empty() and aside.mirrored_area < 0.001 and aside.cut_off_area > 899
   expect design(samples.with_window(plot, 6, 47), Style {}).beds.size == 16

@@ -2,7 +2,7 @@
 import math { tau }
 import random
 import ./axis { Axis }
-import ./geometry { Point, Polygon, point }
+import ./geometry { Point, Polygon, Segment, point }
 import ./plot { Drain, Plot, Tree, Window }
 
 pub const courtyard_json: [u8] = embed "../examples/courtyard.json"
@@ -17,6 +17,10 @@ pub fn tree(x: F64, y: F64, radius: F64) -> Tree { Tree { center: point(x, y), r
 
 pub fn drain(x: F64, y: F64, radius: F64 = 0.3) -> Drain { Drain { center: point(x, y), radius } }
 
+pub fn segment(x1: F64, y1: F64, x2: F64, y2: F64) -> Segment {
+  Segment { start: point(x1, y1), end: point(x2, y2) }
+}
+
 pub fn polygon(corners: [(F64, F64)]) -> Polygon {
   Polygon { corners: corners.map(((x, y)) => point(x, y)) }
 }
@@ -25,6 +29,19 @@ pub fn polygon(corners: [(F64, F64)]) -> Polygon {
 pub fn rectangle(width: F64, height: F64, take trees: List<Tree> = []) -> Plot {
   corners: List<Point> = [point(0, 0), point(width, 0), point(width, height), point(0, height)]
   Plot { boundary: Polygon { corners }, entrances: [point(width / 2, 0)], trees }
+}
+
+// A yard of 12 by 16 m, with these further corners in its near wall and in its far one.
+pub fn yard_between(near: [(F64, F64)], far: [(F64, F64)], take entrances: List<Point>) -> Plot {
+  boundary = polygon([(0.0, 0.0)] + near + [(12, 0), (12, 16)] + far + [(0, 16)])
+  Plot { boundary, entrances, trees: [] }
+}
+
+// The corners of a porch for that yard's near wall, with a gate of this width. The middle of the
+// porch's own outer wall is at (6, -2).
+pub fn porch(gate: F64) -> List<(F64, F64)> {
+  (left, right) = (6 - gate / 2, 6 + gate / 2)
+  [(left, 0), (left, -0.4), (5, -0.4), (5, -2), (7, -2), (7, -0.4), (right, -0.4), (right, 0)]
 }
 
 // Returns the plot with a window in the wall that is nearest to this place.

@@ -1,5 +1,4 @@
-import ./geometry { point }
-import ./samples
+import ./samples { segment }
 
 // A yard with a passage 0.4 m wide from x = 5, and a niche in its left wall.
 fn yard() -> Polygon {
@@ -19,17 +18,18 @@ fn yard() -> Polygon {
   ])
 }
 
-fn way(x1: F64, y1: F64, x2: F64, y2: F64) -> Segment {
-  Segment { start: point(x1, y1), end: point(x2, y2) }
-}
-
 test "a gap is as wide wherever the way lies in it, even against a wall" {
-  through = each(way(5, -3, 5, 2), way(5.2, -3, 5.2, 2), way(5.4, -3, 5.4, 2), way(5, -3, 5.8, 3))
+  through = each(
+    segment(5, -3, 5, 2),
+    segment(5.2, -3, 5.2, 2),
+    segment(5.4, -3, 5.4, 2),
+    segment(5, -3, 5.8, 3),
+  )
   expect is_squeezed(yard(), through, 0.6, 0.401)
   expect not is_squeezed(yard(), through, 0.6, 0.399)
 }
 
 test "a gap that the way only goes past doesn't count" {
-  past = each(way(0, 1, 0, 8), way(0, 8, 0, 1), way(0, 1, 0.1, 8), way(1, 0, 8, 0))
+  past = each(segment(0, 1, 0, 8), segment(0, 8, 0, 1), segment(0, 1, 0.1, 8), segment(1, 0, 8, 0))
   expect not is_squeezed(yard(), past, 0.6, 0.6)
 }

@@ -5,29 +5,19 @@ import ./geometry { Polygon, distance }
 import ./plan
 import ./plot { Plot, Tree }
 import ./samples { drain, rectangle, tree, with_window }
+import ./sheets { attribute, read_number, read_points }
 import ./style { Style }
 import ./view_trees
 
 // What follows reads the sheet back as numbers, with none of the code that wrote it.
 data Shape { class: Text, color: Text, outline: Polygon, box: geometry.Bounds }
 
-fn attribute(element: Str, name: Str) -> Str {
-  (element.cut_text(" {name}=\"").1 else panic("{name} is missing")).cut('"').0
-}
-
-fn read_number(text: Str) -> F64 { text.to_float() else panic("{text} isn't a number") }
-
 // Shadows are left out, since what they fall on shows through.
 fn read_shapes(sheet: Str) -> List<Shape> {
   sheet.lines()
     .filter(line => line.starts_with("<polygon") and not line.contains("shadow"))
     .map(line => {
-      corners = attribute(line, "points").words().map(word => {
-        (x, some(y)) = word.cut(',') else panic("{word} isn't a point")
-        point(read_number(x), read_number(y))
-      })
-
-      outline = Polygon { corners }
+      outline = Polygon { corners: read_points(attribute(line, "points")) }
       Shape {
         class: attribute(line, "class"),
         color: attribute(line, "fill"),
