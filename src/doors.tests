@@ -3,6 +3,7 @@ import random
 import ./gardens { drawn_garden, garden_with_tree_by_door }
 import ./geometry { Polygon, Segment, point }
 import ./grid
+import ./messages { too_narrow }
 import ./refusals { AccessError }
 import ./samples { is_near, rectangle, tree }
 
@@ -151,8 +152,6 @@ fn refusal(plot: Plot, width: F64) -> Text? {
   none
 }
 
-const too_narrow = "the way in from entrance 1 is narrower than 0.6 m"
-
 type Centimeters = Int where 1 <= it <= 90
 
 test "a straight passage is a way in if it's 0.6 m wide, or no longer than a doorway" (
@@ -169,13 +168,13 @@ test "a straight passage is a way in if it's 0.6 m wide, or no longer than a doo
       point(left + gap * across, -length),
     )
     expect refusal(samples.placed_anywhere(plot, edit rng), 1)
-      == if gap >= 0.6 or length <= 0.6 { none } else { too_narrow }
+      == if gap >= 0.6 or length <= 0.6 { none } else { too_narrow(1) }
   }
 }
 
 test "a slit is named as the reason, however little can be seen through it" {
   plot = yard_behind([(0, 0), (-3, -30), (-2.99, -30), (0.01, 0)], point(-2.995, -30))
-  expect refusal(plot, each(0.6, 1.0, 1.3, 2.0)) == too_narrow
+  expect refusal(plot, each(0.6, 1.0, 1.3, 2.0)) == too_narrow(1)
 }
 
 test "a slit isn't named if a tree or a bend is in the way too" {
@@ -200,7 +199,7 @@ test "a door in any wall of a plain or a round yard is a way in, even in a corne
 
 test "a door in a sharp corner needs 0.6 m between the walls where its doorway ends" {
   // There, the first corner is 0.59 m wide and the second 0.61 m.
-  expect refusal(yard_behind([(-2.95, 0), (0, -6), (2.95, 0)], point(0, -6)), 1) == too_narrow
+  expect refusal(yard_behind([(-2.95, 0), (0, -6), (2.95, 0)], point(0, -6)), 1) == too_narrow(1)
   expect refusal(yard_behind([(-3.05, 0), (0, -6), (3.05, 0)], point(0, -6)), 1) is none
 }
 
@@ -258,7 +257,7 @@ test "a ragged passage is a way in just if no walls in it are under 0.6 m apart"
   for _ in 0..5 {
     plot = ragged_passage(edit rng)
     if refusal(plot, 1) is some(reason) {
-      expect reason == too_narrow
+      expect reason == too_narrow(1)
       expect narrowest_across(plot.boundary, Segment { start: point(0, -2), end: point(0, 0.51) })
         < 0.61
     } else {

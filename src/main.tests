@@ -3,19 +3,18 @@ import codec
 import random
 import sha256
 import server/scenarios { CommandResult, read_file, run_command }
+import ./commands { notes_for, refusal, summary_for, with_tool }
 import ./flowers { Flower }
 import ./gardens
 import ./geometry { point }
-import ./samples
-
-const yard = `{"boundary":[[0,0],[12,0],[12,16],[0,16]],"entrances":[[6,0]]}`
-
-fn with_tool(scene: fn()) {
-  scenarios.run(main, autostart: false, files: [("yard.json", yard)], scene)
+import ./messages {
+  apart, blocked, cut_off, graveled, hidden, needs_window, no_bed, no_room, over_plot, smaller_path,
+  smaller_widths, too_narrow, window_cost,
 }
-
-fn refusal(exit_code: u8, message: Str) -> CommandResult {
-  CommandResult { exit_code, stderr: "parterre: {message}\n" }
+import ./samples
+import ./surveys {
+  courts_with_gap, gated_garden, plain_yard, survey_of, with_drains, with_window, yard,
+  yard_down_passage,
 }
 
 test "a plot comes from a file or from standard input" with scenarios {
@@ -41,25 +40,23 @@ test "the plan is printed or saved, but never over the plot" with scenarios {
     expect printed.starts_with("<svg ") and printed.ends_with("</svg>\n")
     expect run_command("yard.json -o plan.svg").stdout == ""
     expect read_file("plan.svg") == printed
-    expect run_command("yard.json -o ./yard.json") == refusal(2, "--out names the plot's own file")
+    expect run_command("yard.json -o ./yard.json") == refusal(2, over_plot)
     expect read_file("yard.json") == yard
   })
 }
 
 test "a plot that comes from standard input isn't saved over either" with scenarios {
   with_tool(() => {
-    expect run_command("- -o yard.json", input: yard)
-      == refusal(2, "--out names the plot's own file")
+    expect run_command("- -o yard.json", input: yard) == refusal(2, over_plot)
     expect read_file("yard.json") == yard
   })
 }
 
 test "a plot with no room for its paths gets no plan" with scenarios {
   with_tool(() => {
-    expect run_command("- -o plan.svg", input: yard.replace("16", "0.5"))
-      == refusal(1, "the plot has no room for a path")
-    expect run_command("- -o plan.svg", input: yard.replace("16", "0.7"))
-      == refusal(1, "the plot has no room for a path; try a smaller --path-width")
+    expect run_command("- -o plan.svg", input: plain_yard(12, 0.5)) == refusal(1, no_room)
+    expect run_command("- -o plan.svg", input: plain_yard(12, 0.7))
+      == refusal(1, no_room + smaller_path)
     expect read_file("plan.svg") is none
     expect run_command("yard.json --path-width {each("0", "6", "nan")}").exit_code == 2
   })
@@ -93,37 +90,24 @@ test "if every bed is too narrow, the plan is all gravel" with scenarios {
   with_tool(() => {
     ran = run_command("yard.json --narrowest-bed 5")
     expect ran.exit_code == 0
-      and ran.stderr
-        == "0 beds, 0 hedge plants\n"
-          + "No bed fits where the paths reach. Try a smaller --path-width or --narrowest-bed.\n"
+    expect ran.stderr == "0 beds, 0 hedge plants\n{no_bed}{smaller_widths}\n"
     expect ran.stdout.count(`class="plant"`) == 0
   })
 }
 
-// Returns what goes to standard error for a plain yard with a door in the middle of its first wall.
-fn counts_for(width: Int, height: Int, options: Str = "") -> Text {
-  plot = `{"boundary":[[0,0],[W,0],[W,H],[0,H]],"entrances":[[D,0]]}`
-    .replace("W", "{width}")
-    .replace("H", "{height}")
-    .replace("D", "{F64(width) / 2}")
-  ran = run_command("- -o plan.svg {options}", input: plot)
-  expect ran.exit_code == 0 and ran.stdout == ""
-  ran.stderr
-}
-
 test "beds are made larger if too little would be planted" with scenarios {
   with_tool(() => {
-    expect counts_for(12, 10) == "8 beds, 300 hedge plants\n"
-    expect counts_for(10, 12) == "8 beds, 300 hedge plants\n"
-    expect counts_for(12, 16, "--narrowest-bed 2") == "8 beds, 460 hedge plants\n"
+    expect summary_for(plain_yard(12, 10)) == "8 beds, 300 hedge plants\n"
+    expect summary_for(plain_yard(10, 12)) == "8 beds, 300 hedge plants\n"
+    expect summary_for(plain_yard(12, 16), "--narrowest-bed 2") == "8 beds, 460 hedge plants\n"
   })
 }
 
 test "beds stay as they are if they cover enough, or if their size is given" with scenarios {
   with_tool(() => {
-    expect counts_for(6, 11) == "4 beds, 148 hedge plants\n"
-    expect counts_for(12, 9) == "8 beds, 272 hedge plants\n"
-    expect counts_for(12, 10, "--bed-area 8") == "8 beds, 156 hedge plants\n"
+    expect summary_for(plain_yard(6, 11)) == "4 beds, 148 hedge plants\n"
+    expect summary_for(plain_yard(12, 9)) == "8 beds, 272 hedge plants\n"
+    expect summary_for(plain_yard(12, 10), "--bed-area 8") == "8 beds, 156 hedge plants\n"
     expect run_command("-", input: samples.courtyard_json).stderr == "30 beds, 1328 hedge plants\n"
   })
 }
@@ -139,9 +123,9 @@ fn yard_with_passage(left: F64, right: F64, entrances: Str) -> Text {
 test "a slit is no way in" with scenarios {
   with_tool(() => {
     expect run_command("- -o plan.svg", input: yard_with_passage(5.99, 6.01, "[6,-3]"))
-      == refusal(1, "the way in from entrance 1 is narrower than 0.6 m")
+      == refusal(1, too_narrow(1))
     expect run_command("- -o plan.svg", input: yard_with_passage(5.75, 6.25, "[6,16],[6,-3]"))
-      == refusal(1, "the way in from entrance 2 is narrower than 0.6 m")
+      == refusal(1, too_narrow(2))
     expect read_file("plan.svg") is none
   })
 }
@@ -154,21 +138,9 @@ test "a passage of 0.6 m is a way in, and so is one with a door in its side" wit
   })
 }
 
-// A court of 10 by 20 m, from which a gap of 0.5 m leads on to a larger one.
-const courts_with_gap = `{"boundary":[[0,0],[10,0],[10,3],[10.4,3],[10.4,-8],[34,-8],[34,8],`
-  + `[10.4,8],[10.4,3.5],[10,3.5],[10,20],[0,20]],"entrances":[[5,0]]}`
-
 // The same court, with a wide passage that a tree blocks.
 const courts_with_tree = `{"boundary":[[0,0],[10,0],[10,2],[14,2],[14,-8],[38,-8],[38,8],[14,8],`
   + `[14,5],[10,5],[10,20],[0,20]],"entrances":[[5,0]],"trees":[{"at":[12,3.5],"radius":1}]}`
-
-// A forecourt, with a gate of 0.9 m to a garden of 12 by 16 m.
-const gated_garden = `{"boundary":[[0,0],[5.55,0],[5.55,-1],[2,-1],[2,-9],[10,-9],[10,-1],`
-  + `[6.45,-1],[6.45,0],[12,0],[12,16],[0,16]],"entrances":[[2,-5]]}`
-
-fn warning(area: Int) -> Text {
-  "No path reaches about {area} m² of the plot. A path needs a gap wider than --path-width."
-}
 
 test "a court gets its own beds, though a larger one is cut off from it" with scenarios {
   with_tool(() => {
@@ -185,7 +157,7 @@ test "cut-off ground is reported, just after the counts" with scenarios {
     (plot, area) = each((courts_with_gap, 378), (courts_with_tree, 388), (gated_garden, 192))
     ran = run_command("- -o plan.svg", input: plot)
     expect ran.exit_code == 0 and read_file("plan.svg") is not none
-    expect ran.stderr.lines().get(1) == warning(area)
+    expect ran.stderr.lines().get(1) == cut_off(area)
   })
 }
 
@@ -195,13 +167,6 @@ test "nothing is cut off from a path that is narrower than the gate" with scenar
       == CommandResult { exit_code: 0, stderr: "28 beds, 782 hedge plants\n" }
     expect run_command("- --path-width 0.899", input: gated_garden).stderr.lines().size == 1
   })
-}
-
-fn survey_of(plot: Plot) -> Text {
-  corners = plot.boundary.corners.map(p => "[{p.x},{p.y}]").join(",")
-  doors = plot.entrances.map(p => "[{p.x},{p.y}]").join(",")
-  trees = plot.trees.map(t => "\{\"at\":[{t.center.x},{t.center.y}],\"radius\":{t.radius}}")
-  "\{\"boundary\":[{corners}],\"entrances\":[{doors}],\"trees\":[{trees.join(",")}]}"
 }
 
 test "whatever is cut off behind a court, all of it is reported" (seed: Int) with scenarios {
@@ -215,7 +180,7 @@ test "whatever is cut off behind a court, all of it is reported" (seed: Int) wit
       input: survey_of(drawn.plot),
     )
     expect ran.exit_code == 0
-    expect any area in least..=most { ran.stderr.lines().get(1) == warning(area) }
+    expect any area in least..=most { ran.stderr.lines().get(1) == cut_off(area) }
   })
 }
 
@@ -228,20 +193,19 @@ fn notes_for_closets(first: F64, second: F64, options: Str = "") -> List<Text> {
   }
 
   plot = Plot { ..samples.rectangle(12, 16), boundary: samples.polygon(corners + [(0, 16)]) }
-  ran = run_command("- -o plan.svg {options}", input: survey_of(plot))
-  ran.stderr.lines()[1..].map(line => "{line}")
+  notes_for(survey_of(plot), options)
 }
 
 test "cut-off ground is added up, and reported from 5 m²" with scenarios {
   with_tool(() => {
     expect notes_for_closets(2.5, 2.4) == []
-    expect notes_for_closets(2.5, 2.5) == [warning(5)]
+    expect notes_for_closets(2.5, 2.5) == [cut_off(5)]
 
     // The second closet has no room for a path, so it isn't cut off.
-    expect notes_for_closets(6.6, 1.8) == [warning(7)]
+    expect notes_for_closets(6.6, 1.8) == [cut_off(7)]
 
     notes = notes_for_closets(4, 4, "--narrowest-bed 5")
-    expect notes.size == 2 and notes[0] == warning(8) and notes[1].starts_with("No bed fits")
+    expect notes.size == 2 and notes[0] == cut_off(8) and notes[1].starts_with(no_bed)
   })
 }
 
@@ -249,7 +213,7 @@ test "a smaller path width isn't suggested for a gap that no path fits" with sce
   with_tool(() => {
     plot = courts_with_gap.replace("[[5,0]]", "[[5,0],[34,0]]")
     expect run_command("- -o plan.svg {each("", "--path-width 0.6")}", input: plot)
-      == refusal(1, "no path fits between entrance 1 and entrance 2")
+      == refusal(1, apart)
   })
 }
 
@@ -257,18 +221,12 @@ test "a smaller path width is suggested if 0.6 would join the two that are named
   with_tool(() => {
     // The tree leaves 0.8 m on each side, between the first door and the one at the far end.
     divided = courts_with_gap.replace("]]}", `],DOORS],"trees":[{"at":[5,12],"radius":4.2}]}`)
-    apart = "no path fits between entrance 1 and entrance 2"
     expect run_command("-", input: divided.replace("DOORS", each("[5,20]", "[5,20],[34,0]")))
-      == refusal(1, "{apart}; try a smaller --path-width")
+      == refusal(1, apart + smaller_path)
     expect run_command("-", input: divided.replace("DOORS", "[34,0],[5,20]")) == refusal(1, apart)
     expect run_command("- --path-width 0.6", input: divided.replace("DOORS", "[5,20]")).exit_code
       == 0
   })
-}
-
-// Returns the plot with a window at this place.
-fn with_window(plot: Str, at: Str) -> Text {
-  plot.replace(`"entrances"`, "\"window\":\{\"at\":{at}},\"entrances\"")
 }
 
 test "a window that isn't on a wall is refused" with scenarios {
@@ -285,7 +243,7 @@ test "a window in a corner gets a plan with no beds" with scenarios {
   with_tool(() => {
     ran = run_command("- -o plan.svg", input: with_window(square_yard, "[0,0]"))
     expect ran.exit_code == 0 and read_file("plan.svg") is not none
-    expect ran.stderr.starts_with("0 beds, 0 hedge plants\nNo bed fits")
+    expect ran.stderr.starts_with("0 beds, 0 hedge plants\n{no_bed}")
   })
 }
 
@@ -302,20 +260,9 @@ test "a swing lets a corner's window look along the diagonal" with scenarios {
 test "a swing needs a window, even if it's 0" with scenarios {
   with_tool(() => {
     expect run_command("yard.json -o plan.svg --swing {each(0, 10)}")
-      == refusal(2, "--swing needs a window in the plot")
+      == refusal(2, needs_window("--swing"))
     expect read_file("plan.svg") is none
   })
-}
-
-fn window_cost(mirrored: Int, without: Int) -> Text {
-  "The window's axis mirrors {mirrored} m². Without the window, {without} m² could be mirrored."
-}
-
-// Returns the lines after the counts.
-fn notes_for(plot: Str) -> List<Text> {
-  ran = run_command("- -o plan.svg", input: plot)
-  expect ran.exit_code == 0 and ran.stdout == ""
-  ran.stderr.lines()[1..].map(line => "{line}")
 }
 
 test "a window is reported if its axis mirrors under 75% of what another would" with scenarios {
@@ -333,20 +280,16 @@ test "a window over cut-off ground is reported last, against the ground that is 
     with scenarios {
   with_tool(() => {
     notes = notes_for(with_window(courts_with_gap, "[22,-8]"))
-    expect notes.size == 3 and notes[0] == warning(378) and notes[1].starts_with("No bed fits")
+    expect notes.size == 3 and notes[0] == cut_off(378) and notes[1].starts_with(no_bed)
     expect notes[2] == window_cost(0, 198)
   })
 }
-
-// A yard of 20 by 12 m, whose door is at the end of a passage that is 2 m wide and 6 m long.
-const yard_down_passage = `{"boundary":[[0,0],[9,0],[9,-6],[11,-6],[11,0],[20,0],[20,12],[0,12]],`
-  + `"entrances":[[10,-6]]}`
 
 test "hidden beds are reported, and are still planted and counted" with scenarios {
   with_tool(() => {
     counts = run_command("- -o plan.svg", input: yard_down_passage).stderr
     expect run_command("- -o plan.svg", input: with_window(yard_down_passage, "[10,-6]"))
-      == CommandResult { exit_code: 0, stderr: counts + "Hidden from the window: 14 of 16 beds.\n" }
+      == CommandResult { exit_code: 0, stderr: "{counts}{hidden(14, 16)}\n" }
   })
 }
 
@@ -355,8 +298,8 @@ test "hidden beds are reported after the window's cost" with scenarios {
     // This yard goes on for another 20 m to the right, which has no mirror image.
     wider = yard_down_passage.replace("[20,", "[40,")
     notes = notes_for(with_window(wider, "[10,-6]"))
-    expect notes.size == 2 and notes[0].starts_with("The window's axis mirrors 250 m².")
-    expect notes[1] == "Hidden from the window: 14 of 16 beds."
+    expect notes.size == 2 and notes[0] == window_cost(250, 480)
+    expect notes[1] == hidden(14, 16)
   })
 }
 
@@ -380,7 +323,7 @@ test "the view is printed or saved in place of the plan, with the same messages"
 test "the view needs a window, and is named before a swing" with scenarios {
   with_tool(() => {
     expect run_command("yard.json {each("--view", "-o plan.svg --view", "--swing 5 --view")}")
-      == refusal(2, "--view needs a window in the plot")
+      == refusal(2, needs_window("--view"))
     expect read_file("plan.svg") is none
   })
 }
@@ -391,7 +334,7 @@ test "a gate that only the avenue fits cuts ground off, if the window's axis mis
     // The gate's own 0.9 m² is cut off with the garden, since it has room for such a path.
     for (at, is_reached) in [("[6,-9]", true), ("[5,-9]", false)] {
       ran = run_command("- -o plan.svg --path-width 0.899", input: with_window(gated_garden, at))
-      expect ran.exit_code == 0 and ran.stderr.contains(warning(193)) != is_reached
+      expect ran.exit_code == 0 and ran.stderr.contains(cut_off(193)) != is_reached
     }
   })
 }
@@ -399,8 +342,9 @@ test "a gate that only the avenue fits cuts ground off, if the window's axis mis
 // Returns the start of the sheet's SHA-256.
 fn fingerprint(sheet: Str) -> Text { codec.hex(sha256.sha256(sheet)[..8]) }
 
-// The fingerprints come from the last version that knew nothing of drain covers.
-test "without drain covers, the plan and the view are byte for byte what they were" with scenarios {
+// Other tests read back what a sheet means. These fingerprints also guard all that those pass over,
+// such as its colors, ornaments and layout. Change one only when that picture is meant to change.
+test "the examples' plans and view don't change by a byte" with scenarios {
   with_tool(() => {
     (plot, options, expected) = each(
       (samples.courtyard_json, "", "ac963b03e2f5d507"),
@@ -411,29 +355,21 @@ test "without drain covers, the plan and the view are byte for byte what they we
   })
 }
 
-// A yard of 20 by 30 m, which has 20 beds if there are no drains.
-fn yard_with_drains(drains: Str) -> Text {
-  `{"boundary":[[0,0],[20,0],[20,30],[0,30]],"entrances":[[10,0]],"drains":[D]}`.replace(
-    "D",
-    drains,
-  )
-}
-
 test "a drain that is outside or too large is refused" with scenarios {
   with_tool(() => {
-    expect run_command("- -o plan.svg", input: yard_with_drains(`{"at":[20,15]},{"at":[20.1,10]}`))
+    plot = plain_yard(20, 30)
+    expect run_command("- -o plan.svg", input: with_drains(plot, `{"at":[20,15]},{"at":[20.1,10]}`))
       == refusal(1, "drain 2 is outside the boundary")
-    expect run_command("- -o plan.svg", input: yard_with_drains(`{"at":[10,15],"radius":2.1}`))
+    expect run_command("- -o plan.svg", input: with_drains(plot, `{"at":[10,15],"radius":2.1}`))
       == refusal(1, `"drains[0].radius": must be above 0, and at most 2 meters`)
     expect read_file("plan.svg") is none
   })
 }
 
-fn graveled(beds: Int) -> Text { "Beds left as gravel for drain covers: {beds}." }
-
 test "beds that drain covers take are reported, with their twins, and each only once"
     with scenarios {
   with_tool(() => {
+    // The yard has 20 beds if there are no drains.
     (drains, stderr) = each(
       (`{"at":[17,3]},{"at":[3,3],"radius":0.4}`, "18 beds, 1236 hedge plants\n{graveled(2)}\n"),
       (`{"at":[17,3]}`, "18 beds, 1236 hedge plants\n{graveled(2)}\n"),
@@ -444,21 +380,17 @@ test "beds that drain covers take are reported, with their twins, and each only 
         "16 beds, 1092 hedge plants\n{graveled(4)}\n",
       ),
     )
-    expect run_command("- -o plan.svg", input: yard_with_drains(drains))
+    expect run_command("- -o plan.svg", input: with_drains(plain_yard(20, 30), drains))
       == CommandResult { exit_code: 0, stderr }
   })
-}
-
-fn with_drains(plot: Str, drains: Str) -> Text {
-  plot.replace(`"entrances"`, "\"drains\":[{drains}],\"entrances\"")
 }
 
 test "beds that drain covers take are reported last, and aren't counted as hidden" with scenarios {
   with_tool(() => {
     wider = with_window(yard_down_passage.replace("[20,", "[40,"), "[10,-6]")
     notes = notes_for(with_drains(wider, `{"at":[2,2]}`))
-    expect notes.size == 3 and notes[0].starts_with("The window's axis mirrors 250 m².")
-    expect notes[1] == "Hidden from the window: 12 of 14 beds." and notes[2] == graveled(2)
+    expect notes.size == 3 and notes[0] == window_cost(250, 480)
+    expect notes[1] == hidden(12, 14) and notes[2] == graveled(2)
   })
 }
 
@@ -468,7 +400,7 @@ test "if drain covers take every bed, there is still a plan and a view" with sce
       with_drains(with_window(yard, "[6,0]"), `{"at":[6,8],"radius":2},{"at":[3,3]},{"at":[3,13]}`)
     ran = run_command("- --bed-area 10000 {each("", "--view")}", input: plot)
     expect ran.exit_code == 0 and ran.stdout.starts_with("<svg ")
-    expect ran.stderr.starts_with("0 beds, 0 hedge plants\nNo bed fits")
+    expect ran.stderr.starts_with("0 beds, 0 hedge plants\n{no_bed}")
       and ran.stderr.ends_with("\n{graveled(4)}\n")
   })
 }
@@ -488,7 +420,7 @@ test "drain covers on a basin and on the avenue cost no beds, and hide none" wit
       + `"drains":[{"at":[9,8]},{"at":[6,3]}]}`
     ran = run_command("- {each("", "--view")}", input: plot)
     expect ran.exit_code == 0 and not ran.stdout.contains(`class="basin"`)
-    expect ran.stderr == "12 beds, 396 hedge plants\nHidden from the window: 1 of 12 beds.\n"
+    expect ran.stderr == "12 beds, 396 hedge plants\n{hidden(1, 12)}\n"
   })
 }
 
@@ -526,7 +458,7 @@ test "of two courts that doors in one porch face, the smaller is cut off" with s
     plot = `{"boundary":[[0,0],[4.05,0],[4.05,-1],[0,-1],[0,-9],[10,-9],[10,-1],[4.95,-1],[4.95,0],`
       + `[6,0],[6,3],[1.95,3],[1.95,4],[8,4],[8,20],[-4,20],[-4,4],[1.05,4],[1.05,3],[0,3]],`
       + `"entrances":[[1.5,0],[4.5,3]]}`
-    expect notes_for(plot) == [warning(80)]
+    expect notes_for(plot) == [cut_off(80)]
   })
 }
 
@@ -534,7 +466,7 @@ test "a gate that only the avenue fits doesn't join the doors on each side of it
   with_tool(() => {
     plot = gated_garden.replace("[[2,-5]]", "[[2,-5],[0,8]]")
     expect run_command("- -o plan.svg --path-width 0.899", input: plot)
-      == refusal(1, "no path fits between entrance 1 and entrance 2" + smaller_path)
+      == refusal(1, apart + smaller_path)
   })
 }
 
@@ -557,16 +489,10 @@ test "an alley with room for a path in its corner is cut off, whichever way the 
     )
     plot = Plot.parse(survey)
     ran = run_command("-", input: survey_of(each(plot, samples.swapped(plot))))
-    expect ran.stderr.lines().get(1) == warning(area)
+    expect ran.stderr.lines().get(1) == cut_off(area)
     expect ran.stdout.contains(">{mirrored} of ")
   })
 }
-
-const no_bed = "No bed fits where the paths reach."
-const smaller_widths = " Try a smaller --path-width or --narrowest-bed."
-const smaller_path = "; try a smaller --path-width"
-
-fn plain_yard(width: F64, height: F64) -> Text { survey_of(samples.rectangle(width, height)) }
 
 test "smaller widths are suggested only if the smallest would give a bed" with scenarios {
   with_tool(() => {
@@ -579,11 +505,9 @@ test "smaller widths are suggested only if the smallest would give a bed" with s
 
 test "a smaller path isn't suggested if the smallest has no way in, or no room" with scenarios {
   with_tool(() => {
-    blocked = survey_of(samples.rectangle(12, 16, [samples.tree(6, 0.5, 1)]))
-    expect run_command("-", input: blocked)
-      == refusal(1, "entrance 1 is blocked by a tree or a wall")
-    expect run_command("-", input: plain_yard(0.5, 5))
-      == refusal(1, "the plot has no room for a path")
+    expect run_command("-", input: plain_yard(12, 16, [samples.tree(6, 0.5, 1)]))
+      == refusal(1, blocked)
+    expect run_command("-", input: plain_yard(0.5, 5)) == refusal(1, no_room)
   })
 }
 
@@ -593,7 +517,6 @@ test "a smaller path is suggested if it would unblock a door, whatever becomes o
     // The first tree leaves 0.4 m beside one door, and the second stands on the other.
     plot = samples.rectangle(12, 16, [samples.tree(6.9, 0, 0.5), samples.tree(6, 16, 1)])
     (beside, under) = (point(6, 0), point(6, 16))
-    blocked = "entrance 1 is blocked by a tree or a wall"
     expect run_command("-", input: survey_of(Plot { ..plot, entrances: [beside, under] }))
       == refusal(1, blocked + smaller_path)
     expect run_command("-", input: survey_of(Plot { ..plot, entrances: [under, beside] }))
@@ -606,7 +529,7 @@ test "a smaller path is suggested if it would unblock a door, whatever becomes o
 fn cramped_yard(edit rng: random.Rng) -> Text {
   (width, height) = (0.4 + 8 * rng.float().powi(2), 0.4 + 10 * rng.float())
   by_door = samples.tree(min(width / 2 + 1.2 * rng.float(), width), 0.3 * rng.float(), 0.3)
-  var survey = survey_of(samples.rectangle(width, height, [by_door][..rng.below(2)]))
+  var survey = plain_yard(width, height, [by_door][..rng.below(2)])
   if rng.chance(0.3) {
     survey = with_window(survey, "[{width * rng.float()},{height}]")
   }
@@ -629,9 +552,9 @@ test "in any yard, smaller widths are suggested just if the smallest would help"
       widths = ["", "--path-width 0.6", "--path-width 2 --narrowest-bed 2"][rng.below(3)]
       told = run_command("{command} {widths}", input: survey).stderr
       smallest = run_command("{command} --path-width 0.6 --narrowest-bed 0.5", input: survey)
-      would_help = if told.contains("no room") {
-        not smallest.stderr.contains("no room")
-      } else if told.contains("blocked") {
+      would_help = if told.contains(no_room) {
+        not smallest.stderr.contains(no_room)
+      } else if told.contains(blocked) {
         smallest.exit_code == 0
       } else {
         told.starts_with("0 beds")
