@@ -4,8 +4,11 @@ import ./gardens { drawn_garden, garden_with_tree_by_door }
 import ./geometry { Polygon, Segment, point }
 import ./grid
 import ./messages { too_narrow }
+import ./plan
 import ./refusals { AccessError }
 import ./samples { is_near, rectangle, tree }
+import ./site
+import ./style { Style }
 
 // Leaves out the last try, which could hide a fault in the first two.
 fn from_entrances(plot: Plot, width: F64) -> List<Path> {
@@ -306,5 +309,42 @@ test "doors that each lead to the same court when alone are never refused togeth
     for entrances in groups {
       expect from_entrances(Plot { ..plot, entrances }, 1) succeeds
     }
+  }
+}
+
+// A round yard with a tree, behind a crooked passage. Its doors are at this x in the passage's end,
+// and at this corner of the yard. From x = -0.15 on, the first has a thin view of the yard.
+fn yard_behind_crook(x: F64, corner: Int) -> Plot {
+  passage: List<(F64, F64)> = [
+    (-0.45, 0),
+    (0.15, -3),
+    (-0.45, -6),
+    (0.45, -6),
+    (1.05, -3),
+    (0.45, 0),
+  ]
+  right: List<(F64, F64)> = [(3, 0.8), (5.2, 3), (6, 6), (5.2, 9), (3, 11.2)]
+  boundary = samples.polygon(
+    passage + right + [(0, 12)] + right.reversed().map(((across, y)) => (-across, y))
+  )
+  Plot { boundary, entrances: [point(x, -6), boundary.corners[6 + corner]], trees: [tree(2, 9, 1)] }
+}
+
+test "a door with a thin view of the yard isn't blocked once there is a second door" {
+  plot = yard_behind_crook(-0.14, 4)
+  expect plan.design(Plot { ..plot, entrances: plot.entrances[..each(1, 2)] }, Style {}).beds.size
+    > 0
+}
+
+fn is_accepted(plot: Plot) -> Bool {
+  _ = site.Access(plot, 1) catch AccessError(_) { return false }
+  true
+}
+
+test "however thin a door's view, if it gets a plan alone then it does with any other" {
+  set_time_limit(120s)
+  plot = yard_behind_crook(-0.15 + 0.002 * F64(each(0..12)), each(0..11))
+  if plot.entrances.all(door => is_accepted(Plot { ..plot, entrances: [door] })) {
+    expect is_accepted(plot) and is_accepted(Plot { ..plot, entrances: plot.entrances.reversed() })
   }
 }

@@ -84,7 +84,7 @@ fn falls_short(layout: Layout, plainest: Layout) -> Bool {
 
 // Beds grow with the garden, so that its pattern can still be read from a window, and with the
 // paths, so that they aren't all path.
-pub fn fitting_bed_area(mirrored_area: F64, path_width: F64) -> F64 {
+fn fitting_bed_area(mirrored_area: F64, path_width: F64) -> F64 {
   max(mirrored_area.pow(0.7) / 6, 4 + 4 * path_width * path_width)
 }
 

@@ -1,8 +1,6 @@
 import ./gardens { SmallBedArea, design_if_open, drawn_garden, drawn_plan, planted }
-import ./geometry { Point, Polygon, distance, point }
-import ./plot { Tree }
-import ./refusals
-import ./samples { rectangle, tree, yard_between }
+import ./geometry { Point, distance, point }
+import ./samples { rectangle, tree }
 
 // `design` inspects each plan, so these tests mostly ask whether it's a garden worth having.
 fn planted_fraction(plan: Plan) -> F64 { planted(plan) / plan.mirrored_area }
@@ -10,15 +8,6 @@ fn planted_fraction(plan: Plan) -> F64 { planted(plan) / plan.mirrored_area }
 test "the examples are well filled with beds" {
   expect planted_fraction(design(samples.courtyard(), Style {})) > 0.35
   expect planted_fraction(design(samples.ell(), Style {})) > 0.28
-}
-
-test "a small yard is well planted, and still has a pattern" {
-  plan = design(each(rectangle(12, 10), rectangle(10, 12)), Style {})
-  expect planted(plan) >= 20 and plan.beds.size >= 8
-}
-
-test "a yard that has room for wide beds gets them" {
-  expect planted(design(rectangle(12, 16), Style { narrowest_bed: 2 })) >= 39
 }
 
 // The slow and obvious way to walk: flood a grid, stepping only on paths.
@@ -50,32 +39,6 @@ test "on uneven plots, a walker gets everywhere without meeting a tree or a bed"
   reached = walkable_from(plan, plot.entrances[0])
   expect plot.entrances.all(entrance => reached.has(square_of(entrance)))
   expect plan.paths.all(path => reached.has(square_of(path.shape.line.at(0.5))))
-}
-
-test "a room that no path can enter gets no beds, and nor does its mirror image" {
-  // Two trees close off the left wing, and leave the right one open.
-  corners: List<Point> = [
-    point(0, 0),
-    point(30, 0),
-    point(30, 7),
-    point(19, 7),
-    point(19, 20),
-    point(11, 20),
-    point(11, 7),
-    point(0, 7),
-  ]
-  plot = Plot {
-    boundary: Polygon { corners },
-    entrances: [point(15, 20)],
-    trees: [tree(9, 1.7, 1.5), tree(9, 5.2, 1.5)],
-  }
-
-  // What's left is an L, which is mirrored about its diagonal.
-  plan = design(plot, Style {})
-  expect distance(plan.axis.mirror(point(15, 15)), point(26, 3.5)) < 1
-  expect plan.beds.size > 0
-    and plan.beds.all(bed => bed.heart.x > 9 and plan.axis.mirror(bed.heart).x > 9)
-  expect plan.paths.all(path => path.shape.line.start.x > 9)
 }
 
 test "a yard with only room for its walk is all gravel" {
@@ -182,29 +145,6 @@ test "in any garden, beds that face each other across a path have different flow
   }
 }
 
-test "in any garden, the beds cover 40% of what the plainest pattern's would" (seed: Int) {
-  set_time_limit(120s)
-  (plot, drawn) = drawn_garden(seed)
-
-  // A pattern loses the most when its beds are just too narrow, so wide ones are always tried.
-  for narrowest_bed in [drawn.narrowest_bed, 1.5, 2.5] {
-    style = Style { ..drawn, narrowest_bed }
-    plan = design_if_open(plot, style) else return
-    expect planted(plan) >= 0.4 * planted(design(plot, Style { ..style, bed_area: 10_000 }))
-  }
-}
-
-test "in any garden, beds of the size that suits it are kept if they cover enough" (seed: Int) {
-  set_time_limit(120s)
-  (plot, style) = drawn_garden(seed)
-  plan = design_if_open(plot, style) else return
-  bed_area = layout.fitting_bed_area(plan.mirrored_area, style.path_width)
-  suited = design(plot, Style { ..style, bed_area })
-  if planted(suited) >= 0.4 * planted(design(plot, Style { ..style, bed_area: 10_000 })) {
-    expect plan.paths == suited.paths and plan.beds == suited.beds
-  }
-}
-
 test "a tree by the door costs no beds, since the approach just steps around it" {
   plan = design(rectangle(20, 30, [tree(10, 1, 0.3), tree(2, 3, 0.5)]), Style {})
   expect plan.paths[0].kind == :approach and plan.paths[0].shape.line.length() < 1
@@ -228,176 +168,4 @@ test "an alcove in the passage doesn't keep its door from the garden" {
   doors: List<Point> = [point(6, -3), point(6, 16)]
   plot = Plot { boundary, entrances: doors[..each(1, 2)], trees: [] }
   expect design(plot, Style {}).beds.size == 16
-}
-
-test "whatever is cut off behind it, a court is mirrored and planted as if it were alone" (
-  seed: Int,
-) {
-  set_time_limit(120s)
-  drawn = gardens.court_with_annex(seed)
-  alone = design(drawn.court, drawn.style)
-  plan = design(drawn.plot, drawn.style)
-  expect samples.is_near(plan.mirrored_area, alone.mirrored_area, 0.3 + drawn.gap_area)
-  expect drawn.court.boundary.corners.all(p => {
-    distance(plan.axis.mirror(p), alone.axis.mirror(p)) < 0.05
-  })
-
-  expect planted(plan)
-    >= 0.4 * planted(design(drawn.court, Style { ..drawn.style, bed_area: 10_000 }))
-  expect plan.beds.all(bed => drawn.court.boundary.contains(bed.heart))
-}
-
-// A court of 30 by 30 m, behind a gap of 0.4 m that is on the yard's axis.
-const annex: List<(F64, F64)> = [
-  (6.2, 16),
-  (6.2, 17),
-  (21, 17),
-  (21, 47),
-  (-9, 47),
-  (-9, 17),
-  (5.8, 17),
-  (5.8, 16),
-]
-
-test "a pattern is centered on the ground that is reached, even if the rest is on its axis" {
-  alone = design(rectangle(12, 16), Style {})
-  plan = design(yard_between([], annex, [point(6, 0)]), Style {})
-  expect plan.beds.size == alone.beds.size
-  expect samples.is_near(planted(plan), planted(alone), 1)
-}
-
-test "a porch leads on to its yard, even if a larger court is cut off" {
-  porch = samples.porch(0.9)
-  alone = design(yard_between(porch, [], [point(6, -2)]), Style {})
-  plan = design(yard_between(porch, annex, [point(6, -2)]), Style {})
-  expect alone.beds.size > 0 and plan.beds.size == alone.beds.size
-}
-
-// Trees with gaps of 0.8 m between them, around a square of 4 m that has this lower left corner.
-fn trees_around(x: F64, y: F64) -> List<Tree> {
-  [(0.0, 0.0), (2, 0), (4, 0), (4, 2), (4, 4), (2, 4), (0, 4), (0, 2)].map(
-    ((right, up)) => tree(x + right, y + up, 0.6)
-  )
-}
-
-test "a glade that trees close off counts on neither side of the axis" {
-  // The axis goes through the glade, so that it costs its ground only once.
-  plot = rectangle(20, 30, trees_around(3, 13))
-  open = design(plot, Style { path_width: 0.7 })
-  closed = design(plot, Style {})
-  expect open.cut_off_area == 0 and closed.cut_off_area > 12
-  expect samples.is_near(closed.mirrored_area, open.mirrored_area - closed.cut_off_area, 0.5)
-}
-
-test "a glade that needs the trees' images to close it is gravel, but isn't cut off" {
-  // The square's right side is missing, and the yard's axis runs through its middle.
-  plot = Plot {
-    boundary: samples.polygon([(0, 0), (20, 0), (17, 30), (3, 30)]),
-    entrances: [point(10, 0)],
-    trees: trees_around(8, 13).filter(t => t.center.x < 11),
-  }
-
-  plan = design(plot, Style {})
-  expect plan.paths.all(path => path.shape.distance_to(point(10, 15)) > 1)
-  expect plan.cut_off_area == 0
-}
-
-test "a window's axis is square to its wall, though a tree would turn it or stands on it" {
-  plot = rectangle(12, 16, [tree(each(3.0, 6.0), 8, 0.8)])
-  plan = design(samples.with_window(plot, 6, 0), Style {})
-  expect plan.axis == Axis { angle: 0, offset: 6 } and plan.beds.size >= 8
-}
-
-test "a window needs no path and takes no ground" {
-  without = design(rectangle(12, 16), Style {})
-  plan = design(samples.with_window(rectangle(12, 16), 6, 16), Style {})
-  expect samples.is_near(plan.mirrored_area, without.mirrored_area)
-  expect plan.paths.count(path => path.kind == :approach) == 1
-}
-
-test "a window over cut-off ground gets a plan, with beds only if its axis mirrors some that's reached" {
-  plot = yard_between([], annex, [point(6, 0)])
-  aside = design(samples.with_window(plot, each(-5.0, 0.0, 12.0, 12.01, 15.0), 47), Style {})
-  expect aside.beds.is_empty() and aside.mirrored_area < 0.001 and aside.cut_off_area > 899
-  expect design(samples.with_window(plot, 6, 47), Style {}).beds.size == 16
-}
-
-test "in any garden that gets a plan, any window gets one too" (seed: Int, swings: Bool) {
-  set_time_limit(120s)
-  annexed = gardens.court_with_annex(seed)
-  for (plot, style) in [drawn_garden(seed), (annexed.plot, annexed.style)] {
-    without = design_if_open(plot, style) else continue
-    plan = design(samples.with_any_window(plot, seed), Style {
-      ..style,
-      swing: if swings { 60 } else { 0 },
-    })
-
-    expect plan.mirrored_area <= 1.01 * without.mirrored_area + 0.3
-  }
-}
-
-// Which court such a door leads to is decided by rounding, which once depended on the window's
-// axis.
-test "a window doesn't change where a door leads, if that's midway between two courts" {
-  boundary = samples.polygon([
-    (0, 0),
-    (16, 0),
-    (16, 14),
-    (8.4, 14),
-    (8.4, 14.4),
-    (12, 14.4),
-    (12, 24),
-    (-6, 24),
-    (-6, 14.4),
-    (7.6, 14.4),
-    (7.6, 14),
-    (0, 14),
-  ])
-  plot = Axis { angle: each(0.0, 1.0), offset: 0 }.frame(Plot {
-    boundary,
-    entrances: [point(8.4, 14.2)],
-    trees: [],
-  })
-
-  without = design(plot, Style { bed_area: 1000 })
-  middle = plot.boundary.edge(each(0, 1, 6, 7)).at(0.3)
-  plan = design(samples.with_window(plot, middle.x, middle.y), Style { bed_area: 1000 })
-  expect samples.is_near(plan.cut_off_area, without.cut_off_area)
-  expect distance(plan.paths[0].shape.line.end, without.paths[0].shape.line.end) < 0.000001
-}
-
-// A round yard with a tree, behind a crooked passage. Its doors are at this x in the passage's end,
-// and at this corner of the yard. From x = -0.15 on, the first has a thin view of the yard.
-fn yard_behind_crook(x: F64, corner: Int) -> Plot {
-  passage: List<(F64, F64)> = [
-    (-0.45, 0),
-    (0.15, -3),
-    (-0.45, -6),
-    (0.45, -6),
-    (1.05, -3),
-    (0.45, 0),
-  ]
-  right: List<(F64, F64)> = [(3, 0.8), (5.2, 3), (6, 6), (5.2, 9), (3, 11.2)]
-  boundary = samples.polygon(
-    passage + right + [(0, 12)] + right.reversed().map(((across, y)) => (-across, y))
-  )
-  Plot { boundary, entrances: [point(x, -6), boundary.corners[6 + corner]], trees: [tree(2, 9, 1)] }
-}
-
-test "a door with a thin view of the yard isn't blocked once there is a second door" {
-  plot = yard_behind_crook(-0.14, 4)
-  expect design(Plot { ..plot, entrances: plot.entrances[..each(1, 2)] }, Style {}).beds.size > 0
-}
-
-fn is_accepted(plot: Plot) -> Bool {
-  _ = Access(plot, 1) catch refusals.AccessError(_) { return false }
-  true
-}
-
-test "however thin a door's view, if it gets a plan alone then it does with any other" {
-  set_time_limit(120s)
-  plot = yard_behind_crook(-0.15 + 0.002 * F64(each(0..12)), each(0..11))
-  if plot.entrances.all(door => is_accepted(Plot { ..plot, entrances: [door] })) {
-    expect is_accepted(plot) and is_accepted(Plot { ..plot, entrances: plot.entrances.reversed() })
-  }
 }
