@@ -29,7 +29,7 @@ test "smaller widths are suggested only if the smallest would give a bed" with s
 test "a plot with no room for its paths gets no plan" with scenarios {
   with_tool(() => {
     expect run_command("- -o plan.svg", input: plain_yard(12, 0.5)) == refusal(1, no_room)
-    expect run_command("- -o plan.svg", input: plain_yard(12, 0.7))
+    expect run_command("- -o plan.svg", input: each(plain_yard(12, 0.7), plain_yard(0.9, 5)))
       == refusal(1, no_room + smaller_path)
     expect read_file("plan.svg") is none
   })
@@ -49,6 +49,8 @@ test "a smaller path is suggested if it would unblock a door, whatever becomes o
     // The first tree leaves 0.4 m beside one door, and the second stands on the other.
     plot = samples.rectangle(12, 16, [samples.tree(6.9, 0, 0.5), samples.tree(6, 16, 1)])
     (beside, under) = (point(6, 0), point(6, 16))
+    expect run_command("-", input: plain_yard(12, 16, plot.trees[..1]))
+      == refusal(1, blocked + smaller_path)
     expect run_command("-", input: survey_of(Plot { ..plot, entrances: [beside, under] }))
       == refusal(1, blocked + smaller_path)
     expect run_command("-", input: survey_of(Plot { ..plot, entrances: [under, beside] }))

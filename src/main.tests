@@ -2,7 +2,7 @@
 import codec
 import sha256
 import server/scenarios { CommandResult, read_file, run_command }
-import ./commands { refusal, with_tool }
+import ./commands { refusal, summary_for, with_tool }
 import ./messages { needs_window, no_bed, over_plot }
 import ./samples
 import ./surveys { courts_with_gap, plain_yard, with_drains, with_window, yard, yard_down_passage }
@@ -49,12 +49,22 @@ test "the view is printed or saved in place of the plan, with the same messages"
   })
 }
 
+test "a plot may run clockwise, repeat its first corner and have its door just off the wall"
+    with scenarios {
+  with_tool(() => {
+    plot = `{"boundary":[[0,0],[0,11],[6,11],[6,0],[0,0]],"entrances":[[3,-0.3]]}`
+    expect summary_for(plot) == "4 beds, 148 hedge plants\n"
+  })
+}
+
 test "a mistake in the plot exits with 1, and a missing file with 2" with scenarios {
   with_tool(() => {
     expect run_command("-", input: yard.replace("[6,0]", "[6,5]"))
       == refusal(1, "entrance 1 isn't on the boundary")
     expect run_command("-", input: yard.replace("[12,0]", "[1200,0]"))
       == refusal(1, `"boundary[1][0]": must be from -200 to 200 meters`)
+    expect run_command("-", input: yard.replace("[12,16],[0,16]", "[0,16],[12,16]"))
+      == refusal(1, "walls 2 and 4 cross or overlap")
     expect run_command("x") == refusal(2, `"x": no such file or folder`)
   })
 }
