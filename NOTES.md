@@ -26,11 +26,11 @@
 - A way in is the shortest straight way to a walk that keeps rule 1, whose gap is measured from wall to
   wall, at any slant. Every other path needs a gap of more than `--path-width` between walls and trees,
   sometimes by up to 1 cm. A gap between two courts isn't a way in by itself.
-- A second way in leads straight from the entrance to the largest court that it can get to with its
-  center line 0.3 m from the walls. A court's trees don't count toward its size, and its narrow wings
-  and passages do. Courts within 0.02% of each other tie, and a door then leads on from its own court
-  to the other, or to the nearest of several. A second way in may cut through beds, and its mirror
-  image is then a strip of gravel.
+- If that walk's court isn't the largest, a second way in leads straight from the entrance to the
+  largest that it can get to with its center line 0.3 m from the walls. It may cut through beds, and its
+  mirror image is then a strip of gravel. A court's trees don't count toward its size, and its narrow
+  wings and passages do. Courts within 0.02% of each other tie, and a door then leads on from its own
+  court to the other, or to the nearest of several.
 - With several doors, only the largest court that any of them leads to gets second ways in, one from
   each court. If that leaves a door unjoined, every door gets the one that it would have alone.
 - A way in is refused as too narrow if a straight one would be open but for a gap under 0.6 m. If a
@@ -58,7 +58,8 @@
   has a walk around it, and so does its mirror image, which gets a basin if that fits. A basin that is
   left out for a drain cover doesn't make room for another.
 - A hedge is 24 cm wide, and 4 cm from the path. Tips and necks under 48 cm wide are trimmed off. A
-  bed's area is what lies within the middle of its hedge, both in the legend and for rule 8.
+  bed's area is what lies within the middle of its hedge, both in the legend and for rule 8. Beds are
+  traced on a 5 cm grid, so one that is less than 8 cm wider than `--narrowest-bed` may be gravel.
 - Beds that face each other across a path get different flowers, from a list of five, unless they are
   twins or a bed already has all five around it. For rule 7, the nearest bed is measured from hedge to
   hedge, whatever lies between. Flowers are chosen among the beds that drain covers leave, so a cover

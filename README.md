@@ -34,8 +34,8 @@ its mirror image. A bed that is too narrow to plant becomes gravel, together wit
 - A **walk** is a path that follows the walls or goes around a tree.
 - An **avenue** is a path that cuts across the ground, and an **alley** is a narrower one. A
   **clearing** is a round, paved place where they meet.
-- A **court** is a part of the plot that a path can get all around. A gap that is too narrow for a
-  path, such as a gate, parts one court from the next. A porch can be a small court of its own.
+- A **court** is a stretch of open ground with room for paths. A gap that is too narrow for a path,
+  such as a gate, parts one court from the next. A porch can be a small court of its own.
 - A **way in** is a straight path from an entrance to a walk. Walls may narrow it to 0.6 m, so it gets
   through gaps that other paths don't.
 - A **basin** is a round pool of water. It stands at a tree's mirror image, to balance the tree.

@@ -1,4 +1,4 @@
-// Aims the straight way from an entrance to a walk.
+// Aims the straight way from an entrance to a walk. README.md calls such an approach a way in.
 import ./geometry { Point, Segment, touching }
 import ./plot { Plot }
 import ./refusals { Hindrance }

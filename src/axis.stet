@@ -154,8 +154,8 @@ fn highest_peaks(trials: [Trial], wraps: Bool) -> List<Trial> {
   peaks.sorted_by(peak => -peak.choice.area).first_items(most_finalists)
 }
 
-// The turn is to the left of square to the window's wall. In the axis's frame, the window looks up
-// y.
+// The turn is to the left of square to the window's wall.
+// In the axis's frame, the window looks up y.
 fn turned_about(window: Window, turn: F64, plot: Plot, holes: [Polygon]) -> Choice {
   along = window.wall.end - window.wall.start
   upright = Axis { angle: along.y.atan2(along.x) + turn, offset: 0 }
